@@ -1,0 +1,104 @@
+// The flat sheet: a grid of squares, joined by hinges wherever no slit has been cut.
+import ./grid { Point }
+
+pub const max_squares = 64
+
+// Squares are numbered in reading order, as seen from the front.
+pub type Square = Int where 0 <= it < max_squares
+
+// A set of squares, with a bit for each.
+pub type Squares = u64
+
+pub type Length = Int where 1 <= it <= max_squares
+
+pub inline fn only(square: Square) -> Squares { u64(1) << square }
+
+pub inline fn has(squares: Squares, square: Square) -> Bool { (squares >> square) & 1 == 1 }
+
+pub inline fn first_of(squares: Squares) -> Square {
+  require squares != 0
+
+  squares.trailing_zeros()
+}
+
+pub inline fn each_square(squares: Squares, visit: fn(Square)) {
+  var remaining = squares
+  while remaining != 0 {
+    visit(first_of(remaining))
+    remaining &= remaining - 1
+  }
+}
+
+// A hinge is named by the square on its left, if it's in `east`, or above it, if it's in `south`.
+pub data Hinges { east: Squares = 0, south: Squares = 0 }
+
+pub inline fn Hinges.without(self, other: Hinges) -> Hinges {
+  Hinges { east: @east & ~other.east, south: @south & ~other.south }
+}
+
+// A cut along a grid line, between two corners of squares. The sheet's top left corner is 0,0.
+pub data Slit { from: Point, to: Point }
+
+pub table SlitError | message: Str {
+  off_sheet         | "the slit goes off the sheet"
+  not_straight      | "a slit has to run along one grid line, between two different corners"
+  on_border         | "the slit runs along the border of the sheet"
+  cuts_apart        | "the slit would cut the sheet into pieces"
+}
+
+pub type Sheet {
+  pub readonly columns: Length,
+  pub readonly rows: Length,
+  pub readonly hinges: Hinges,
+  pub readonly slits: List<Slit> = [],
+} where columns * rows <= max_squares
+
+// Returns none unless that makes from 1 to 64 squares.
+pub fn Sheet.uncut(columns: Int, rows: Int) -> Sheet? {
+  width = try Length.of(columns)
+  height = try Length.of(rows)
+  size = try Length.of(width * height)
+  var hinges = Hinges {}
+  for square in 0..size {
+    if square % width < width - 1 { hinges.east |= only(square) }
+    if square / width < height - 1 { hinges.south |= only(square) }
+  }
+
+  Sheet { columns: width, rows: height, hinges }
+}
+
+pub inline fn Sheet.size(self) -> Length { @columns * @rows }
+
+pub inline fn Sheet.squares(self) -> Squares { u64.max_value() >> (max_squares - @size()) }
+
+pub fn Sheet.cut(edit self, slit: Slit) {
+  claim if fails { identical(self, old self) }
+
+  (left, right) = (min(slit.from.x, slit.to.x), max(slit.from.x, slit.to.x))
+  (top, bottom) = (min(slit.from.y, slit.to.y), max(slit.from.y, slit.to.y))
+  if left < 0 or top < 0 or right > @columns or bottom > @rows { fail SlitError.off_sheet }
+  if (left == right) == (top == bottom) { fail SlitError.not_straight }
+  if right == 0 or bottom == 0 or left == @columns or top == @rows { fail SlitError.on_border }
+
+  var severed = Hinges {}
+  for y in top..bottom { severed.east |= only(y * @columns + left - 1) }
+  for x in left..right { severed.south |= only((top - 1) * @columns + x) }
+  if @piece(only(0), severed) != @squares() { fail SlitError.cuts_apart }
+
+  @hinges = @hinges.without(severed)
+  @slits.push(slit)
+}
+
+// Returns all that would still hang together with `start` if the `severed` hinges were cut.
+pub inline fn Sheet.piece(self, start: Squares, severed: Hinges) -> Squares {
+  Hinges { east, south } = @hinges.without(severed)
+  var piece = start
+  loop {
+    // These rotate because a row can be 64 squares long. No hinge leads off the end of the word.
+    across = ((piece & east) <<% 1) | ((piece >> 1) & east)
+    along = (piece & south).rotate_left(@columns) | (piece.rotate_right(@columns) & south)
+    grown = piece | across | along
+    if grown == piece { return piece }
+    piece = grown
+  }
+}

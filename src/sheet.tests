@@ -1,0 +1,38 @@
+fn uncut(columns: Int, rows: Int) -> Sheet { Sheet.uncut(columns, rows) else panic("a valid size") }
+
+fn slit(x1: Int, y1: Int, x2: Int, y2: Int) -> Slit {
+  Slit { from: Point { x: x1, y: y1 }, to: Point { x: x2, y: y2 } }
+}
+
+test "a sheet has from 1 to 64 squares" {
+  (columns, rows) = each((0, 3), (3, 0), (-2, -2), (65, 1), (13, 5), (Int.max_value(), 2))
+  expect Sheet.uncut(columns, rows) is none
+}
+
+test "an uncut sheet is one piece" {
+  (columns, rows) = each((1, 1), (64, 1), (1, 64), (8, 8), (3, 2))
+  sheet = uncut(columns, rows)
+  expect sheet.squares().count_ones() == columns * rows
+  expect sheet.piece(only(sheet.size() - 1), Hinges {}) == sheet.squares()
+}
+
+test "a slit cuts the hinges that it runs along, in either direction" {
+  var sheet = uncut(3, 3)
+  expect sheet.hinges == Hinges { east: 0b011_011_011, south: 0b000_111_111 }
+  sheet.cut(slit(1, 0, 1, 2))
+  sheet.cut(slit(3, 2, 2, 2))
+  expect sheet.hinges == Hinges { east: 0b011_010_010, south: 0b000_011_111 }
+}
+
+test "a slit that can't be cut is refused" {
+  var sheet = uncut(3, 3)
+  expect sheet.cut(slit(1, 0, 1, 4)) fails :off_sheet
+  expect sheet.cut(slit(-1, 1, 1, 1)) fails :off_sheet
+  expect sheet.cut(slit(1, 1, 2, 2)) fails :not_straight
+  expect sheet.cut(slit(1, 1, 1, 1)) fails :not_straight
+  expect sheet.cut(slit(0, 0, 0, 1)) fails :on_border
+  expect sheet.cut(slit(1, 3, 2, 3)) fails :on_border
+  expect sheet.cut(slit(0, 1, 3, 1)) fails :cuts_apart
+  sheet.cut(slit(1, 0, 1, 1))
+  expect sheet.cut(slit(0, 1, 1, 1)) fails :cuts_apart
+}
