@@ -37,3 +37,7 @@ pub fn Grid.turned<T: Copy>(self, turns: Turns) -> Grid<T> {
     else => Grid.filled_by(@height, @width, (x, y) => @at(@width - 1 - y, x))
   }
 }
+
+pub fn Grid.map<T, U>(self, convert: fn(T) -> U) -> Grid<U> {
+  Grid { width: @width, height: @height, cells: @cells.map(convert) }
+}

@@ -1,8 +1,4 @@
-fn uncut(columns: Int, rows: Int) -> Sheet { Sheet.uncut(columns, rows) else panic("a valid size") }
-
-fn slit(x1: Int, y1: Int, x2: Int, y2: Int) -> Slit {
-  Slit { from: Point { x: x1, y: y1 }, to: Point { x: x2, y: y2 } }
-}
+import ./samples { slit, uncut }
 
 test "a sheet has from 1 to 64 squares" {
   (columns, rows) = each((0, 3), (3, 0), (-2, -2), (65, 1), (13, 5), (Int.max_value(), 2))

@@ -1,0 +1,41 @@
+import ./recipe { Direction, Swing }
+import ./samples { drawing, slit, uncut }
+
+fn step(toward: Direction, swing: Swing, line: Int, layers: Str) -> Step {
+  Step { toward, swing, line, layers: drawing(layers).map(digit => Int(digit - '0')) }
+}
+
+fn Paper.squares(self) -> Text { "{@piles.cells.map(pile => pile.map(leaf => leaf.square))}" }
+
+test "a flap lands in front or behind, with its layers reversed" {
+  strip = Paper.flat(uncut(3, 1))
+  expect strip.folded(step(:right, :backward, 1, "100")).squares() == "[[0, 1], [2]]"
+  once = strip.folded(step(:right, :forward, 1, "100"))
+  expect once.squares() == "[[1, 0], [2]]"
+  expect once.folded(step(:right, :forward, 1, "20")).squares() == "[[2, 0, 1]]"
+  expect once.turned_over().squares() == "[[2], [0, 1]]"
+}
+
+test "a fold can be opened again" {
+  flat = Paper.flat(uncut(2, 2))
+  closed = flat.folded(step(:up, :forward, 1, "00/11"))
+  expect closed.folded(step(:down, :forward, 1, "11")) == flat
+}
+
+test "a fold that tears the paper is refused, unless a slit frees the flap" {
+  var sheet = uncut(2, 2)
+  corner = step(:right, :forward, 1, "10/00")
+  expect Paper.flat(sheet).folded(corner) fails :torn
+  sheet.cut(slit(0, 1, 1, 1))
+  expect Paper.flat(sheet).folded(corner).squares() == "[[], [1, 0], [2], [3]]"
+}
+
+test "a top layer can't leave the crease that holds it" {
+  once = Paper.flat(uncut(3, 1)).folded(step(:right, :forward, 1, "100"))
+  expect once.folded(step(:right, :forward, 1, "10")) fails :torn
+}
+
+test "a flap has to exist, on its own side of the crease" {
+  layers = each("200", "110", "10", "100/100")
+  expect Paper.flat(uncut(3, 1)).folded(step(:right, :forward, 1, layers)) fails :no_such_flap
+}
