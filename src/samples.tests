@@ -1,4 +1,5 @@
 // Sheets and grids for the tests of several modules.
+import random
 import ./grid { Grid, Point }
 import ./sheet { Sheet, Slit }
 
@@ -14,4 +15,17 @@ pub fn slit(x1: Int, y1: Int, x2: Int, y2: Int) -> Slit {
 pub fn drawing(text: Str) -> Grid<u8> {
   rows = text.split('/').list()
   Grid.filled_by(rows[0].size, rows.size, (x, y) => rows[y][x])
+}
+
+// A sheet of at most `largest` squares, which usually has slits.
+pub fn random_sheet(edit rng: random.Rng, largest: Int) -> Sheet {
+  short = 1 + rng.below(largest.isqrt())
+  long = largest / short - rng.below((largest / short).ceil_div(2))
+  var sheet = if rng.below(2) == 0 { uncut(short, long) } else { uncut(long, short) }
+  for _ in 0..rng.below(2 * sheet.size()) {
+    (x, y, across) = (rng.below(sheet.columns), rng.below(sheet.rows), rng.below(2))
+    sheet.cut(slit(x, y, x + across, y + 1 - across)) catch _ {}  // It stays as it was.
+  }
+
+  sheet
 }
