@@ -1,0 +1,125 @@
+import ./grid { Grid }
+import ./paper { Paper }
+import ./recipe { Direction, Recipe, Swing }
+import ./samples { slit, uncut }
+
+fn explored(sheet: Sheet) -> Search {
+  var search = Search(sheet, Limits {})
+  while search.advance() is none {}
+  search
+}
+
+fn single_piles(search: Search) -> Int {
+  var count = 0
+  for shard in search.shards {
+    for at in 0..shard.size() { count += Int(search.codec.pile_count(shard.key(at)) == 1) }
+  }
+
+  count
+}
+
+// This is OEIS A000136, which holds the first stamp face up, as keys do.
+test "it finds the published number of ways to fold a strip of stamps" {
+  for i, known in [1, 2, 6, 16, 50, 144, 462, 1392, 4536] {
+    expect single_piles(explored(uncut(i + 1, 1))) == known
+  }
+}
+
+// The long crease comes first (2 * 6 ways), second (4 * 2 * 2) or last (6 * 2). The rest of the 60
+// ways to fold this map need more than straight folds.
+test "it finds the 40 ways to fold a 3 by 2 map" {
+  expect single_piles(explored(uncut(3, 2))) == 40
+}
+
+// The same for a packet however it's flipped.
+fn name_of(paper: Paper) -> Text {
+  ways = [paper, paper.turned(2), paper.turned_over(), paper.turned_over().turned(2)]
+  names = ways.map(way => {
+    "{way.piles.width} {way.piles.cells.map(pile => pile.map(leaf => (leaf.square, leaf.corners.at(0, 0))))}"
+  })
+
+  names.sorted()[0]
+}
+
+// Tries every number of layers from every pile, on every line, and keeps what doesn't tear.
+fn plain_folds(paper: Paper) -> List<Paper> {
+  (width, height) = (paper.piles.width, paper.piles.height)
+  var choices: List<List<Int>> = [[]], results = List<Paper>()
+  for pile in paper.piles.cells {
+    choices = choices.flat_map(counts => List.filled_by(pile.size + 1, count => counts + [count]))
+  }
+
+  for counts in choices {
+    layers = Grid.filled_by(width, height, (x, y) => counts[y * width + x])
+    for toward in Direction.all {
+      for line in 0..=if toward.is_sideways { width } else { height } {
+        for swing in Swing.all {
+          results.push(paper.folded(Step { toward, swing, line, layers }) catch _ { continue })
+        }
+      }
+    }
+  }
+
+  results
+}
+
+test "it reaches just the stacks that plain paper can, each once and by a route that works" {
+  (columns, rows, slits) = each((5, 1, 0), (2, 2, 0), (2, 2, 1), (3, 2, 0), (2, 3, 1), (3, 2, 2))
+  var sheet = uncut(columns, rows)
+  for x in 0..slits { sheet.cut(slit(x, 1, x + 1, 1)) }
+
+  var pending: List<Paper> = [Paper.flat(sheet)], expected = Set.of([name_of(Paper.flat(sheet))])
+  while pending.pop() is some(paper) {
+    for next in plain_folds(paper) {
+      if expected.add(name_of(next)) { pending.push(next) }
+    }
+  }
+
+  search = explored(sheet)
+  var found = List<Text>()
+  for number, shard in search.shards {
+    for position in 0..shard.size() {
+      (steps, _) = search.route(id_of(number, position))
+      found.push(name_of(Paper.following(sheet, Recipe { steps })))
+    }
+  }
+
+  expect found.sorted() == expected.keys().sorted()
+}
+
+test "a depth that takes several batches has the states that one Set would" {
+  var sheet = uncut(5, 4)
+  sheet.cut(slit(1, 2, 3, 2))
+  codec = Codec(sheet)
+  var search = Search(sheet, Limits {}), seen = Set.of([flat_key]), newest = seen.keys()
+  var folded = 0
+  while folded <= batch_size * shard_count {
+    folded = newest.size
+    known = seen.size
+    for key in newest {
+      stack = codec.decode(key)
+      for fold in folds_of(sheet, stack) {
+        var next = copy key
+        codec.apply(edit next, stack, fold)
+        seen.add(next)
+      }
+    }
+
+    newest = copy seen.keys()[known..]
+    expect search.advance() is none
+    expect search.newest_count() == newest.size
+  }
+}
+
+test "it says why it stopped" {
+  (limits, stop) = each(
+    (Limits {}, Stop.exhausted),
+    (Limits { max_folds: 2 }, Stop.fold_limit),
+    (Limits { max_states: 1 }, Stop.state_limit),
+    (Limits { max_states: 10 }, Stop.state_limit),
+  )
+
+  var search = Search(uncut(3, 2), limits)
+  while search.advance() is none {}
+  expect search.advance() == stop
+}
