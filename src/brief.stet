@@ -1,0 +1,145 @@
+// Reads what the designer asks for. README.md describes the format.
+import ./grid { Grid, Point }
+import ./sheet { Sheet, Slit, SlitError, max_squares }
+
+// Each pixel is the character that it was drawn with.
+pub type Pixels = Grid<u8>
+
+// The pixels of one square of a picture.
+pub type Fragment = Pixels
+
+pub data Picture { name: Text, fragments: Grid<Fragment> }
+
+// The number of pixels along a square.
+pub fn Picture.resolution(self) -> Size { @fragments.at(0, 0).width }
+
+// Every pixel has a color, such as "#ff8800", and all of the pictures have the same resolution.
+pub data Brief { sheet: Sheet, colors: Map<u8, Text>, pictures: List<Picture> }
+
+pub data BriefError { line_number: Int, message: Text }
+
+// A BriefError whose line is the one that was read last.
+data Mistake { message: Text }
+
+fn mistake(message: Str) -> Mistake { Mistake { message } }
+
+type Reader { lines: List<Str>, line_number: Size = 0 }
+
+pub fn parse(text: Str) -> Brief {
+  var reader = Reader { lines: text.trim_prefix("\u{feff}").lines() }
+  reader.read_brief() catch Mistake(e) {
+    fail BriefError { line_number: max(reader.line_number, 1), message: e.message }
+  }
+}
+
+fn Reader.read_brief(edit self) -> Brief {
+  some(["sheet", size]) = @read_words() else fail mistake("begin with a line like: sheet 4x4")
+  (columns, rows) = parse_pair(size, 'x') else fail mistake("expected a size like 4x4")
+  sheet =
+    Sheet.uncut(columns, rows) else fail mistake("a sheet has from 1 to {max_squares} squares")
+
+  colors: Map<u8, Text> = Map.of_pairs([('.', "#ffffff"), ('#', "#000000")])
+  var brief = Brief { sheet, colors, pictures: [] }
+  while @read_words() is some(words) {
+    match words[0] {
+      "slit" => brief.sheet.cut(parse_slit(words)) catch SlitError(e) { fail mistake(e.message) }
+      "color" => {
+        (symbol, color) =
+          parse_color(words) else fail mistake("expected a line like: color r #dd3333")
+        brief.colors[symbol] = color
+      }
+      "picture" => brief.pictures.push(@read_picture(words, brief))
+      else => fail mistake("expected slit, color or picture")
+    }
+  }
+
+  brief
+}
+
+// Skips blank lines and comments.
+fn Reader.read_words(edit self) -> List<Text>? {
+  loop {
+    line = (try @lines.get(@line_number)).trim()
+    @line_number += 1
+    if not line.is_empty() and not line.starts_with("#") {
+      return line.words().map(word => copy word)
+    }
+  }
+}
+
+fn Reader.read_picture(edit self, words: [Text], brief: Brief) -> Picture {
+  [_, name, size] = words else fail mistake("expected a line like: picture heart 2x2")
+  (width, height) = parse_pair(size, 'x') else fail mistake("expected a size like 2x2")
+  if width < 1 or height < 1 or width > brief.sheet.size() / height {
+    fail mistake("a picture has from 1 square to as many as the sheet has")
+  }
+
+  if name.chars.any(c => c.is_unsafe_to_print()) { fail mistake("the name can't be printed") }
+  if brief.pictures.any(other => other.name == name) {
+    fail mistake("two pictures are called {name}")
+  }
+
+  rows = @read_pixel_rows(brief.colors)
+  side = rows.size / height
+  if side == 0 or rows.size != side * height or rows[0].size != side * width {
+    fail mistake("the pixels of {name} don't divide into {width}x{height} equal squares")
+  }
+
+  if brief.pictures.first() is some(first) and first.resolution() != side {
+    fail mistake(
+      "the squares of {name} are {side} pixels wide, but those of {first.name} are {first.resolution()}"
+    )
+  }
+
+  fragments = Grid.filled_by(width, height, (column, row) => {
+    Grid.filled_by(side, side, (x, y) => rows[row * side + y][column * side + x])
+  })
+
+  Picture { name, fragments }
+}
+
+// Reads up to a blank line, or the end.
+fn Reader.read_pixel_rows(edit self, colors: Map<u8, Text>) -> List<Text> {
+  var rows = List<Text>()
+  while @lines.get(@line_number) is some(line) and not line.is_blank() {
+    row = line.trim()
+    @line_number += 1
+    if not row.bytes.all(is_symbol) {
+      fail mistake("a pixel is a visible ASCII character, and a blank line has to end the picture")
+    }
+
+    if row.bytes.first_where(pixel => not colors.has(pixel)) is some(unknown) {
+      fail mistake("{Char(unknown)} needs a color line above this picture")
+    }
+
+    if rows.size > 0 and row.size != rows[0].size {
+      fail mistake("this row has {row.size} pixels, but the first has {rows[0].size}")
+    }
+
+    rows.push(row)
+  }
+
+  rows
+}
+
+fn is_symbol(byte: u8) -> Bool { byte is '!'..='~' }
+
+fn parse_pair(word: Str, separator: u8) -> (Int, Int)? {
+  (first, second) = word.bytes.cut(separator)
+  (try first.to_int(), try (try second).to_int())
+}
+
+fn parse_slit(words: [Text]) -> Slit {
+  usage = mistake("expected a line like: slit 1,2 3,2")
+  [_, from, to] = words else fail usage
+  (some((x1, y1)), some((x2, y2))) = (parse_pair(from, ','), parse_pair(to, ',')) else fail usage
+  Slit { from: Point { x: x1, y: y1 }, to: Point { x: x2, y: y2 } }
+}
+
+fn parse_color(words: [Text]) -> (u8, Text)? {
+  [_, symbol, color] = words else return none
+  digits = try color.strip_prefix("#")
+  if symbol.size != 1 or not is_symbol(symbol[0]) { return none }
+  if digits.size is not 3 | 6 or digits.parse_digits(16) is none { return none }
+  (symbol[0], color)
+}
