@@ -2,6 +2,8 @@
 //
 // It's the judge of the packed search, so it shares none of that code. It has no facings or layer
 // numbers: it moves leaves between piles, and tracks where each corner of each square goes.
+import ./artwork { Pages }
+import ./brief { Fragment }
 import ./grid { Grid, Point, Turns }
 import ./recipe { Recipe, Step }
 import ./sheet { Sheet, has }
@@ -52,7 +54,7 @@ pub fn Paper.folded(self, step: Step) -> Paper {
       }
 
       if not rest.is_empty() { piles[place] = copy rest }
-      if not flap.is_empty() { lifted.push((across(step, place), copy flap)) }
+      if not flap.is_empty() { lifted.push((landing_place(step, place), copy flap)) }
     }
   }
 
@@ -74,6 +76,27 @@ pub fn Paper.turned_over(self) -> Paper {
 
 pub fn Paper.turned(self, turns: Turns) -> Paper {
   Paper { sheet: @sheet, piles: @piles.turned(turns).map(pile => rotated(pile, turns)) }
+}
+
+// Returns what a person sees of a sheet that's printed with these pages, or none if there's a gap
+// in the packet.
+pub fn Paper.seen(self, pages: Pages) -> Grid<Fragment>? {
+  if @piles.cells.any(pile => pile.is_empty()) { return none }
+  @piles.map(pile => pile[pile.size - 1].seen(pages, pages.front.width / @sheet.columns))
+}
+
+fn Leaf.seen(self, pages: Pages, resolution: Size) -> Fragment {
+  (origin, right, below) = (@corners.at(0, 0), @corners.at(1, 0), @corners.at(0, 1))
+  across = Point { x: right.x - origin.x, y: right.y - origin.y }
+  down = Point { x: below.x - origin.x, y: below.y - origin.y }
+  shows_front = across.x * down.y - across.y * down.x > 0
+  Grid.filled_by(resolution, resolution, (x, y) => {
+    // Follow the middle of the pixel back to the flat sheet, in half pixels.
+    sheet_x = (2 * resolution * origin.x + (2 * x + 1) * across.x + (2 * y + 1) * down.x) / 2
+    sheet_y = (2 * resolution * origin.y + (2 * x + 1) * across.y + (2 * y + 1) * down.y) / 2
+    if shows_front { return pages.front.at(sheet_x, sheet_y) }
+    pages.back.at(pages.back.width - 1 - sheet_x, sheet_y)
+  })
 }
 
 // Two joined squares share two points of the sheet, and have to agree on where both of them are.
@@ -111,7 +134,7 @@ fn is_on_flap_side(step: Step, place: Point) -> Bool {
   }
 }
 
-fn across(step: Step, place: Point) -> Point {
+fn landing_place(step: Step, place: Point) -> Point {
   match step.toward {
     :right | :left => Point { ..place, x: 2 * step.line - 1 - place.x }
     :down | :up => Point { ..place, y: 2 * step.line - 1 - place.y }

@@ -39,3 +39,17 @@ test "a flap has to exist, on its own side of the crease" {
   layers = each("200", "110", "10", "100/100")
   expect Paper.flat(uncut(3, 1)).folded(step(:right, :forward, 1, layers)) fails :no_such_flap
 }
+
+test "what's seen follows the paper as it's folded, flipped and turned" {
+  pages = Pages { front: drawing("ab/cd/ef/gh"), back: drawing("AB/CD/EF/GH") }
+  (swing, turns_over, turns, expected) = each(
+    (Swing.forward, false, 0, "DC/BA"),
+    (Swing.forward, true, 0, "EF/GH"),
+    (Swing.backward, false, 1, "ge/hf"),
+    (Swing.backward, true, 0, "dc/ba"),
+  )
+
+  recipe = Recipe { steps: [step(:down, swing, 1, "1/0")], turns_over, turns }
+  seen = Paper.following(uncut(1, 2), recipe).seen(pages) else panic("there's no gap")
+  expect seen.cells == [drawing(expected)]
+}

@@ -1,0 +1,45 @@
+// What's printed on the two sides of the sheet.
+import ./brief { Fragment, Pixels }
+import ./grid { Grid }
+import ./sheet { Sheet, Square }
+
+// The pixel of a face that no picture uses.
+pub const blank: u8 = ' '
+
+pub type Side = front | back
+
+pub data Face { square: Square, side: Side }
+
+// The back is as it's seen when the sheet is turned over from left to right.
+pub data Pages { front: Pixels, back: Pixels }
+
+pub type Artwork { fragments: Map<Face, Fragment> }
+  // Once a face has a fragment, nothing can give it a different one.
+  claim every method {
+    every face, fragment in old @fragments { @fragments.get(face) == fragment }
+  }
+
+pub fn Artwork.new() -> Artwork { Artwork { fragments: Map() } }
+
+// Returns false if the face already has a different fragment.
+pub fn Artwork.assign(edit self, face: Face, fragment: Fragment) -> Bool {
+  claim result == (@fragments.get(face) == fragment)
+  claim if not (old @fragments).has(face) { result }
+
+  if @fragments.get(face) is some(assigned) { return assigned == fragment }
+  @fragments[face] = fragment
+  true
+}
+
+pub fn Artwork.pages(self, sheet: Sheet, resolution: Size) -> Pages {
+  Pages { front: @page(sheet, resolution, :front), back: @page(sheet, resolution, :back) }
+}
+
+fn Artwork.page(self, sheet: Sheet, resolution: Size, side: Side) -> Pixels {
+  Grid.filled_by(sheet.columns * resolution, sheet.rows * resolution, (x, y) => {
+    column = if side is :front { x / resolution } else { sheet.columns - 1 - x / resolution }
+    face = Face { square: y / resolution * sheet.columns + column, side }
+    fragment = @fragments.get(face) else return blank
+    fragment.at(x % resolution, y % resolution)
+  })
+}
