@@ -1,0 +1,78 @@
+import random
+
+// What each face carries: a motif and its turns, or none for a fragment of the picture's own.
+fn inks_of(placement: Placement) -> Map<Face, Ink?> {
+  var inks = Map<Face, Ink?>()
+  each_square(placement.faces.fronts, square => { inks[Face { square, side: :front }] = none })
+  each_square(placement.faces.backs, square => { inks[Face { square, side: :back }] = none })
+  for mark in placement.marks { inks[mark.face] = mark.ink }
+  inks
+}
+
+fn conflicts(chosen: [Placement]) -> Bool {
+  var printed = Map<Face, Ink?>()
+  for placement in chosen {
+    for face, ink in inks_of(placement) {
+      if printed.has(face) and (ink is none or printed[face] != ink) { return true }
+      printed[face] = ink
+    }
+  }
+
+  false
+}
+
+// Tries every combination, given a list of placements for each picture.
+fn is_possible(lists: [List<Placement>], chosen: [Placement]) -> Bool {
+  if conflicts(chosen) { return false }
+  lists.is_empty() or lists[0].any(next => is_possible(lists[1..], chosen + [next]))
+}
+
+fn random_placement(edit rng: random.Rng, need: Need) -> Placement {
+  var faces =
+    List.filled_by(6, i => Face { square: i / 2, side: if i % 2 == 0 { :front } else { :back } })
+  rng.shuffle(edit faces)
+  motifs = need.motifs.flat_map(((motif, count)) => List.filled(count, motif))
+  var placement = Placement {}
+  for face in faces[..need.own_faces + motifs.size] { placement.faces.add(Faces.of(face)) }
+  for i, motif in motifs {
+    placement.marks.push(Mark { face: faces[i], ink: Ink { motif, turns: rng.below(2) } })
+  }
+
+  placement
+}
+
+test "it finds a choice without conflicts whenever there is one" {
+  var rng = random.new(each(0..10)), found = 0
+  for _ in 0..100 {
+    needs = List.filled_by(1 + rng.below(3), _ => Need {
+      pictures: 1 + rng.below(2),
+      own_faces: rng.below(3),
+      motifs: List.filled_by(rng.below(3), motif => (u32(motif), 1 + rng.below(2))),
+    })
+
+    placements =
+      needs.map(need => List.filled_by(rng.below(12), _ => random_placement(edit rng, need)))
+    var lists = List<List<Placement>>()
+    for i, need in needs { lists.grow_by(need.pictures, placements[i]) }
+
+    outcome = choose(needs, placements, 1_000_000)
+    if outcome is :found(choices) {
+      found += 1
+      expect not conflicts(choices.map(choice => placements[choice.need][choice.placement]))
+      for i, need in needs {
+        expect choices.count(choice => choice.need == i) == need.pictures
+      }
+    } else {
+      expect outcome == :impossible and not is_possible(lists, [])
+    }
+  }
+
+  expect 10 < found < 90
+}
+
+test "running out of tries isn't mistaken for an answer" {
+  need = Need { pictures: 2, own_faces: 1, motifs: [] }
+  placements = List.filled_by(2, square => Placement { faces: Faces { fronts: only(square) } })
+  expect choose([need], [placements], 2) == :gave_up
+  expect choose([need], [placements], 3) is :found(_)
+}
