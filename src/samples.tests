@@ -1,5 +1,6 @@
 // Sheets and grids for the tests of several modules.
 import random
+import ./brief { Picture }
 import ./grid { Grid, Point }
 import ./sheet { Sheet, Slit }
 
@@ -28,4 +29,9 @@ pub fn random_sheet(edit rng: random.Rng, largest: Int) -> Sheet {
   }
 
   sheet
+}
+
+// A picture that's one square high, with a drawing for each square.
+pub fn strip_picture(name: Str, fragments: [Str]) -> Picture {
+  Picture { name, fragments: Grid.filled_by(fragments.size, 1, (x, _) => drawing(fragments[x])) }
 }

@@ -3,6 +3,7 @@
 // Each batch has two phases. First every shard folds some of its newest states into an outbox of
 // its own. Then every shard collects its share of all the outboxes. Nothing is locked, and the
 // result is the same on any number of cores.
+import parallel
 import ./flaps { each_fold, folds_of }
 import ./key { Codec, flat_key }
 import ./recipe { Step }
@@ -106,6 +107,30 @@ fn send_folds(sheet: Sheet, codec: Codec, key: [u64], id: StateId, edit outbox: 
     var next = copy padded
     codec.apply(edit next, stack, fold)
     outbox.send(next[..codec.words], id)
+  })
+}
+
+// Gathers what `inspect` finds in one shard's newest stacks that have one of these numbers of
+// piles.
+pub fn Search.inspect_newest<T>(
+  self,
+  number: Int,
+  pile_counts: [Int],
+  inspect: pure fn(StateId, Stack, edit List<T>),
+) -> List<List<T>> {
+  shard = @shards[number]
+  first = @newest_from[number]
+  parallel.filled_by((shard.size() - first).ceil_div(batch_size), batch => {
+    var found = List<T>()
+    start = first + batch * batch_size
+    for position in start..min(start + batch_size, shard.size()) {
+      key = shard.key(position)
+      if pile_counts.has(@codec.pile_count(key)) {
+        inspect(id_of(number, position), @codec.decode(key), edit found)
+      }
+    }
+
+    found
   })
 }
 
