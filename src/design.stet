@@ -1,0 +1,100 @@
+// Turns a brief into printed pages, and a recipe for each picture.
+import ./artwork { Artwork, Pages }
+import ./brief { Brief, Picture }
+import ./catalog { Catalog }
+import ./matching { Choice, Matching }
+import ./paper { Paper }
+import ./recipe { Recipe }
+import ./search { Limits, Search, Stop }
+import ./sheet { Sheet }
+import ./view { poses }
+
+pub const default_max_tries = 200_000_000
+
+// The recipes are in the order of the brief's pictures. If `is_shortest`, every other design has a
+// recipe that's as long as the longest here.
+pub data Design { pages: Pages, recipes: List<Recipe>, is_shortest: Bool }
+
+pub type NoDesign =
+  | too_many_fragments(needed: Int)
+  | no_outline(picture: Text, Stop)
+  | always_conflicts(Stop)
+  | out_of_tries
+
+// Searches one fold deeper at a time, until the pictures fit together. It goes deeper too if
+// matching them takes more than `max_tries`, as that gets easier with more placements.
+pub fn design(brief: Brief, limits: Limits, max_tries: Size) -> Design {
+  require not brief.pictures.is_empty()
+  claim if succeeds { works(brief, result) }
+
+  var catalog = Catalog(brief.pictures)
+  needs = catalog.entries.map(entry => entry.need())
+  needed = matching.fewest_faces(needs, [])
+  if needed > 2 * brief.sheet.size() { fail NoDesign.too_many_fragments(needed) }
+
+  var search = Search(brief.sheet, limits), outcome = Matching.impossible
+  loop {
+    is_shortest = outcome is :impossible
+    if catalog.add_newest(search) {
+      placements = catalog.entries.map(entry => entry.placements.keys())
+      outcome = matching.choose(needs, placements, max_tries)
+    }
+
+    if outcome is :found(choices) {
+      (pages, recipes) = lay_out(brief, search, catalog, choices)
+      found = Design { pages, recipes, is_shortest }
+      if not works(brief, found) { panic("the design doesn't work on the paper model") }
+      return found
+    }
+
+    stop = search.advance() else continue
+    if catalog.entries.first_where(entry => entry.placements.is_empty()) is some(unplaced) {
+      fail NoDesign.no_outline(brief.pictures[unplaced.pictures[0]].name, stop)
+    }
+
+    fail if outcome is :gave_up { NoDesign.out_of_tries } else { NoDesign.always_conflicts(stop) }
+  }
+}
+
+fn lay_out(
+  brief: Brief,
+  search: Search,
+  catalog: Catalog,
+  choices: [Choice],
+) -> (Pages, List<Recipe>) {
+  var artwork = Artwork(), recipes = List.filled(brief.pictures.size, Recipe {})
+  for need, entry in catalog.entries {
+    // Of pictures that could swap, the earlier in the brief gets the shorter recipe.
+    chosen = choices.filter(choice => choice.need == need).map(choice => choice.placement).sorted()
+    for i, picture in entry.pictures {
+      placement = entry.placements.key_at(chosen[i])
+      (steps, stack) = search.route(entry.placements.value_at(chosen[i]))
+      pose = poses.first_where(each => entry.placement(stack, each) == placement)
+        else panic("the placement came from this stack")
+      recipes[picture] = Recipe { steps, turns_over: pose.turns_over, turns: pose.turns }
+
+      fragments = brief.pictures[picture].fragments
+      for at, fragment in fragments.cells {
+        (face, turns) = pose.showing(stack, at % fragments.width, at / fragments.width)
+        if not artwork.assign(face, fragment.turned(turns)) { panic("matched placements conflict") }
+      }
+    }
+  }
+
+  (artwork.pages(brief.sheet, brief.pictures[0].resolution()), recipes)
+}
+
+// Whether every recipe can be followed on paper, and then shows its picture, pixel for pixel.
+pub fn works(brief: Brief, candidate: Design) -> Bool {
+  if candidate.recipes.size != brief.pictures.size { return false }
+  for i, picture in brief.pictures {
+    if not shows(brief.sheet, candidate.pages, candidate.recipes[i], picture) { return false }
+  }
+
+  true
+}
+
+fn shows(sheet: Sheet, pages: Pages, recipe: Recipe, picture: Picture) -> Bool {
+  paper = Paper.following(sheet, recipe) catch _ { return false }
+  paper.seen(pages) == picture.fragments
+}

@@ -1,0 +1,89 @@
+import random
+import ./artwork { blank }
+import ./flaps { folds_of }
+import ./grid { Grid }
+import ./recipe { Step }
+import ./samples { random_sheet, strip_picture, uncut }
+import ./stack { Stack }
+
+fn brief_of(sheet: Sheet, pictures: [Picture]) -> Brief { Brief { sheet, colors: Map(), pictures } }
+
+fn designed(brief: Brief) -> Design { design(brief, Limits {}, default_max_tries) }
+
+// Prints a sheet at random, folds it at random, and asks for the pictures that it showed. With few
+// colors, many fragments are equal or symmetric.
+test "pictures that some sheet shows are designed, with no more folds than it took" (seed: u64) {
+  var rng = random.new(seed), pictures = List<Picture>(), longest = 0
+  sheet = random_sheet(edit rng, 9)
+  colors = each(2, 200)
+  sides = List.filled_by(2, _ => {
+    Grid.filled_by(2 * sheet.columns, 2 * sheet.rows, (_, _) => u8('!' + rng.below(colors)))
+  })
+
+  while pictures.size < 5 {
+    var stack = Stack.flat(sheet), steps = List<Step>()
+    for _ in 0..rng.below(4) {
+      fold = rng.choice(folds_of(sheet, stack)) else panic("a fold can always be opened")
+      steps.push(stack.step(fold))
+      stack = stack.folded(fold)
+    }
+
+    paper = Paper.following(sheet, Recipe { steps })
+    fragments = paper.seen(Pages { front: sides[0], back: sides[1] }) else continue
+    pictures.push(Picture { name: "{pictures.size}", fragments })
+    longest = max(longest, steps.size)
+  }
+
+  found = designed(brief_of(sheet, pictures))
+  expect found.is_shortest and found.recipes.all(recipe => recipe.steps.size <= longest)
+}
+
+fn four_pairs() -> List<Picture> {
+  ["ab", "cd", "ef", "gh"].map(name => strip_picture(name, [name[..1], name[1..]]))
+}
+
+test "pictures can fill every face, and no more" {
+  pages = designed(brief_of(uncut(2, 2), four_pairs())).pages
+  expect not pages.front.cells.has(blank) and not pages.back.cells.has(blank)
+  expect designed(
+    brief_of(uncut(2, 2), four_pairs() + [strip_picture("i", ["i"])])
+  ) fails :too_many_fragments(9)
+  expect designed(brief_of(uncut(2, 2), four_pairs() + [strip_picture("a", ["a"])])).recipes.size
+    == 5
+}
+
+test "it says why there's no design" {
+  expect designed(brief_of(uncut(2, 2), [
+    strip_picture("long", ["a", "b", "c"]),
+  ])) fails :no_outline("long", :exhausted)
+  expect design(
+    brief_of(uncut(2, 2), [strip_picture("dot", ["a"])]),
+    Limits { max_folds: 1 },
+    100,
+  ) fails :no_outline("dot", :fold_limit)
+  expect design(brief_of(uncut(2, 2), four_pairs()), Limits {}, 1) fails :out_of_tries
+
+  // Each takes a whole side of the strip, although they have the same fragments.
+  orders =
+    ["abc", "bca", "cab"].map(name => strip_picture(name, [name[..1], name[1..2], name[2..]]))
+  expect designed(brief_of(uncut(3, 1), orders)) fails :always_conflicts(:exhausted)
+}
+
+test "the final check rejects a wrong recipe or a wrong page" {
+  brief = brief_of(uncut(2, 2), [strip_picture("pair", ["ab/cd", "ef/gh"])])
+  good = designed(brief)
+  recipe = good.recipes[0]
+  step = recipe.steps[0]
+  corner = Grid.filled_by(2, 2, (x, y) => step.layers.at(x, y) * Int(x == y))
+  wrong = each(
+    Recipe { ..recipe, turns: (recipe.turns + 2) % 4 },
+    Recipe { ..recipe, turns_over: not recipe.turns_over },
+    Recipe { ..recipe, steps: [] },
+    Recipe { ..recipe, steps: [Step { ..step, layers: corner }] },
+  )
+
+  expect not works(brief, Design { ..good, recipes: [wrong] })
+  expect not works(brief, Design { ..good, recipes: [] })
+  mirrored = Pages { front: good.pages.front.mirrored(), back: good.pages.back.mirrored() }
+  expect not works(brief, Design { ..good, pages: mirrored })
+}
