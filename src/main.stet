@@ -3,6 +3,8 @@ import cli
 import io
 import system
 import ./brief { Brief }
+import ./design { NoDesign }
+import ./plain_text
 import ./search { Limits, Search, StateCount, Stop }
 
 // Designs a printed sheet that folds into each of your pictures.
@@ -13,11 +15,19 @@ data Options {
 }
 
 type Command =
-  | count(brief: cli.File)  // count the stacks that the sheet can be folded into
+  | design(brief: cli.File, DesignOptions)  // print the sheet, and how to fold each picture
+  | count(brief: cli.File)                  // count the stacks that the sheet can be folded into
+
+data DesignOptions {
+  // compare at most N placements for each number of folds
+  max_tries: Size = design.default_max_tries,
+}
 
 Options is cli.Cli { command as "COMMAND" }
+DesignOptions is cli.Cli
 
 table Outcome | exit_code: u8 {
+  no_design   | 1
   bad_input   | 2
   output_lost | 3
 }
@@ -52,9 +62,42 @@ fn count_stacks(request: Brief, limits: Limits) {
   }
 }
 
+table failure_ending(stop: Stop) -> Str {
+  :exhausted   => "however the sheet is folded. Try slits, or another size of sheet"
+  :fold_limit  => "within --max-folds"
+  :state_limit => "within --max-states"
+}
+
+fn explain(reason: NoDesign, request: Brief) -> Text {
+  match reason {
+    :too_many_fragments(needed) =>
+      "the pictures need at least {needed} faces, but the sheet has {2 * request.sheet.size()}"
+    :no_outline(picture, stop) => "no packet has the outline of {picture}, {failure_ending(stop)}"
+    :always_conflicts(stop) => "the pictures conflict on some face, {failure_ending(stop)}"
+    :out_of_tries =>
+      "gave up fitting the pictures together at --max-tries, though a design may exist"
+  }
+}
+
+fn design_sheet(request: Brief, limits: Limits, options: DesignOptions) {
+  if request.pictures.is_empty() {
+    fail Failure { outcome: :bad_input, message: "the brief has no pictures" }
+  }
+
+  found = design.design(request, limits, options.max_tries) catch reason {
+    fail Failure { outcome: :no_design, message: explain(reason, request) }
+  }
+
+  print(plain_text.render(request, found))
+  if not found.is_shortest {
+    io.print_error("foldpic: a higher --max-tries might find fewer folds")
+  }
+}
+
 fn run(options: Options) {
   limits = Limits { max_folds: options.max_folds, max_states: options.max_states }
   match options.command {
+    :design(file, more) => design_sheet(read_brief(file.path()), limits, more)
     :count(file) => count_stacks(read_brief(file.path()), limits)
   }
 }

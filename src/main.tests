@@ -28,3 +28,41 @@ test "bad input exits with 2" with scenarios {
     expect run_command("count in --max-states 0").stderr.contains("--max-states")
   })
 }
+
+const tiny: Str = embed "../examples/tiny.fold"
+const tiny_output: Str = embed "../examples/tiny.txt"
+
+test "design prints the sheet and the instructions" with scenarios {
+  with_brief(tiny, () => {
+    expect run_command("design in") == CommandResult { stdout: tiny_output }
+  })
+}
+
+test "design exits with 1 if it finds nothing, and names any limit that stopped it" with scenarios {
+  (text, options, message) = each(
+    (tiny, "--max-folds 1", "no packet has the outline of tee, within --max-folds"),
+    (tiny, "--max-states 1", "no packet has the outline of arrow, within --max-states"),
+    (
+      tiny,
+      "--max-tries 1",
+      "gave up fitting the pictures together at --max-tries, though a design may exist",
+    ),
+    (
+      "sheet 2x2\npicture a 3x1\n#.#",
+      "",
+      "no packet has the outline of a, however the sheet is folded. Try slits, or another size of sheet",
+    ),
+  )
+
+  with_brief(text, () => {
+    expect run_command("design in {options}")
+      == CommandResult { exit_code: 1, stderr: "foldpic: {message}\n" }
+  })
+}
+
+test "design needs a picture" with scenarios {
+  with_brief("sheet 2x2", () => {
+    expect run_command("design in")
+      == CommandResult { exit_code: 2, stderr: "foldpic: the brief has no pictures\n" }
+  })
+}

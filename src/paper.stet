@@ -64,18 +64,18 @@ pub fn Paper.folded(self, step: Step) -> Paper {
     pile = if step.swing is :forward { pile + landed } else { landed + pile }
   }
 
-  paper = Paper { sheet: @sheet, piles: cropped(piles) }
+  paper = Paper { sheet: copy @sheet, piles: cropped(piles) }
   if paper.is_torn() { fail Mishap.torn }
   paper
 }
 
 // From left to right.
 pub fn Paper.turned_over(self) -> Paper {
-  Paper { sheet: @sheet, piles: @piles.mirrored().map(pile => flipped(pile)) }
+  Paper { sheet: copy @sheet, piles: @piles.mirrored().map(pile => flipped(pile)) }
 }
 
 pub fn Paper.turned(self, turns: Turns) -> Paper {
-  Paper { sheet: @sheet, piles: @piles.turned(turns).map(pile => rotated(pile, turns)) }
+  Paper { sheet: copy @sheet, piles: @piles.turned(turns).map(pile => rotated(pile, turns)) }
 }
 
 // Returns what a person sees of a sheet that's printed with these pages, or none if there's a gap

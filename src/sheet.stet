@@ -71,6 +71,14 @@ pub inline fn Sheet.size(self) -> Length { @columns * @rows }
 
 pub inline fn Sheet.squares(self) -> Squares { u64.max_value() >> (max_squares - @size()) }
 
+pub fn Sheet.is_slit_right_of(self, column: Int, row: Int) -> Bool {
+  column < @columns - 1 and not has(@hinges.east, row * @columns + column)
+}
+
+pub fn Sheet.is_slit_below(self, column: Int, row: Int) -> Bool {
+  row < @rows - 1 and not has(@hinges.south, row * @columns + column)
+}
+
 pub fn Sheet.cut(edit self, slit: Slit) {
   claim if fails { identical(self, old self) }
 
