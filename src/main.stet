@@ -5,6 +5,7 @@ import system
 import ./brief { Brief }
 import ./design { NoDesign }
 import ./plain_text
+import ./printable
 import ./search { Limits, Search, StateCount, Stop }
 
 // Designs a printed sheet that folds into each of your pictures.
@@ -19,6 +20,7 @@ type Command =
   | count(brief: cli.File)                  // count the stacks that the sheet can be folded into
 
 data DesignOptions {
+  html: cli.File?,  // also save it in color, as a page to print on both sides
   // compare at most N placements for each number of folds
   max_tries: Size = design.default_max_tries,
 }
@@ -79,13 +81,32 @@ fn explain(reason: NoDesign, request: Brief) -> Text {
   }
 }
 
-fn design_sheet(request: Brief, limits: Limits, options: DesignOptions) {
+fn refuse_to_overwrite(input: Path, output: Path) {
+  is_same = io.is_same_file(input, output) catch e {
+    fail Failure { outcome: :bad_input, message: "{e}" }
+  }
+
+  if is_same {
+    fail Failure { outcome: :bad_input, message: "--html would overwrite the brief" }
+  }
+}
+
+fn design_sheet(input: Path, limits: Limits, options: DesignOptions) {
+  if options.html is some(output) { refuse_to_overwrite(input, output.path()) }
+
+  request = read_brief(input)
   if request.pictures.is_empty() {
     fail Failure { outcome: :bad_input, message: "the brief has no pictures" }
   }
 
   found = design.design(request, limits, options.max_tries) catch reason {
     fail Failure { outcome: :no_design, message: explain(reason, request) }
+  }
+
+  if options.html is some(output) {
+    io.save(output.path(), printable.render(request, found).text()) catch e {
+      fail Failure { outcome: :output_lost, message: "{e}" }
+    }
   }
 
   print(plain_text.render(request, found))
@@ -97,7 +118,7 @@ fn design_sheet(request: Brief, limits: Limits, options: DesignOptions) {
 fn run(options: Options) {
   limits = Limits { max_folds: options.max_folds, max_states: options.max_states }
   match options.command {
-    :design(file, more) => design_sheet(read_brief(file.path()), limits, more)
+    :design(file, more) => design_sheet(file.path(), limits, more)
     :count(file) => count_stacks(read_brief(file.path()), limits)
   }
 }

@@ -66,3 +66,14 @@ test "design needs a picture" with scenarios {
       == CommandResult { exit_code: 2, stderr: "foldpic: the brief has no pictures\n" }
   })
 }
+
+test "--html saves a page, but never over the brief" with scenarios {
+  with_brief(tiny, () => {
+    expect run_command("design in --html out") == CommandResult { stdout: tiny_output }
+    expect scenarios.read_file("out") is some(page) and page.starts_with("<!doctype html>")
+    expect run_command("design in --html missing/out").exit_code == 3
+    expect run_command("design in --html ./in")
+      == CommandResult { exit_code: 2, stderr: "foldpic: --html would overwrite the brief\n" }
+    expect scenarios.read_file("in") == tiny
+  })
+}

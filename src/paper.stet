@@ -78,11 +78,16 @@ pub fn Paper.turned(self, turns: Turns) -> Paper {
   Paper { sheet: copy @sheet, piles: @piles.turned(turns).map(pile => rotated(pile, turns)) }
 }
 
-// Returns what a person sees of a sheet that's printed with these pages, or none if there's a gap
-// in the packet.
+// Returns what a person sees on each pile, if the sheet is printed with these pages.
+pub fn Paper.surface(self, pages: Pages) -> Grid<Fragment?> {
+  @piles.map(pile => pile.last().map(leaf => leaf.seen(pages, pages.front.width / @sheet.columns)))
+}
+
+// Returns the picture that's showing, or none if there's a gap in the packet.
 pub fn Paper.seen(self, pages: Pages) -> Grid<Fragment>? {
-  if @piles.cells.any(pile => pile.is_empty()) { return none }
-  @piles.map(pile => pile[pile.size - 1].seen(pages, pages.front.width / @sheet.columns))
+  surface = @surface(pages)
+  if surface.cells.any(fragment => fragment is none) { return none }
+  surface.map(fragment => fragment else panic("there's no gap"))
 }
 
 fn Leaf.seen(self, pages: Pages, resolution: Size) -> Fragment {

@@ -1,0 +1,155 @@
+// A design as a web page to print: the front, the back, and illustrated instructions.
+import markup
+import ./artwork { Side, blank }
+import ./brief { Brief, Pixels }
+import ./design { Design }
+import ./paper { Paper }
+import ./recipe { Recipe, Step, how_to_read }
+
+const style: Html = embed "printable.html"
+
+// The side of a square, in the units of the drawings.
+const unit = 100
+
+// This fits on both A4 and Letter paper.
+const sheet_mm = 170
+const diagram_mm = 40
+
+pub fn render(brief: Brief, design: Design) -> Html {
+  recipes = List.filled_by(design.recipes.size, i => {
+    instructions(brief, design, brief.pictures[i].name, design.recipes[i])
+  })
+
+  """
+    <!doctype html>
+    <meta charset="utf-8">
+    <title>Fold to the Picture</title>
+    {style}
+    <section class="side">
+    <header><h2>Front</h2>Cut around the sheet, and along any thick dashed lines. Crease the thin ones.</header>
+    {side_drawing(brief, design.pages.front, :front)}
+    </section>
+    <section class="side">
+    <header><h2>Back</h2>Print on both sides of the paper, flipping on the long edge.</header>
+    {side_drawing(brief, design.pages.back, :back)}
+    </section>
+    <h1>How to fold it</h1>
+    <p>{how_to_read}</p>
+    {recipes}
+    """
+}
+
+fn side_drawing(brief: Brief, pixels: Pixels, side: Side) -> Html {
+  (columns, rows) = (brief.sheet.columns, brief.sheet.rows)
+  var parts: List<Html> = [painted(brief, pixels, 0, 0)]
+  for square in 0..columns * rows { parts.push(outline(square % columns, square / columns, 0.2)) }
+  if side is :front {
+    for slit in brief.sheet.slits {
+      path = "M{unit * slit.from.x} {unit * slit.from.y}L{unit * slit.to.x} {unit * slit.to.y}"
+      parts.push(haloed(path, 1, "4 3"))
+    }
+  }
+
+  drawing(columns, rows, 2, sheet_mm, parts)
+}
+
+fn instructions(brief: Brief, design: Design, name: Str, recipe: Recipe) -> Html {
+  var paper = Paper.flat(brief.sheet), figures = List<Html>()
+  for n, step in recipe.steps {
+    figures.push(figure(brief, design, paper, fold_marks(step), "{n + 1}. {step.sentence()}"))
+    paper = paper.folded(step) catch _ { panic("the design was checked") }
+  }
+
+  finished = Paper.following(brief.sheet, recipe) catch _ { panic("the design was checked") }
+  figures.push(figure(brief, design, finished, [], recipe.last_sentence()))
+  "<section class='recipe'><h2>{name}</h2>\n{figures}</section>\n"
+}
+
+fn figure(brief: Brief, design: Design, paper: Paper, marks: [Html], caption: Str) -> Html {
+  surface = paper.surface(design.pages)
+  var parts = List<Html>()
+  for y in 0..surface.height {
+    for x, cell in surface.row(y) {
+      if cell is some(fragment) {
+        parts.extend([painted(brief, fragment, x, y), outline(x, y, 1.5)])
+      }
+    }
+  }
+
+  parts.extend(marks)
+  image = drawing(surface.width, surface.height, unit / 2, diagram_mm, parts)
+  "<figure>{image}<figcaption>{caption}</figcaption></figure>\n"
+}
+
+// The numbers of layers, the crease, and an arrow that crosses it just outside the packet.
+fn fold_marks(step: Step) -> List<Html> {
+  var marks = List<Html>()
+  for row in 0..step.layers.height {
+    for column, count in step.layers.row(row) {
+      if count == 0 { continue }
+      (x, y) = (unit * column + unit / 2, unit * row + unit / 2)
+      marks.push("<circle cx='{x}' cy='{y}' r='24' fill='white' stroke='black' stroke-width='2'/>")
+      marks.push("<text x='{x}' y='{y + 11}' font-size='32' text-anchor='middle'>{count}</text>")
+    }
+  }
+
+  length = unit * if step.toward.is_sideways { step.layers.height } else { step.layers.width }
+  marks.push(haloed("M{near_crease(step, 0, -10)}L{near_crease(step, 0, length + 10)}", 5, "16 10"))
+
+  shaft = "M{near_crease(step, -40, -28)}L{near_crease(step, 40, -28)}"
+  head = "M{near_crease(step, 24, -41)}L{near_crease(step, 40, -28)}L{near_crease(step, 24, -15)}"
+  marks.push(haloed(shaft + head, 5, "none"))
+  marks
+}
+
+// The point that's `past` the crease in the direction of the fold, and `along` it from its start.
+fn near_crease(step: Step, past: Int, along: Int) -> Text {
+  across = unit * step.line + if step.toward.is_increasing { past } else { -past }
+  if step.toward.is_sideways { "{across} {along}" } else { "{along} {across}" }
+}
+
+// A black line with a white border, which shows on any picture.
+fn haloed(path: Str, width: Int, dashes: Str) -> Html {
+  """
+    <path d='{path}' fill='none' stroke='white' stroke-width='{2 * width}'/>
+    <path d='{path}' fill='none' stroke='black' stroke-width='{width}' stroke-dasharray='{dashes}'/>
+    """
+}
+
+fn outline(column: Int, row: Int, width: F64) -> Html {
+  path = "M{unit * column} {unit * row}h{unit}v{unit}h-{unit}z"
+  "<path d='{path}' fill='none' stroke='#888' stroke-width='{width}'/>"
+}
+
+// Draws pixels from the corner of a square, as one path for each color, made of runs along rows.
+fn painted(brief: Brief, pixels: Pixels, column: Int, row: Int) -> Html {
+  var runs = Map<u8, Text>()
+  for y in 0..pixels.height {
+    var x = 0
+    for run in pixels.row(y).chunks_by(pixel => pixel) {
+      if run[0] != blank {
+        runs.get_or_insert(run[0], "").add("M{x} {y}h{run.size}v1h-{run.size}z")
+      }
+
+      x += run.size
+    }
+  }
+
+  var paths = List<Html>()
+  for pixel, path in runs {
+    paths.push("<path fill='{brief.colors[pixel]}' d='{path}'/>")
+  }
+
+  scale = F64(unit) / F64(brief.pictures[0].resolution())
+  transform = "translate({unit * column} {unit * row}) scale({scale})"
+  "<g transform='{transform}' shape-rendering='crispEdges'>{paths}</g>"
+}
+
+// The longer side of the drawing, with its margins, is `size_mm`.
+fn drawing(columns: Int, rows: Int, margin: Int, size_mm: Int, parts: List<Html>) -> Html {
+  (width, height) = (unit * columns + 2 * margin, unit * rows + 2 * margin)
+  mm = F64(size_mm) / F64(max(width, height))
+  (width_mm, height_mm) = ((F64(width) * mm).to_fixed(2), (F64(height) * mm).to_fixed(2))
+  bounds = "{-margin} {-margin} {width} {height}"
+  "<svg width='{width_mm}mm' height='{height_mm}mm' viewBox='{bounds}'>{parts}</svg>"
+}
