@@ -1,6 +1,8 @@
-# Six pictures on one 4 by 4 sheet, with a slit from its left edge to its middle.
+# Six pictures on one sheet. Without its slits, they couldn't be this scattered.
 sheet 4x4
-slit 0,2 2,2
+slit 1,0 1,2
+slit 3,2 3,4
+scatter 4
 
 color # #22223b
 color r #e63946

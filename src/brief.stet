@@ -1,6 +1,6 @@
 // Reads what the designer asks for. README.md describes the format.
 import ./grid { Grid, Point }
-import ./sheet { Sheet, Slit, SlitError, max_squares }
+import ./sheet { Length, Sheet, Slit, SlitError, max_squares }
 
 // Each pixel is the character that it was drawn with.
 pub type Pixels = Grid<u8>
@@ -14,7 +14,13 @@ pub data Picture { name: Text, fragments: Grid<Fragment> }
 pub fn Picture.resolution(self) -> Size { @fragments.at(0, 0).width }
 
 // Every pixel has a color, such as "#ff8800", and all of the pictures have the same resolution.
-pub data Brief { sheet: Sheet, colors: Map<u8, Text>, pictures: List<Picture> }
+pub data Brief {
+  sheet: Sheet,
+  colors: Map<u8, Text>,
+  pictures: List<Picture>,
+  // A picture is printed in at least this many patches, or one for each square.
+  scatter: Length = 1,
+}
 
 pub data BriefError { line_number: Int, message: Text }
 
@@ -48,8 +54,10 @@ fn Reader.read_brief(edit self) -> Brief {
           parse_color(words) else fail mistake("expected a line like: color r #dd3333")
         brief.colors[symbol] = color
       }
+      "scatter" => brief.scatter =
+        parse_scatter(words) else fail mistake("scatter takes a number from 1 to {max_squares}")
       "picture" => brief.pictures.push(@read_picture(words, brief))
-      else => fail mistake("expected slit, color or picture")
+      else => fail mistake("expected slit, color, scatter or picture")
     }
   }
 
@@ -134,6 +142,11 @@ fn parse_slit(words: [Text]) -> Slit {
   [_, from, to] = words else fail usage
   (some((x1, y1)), some((x2, y2))) = (parse_pair(from, ','), parse_pair(to, ',')) else fail usage
   Slit { from: Point { x: x1, y: y1 }, to: Point { x: x2, y: y2 } }
+}
+
+fn parse_scatter(words: [Text]) -> Length? {
+  [_, count] = words else return none
+  Length.of(try count.to_int())
 }
 
 fn parse_color(words: [Text]) -> (u8, Text)? {

@@ -35,6 +35,7 @@ test "a mistake is reported with its line" {
     ("sheet 2x2\nslit 0,1 2,1", 2, "into pieces"),
     ("sheet 2x2\ncolor r red", 2, "color r #"),
     ("sheet 2x2\ncolor r #12345", 2, "color r #"),
+    ("sheet 2x2\nscatter 0", 2, "from 1 to 64"),
     ("sheet 2x2\npicture a", 2, "picture heart"),
     ("sheet 2x2\npicture a 1x0", 2, "from 1 square"),
     ("sheet 2x2\npicture a 9223372036854775807x2", 2, "from 1 square"),

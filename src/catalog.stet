@@ -1,6 +1,6 @@
 // Collects the placements of each picture as the search goes deeper. Many stacks show the same
 // faces, so only the first of them is kept, which has the fewest folds.
-import ./brief { Fragment, Picture }
+import ./brief { Brief, Fragment, Picture }
 import ./grid { Grid }
 import ./matching { Faces, Ink, Mark, Need, Placement }
 import ./search { Search }
@@ -81,8 +81,14 @@ pub fn Entry.placement(self, stack: Stack, pose: Pose) -> Placement? {
   placement
 }
 
+fn is_scattered(faces: Faces, brief: Brief) -> Bool {
+  wanted = min(brief.scatter, faces.size())
+  wanted == 1
+    or brief.sheet.patch_count(faces.fronts) + brief.sheet.patch_count(faces.backs) >= wanted
+}
+
 // Returns whether the search's newest stacks had any new placements.
-pub fn Catalog.add_newest(edit self, search: Search) -> Bool {
+pub fn Catalog.add_newest(edit self, search: Search, brief: Brief) -> Bool {
   areas = @entries.map(entry => Int(entry.pattern.cells.size))
   var has_grown = false
   for shard in 0..shard_count {
@@ -93,7 +99,9 @@ pub fn Catalog.add_newest(edit self, search: Search) -> Bool {
         for i, entry in @entries {
           for pose in poses {
             placement = entry.placement(stack, pose) else continue
-            if not entry.placements.has(placement) { found.push((i, placement, id)) }
+            if is_scattered(placement.faces, brief) and not entry.placements.has(placement) {
+              found.push((i, placement, id))
+            }
           }
         }
       },

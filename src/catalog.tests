@@ -23,10 +23,11 @@ test "turns that make no difference to a motif give the same ink" {
 }
 
 test "stacks that show the same faces count once" {
-  var catalog = Catalog([strip_picture("pair", ["a", "b"]), strip_picture("single", ["c"])])
-  var search = Search(uncut(2, 2), Limits {})
+  pictures = [strip_picture("pair", ["a", "b"]), strip_picture("single", ["c"])]
+  request = Brief { sheet: uncut(2, 2), colors: Map(), pictures }
+  var catalog = Catalog(pictures), search = Search(request.sheet, Limits {})
   for (has_grown, pairs, singles) in [(false, 0, 0), (true, 8, 0), (true, 8, 8)] {
-    expect catalog.add_newest(search) == has_grown
+    expect catalog.add_newest(search, request) == has_grown
     expect catalog.entries.map(entry => Int(entry.placements.size)) == [pairs, singles]
     _ = search.advance()
   }

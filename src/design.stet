@@ -35,7 +35,7 @@ pub fn design(brief: Brief, limits: Limits, max_tries: Size) -> Design {
   var search = Search(brief.sheet, limits), outcome = Matching.impossible
   loop {
     is_shortest = outcome is :impossible
-    if catalog.add_newest(search) {
+    if catalog.add_newest(search, brief) {
       placements = catalog.entries.map(entry => entry.placements.keys())
       outcome = matching.choose(needs, placements, max_tries)
     }

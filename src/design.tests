@@ -87,3 +87,12 @@ test "the final check rejects a wrong recipe or a wrong page" {
   mirrored = Pages { front: good.pages.front.mirrored(), back: good.pages.back.mirrored() }
   expect not works(brief, Design { ..good, pages: mirrored })
 }
+
+test "scatter keeps a picture from being printed in one piece" {
+  whole = brief_of(uncut(4, 1), [strip_picture("pair", ["a", "b"]), strip_picture("dot", ["c"])])
+  scatter = each(1, 2, 64)
+  pages = designed(Brief { ..whole, scatter }).pages
+  is_whole =
+    [pages.front, pages.back].any(page => page.cells.contains("ab") or page.cells.contains("ba"))
+  expect is_whole == (scatter == 1)
+}

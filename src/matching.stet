@@ -22,7 +22,7 @@ pub inline fn Faces.add(edit self, other: Faces) {
   @backs |= other.backs
 }
 
-inline fn Faces.size(self) -> Int { @fronts.count_ones() + @backs.count_ones() }
+pub inline fn Faces.size(self) -> Int { @fronts.count_ones() + @backs.count_ones() }
 
 inline fn Faces.overlap(self, other: Faces) -> Int {
   Faces { fronts: @fronts & other.fronts, backs: @backs & other.backs }.size()

@@ -97,6 +97,32 @@ pub fn Sheet.cut(edit self, slit: Slit) {
   @slits.push(slit)
 }
 
+// The number of patches that these squares make on the flat sheet, before it's slit.
+pub fn Sheet.patch_count(self, squares: Squares) -> Int {
+  var count = 0, remaining = squares
+  while remaining != 0 {
+    var pending = only(first_of(remaining))
+    while pending != 0 {
+      square = first_of(pending)
+      remaining &= ~only(square)
+      pending = (pending | @neighbors(square)) & remaining
+    }
+
+    count += 1
+  }
+
+  count
+}
+
+fn Sheet.neighbors(self, square: Square) -> Squares {
+  var neighbors: Squares = 0
+  if square % @columns > 0 { neighbors |= only(square - 1) }
+  if square % @columns < @columns - 1 { neighbors |= only(square + 1) }
+  if square >= @columns { neighbors |= only(square - @columns) }
+  if square + @columns < @size() { neighbors |= only(square + @columns) }
+  neighbors
+}
+
 // Returns all that would still hang together with `start` if the `severed` hinges were cut.
 pub inline fn Sheet.piece(self, start: Squares, severed: Hinges) -> Squares {
   Hinges { east, south } = @hinges.without(severed)

@@ -32,3 +32,11 @@ test "a slit that can't be cut is refused" {
   sheet.cut(slit(1, 0, 1, 1))
   expect sheet.cut(slit(0, 1, 1, 1)) fails :cuts_apart
 }
+
+test "patches join along edges, even slit ones, but not at corners or around the sheet" {
+  var sheet = uncut(3, 3)
+  sheet.cut(slit(1, 0, 1, 1))
+  (squares, patches) =
+    each((0, 0), (0b011, 1), (0b001_100, 2), (0b101_010_101, 5), (0b111_101_101, 1), (0b111_100, 1))
+  expect sheet.patch_count(u64(squares)) == patches
+}
