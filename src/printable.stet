@@ -94,7 +94,10 @@ fn fold_marks(step: Step) -> List<Html> {
   }
 
   length = unit * if step.toward.is_sideways { step.layers.height } else { step.layers.width }
-  marks.push(haloed("M{near_crease(step, 0, -10)}L{near_crease(step, 0, length + 10)}", 5, "16 10"))
+
+  // As in origami diagrams, a valley fold is dashed, and a mountain fold has dots as well.
+  dashes = if step.swing is :forward { "16 10" } else { "28 8 5 8 5 8" }
+  marks.push(haloed("M{near_crease(step, 0, -10)}L{near_crease(step, 0, length + 10)}", 5, dashes))
 
   shaft = "M{near_crease(step, -40, -28)}L{near_crease(step, 40, -28)}"
   head = "M{near_crease(step, 24, -41)}L{near_crease(step, 40, -28)}L{near_crease(step, 24, -15)}"
