@@ -9,7 +9,10 @@ import ./stack { Fold, Stack }
 
 // Visits the smallest flap that contains each panel, and the flap of all that's on one side. Any
 // other flap can be folded as several of these in turn, like the pages of a book.
-pub inline fn each_fold(sheet: Sheet, stack: Stack, visit: fn(Fold)) {
+//
+// Folding all of one side makes the same packet as folding all of the other. With `skips_twins`,
+// only one of the two is visited.
+pub inline fn each_fold(sheet: Sheet, stack: Stack, skips_twins: Bool, visit: fn(Fold)) {
   var nearer = [u64(0); max_squares], farther = [u64(0); max_squares]
   for square, spot in stack.spots[..stack.size] {
     if spot.layer() == 0 { continue }
@@ -26,9 +29,10 @@ pub inline fn each_fold(sheet: Sheet, stack: Stack, visit: fn(Fold)) {
       count += 1
     }
 
+    // If the other side is empty, folding all of this one would only turn the packet over.
+    folds_whole = side != sheet.squares() and (toward.is_increasing or not skips_twins)
     for swing in Swing.all {
-      // If the other side is empty too, this would only turn the packet over.
-      if side != sheet.squares() { visit(Fold { toward, swing, line, flap: side }) }
+      if folds_whole { visit(Fold { toward, swing, line, flap: side }) }
       if count == 1 { continue }
 
       in_the_way = if swing is :forward { nearer[..] } else { farther[..] }
@@ -91,6 +95,6 @@ inline fn find_smallest_flaps(panels: [Squares], in_the_way: [Squares], edit fla
 
 pub fn folds_of(sheet: Sheet, stack: Stack) -> List<Fold> {
   var folds = List<Fold>()
-  each_fold(sheet, stack, fold => folds.push(fold))
+  each_fold(sheet, stack, skips_twins: false, fold => folds.push(fold))
   folds
 }

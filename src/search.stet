@@ -103,7 +103,7 @@ fn send_folds(sheet: Sheet, codec: Codec, key: [u64], id: StateId, edit outbox: 
   stack = codec.decode(key)
   var padded = flat_key
   padded[..key.size].copy_from(key)
-  each_fold(sheet, stack, fold => {
+  each_fold(sheet, stack, skips_twins: true, fold => {
     var next = copy padded
     codec.apply(edit next, stack, fold)
     outbox.send(next[..codec.words], id)
