@@ -35,9 +35,15 @@ pub data Mark { face: Face, ink: Ink }
 pub data Placement { faces: Faces = Faces {}, marks: List<Mark> = [] }
 
 inline fn Placement.agrees_with(self, other: Placement) -> Bool {
-  overlap = @faces.overlap(other.faces)
-  overlap == 0
-    or (overlap <= @marks.size and overlap == @marks.count(mark => other.marks.has(mark)))
+  var unsettled = @faces.overlap(other.faces)
+  for mark in @marks {
+    if unsettled == 0 { break }
+    if other.faces.overlap(Faces.of(mark.face)) == 0 { continue }
+    if not other.marks.has(mark) { return false }
+    unsettled -= 1
+  }
+
+  unsettled == 0
 }
 
 // Pictures that could swap placements are matched as one need, so that their orders aren't all
