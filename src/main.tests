@@ -77,3 +77,14 @@ test "--html saves a page, but never over the brief" with scenarios {
     expect scenarios.read_file("in") == tiny
   })
 }
+
+const garden: Str = embed "../examples/garden.fold"
+
+test "a design that's found after giving up on fewer folds comes with a warning" with scenarios {
+  with_brief(garden.replace("\nslit", "\n# slit").replace("scatter 4", "scatter 2"), () => {
+    hurried = run_command("design in --max-tries 3000")
+    expect hurried.exit_code == 0
+    expect hurried.stderr == "foldpic: a higher --max-tries might find fewer folds\n"
+    expect run_command("design in").stderr == ""
+  })
+}

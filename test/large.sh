@@ -1,0 +1,23 @@
+#!/bin/sh
+# Runs the built program on the largest sheet, where it has to search millions of stacks.
+set -eu
+
+# One square takes six folds, and over two million stacks take five or fewer.
+printf 'sheet 8x8\n\npicture dot 1x1\n#.\n..\n' > in
+"$PROGRAM" count in --max-folds 5 > out
+grep -qx 'total  2,174,817' out
+
+"$PROGRAM" design in --max-states 3000000 --html page.html > out
+grep -qx 'dot (6 folds)' out
+grep -q '<h2>dot</h2>' page.html
+
+# The work is shared among threads, but the result is always the same.
+"$PROGRAM" design in --max-states 3000000 > again
+cmp out again
+
+# The longest strips reach the ends of every packed field.
+for size in 64x1 1x64; do
+  printf 'sheet %s\n\npicture bar 8x1\n#.##...#\n' "$size" > in
+  "$PROGRAM" design in > out
+  grep -qx 'bar (3 folds)' out
+done
