@@ -12,3 +12,16 @@
 4. If I follow a picture's instructions, I see that picture, with every fragment the right way up.
 5. No face of a square is given two different fragments.
 6. No way of folding is missed or counted twice, so I'm told that my pictures can't be done only when that's true.
+
+## Other rules
+- Paper has no thickness, so a step may fold any number of layers. Creases lie only on grid lines.
+- One step folds one flap with all that must come with it, or everything on one side of the crease. Other flaps on the same crease take a step each.
+- The design keeps the longest of the instructions as short as it can, and not their total. If `--max-tries` may have cost a fold, a warning says so.
+- The packet is only flipped or turned after its last fold.
+- Pictures share a face if they need the same pixels on it, the same way up. Pixels are compared by character, and not by color.
+- A face that no picture needs is left blank.
+- For `scatter`, faces are in one patch if they're side by side on the same side of the sheet, even across a slit. A picture with fewer squares than that gets a patch for each.
+- A slit that would cut the sheet into pieces, or that runs along its border, is refused.
+- If `scatter` or a character's `color` is given twice, the last one holds for every picture.
+- The same brief and options always give the same design.
+- `--html` replaces an existing file, unless that's the brief.
