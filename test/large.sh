@@ -15,7 +15,7 @@ grep -q '<h2>dot</h2>' page.html
 "$PROGRAM" design in --max-states 3000000 > again
 cmp out again
 
-# The longest strips reach the ends of every packed field.
+# The longest strips have the largest x and y that a spot can hold.
 for size in 64x1 1x64; do
   printf 'sheet %s\n\npicture bar 8x1\n#.##...#\n' "$size" > in
   "$PROGRAM" design in > out
