@@ -2,7 +2,9 @@
 // faces, so only the first of them is kept, which has the fewest folds.
 import ./brief { Brief, Fragment, Picture }
 import ./grid { Grid }
-import ./matching { Faces, Ink, Mark, Need, Placement }
+import ./artwork { Face }
+import ./faces { Faces }
+import ./matching { Ink, Need, Placements }
 import ./search { Search }
 import ./shard { StateId, shard_count }
 import ./stack { Stack }
@@ -12,11 +14,26 @@ import ./view { Pose, poses }
 // number of turns, and any other cell is empty.
 pub type Pattern = Grid<List<Ink>>
 
+pub data Mark { face: Face, ink: Ink }
+
+// The faces that show a picture, with a mark for each of them that shows a motif.
+pub data Placement { faces: Faces = Faces {}, marks: List<Mark> = [] }
+
 // The pictures that have one pattern, as positions in the brief.
 pub data Entry {
   pattern: Pattern,
   pictures: List<Size>,
   placements: Map<Placement, StateId> = Map(),
+}
+
+pub Entry is Placements {
+  fn count(self) -> Size { @placements.size }
+
+  fn faces(self, position: Int) -> Faces { @placements.key_at(position).faces }
+
+  fn ink(self, position: Int, face: Face) -> Ink? {
+    @placements.key_at(position).marks.first_where(mark => mark.face == face)?.ink
+  }
 }
 
 pub type Catalog { pub readonly entries: List<Entry> }

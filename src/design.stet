@@ -29,15 +29,14 @@ pub fn design(brief: Brief, limits: Limits, max_tries: Size) -> Design {
 
   var catalog = Catalog(brief.pictures)
   needs = catalog.entries.map(entry => entry.need())
-  needed = matching.fewest_faces(needs, [])
+  needed = matching.fewest_faces(needs)
   if needed > 2 * brief.sheet.size() { fail NoDesign.too_many_fragments(needed) }
 
   var search = Search(brief.sheet, limits), outcome = Matching.impossible
   loop {
     is_shortest = outcome is :impossible
     if catalog.add_newest(search, brief) {
-      placements = catalog.entries.map(entry => entry.placements.keys())
-      outcome = matching.choose(needs, placements, max_tries)
+      outcome = matching.choose(needs, catalog.entries, max_tries)
     }
 
     if outcome is :found(choices) {

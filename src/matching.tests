@@ -1,4 +1,22 @@
 import random
+import ./plain_matching { Mark, Placement }
+import ./sheet { each_square, only }
+
+type Listed { placements: [Placement] }
+
+Listed is Placements {
+  fn count(self) -> Size { @placements.size }
+
+  fn faces(self, position: Int) -> Faces { @placements[position].faces }
+
+  fn ink(self, position: Int, face: Face) -> Ink? {
+    @placements[position].marks.first_where(mark => mark.face == face)?.ink
+  }
+}
+
+fn choose_listed(needs: [Need], lists: [List<Placement>], max_tries: Size) -> Matching {
+  choose(needs, lists.map(placements => Listed { placements }), max_tries)
+}
 
 // What each face carries: a motif and its turns, or none for a fragment of the picture's own.
 fn inks_of(placement: Placement) -> Map<Face, Ink?> {
@@ -27,15 +45,18 @@ fn is_possible(lists: [List<Placement>], chosen: [Placement]) -> Bool {
   lists.is_empty() or lists[0].any(next => is_possible(lists[1..], chosen + [next]))
 }
 
-fn random_placement(edit rng: random.Rng, need: Need) -> Placement {
-  var faces =
-    List.filled_by(6, i => Face { square: i / 2, side: if i % 2 == 0 { :front } else { :back } })
+fn random_placement(edit rng: random.Rng, need: Need, face_count: Int, turns: Int) -> Placement {
+  var faces = List.filled_by(face_count, i => Face {
+    square: i / 2,
+    side: if i % 2 == 0 { :front } else { :back },
+  })
+
   rng.shuffle(edit faces)
   motifs = need.motifs.flat_map(((motif, count)) => List.filled(count, motif))
   var placement = Placement {}
   for face in faces[..need.own_faces + motifs.size] { placement.faces.add(Faces.of(face)) }
   for i, motif in motifs {
-    placement.marks.push(Mark { face: faces[i], ink: Ink { motif, turns: rng.below(2) } })
+    placement.marks.push(Mark { face: faces[i], ink: Ink { motif, turns: rng.below(turns) } })
   }
 
   placement
@@ -51,11 +72,11 @@ test "it finds a choice without conflicts whenever there is one" {
     })
 
     placements =
-      needs.map(need => List.filled_by(rng.below(12), _ => random_placement(edit rng, need)))
+      needs.map(need => List.filled_by(rng.below(12), _ => random_placement(edit rng, need, 6, 2)))
     var lists = List<List<Placement>>()
     for i, need in needs { lists.grow_by(need.pictures, placements[i]) }
 
-    outcome = choose(needs, placements, 1_000_000)
+    outcome = choose_listed(needs, placements, 1_000_000)
     if outcome is :found(choices) {
       found += 1
       expect not conflicts(choices.map(choice => placements[choice.need][choice.placement]))
@@ -73,6 +94,31 @@ test "it finds a choice without conflicts whenever there is one" {
 test "running out of tries isn't mistaken for an answer" {
   need = Need { pictures: 2, own_faces: 1, motifs: [] }
   placements = List.filled_by(2, square => Placement { faces: Faces { fronts: only(square) } })
-  expect choose([need], [placements], 2) == :gave_up
-  expect choose([need], [placements], 3) is :found(_)
+  expect choose_listed([need], [placements], 2) == :gave_up
+  expect choose_listed([need], [placements], 3) is :found(_)
+}
+
+// There are about as many faces as the pictures need, so that it often has to back up.
+test "it makes the plain matcher's choices, and gives up on the same try" (seed: u64) {
+  var rng = random.new(seed)
+  (motifs, turns) = each((0, 1), (1, 1), (3, 2))
+  needs = List.filled_by(2 + rng.below(3), _ => Need {
+    pictures: 1 + rng.below(2),
+    own_faces: rng.below(4),
+    motifs: List.filled_by(rng.below(motifs + 1), motif => (u32(motif), 1 + rng.below(2))),
+  })
+
+  face_count = fewest_faces(needs) + rng.below(3)
+  placements = needs.map(need => {
+    List.filled_by(rng.below(30), _ => random_placement(edit rng, need, face_count, turns))
+  })
+
+  // Find the fewest tries that give an answer.
+  var too_few = -1, enough = 1 << 12
+  while enough - too_few > 1 {
+    tries = (too_few + enough) / 2
+    outcome = choose_listed(needs, placements, tries)
+    expect outcome == plain_matching.choose(needs, placements, tries)
+    if outcome is :gave_up { too_few = tries } else { enough = tries }
+  }
 }
