@@ -1,0 +1,183 @@
+// The form in which the search stores a stack: one word for a 4 by 4 sheet, and six for 8 by 8.
+//
+// Color the front of the sheet like a chessboard, and the back with the opposite colors. However
+// it's folded, a dark face can only lie against a light one. So a key records just one thing for
+// each square: which square its dark face touches. That gives the piles and their order. A hinge is
+// folded just when both of its squares are in one pile, which gives every location and facing.
+//
+// Moving, turning or flipping a packet doesn't change what touches what, so duplicates get the same
+// key with no work.
+import ./row {
+  Bits, Row, Words, blend, highest, identity, lowest, pick, row_of, spread, squares_where, squeezed,
+  to_row, to_words, words_by,
+}
+import ./sheet { Length, Sheet, Square, Squares, has, max_squares, only }
+import ./stack { Stack }
+
+// The square that each face touches, or its own square if it's on the outside of its pile.
+pub data Contacts { dark: Row = identity, light: Row = identity }
+
+// Where each square lies, with the stack held so that square 0 is front up and upright. The
+// leftmost column and the top row are both 0.
+pub data Layout {
+  xs: Row,
+  ys: Row,
+  piles: Row,  // A pile is named for the square whose dark face is on its outside.
+  width: Length,
+  height: Length,
+  mirrored_x: Squares,
+  mirrored_y: Squares,
+  dark_near: Squares,  // The squares whose dark face looks toward the viewer.
+}
+
+// Every square but 0 hangs by one hinge from a parent that's nearer to square 0.
+data Tree {
+  // Each square's parent, and then its ancestors 2, 4, 8 and more steps up.
+  ancestors: List<Row>,
+  // The way from the parent on the flat sheet, with 255 for -1.
+  steps_x: Row,
+  steps_y: Row,
+}
+
+pub type Codec {
+  pub readonly size: Length,
+  pub readonly squares: Squares,
+  pub readonly dark_fronts: Squares,
+  pub readonly bits: Bits,
+  pub readonly words: Size,  // A key has this many.
+  tree: Tree,
+}
+
+pub fn Codec.new(sheet: Sheet) -> Codec {
+  bits = max(u64(sheet.size() - 1).bit_width(), 1)
+  Codec {
+    size: sheet.size(),
+    squares: sheet.squares(),
+    dark_fronts: sheet.squares()
+      & squares_where(square => (square % sheet.columns + square / sheet.columns) % 2 == 0),
+    bits,
+    words: (sheet.size() * bits).ceil_div(64),
+    tree: spanning_tree(sheet),
+  }
+}
+
+// For each width, the bytes that hold a key's bits when its words have been squeezed, and the
+// reverse.
+const closing_up: List<Row> = List.filled_by(7, bits => {
+  row_of(k => if k < 8 * bits { u8(k / bits * 8 + k % bits) } else { 63 })
+})
+
+const opening_up: List<Row> = List.filled_by(7, bits => row_of(k => u8(k / 8 * bits + k % 8)))
+
+// A square's field is its number XOR that of the square that it touches. Unused words are 0.
+pub inline fn Codec.key(self, dark: Row) -> Words {
+  fields = to_words(row_of(k => dark[k] ^ identity[k]))
+  bits = @bits
+  to_words(pick(to_row(words_by(k => squeezed(fields[k], bits))), closing_up[bits]))
+}
+
+// Undoes `key`, whatever is in the unused words.
+pub inline fn Codec.dark(self, key: Words) -> Row {
+  bits = @bits
+  opened = to_words(pick(to_row(key), opening_up[bits]))
+  fields = to_row(words_by(k => spread(opened[k], bits)))
+  blend(@squares, row_of(k => fields[k] ^ identity[k]), identity)
+}
+
+// The squares whose face is on the outside. There's one of each color for each pile.
+pub inline fn Codec.outside(self, touched: Row) -> Squares {
+  @squares & squares_where(k => touched[k] == identity[k])
+}
+
+pub inline fn Codec.contacts(self, dark: Row) -> Contacts {
+  // A dark face that touches nothing is written past the end of the row.
+  targets = row_of(k => if dark[k] == identity[k] { 64 } else { dark[k] })
+  var light = [u8(0); 256]
+  light[..max_squares].copy_from(identity)
+  for start in 0..@size by 8 {
+    for k in 0..8 { light[targets[start + k]] = u8(start + k) }
+  }
+
+  Contacts { dark, light: row_of(k => light[k]) }
+}
+
+// Follows the contacts of one color from each square to the outside of its pile.
+pub inline fn Codec.pile_ends(self, touched: Row) -> Row {
+  var ends = touched
+  for _ in 0..@bits { ends = pick(ends, ends) }
+  ends
+}
+
+// A flat hinge leads to the next pile, and a folded one mirrors what's beyond it. Each square adds
+// up its path to square 0, in strides that double.
+pub inline fn Codec.layout(self, dark: Row) -> Layout {
+  piles = @pile_ends(dark)
+  parents = pick(piles, @tree.ancestors[0])
+  folded = squares_where(k => piles[k] == parents[k])
+  (steps_x, steps_y, zeros) = (@tree.steps_x, @tree.steps_y, [u8(0); max_squares])
+
+  var mirrors = blend(folded, row_of(k => (steps_x[k] & 1) | (steps_y[k] +% steps_y[k]) & 2), zeros)
+  for ancestors in @tree.ancestors {
+    earlier = pick(mirrors, ancestors)
+    mirrors = row_of(k => mirrors[k] ^ earlier[k])
+  }
+
+  mirrored_x = squares_where(k => mirrors[k] & 1 != 0)
+  mirrored_y = squares_where(k => mirrors[k] & 2 != 0)
+  var xs = blend(folded, zeros, blend(mirrored_x, row_of(k => 0 -% steps_x[k]), steps_x))
+  var ys = blend(folded, zeros, blend(mirrored_y, row_of(k => 0 -% steps_y[k]), steps_y))
+  for ancestors in @tree.ancestors {
+    (earlier_x, earlier_y) = (pick(xs, ancestors), pick(ys, ancestors))
+    (xs, ys) = (row_of(k => xs[k] +% earlier_x[k]), row_of(k => ys[k] +% earlier_y[k]))
+  }
+
+  // Square 0 is at 0,0, and no other is more than 63 from it.
+  (xs, ys) = (row_of(k => xs[k] +% 64), row_of(k => ys[k] +% 64))
+  (left, top) = (lowest(xs), lowest(ys))
+  Layout {
+    xs: row_of(k => xs[k] -% left),
+    ys: row_of(k => ys[k] -% top),
+    piles,
+    width: Int(highest(xs)) - left + 1,
+    height: Int(highest(ys)) - top + 1,
+    mirrored_x,
+    mirrored_y,
+    dark_near: @dark_fronts ^ mirrored_x ^ mirrored_y,
+  }
+}
+
+// What each dark face touches in a stack, however it's held.
+pub fn Codec.dark_of(self, stack: Stack) -> Row {
+  dark_near = @dark_fronts ^ stack.mirrored_x ^ stack.mirrored_y
+  row_of(square => {
+    spot = stack.spots[square]
+    layer = spot.layer() + if has(dark_near, square) { 1 } else { -1 }
+    touched = stack.pile(spot.x(), spot.y()) & (stack.layers.get(layer) else 0)
+    u8(if square >= @size or touched == 0 { square } else { touched.trailing_zeros() })
+  })
+}
+
+// The search is breadth first, to keep the paths short.
+fn spanning_tree(sheet: Sheet) -> Tree {
+  var parents = [u8(0); max_squares], steps_x = [u8(0); max_squares], steps_y = [u8(0); max_squares]
+  var queue: List<Square> = [0], reached = only(0)
+  for at in 0..sheet.size() {
+    from = queue[at]
+    for (dx, dy) in [(1, 0), (-1, 0), (0, 1), (0, -1)] {
+      to = Square.of(from + dx + dy * sheet.columns) else continue
+      hinges = if dy == 0 { sheet.hinges.east } else { sheet.hinges.south }
+      if has(reached, to) or not has(hinges, min(from, to)) { continue }
+      (parents[to], steps_x[to], steps_y[to]) = (u8(from), u8.wrap(dx), u8.wrap(dy))
+      reached |= only(to)
+      queue.push(to)
+    }
+  }
+
+  var ancestors: List<Row> = [parents], higher = pick(parents, parents)
+  while highest(higher) != 0 {
+    ancestors.push(higher)
+    higher = pick(higher, higher)
+  }
+
+  Tree { ancestors, steps_x, steps_y }
+}

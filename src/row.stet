@@ -1,0 +1,72 @@
+// A byte for each square, so that one vector instruction works on the whole sheet.
+import arrays
+import masks
+import ./sheet { Square, Squares, has, max_squares }
+
+pub type Row = [u8; max_squares]
+
+// A row's bytes, eight to a word.
+pub type Words = [u64; 8]
+
+pub const identity: Row = arrays.filled_by(square => u8(square))
+
+pub inline fn row_of(byte_of: fn(Square) -> u8) -> Row {
+  var row = [u8(0); max_squares]
+  for k in 0..max_squares { row[k] = byte_of(k) }
+  row
+}
+
+// Each square gets the value of the square that it has in `at`.
+pub inline fn pick(values: Row, at: Row) -> Row { row_of(k => values[Int(at[k] & 63)]) }
+
+pub inline fn blend(squares: Squares, inside: Row, outside: Row) -> Row {
+  row_of(k => if has(squares, k) { inside[k] } else { outside[k] })
+}
+
+pub inline fn squares_where(test: fn(Square) -> Bool) -> Squares { masks.bitmask_x64(test) }
+
+pub inline fn lowest(row: Row) -> u8 {
+  var low = u8.max_value()
+  for k in 0..max_squares { low = min(low, row[k]) }
+  low
+}
+
+pub inline fn highest(row: Row) -> u8 {
+  var high: u8 = 0
+  for k in 0..max_squares { high = max(high, row[k]) }
+  high
+}
+
+pub inline fn words_by(word_of: fn(Int) -> u64) -> Words {
+  var words = [u64(0); 8]
+  for k in 0..8 { words[k] = word_of(k) }
+  words
+}
+
+pub inline fn to_words(row: Row) -> Words { words_by(k => row.load_le64(8 * k)) }
+
+pub inline fn to_row(words: Words) -> Row {
+  var row = [u8(0); max_squares]
+  for k in 0..8 { row.store_le64(8 * k, words[k]) }
+  row
+}
+
+// The width of a square's number.
+pub type Bits = Int where 1 <= it <= 6
+
+// Moves the low bits of a word's eight bytes together, to the bottom of the word.
+pub inline fn squeezed(word: u64, bits: Bits) -> u64 {
+  pairs = (word & 0x00ff_00ff_00ff_00ff) | ((word & 0xff00_ff00_ff00_ff00) >> (8 - bits))
+  fours = (pairs & 0x0000_ffff_0000_ffff) | ((pairs & 0xffff_0000_ffff_0000) >> (16 - 2 * bits))
+  (fours & 0x0000_0000_ffff_ffff) | ((fours & 0xffff_ffff_0000_0000) >> (32 - 4 * bits))
+}
+
+// Undoes `squeezed`, and ignores any higher bits.
+pub inline fn spread(word: u64, bits: Bits) -> u64 {
+  one = (u64(1) << bits) - 1
+  two = (u64(1) << (2 * bits)) - 1
+  four = (u64(1) << (4 * bits)) - 1
+  fours = (word & four) | (((word >> (4 * bits)) & four) << 32)
+  pairs = (fours & (two * 0x1_0000_0001)) | (((fours >> (2 * bits)) & (two * 0x1_0000_0001)) <<% 16)
+  (pairs & (one * 0x1_0001_0001_0001)) | (((pairs >> bits) & (one * 0x1_0001_0001_0001)) <<% 8)
+}
