@@ -31,6 +31,32 @@ pub fn random_sheet(edit rng: random.Rng, largest: Int) -> Sheet {
   sheet
 }
 
+// The same, but its slits are repeated by a mirror or a turn, or it has none.
+pub fn symmetric_sheet(edit rng: random.Rng, largest: Int) -> Sheet {
+  side = 1 + rng.below(largest.isqrt())
+  other = if rng.below(2) == 0 { side } else { 1 + rng.below(largest / side) }
+  var sheet = if rng.below(2) == 0 { uncut(side, other) } else { uncut(other, side) }
+  (width, height, kind) = (sheet.columns, sheet.rows, rng.below(5))
+  for _ in 0..rng.below(4) {
+    (x, y, across) = (rng.below(width), rng.below(height), rng.below(2))
+    var ends = [(x, y), (x + across, y + 1 - across)]
+    for _ in 0..4 {
+      sheet.cut(slit(ends[0].0, ends[0].1, ends[1].0, ends[1].1)) catch _ {}
+      for edit end in ends {
+        end = [
+          (width - end.0, end.1),
+          (end.0, height - end.1),
+          (width - end.0, height - end.1),
+          (end.1, end.0),
+          (height - end.1, end.0),
+        ][kind]
+      }
+    }
+  }
+
+  sheet
+}
+
 // A picture that's one square high, with a drawing for each square.
 pub fn strip_picture(name: Str, fragments: [Str]) -> Picture {
   Picture { name, fragments: Grid.filled_by(fragments.size, 1, (x, _) => drawing(fragments[x])) }
