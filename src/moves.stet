@@ -1,0 +1,319 @@
+// Makes all the folds of a stack on its contacts, for the search. They're the folds that
+// flaps.stet describes, but without twins: of the two sides of a crease, only one is folded whole.
+import hint
+import ./contacts { Codec, Contacts, Layout }
+import ./row { Row, blend, identity, pick, row_of, squares_where, squeezed }
+import ./sheet { Hinges, Sheet, Squares, each_square, first_of, has, max_squares, only }
+import ./symmetry { Group, Images, swaps_sides }
+
+// A fold, with all that's needed to tell where it comes among the folds of any image of the stack.
+//
+// A stack's folds are in order of their direction (right, left, down, up), then their line, and
+// then their swing (forward first). After that comes the whole side, which goes right or down, and
+// then the flaps, by the first square of the panels that lead to each.
+//
+// From the lowest bit up, it has six bits for that square under each of eight motions, and then the
+// top ten bits of `Move.turn` as they are for the stack itself. The highest six bits are 0.
+pub type Move = distinct u64
+
+const code_shift = 48
+const flap_bit: u64 = 1 << 6
+const swing_bit: u64 = 1 << 7
+const line_shift = 8
+const line_bits: u64 = 63 << line_shift
+const decreasing_bit: u64 = 1 << 14
+const axis_bit: u64 = 1 << 15
+
+pub const turn_bits = 16
+
+// How each image of a stack has to be mirrored, to get square 0 front up and upright again.
+pub data Righting { flips_x: Images, flips_y: Images, turns_over: Images }
+
+pub inline fn Righting.of(group: Group, layout: Layout) -> Righting {
+  (mirrored_x, mirrored_y) =
+    (group.starting_in(layout.mirrored_x), group.starting_in(layout.mirrored_y))
+  Righting {
+    flips_x: mirrored_x ^ group.flips_x,
+    flips_y: mirrored_y ^ group.flips_y,
+    turns_over: mirrored_x ^ mirrored_y ^ swaps_sides,
+  }
+}
+
+// For each image of the stack, a number of `turn_bits` that puts the move in its order there.
+pub inline fn Move.turns<n>(self, transposes: Images, righting: Righting) -> [u64; n] {
+  code = (u64(self) >> code_shift) << 6
+  flips = if code & axis_bit == 0 { righting.flips_x } else { righting.flips_y }
+  flipped = line_bits | ((code & flap_bit) << 8)
+  var turns = [u64(0); n]
+  for k in 0..n { turns[k] = code | ((u64(self) >> (k / 2 * 6)) & 63) }
+  for k in 0..n {
+    turns[k] ^= if has(flips, k) { flipped } else { 0 }
+  }
+
+  for k in 0..n {
+    turns[k] ^= if has(righting.turns_over, k) { swing_bit } else { 0 }
+  }
+
+  for k in 0..n {
+    turns[k] ^= if has(transposes, k) { axis_bit } else { 0 }
+  }
+
+  turns
+}
+
+// The stiff pieces that the sheet falls into if the hinges of a crease are cut. `labels` numbers
+// them by their first squares, and has 255 beyond the sheet.
+data Panels { labels: Row = [255; max_squares], crease: Squares = 0, count: Size = 0 }
+
+const remembered_bits = 8
+
+data Flap { squares: Squares, move: Move }
+
+// Each core needs its own.
+pub type Folder {
+  sheet: Sheet,
+  // For each byte of a set of squares and each value of it, the first square under each motion.
+  firsts: List<[u8; 8]>,
+  // Few creases ever occur, so their panels are kept, in a table for each axis.
+  remembered: List<Panels>,
+  pub readonly stacks: List<Contacts> = [],
+  pub readonly moves: List<Move> = [],
+
+  // The rest is scratch space.
+  panels: [Squares; max_squares] = [0; max_squares],
+  forward: [Squares; max_squares] = [0; max_squares],
+  backward: [Squares; max_squares] = [0; max_squares],
+  flaps: [Flap; 2 * max_squares + 4] = [Flap { squares: 0, move: Move(0) }; 2 * max_squares + 4],
+}
+
+pub fn Folder.new(sheet: Sheet, group: Group) -> Folder {
+  var firsts = List.filled(8 * 256, [u8(63); 8])
+  for square in 0..sheet.size() {
+    (start, bit) = (square / 8 * 256, 1 << (square % 8))
+    var moved = [u8(0); 8]
+    for k in 0..group.size() / 2 { moved[k] = group.symmetries[2 * k].to[square] }
+    for lower in 0..bit {
+      var first = firsts[start + lower]
+      for k in 0..8 { first[k] = min(first[k], moved[k]) }
+      firsts[start + bit + lower] = first
+    }
+  }
+
+  Folder { sheet, firsts, remembered: List.filled(2 << remembered_bits, Panels {}) }
+}
+
+pub inline fn Folder.clear(edit self) {
+  @stacks.clear()
+  @moves.clear()
+}
+
+// What the folds of one stack have in common.
+data Packet {
+  contacts: Contacts,
+  layout: Layout,
+  light_ends: Row,
+  // If the outline fits in a row, each square's cell in reading order, and the pile in each cell.
+  cells: Row,
+  cell_piles: Row,
+}
+
+const no_pile: u8 = 255
+
+// Adds each fold of a stack to `moves`, and the stack that it makes to `stacks`.
+pub inline fn Folder.fold(edit self, codec: Codec, dark: Row) {
+  contacts = codec.contacts(dark)
+  layout = codec.layout(dark)
+  width = u8(layout.width)
+  cells = row_of(k => layout.ys[k] *% width +% layout.xs[k])
+  var piles = [no_pile; 256]
+  each_square(codec.outside(dark), square => { piles[cells[square]] = u8(square) })
+  light_ends = codec.pile_ends(contacts.light)
+  packet = Packet { contacts, layout, light_ends, cells, cell_piles: row_of(k => piles[k]) }
+
+  for axis in 0..2 {
+    is_sideways = axis == 0
+    strips = blend(if is_sideways { u64.max_value() } else { 0 }, layout.xs, layout.ys)
+    mirrored = if is_sideways { layout.mirrored_x } else { layout.mirrored_y }
+    hinges = if is_sideways { @sheet.hinges.east } else { @sheet.hinges.south }
+
+    // A square's own hinge is on its right or bottom edge, until the square is mirrored.
+    lines = blend(mirrored, strips, row_of(k => strips[k] +% 1))
+    var remaining = hinges
+    while remaining != 0 {
+      line = lines[first_of(remaining)]
+      crease = hinges & squares_where(k => lines[k] == line)
+      remaining &= ~crease
+      before = codec.squares & squares_where(k => strips[k] < line)
+      count = @find_flaps(codec, packet, axis, line, crease, before)
+      @make_folds(
+        codec,
+        packet,
+        opposite_piles(codec.squares, packet, is_sideways, strips, line),
+        count,
+      )
+    }
+  }
+}
+
+inline fn Folder.panels_of(edit self, axis: Int, crease: Squares) -> Int {
+  at = (axis << remembered_bits) + Int((crease *% 0x9e37_79b9_7f4a_7c15) >> (64 - remembered_bits))
+  if @remembered[at].crease != crease { @remembered[at] = find_panels(@sheet, axis, crease) }
+  at
+}
+
+fn find_panels(sheet: Sheet, axis: Int, crease: Squares) -> Panels {
+  hint.no_inline()
+  severed = if axis == 0 { Hinges { east: crease } } else { Hinges { south: crease } }
+  var panels = Panels { crease }, remaining = sheet.squares()
+  while remaining != 0 {
+    panel = sheet.piece(only(first_of(remaining)), severed)
+    each_square(panel, square => { panels.labels[square] = u8(panels.count) })
+    panels.count += 1
+    remaining &= ~panel
+  }
+
+  panels
+}
+
+// Lists the flaps of one crease in `flaps`, and returns their number. `before` has the squares on
+// its left, or above it.
+inline fn Folder.find_flaps(
+  edit self,
+  codec: Codec,
+  packet: Packet,
+  axis: Int,
+  line: u8,
+  crease: Squares,
+  before: Squares,
+) -> Int {
+  code = ((u64(axis) * axis_bit) | (u64(line) << line_shift)) << (code_shift - 6)
+  backward_code = swing_bit << (code_shift - 6)
+  after = codec.squares & ~before
+
+  // If the other side is empty, folding all of this one would only turn the packet over.
+  @flaps[0] = Flap { squares: before, move: Move(code) }
+  @flaps[1] = Flap { squares: before, move: Move(code | backward_code) }
+  var found = 2 * Int((before != 0) & (after != 0))
+
+  at = @panels_of(axis, crease)
+  (labels, count) = (@remembered[at].labels, @remembered[at].count)
+  if count == found { return found }
+
+  (dark, light, dark_near) = (packet.contacts.dark, packet.contacts.light, packet.layout.dark_near)
+  (below, above) =
+    (pick(labels, blend(dark_near, light, dark)), pick(labels, blend(dark_near, dark, light)))
+  for i in 0..count {
+    label = u8(i)
+    panel = squares_where(k => labels[k] == label)
+    @panels[i] = panel
+    @forward[i] = panel | squares_where(k => below[k] == label)
+    @backward[i] = panel | squares_where(k => above[k] == label)
+  }
+
+  // Add all that has to move with those. This is Warshall's transitive closure.
+  for i in 0..count {
+    (panel, lifted, lowered) = (@panels[i], @forward[i], @backward[i])
+    for start in 0..count by 8 {
+      for k in 0..8 {
+        @forward[start + k] |= if @forward[start + k] & panel != 0 { lifted } else { 0 }
+      }
+
+      for k in 0..8 {
+        @backward[start + k] |= if @backward[start + k] & panel != 0 { lowered } else { 0 }
+      }
+    }
+  }
+
+  for i in 0..count {
+    // Panels that drag each other along have the same flaps, so only the first of them counts.
+    leading = @forward[i] & @backward[i]
+    is_first = leading & (u64(0) -% leading) & @panels[i] != 0
+    is_before = leading & before != 0
+    side = if is_before { before } else { after }
+    direction = if is_before { 0 } else { decreasing_bit }
+    move = code | ((flap_bit | direction) << (code_shift - 6)) | @first_squares(leading)
+    @flaps[found] = Flap { squares: @forward[i], move: Move(move) }
+    found += Int(is_first & (@forward[i] != side))
+    @flaps[found] = Flap { squares: @backward[i], move: Move(move | backward_code) }
+    found += Int(is_first & (@backward[i] != side))
+  }
+
+  found
+}
+
+inline fn Folder.first_squares(self, squares: Squares) -> u64 {
+  firsts = @firsts[..8 * 256]
+  var first = [u8(63); 8]
+  for byte in 0..8 {
+    part = firsts[256 * byte + Int((squares >> (8 * byte)) & 255)]
+    for k in 0..8 { first[k] = min(first[k], part[k]) }
+  }
+
+  squeezed(first.load_le64(0), 6)
+}
+
+// For each square, the pile that's its mirror image in a line, or `no_pile`.
+inline fn opposite_piles(
+  squares: Squares,
+  packet: Packet,
+  is_sideways: Bool,
+  strips: Row,
+  line: u8,
+) -> Row {
+  layout = packet.layout
+  mirrored = row_of(k => (2 * line) -% 1 -% strips[k])
+  if layout.width * layout.height > max_squares {
+    return search_piles(
+      squares,
+      layout,
+      if is_sideways { mirrored } else { layout.xs },
+      if is_sideways { layout.ys } else { mirrored },
+    )
+  }
+
+  (span, stride) = if is_sideways {
+    (u8(layout.width), u8(1))
+  } else {
+    (u8(layout.height), u8(layout.width))
+  }
+
+  piles =
+    pick(packet.cell_piles, row_of(k => packet.cells[k] +% (mirrored[k] -% strips[k]) *% stride))
+  row_of(k => if mirrored[k] < span { piles[k] } else { no_pile })
+}
+
+// Slits can let a packet sprawl over more cells than a row has.
+simd fn search_piles(squares: Squares, layout: Layout, xs: Row, ys: Row) -> Row {
+  var piles = [no_pile; max_squares]
+  each_square(squares & squares_where(k => layout.piles[k] == identity[k]), pile => {
+    (x, y) = (layout.xs[pile], layout.ys[pile])
+    piles = row_of(k => if (xs[k] == x) & (ys[k] == y) { u8(pile) } else { piles[k] })
+  })
+
+  piles
+}
+
+// A fold breaks the contacts between its flap and the rest, and makes one for each pile that lands
+// on another. Either way, a face changes just if its partner is on the other side of that divide.
+inline fn Folder.make_folds(edit self, codec: Codec, packet: Packet, opposite: Row, count: Int) {
+  (dark, light, dark_near) = (packet.contacts.dark, packet.contacts.light, packet.layout.dark_near)
+  facing = squares_where(k => opposite[k] != no_pile)
+  (dark_meets, light_meets) = (facing & codec.outside(dark), facing & codec.outside(light))
+  light_ends = pick(packet.light_ends, opposite)
+  for flap in @flaps[..count] {
+    is_backward = (u64(flap.move) >> (code_shift + 1)) & 1
+    dark_leads = dark_near ^ (u64(0) -% is_backward)
+    moving = blend(flap.squares, [u8(255); max_squares], [u8(0); max_squares])
+    @stacks.push(Contacts {
+      dark: toggled(dark, blend(dark_meets & dark_leads, light_ends, dark), moving),
+      light: toggled(light, blend(light_meets & ~dark_leads, opposite, light), moving),
+    })
+
+    @moves.push(flap.move)
+  }
+}
+
+inline fn toggled(touched: Row, partners: Row, moving: Row) -> Row {
+  partner_moves = pick(moving, partners)
+  row_of(k => touched[k] ^ ((moving[k] ^ partner_moves[k]) & (partners[k] ^ identity[k])))
+}
