@@ -25,6 +25,7 @@ const decreasing_bit: u64 = 1 << 14
 const axis_bit: u64 = 1 << 15
 
 pub const turn_bits = 16
+pub const move_bits = code_shift + 10
 
 // How each image of a stack has to be mirrored, to get square 0 front up and upright again.
 pub data Righting { flips_x: Images, flips_y: Images, turns_over: Images }

@@ -1,0 +1,188 @@
+// Finds one stack of each orbit that a sheet can be folded into, a layer at a time, on all cores.
+// Layer n has those that take n folds. The result is the same on any number of cores.
+import cpu/simd512
+import ./contacts { Codec }
+import ./key_table { KeyTable, Outbox, position_bits, position_mask, shard_count }
+import ./moves { Folder, Move, move_bits }
+import ./row { Row, Words, identity }
+import ./sheet { Sheet, first_of }
+import ./symmetry { Group, Image, Images }
+
+// Outboxes still hold the duplicates, so only this many stacks are folded between collections.
+const stacks_per_worker = 256
+const max_workers = 16
+pub const round_size = stacks_per_worker * max_workers
+
+// A shard's number, above an offset in that shard's part of a layer.
+pub type OrbitId = distinct u32
+
+pub inline fn id_of(shard: Int, offset: Int) -> OrbitId {
+  require 0 <= shard < shard_count, 0 <= offset <= position_mask
+  claim shard_and_offset(result) == (shard, offset)
+
+  OrbitId((u32(shard) << position_bits) | u32(offset))
+}
+
+pub inline fn shard_and_offset(id: OrbitId) -> (Int, Int) {
+  (Int(u32(id) >> position_bits), Int(u32(id) & position_mask))
+}
+
+// A fold from an orbit's leader into the next layer. Above its move, `fold` has the symmetry that
+// takes the folded stack to the leader of `child`, and then a bit that says if that's symmetric.
+pub data Link { parent: OrbitId, child: u32, fold: u64 }
+
+const symmetric_bit: u64 = 1 << (move_bits + 4)
+
+pub inline fn Link.move(self) -> Move { Move(@fold & ((1 << move_bits) - 1)) }
+
+pub inline fn Link.way(self) -> Image { Int((@fold >> move_bits) & 15) }
+
+// One shard's part of a layer.
+pub data Part {
+  start: Size,
+  size: Size = 0,
+  stacks: Int = 0,
+  links: List<Link> = [],
+  // The offset of each leader that some symmetries don't change, and those symmetries.
+  symmetric: List<(u32, Images)> = [],
+}
+
+data Shard { table: KeyTable, parts: List<Part> }
+
+data Worker { folder: Folder, outbox: Outbox }
+
+pub type Orbits {
+  pub readonly sheet: Sheet,
+  pub readonly codec: Codec,
+  pub readonly group: Group,
+  shards: List<Shard>,
+  workers: List<Worker> = [],
+}
+
+pub fn Orbits.new(sheet: Sheet) -> Orbits {
+  (codec, group) = (Codec(sheet), Group(sheet))
+  var outbox = Outbox()
+  outbox.send(codec.key(identity), codec.words, 0, [symmetric_bit])
+  shards = List.filled_by(shard_count, number => {
+    var shard = Shard { table: KeyTable(number, codec.words), parts: [Part { start: 0 }] }
+    shard.collect(outbox, codec, group)
+    shard.parts[0].links.clear()  // The flat sheet has no parent.
+    shard
+  })
+
+  Orbits { sheet, codec, group, shards }
+}
+
+// The number of the newest layer.
+pub inline fn Orbits.depth(self) -> Size { @shards[0].parts.size - 1 }
+
+pub inline fn Orbits.part(self, depth: Int, shard: Int) -> read Part { @shards[shard].parts[depth] }
+
+pub inline fn Orbits.leader(self, depth: Int, shard: Int, offset: Int) -> Row {
+  @codec.dark(@shards[shard].table.key(@part(depth, shard).start + offset))
+}
+
+pub fn Orbits.newest_ids(self) -> List<OrbitId> {
+  var ids = List<OrbitId>()
+  for shard in 0..shard_count {
+    for offset in 0..@part(@depth(), shard).size { ids.push(id_of(shard, offset)) }
+  }
+
+  ids
+}
+
+pub fn Orbits.newest_size(self) -> Int { @shards.sum(shard => shard.parts[@depth()].size) }
+
+// The number of stacks in those orbits.
+pub fn Orbits.newest_stacks(self) -> Int { @shards.sum(shard => shard.parts[@depth()].stacks) }
+
+pub fn Orbits.begin_layer(edit self) {
+  for edit shard in @shards { shard.parts.push(Part { start: shard.table.size }) }
+}
+
+// Frees what's only needed to go deeper.
+pub fn Orbits.drop_tables(edit self) {
+  @workers = []
+  for edit shard in @shards { shard.table.drop_slots() }
+}
+
+// Adds the folds of some orbits of the previous layer to the newest one.
+pub fn Orbits.fold(edit self, parents: [OrbitId]) {
+  require parents.size <= round_size
+
+  depth = @depth() - 1
+  busy = parents.size.ceil_div(stacks_per_worker)
+  while @workers.size < busy {
+    @workers.push(Worker { folder: Folder(@sheet, @group), outbox: Outbox() })
+  }
+
+  @workers[..busy].parallel_each((number, edit worker) => {
+    worker.send_folds(
+      @codec,
+      @group,
+      @shards,
+      depth,
+      parents.chunk_up_to(number, stacks_per_worker),
+    )
+  })
+
+  @shards.parallel_each((_, edit shard) => {
+    for worker in @workers[..busy] { shard.collect(worker.outbox, @codec, @group) }
+  })
+}
+
+simd fn Worker.send_folds(
+  edit self,
+  codec: Codec,
+  group: Group,
+  shards: [Shard],
+  depth: Int,
+  parents: [OrbitId],
+) {
+  simd512.enable()
+  @outbox.clear()
+  for i, parent in parents {
+    if parents.get(i + 2) is some(later) {
+      (number, offset) = shard_and_offset(later)
+      shards[number].table.prefetch(shards[number].parts[depth].start + offset)
+    }
+
+    (number, offset) = shard_and_offset(parent)
+    @folder.clear()
+    @folder.fold(
+      codec,
+      codec.dark(shards[number].table.key(shards[number].parts[depth].start + offset)),
+    )
+    for k, contacts in @folder.stacks {
+      leader = group.leader(contacts)
+      is_symmetric = leader.ways & (leader.ways -% 1) != 0
+      fold = u64(@folder.moves[k])
+        | (u64(first_of(leader.ways)) << move_bits)
+        | (u64(Int(is_symmetric)) * symmetric_bit)
+      @outbox.send(codec.key(leader.dark), codec.words, u32(parent), [fold])
+    }
+  }
+}
+
+fn Shard.collect(edit self, outbox: Outbox, codec: Codec, group: Group) {
+  edit part = @parts[@parts.size - 1]
+  (start, known) = (part.start, part.symmetric.size)
+  @table.collect(outbox, 1, (position, is_new, parent, payload) => {
+    if position < start { return }
+    child = u32(position - start)
+    part.links.push(Link { parent: OrbitId(parent), child, fold: payload[0] })
+    if is_new & (payload[0] & symmetric_bit != 0) { part.symmetric.push((child, 0)) }
+  })
+
+  part.stacks += (@table.size - start - part.size) * group.size()
+  part.size = @table.size - start
+  for edit each in part.symmetric[known..] {
+    each.1 = unchanging(codec, group, @table.key(start + each.0))
+    part.stacks -= group.size() - group.size() / each.1.count_ones()
+  }
+}
+
+simd fn unchanging(codec: Codec, group: Group, key: Words) -> Images {
+  simd512.enable()
+  group.leader(codec.contacts(codec.dark(key))).ways
+}
