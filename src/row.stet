@@ -43,6 +43,16 @@ pub inline fn words_by(word_of: fn(Int) -> u64) -> Words {
   words
 }
 
+// Returns a bit for each of eight words.
+pub inline fn lanes_where(test: fn(Int) -> Bool) -> u64 {
+  var found: u8 = 0
+  for k in 0..8 {
+    found |= if test(k) { u8(1) << k } else { 0 }
+  }
+
+  u64(found)
+}
+
 pub inline fn to_words(row: Row) -> Words { words_by(k => row.load_le64(8 * k)) }
 
 pub inline fn to_row(words: Words) -> Row {

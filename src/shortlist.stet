@@ -4,6 +4,7 @@ import masks
 import cpu/simd512
 import ./artwork { Face }
 import ./faces { Faces }
+import ./row { lanes_where }
 import ./sheet { Squares, each_square, first_of, has, max_squares, only }
 
 const lanes = 8
@@ -36,15 +37,6 @@ inline fn Block.set(edit self, lane: Int, candidate: Candidate) {
   @positions[lane] = candidate.position
   (@fronts[lane], @backs[lane]) = (candidate.faces.fronts, candidate.faces.backs)
   (@own_fronts[lane], @own_backs[lane]) = (candidate.own.fronts, candidate.own.backs)
-}
-
-inline fn lanes_where(test: fn(Int) -> Bool) -> u64 {
-  var found: u8 = 0
-  for k in 0..lanes {
-    found |= if test(k) { u8(1) << k } else { 0 }
-  }
-
-  u64(found)
 }
 
 // Gathers faces lane by lane.
