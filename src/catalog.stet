@@ -5,7 +5,7 @@ import ./grid { Grid }
 import ./artwork { Face }
 import ./faces { Faces }
 import ./matching { Ink, Need, Placements }
-import ./search { Search }
+import ./stack_search { Search }
 import ./shard { StateId, shard_count }
 import ./stack { Stack }
 import ./view { Pose, poses }

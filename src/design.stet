@@ -5,7 +5,8 @@ import ./catalog { Catalog }
 import ./matching { Choice, Matching }
 import ./paper { Paper }
 import ./recipe { Recipe }
-import ./search { Limits, Search, Stop }
+import ./search { Limits, Stop }
+import ./stack_search { Search }
 import ./sheet { Sheet }
 import ./view { poses }
 

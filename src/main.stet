@@ -57,9 +57,9 @@ fn count_stacks(request: Brief, limits: Limits) {
   var explored = Search(request.sheet, limits)
   print("folds  stacks\n")
   loop {
-    print("{"{explored.depth}".pad_start(5)}  {explored.newest_count().with_commas()}\n")
+    print("{"{explored.depth}".pad_start(5)}  {explored.newest_count.with_commas()}\n")
     stop = explored.advance() else continue
-    print("total  {explored.state_count().with_commas()}\n{count_ending(stop)}\n")
+    print("total  {explored.state_count.with_commas()}\n{count_ending(stop)}\n")
     return
   }
 }

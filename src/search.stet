@@ -1,21 +1,15 @@
-// Finds every stack that a sheet can be folded into, one fold deeper at a time, on all cores.
+// Finds every stack that a sheet can be folded into, one fold deeper at a time.
 //
-// Each batch has two phases. First every shard folds some of its newest states into an outbox of
-// its own. Then every shard collects its share of all the outboxes. Nothing is locked, and the
-// result is the same on any number of cores.
-import parallel
-import ./flaps { each_fold, folds_of }
-import ./key { Codec, flat_key }
+// The work is done on orbits (orbits.stet). If there are too many stacks, the last layer has just
+// those that are born in its first few batches (order.stet).
+import ./flaps { folds_of }
+import ./order { Birth, Order, end_of_batches }
+import ./orbits { OrbitId, Orbits, round_size }
 import ./recipe { Step }
-import ./shard { Outbox, Shard, StateId, id_of, shard_and_position, shard_count }
 import ./sheet { Sheet }
 import ./stack { Stack }
 
-// Outboxes still hold the duplicates, so each shard folds only this many states between
-// collections.
-const batch_size = 256
-
-// A StateId has 32 bits, and this leaves the shards ample room to fill unevenly.
+// A rank has 32 bits, and this leaves the queues ample room to fill unevenly.
 pub type StateCount = Int where 1 <= it <= 2_000_000_000
 
 pub const default_max_states = 20_000_000
@@ -25,138 +19,101 @@ pub data Limits { max_folds: Size? = none, max_states: StateCount = default_max_
 
 pub type Stop = exhausted | fold_limit | state_limit
 
-// The newest states, which take `depth` folds, are those from newest_from[i] on in shard i.
+// The newest stacks take `depth` folds.
 pub type Search {
-  sheet: Sheet,
-  codec: Codec,
   limits: Limits,
-  shards: List<Shard>,
-  outboxes: List<Outbox>,
-  newest_from: List<Size>,
+  pub readonly orbits: Orbits,
+  pub readonly order: Order,
   pub readonly depth: Size = 0,
-  pub readonly is_partial: Bool = false,  // The limit on states cut this depth short.
+  pub readonly state_count: Int = 1,
+  pub readonly newest_count: Int = 1,
+  // If the limit on states cut this depth short, it has only the stacks of this many batches.
+  cut: Size? = none,
 }
 
 pub fn Search.new(sheet: Sheet, limits: Limits) -> Search {
-  codec = Codec(sheet)
-  var shards = List.filled_by(shard_count, number => Shard(number, codec.words)), outbox = Outbox()
-
-  // The flat sheet has no parent, so this one is never read.
-  outbox.send(flat_key[..codec.words], id_of(0, 0))
-  for edit shard in shards { shard.collect(outbox) }
-
-  outboxes = List.filled(shard_count, Outbox())
-  Search { sheet, codec, limits, shards, outboxes, newest_from: List.filled(shard_count, 0) }
+  orbits = Orbits(sheet)
+  Search { limits, order: Order(orbits), orbits }
 }
-
-pub fn Search.state_count(self) -> Int { @shards.sum(shard => shard.size()) }
-
-pub fn Search.newest_count(self) -> Int { @state_count() - @newest_from.sum() }
 
 // Goes one fold deeper, or returns why it can't.
 pub fn Search.advance(edit self) -> Stop? {
-  if @is_partial { return :state_limit }
+  if @cut is not none { return :state_limit }
   if @limits.max_folds == @depth { return :fold_limit }
+  room = @limits.max_states - @state_count
+  if room <= 0 { return :state_limit }
 
-  ends = @shards.map(shard => shard.size())
-  var longest = 0
-  for number, end in ends { longest = max(longest, end - @newest_from[number]) }
-  for done in 0..longest by batch_size {
-    if @state_count() >= @limits.max_states {
-      @is_partial = true
-      break
-    }
-
-    @fold_batch(done, ends)
+  parents = @orbits.newest_ids()
+  @orbits.begin_layer()
+  var done = 0
+  while done < parents.size and @orbits.newest_stacks() < room {
+    @orbits.fold(parents[done..].first_items(round_size))
+    done = min(done + round_size, parents.size)
   }
 
-  if @state_count() == ends.sum() {
-    return if @is_partial { :state_limit } else { :exhausted }
-  }
+  found = @orbits.newest_stacks()
+  if found == 0 { return :exhausted }
 
-  @newest_from = ends
+  @newest_count = if found < room { found } else { @fill(parents[done..], room) }
+  @state_count += @newest_count
   @depth += 1
   none
 }
 
-fn Search.fold_batch(edit self, done: Int, ends: [Size]) {
-  @outboxes.parallel_each((number, edit outbox) => {
-    outbox.clear()
-    start = @newest_from[number] + done
-    for position in start..min(start + batch_size, ends[number]) {
-      send_folds(
-        @sheet,
-        @codec,
-        @shards[number].key(position),
-        id_of(number, position),
-        edit outbox,
-      )
-    }
-  })
+// Finishes the layer that reaches the limit. It ends with the first batch that fills the `room`,
+// and this returns the number of its stacks.
+//
+// The orbits that are `waiting` are folded in order of their first batch, and only until it's
+// certain where the layer ends, since the whole layer could be many times too large.
+fn Search.fill(edit self, waiting: [OrbitId], room: Int) -> Int {
+  @order.prepare_for(@orbits, @depth + 1)
+  batches = @order.batches(@depth)
+  var queue = waiting.map(id => (@order.first_batch(@orbits, @depth, id), id))
+  queue.sort_by_int(((batch, _)) => batch)
 
-  @shards.parallel_each((_, edit shard) => {
-    for outbox in @outboxes { shard.collect(outbox) }
-  })
-}
-
-fn send_folds(sheet: Sheet, codec: Codec, key: [u64], id: StateId, edit outbox: Outbox) {
-  stack = codec.decode(key)
-  var padded = flat_key
-  padded[..key.size].copy_from(key)
-  each_fold(sheet, stack, skips_twins: true, fold => {
-    var next = copy padded
-    codec.apply(edit next, stack, fold)
-    outbox.send(next[..codec.words], id)
-  })
-}
-
-// Gathers what `inspect` finds in one shard's newest stacks that have one of these numbers of
-// piles.
-pub fn Search.inspect_newest<T>(
-  self,
-  number: Int,
-  pile_counts: [Int],
-  inspect: pure fn(StateId, Stack, edit List<T>),
-) -> List<List<T>> {
-  shard = @shards[number]
-  first = @newest_from[number]
-  parallel.filled_by((shard.size() - first).ceil_div(batch_size), batch => {
-    var found = List<T>()
-    start = first + batch * batch_size
-    for position in start..min(start + batch_size, shard.size()) {
-      key = shard.key(position)
-      if pile_counts.has(@codec.pile_count(key)) {
-        inspect(id_of(number, position), @codec.decode(key), edit found)
-      }
-    }
-
-    found
-  })
-}
-
-// Returns the fewest steps that fold the flat sheet into a state, and how they leave it lying.
-// States don't store their folds, so each is found again among those of its parent.
-pub fn Search.route(self, id: StateId) -> (List<Step>, Stack) {
-  var keys = List<[u64]>(), at = id
+  var done = 0, needed = queue.size
   loop {
-    (number, position) = shard_and_position(at)
-    if @shards[number].key(position) == flat_key[..@codec.words] { break }
-    keys.push(@shards[number].key(position))
-    at = @shards[number].parent(position)
-  }
+    enough = 2 * @orbits.newest_size()
+    while done < needed and @orbits.newest_size() < enough {
+      round = queue[done..needed].first_items(round_size)
+      @orbits.fold(round.map(((_, id)) => id))
+      done += round.size
+    }
 
-  var steps = List<Step>(), stack = Stack.flat(@sheet), key = flat_key
-  for wanted in reverse keys {
-    folds = folds_of(@sheet, stack).filter(fold => {
-      var next = copy key
-      @codec.apply(edit next, stack, fold)
-      next[..@codec.words] == wanted
-    })
+    if done == needed { @orbits.drop_tables() }
+
+    // More links can only make births earlier, so the layer ends here or before.
+    var count = 0, end = 0
+    counts = @order.births_by_batch(@orbits)
+    while count < room { (count, end) = (count + counts[end], end + 1) }
+
+    needed = queue.partition_point(((batch, _)) => batch < end)
+    if needed <= done {
+      @orbits.drop_tables()
+      if end < batches { @cut = end }
+      return count
+    }
+  }
+}
+
+// Gets ready to tell the births of the newest stacks.
+pub fn Search.prepare_births(edit self) { @order.prepare_for(@orbits, @depth) }
+
+// The newest stacks are those that are born before this.
+pub fn Search.end_of_births(self) -> Birth {
+  end_of_batches(@cut else if @depth == 0 { 1 } else { @order.batches(@depth - 1) })
+}
+
+// Returns the fewest steps that fold the flat sheet into a stack, and how they leave it lying.
+pub fn Search.route(self, depth: Size, birth: Birth) -> (List<Step>, Stack) {
+  var steps = List<Step>(), stack = Stack.flat(@orbits.sheet)
+  for wanted in @order.lineage(@orbits, depth, birth) {
+    folds = folds_of(@orbits.sheet, stack)
+      .filter(fold => @orbits.codec.dark_of(stack.folded(fold)) == wanted)
 
     // Either side of a crease can be the one that moves, and the smaller is easier to handle.
     easiest = folds.min_by(fold => fold.flap.count_ones()) else panic("a fold led to this state")
     steps.push(stack.step(easiest))
-    @codec.apply(edit key, stack, easiest)
     stack = stack.folded(easiest)
   }
 

@@ -1,5 +1,9 @@
 import ./grid { Grid }
+import ./key { flat_key }
+import ./key_table { shard_count }
+import ./order { unborn }
 import ./paper { Paper }
+import ./plain_search { PlainSearch }
 import ./recipe { Direction, Recipe, Swing }
 import ./samples { slit, uncut }
 
@@ -9,12 +13,23 @@ fn explored(sheet: Sheet) -> Search {
   search
 }
 
+// Visits the depth, the birth and the number of piles of each stack that has been found.
+fn each_stack(take search: Search, visit: fn(Search, Size, Birth, Int)) {
+  search.prepare_births()
+  for depth in 0..=search.depth {
+    for shard in 0..shard_count {
+      for at, birth in search.order.births(search.orbits, depth, shard) {
+        if birth == unborn { continue }
+        leader = search.orbits.leader(depth, shard, at / search.orbits.group.size())
+        visit(search, depth, birth, search.orbits.codec.outside(leader).count_ones())
+      }
+    }
+  }
+}
+
 fn single_piles(search: Search) -> Int {
   var count = 0
-  for shard in search.shards {
-    for at in 0..shard.size() { count += Int(search.codec.pile_count(shard.key(at)) == 1) }
-  }
-
+  each_stack(search, (_, _, _, piles) => { count += Int(piles == 1) })
   count
 }
 
@@ -75,14 +90,11 @@ test "it reaches just the stacks that plain paper can, each once and by a route 
     }
   }
 
-  search = explored(sheet)
   var found = List<Text>()
-  for number, shard in search.shards {
-    for position in 0..shard.size() {
-      (steps, _) = search.route(id_of(number, position))
-      found.push(name_of(Paper.following(sheet, Recipe { steps })))
-    }
-  }
+  each_stack(explored(sheet), (search, depth, birth, _) => {
+    (steps, _) = search.route(depth, birth)
+    found.push(name_of(Paper.following(sheet, Recipe { steps })))
+  })
 
   expect found.sorted() == expected.keys().sorted()
 }
@@ -90,16 +102,16 @@ test "it reaches just the stacks that plain paper can, each once and by a route 
 test "a depth that takes several batches has the states that one Set would" {
   var sheet = uncut(5, 4)
   sheet.cut(slit(1, 2, 3, 2))
-  codec = Codec(sheet)
+  codec = key.Codec(sheet)
   var search = Search(sheet, Limits {}), seen = Set.of([flat_key]), newest = seen.keys()
   var folded = 0
-  while folded <= batch_size * shard_count {
+  while folded <= 256 * 64 {
     folded = newest.size
     known = seen.size
-    for key in newest {
-      stack = codec.decode(key)
+    for known_key in newest {
+      stack = codec.decode(known_key)
       for fold in folds_of(sheet, stack) {
-        var next = copy key
+        var next = copy known_key
         codec.apply(edit next, stack, fold)
         seen.add(next)
       }
@@ -107,8 +119,22 @@ test "a depth that takes several batches has the states that one Set would" {
 
     newest = copy seen.keys()[known..]
     expect search.advance() is none
-    expect search.newest_count() == newest.size
+    expect search.newest_count == newest.size
   }
+}
+
+test "a layer is cut short where the plain search cuts it" {
+  set_time_limit(120s)
+  (sheet, max_states) = each((uncut(12, 1), 30_000), (uncut(5, 4), 40_000))
+  var search = Search(sheet, Limits { max_states })
+  var plain = PlainSearch(sheet, Limits { max_states })
+  loop {
+    stop = search.advance()
+    expect stop == plain.advance() and search.state_count == plain.parents.size
+    if stop is not none { break }
+  }
+
+  expect search.cut is not none
 }
 
 test "it says why it stopped" {
