@@ -4,7 +4,7 @@ import hint
 import ./contacts { Codec, Contacts, Layout }
 import ./row { Row, blend, identity, pick, row_of, squares_where, squeezed }
 import ./sheet { Hinges, Sheet, Squares, each_square, first_of, has, max_squares, only }
-import ./symmetry { Group, Images, swaps_sides }
+import ./symmetry { Group, Images, swapping_images }
 
 // A fold, with all that's needed to tell where it comes among the folds of any image of the stack.
 //
@@ -36,7 +36,7 @@ pub inline fn Righting.of(group: Group, layout: Layout) -> Righting {
   Righting {
     flips_x: mirrored_x ^ group.flips_x,
     flips_y: mirrored_y ^ group.flips_y,
-    turns_over: mirrored_x ^ mirrored_y ^ swaps_sides,
+    turns_over: mirrored_x ^ mirrored_y ^ swapping_images,
   }
 }
 

@@ -23,6 +23,9 @@ pub inline fn blend(squares: Squares, inside: Row, outside: Row) -> Row {
   row_of(k => if has(squares, k) { inside[k] } else { outside[k] })
 }
 
+// A mask for `blend`, which takes no branch.
+pub inline fn all_if(condition: Bool) -> u64 { u64(0) -% u64(Int(condition)) }
+
 pub inline fn squares_where(test: fn(Square) -> Bool) -> Squares { masks.bitmask_x64(test) }
 
 pub inline fn lowest(row: Row) -> u8 {

@@ -32,6 +32,11 @@ pub inline fn Symmetry.apply(self, contacts: Contacts) -> Row {
   pick(@to, pick(blend(@recolored, contacts.light, contacts.dark), @from))
 }
 
+pub inline fn Symmetry.moved(self, squares: Squares) -> Squares {
+  marked = pick(blend(squares, [u8(1); 64], [u8(0); 64]), @from)
+  squares_where(k => marked[k] != 0)
+}
+
 pub type Group {
   pub readonly symmetries: List<Symmetry>,
   // rest[first][whole] is the symmetry that makes `whole` when it's applied after `first`.
@@ -46,7 +51,7 @@ pub type Group {
   corners: Row,  // The square that each image makes square 0.
 }
 
-pub const swaps_sides: Images = 0xaaaa
+pub const swapping_images: Images = 0xaaaa
 
 pub fn Group.new(sheet: Sheet) -> Group {
   var symmetries = List<Symmetry>()

@@ -1,0 +1,270 @@
+// Finds what the newest stacks show, if they're solid rectangles of a wanted size.
+//
+// Many stacks show the same surface, and surfaces have images just as stacks do. So this keeps one
+// surface of each orbit, and for each of its images the first stack that shows it.
+import parallel
+import cpu/simd512
+import ./contacts { Layout }
+import ./faces { Faces }
+import ./key_table { KeyTable, Outbox, shard_count }
+import ./order { Birth, birth_bits }
+import ./row { Row, all_if, blend, pick, row_of, squares_where, to_row, to_words }
+import ./search { Search }
+import ./sheet { Length, Sheet, Squares, each_square, first_of, has, max_squares, only }
+import ./symmetry { Group, Image, swapping_images }
+
+// A stack, and how it shows a surface. In order, it has the stack's queue, its birth, a bit that's
+// set if the stack is turned over, and one that's set if the surface is then upside down.
+pub type Sighting = u64
+
+pub const unseen: Sighting = u64.max_value()
+
+pub inline fn birth_of(sighting: Sighting) -> Birth { (sighting >> 2) & ((1 << birth_bits) - 1) }
+
+// A cell of a surface is the square that's seen there, and then these two bits.
+pub const back_bit: u8 = 64
+pub const upside_down_bit: u8 = 128
+
+// The cells are in reading order. The first square of `faces` isn't upside down.
+//
+// An image of it has the same cells, flipped as the symmetry flips the sheet, flipped from left to
+// right if it swaps the sides, and then transposed if it transposes the sheet.
+pub data Surface { cells: Row, faces: Faces, width: Length }
+
+// A key has a byte for each square. It's 0 if that's hidden, and otherwise has the square's cell,
+// then a bit if it shows its back, and then a bit if it's in the left column.
+fn Surface.from_key(key: Row, sheet: Sheet) -> Surface {
+  shown = sheet.squares() & squares_where(k => key[k] != 0)
+  backs = shown & squares_where(k => key[k] & 2 != 0)
+  width = shown.count_ones() / (shown & squares_where(k => key[k] & 1 != 0)).count_ones()
+  var cells = [u8(0); max_squares], first_parity: u32? = none
+  each_square(shown, square => {
+    // Each fold across the sheet puts the rows beyond it out of step with those of the surface.
+    cell = key[square] >> 2
+    parity = (u32(square) / u32(sheet.columns) + u32(cell) / u32(width)) & 1
+    first_parity = first_parity else parity
+    cells[cell] = u8(square)
+      | (u8(Int(has(backs, square))) * back_bit)
+      | (u8(Int(first_parity != parity)) * upside_down_bit)
+  })
+
+  Surface { cells, faces: Faces { fronts: shown & ~backs, backs }, width }
+}
+
+// `firsts` has a sighting for each image of each surface from position `known` on.
+data Shard { table: KeyTable, known: Size = 0, firsts: List<Sighting> = [] }
+
+// Each of these looks at one shard of the search, this many orbits between collections.
+data Scout { outbox: Outbox, births: List<Birth> = [] }
+
+const scout_count = 8
+const orbits_per_round = 1024
+
+pub type Surfaces {
+  areas: u64,                   // Bit n - 1 is set if a surface of n squares may be wanted.
+  heights: [u64; max_squares],  // The same, for the heights that are wanted with each width.
+  shards: List<Shard>,
+}
+
+// A size is wanted either way up.
+pub fn Surfaces.new(sheet: Sheet, sizes: [(Int, Int)]) -> Surfaces {
+  var areas: u64 = 0, heights = [u64(0); max_squares]
+  for (width, height) in sizes {
+    areas |= only(width * height - 1)
+    heights[width - 1] |= only(height - 1)
+    heights[height - 1] |= only(width - 1)
+  }
+
+  shards = List.filled_by(shard_count, number => Shard {
+    table: KeyTable(number, sheet.size().ceil_div(8)),
+  })
+
+  Surfaces { areas, heights, shards }
+}
+
+// Some surfaces, and for each of them a sighting of each image, which may be `unseen`.
+pub data Found { surfaces: List<Surface> = [], firsts: List<Sighting> = [] }
+
+// Returns the surfaces that no earlier layer has shown, if their faces are wanted. That test has to
+// give the same answer for all of a surface's images. The search has to have its births prepared.
+pub fn Surfaces.add_newest(
+  edit self,
+  search: Search,
+  is_wanted: pure fn(Faces) -> Bool,
+) -> List<Found> {
+  images = search.orbits.group.size()
+  var scouts = List.filled(scout_count, Scout { outbox: Outbox() })
+  for first in 0..shard_count by scout_count {
+    sizes = List.filled_by(scout_count, i => search.orbits.part(search.depth, first + i).size)
+    for start in 0..(sizes.max() else 0) by orbits_per_round {
+      scouts.parallel_each((i, edit scout) => {
+        if start == 0 {
+          scout.births = search.order.births(search.orbits, search.depth, first + i)
+        }
+
+        scout.outbox.clear()
+        end = min(start + orbits_per_round, sizes[i])
+        match images {
+          2 => scout.look<2>(self, search, first + i, start, end)
+          4 => scout.look<4>(self, search, first + i, start, end)
+          8 => scout.look<8>(self, search, first + i, start, end)
+          else => scout.look<16>(self, search, first + i, start, end)
+        }
+      })
+
+      @shards.parallel_each((_, edit shard) => match images {
+        2 => shard.collect<2>(scouts)
+        4 => shard.collect<4>(scouts)
+        8 => shard.collect<8>(scouts)
+        else => shard.collect<16>(scouts)
+      })
+    }
+  }
+
+  found = parallel.map(@shards, shard => {
+    var wanted = Found {}
+    for i in 0..shard.table.size - shard.known {
+      surface = Surface.from_key(to_row(shard.table.key(shard.known + i)), search.orbits.sheet)
+      if not is_wanted(surface.faces) { continue }
+      wanted.surfaces.push(surface)
+      wanted.firsts.extend(shard.firsts.chunk(i, images))
+    }
+
+    wanted
+  })
+
+  for edit shard in @shards { (shard.known, shard.firsts) = (shard.table.size, []) }
+  found
+}
+
+simd fn Shard.collect<n>(edit self, scouts: [Scout]) {
+  simd512.enable()
+  for scout in scouts {
+    @table.collect(scout.outbox, n, (position, is_new, _, sightings) => {
+      if is_new {
+        @firsts.extend(sightings)
+      } else if position >= @known {
+        edit firsts = @firsts[(position - @known) * n..][..n]
+        for k in 0..n { firsts[k] = min(firsts[k], sightings[k]) }
+      }
+    })
+  }
+}
+
+// Sends the near and the far surface of each of these orbits that has a wanted outline.
+simd fn Scout.look<n>(
+  edit self,
+  wanted: Surfaces,
+  search: Search,
+  shard: Int,
+  start: Int,
+  end: Int,
+) {
+  simd512.enable()
+  (codec, group, end_of_births) = (search.orbits.codec, search.orbits.group, search.end_of_births())
+  for offset in start..end {
+    dark = search.orbits.leader(search.depth, shard, offset)
+    dark_outside = codec.outside(dark)
+    area = dark_outside.count_ones()
+    if not has(wanted.areas, area - 1) { continue }
+
+    layout = codec.layout(dark)
+    if (layout.width * layout.height != area)
+        | (not has(wanted.heights[layout.width - 1], layout.height - 1)) {
+      continue
+    }
+
+    contacts = codec.contacts(dark)
+    queues = search.order.queues.of_images<n>(search.orbits, contacts)
+    births = @births[offset * n..][..n]
+    var stacks = [u64(0); n]
+    for k in 0..n {
+      stacks[k] = if births[k] < end_of_births {
+        ((queues[k] <<% birth_bits) | births[k]) <<% 2
+      } else {
+        unseen
+      }
+    }
+
+    light_outside = codec.outside(contacts.light)
+    corners_x = group.starting_in(layout.mirrored_x) ^ swapping_images
+    corners_y = group.starting_in(layout.mirrored_y)
+    for far in [u64(0), u64.max_value()] {
+      dark_shows = layout.dark_near ^ far
+      shown = (dark_outside & dark_shows) | (light_outside & ~dark_shows)
+      (key, way, is_turned) = leading_surface<n>(group, layout, shown, far)
+
+      // An image of the stack is held with its own square 0 front up and upright.
+      turned_over = corners_x ^ corners_y ^ far
+      way_swaps = all_if(has(swapping_images, way))
+      upside_down = ((group.transposes & (corners_x ^ far)) | (~group.transposes & corners_y))
+        ^ all_if(is_turned)
+        ^ ((swapping_images ^ way_swaps) & all_if(has(group.transposes, way)))
+      var seen = [u64(0); n], sightings = [u64(0); n]
+      for k in 0..n {
+        seen[k] = stacks[k] | if has(turned_over, k) { 2 } else { 0 }
+      }
+
+      for k in 0..n {
+        seen[k] |= if has(upside_down, k) { 1 } else { 0 }
+      }
+
+      images = group.after[way]
+      for k in 0..n { sightings[k] = seen[Int(images[k]) & (n - 1)] }
+      @outbox.send(to_words(key), codec.size.ceil_div(8), 0, sightings)
+    }
+  }
+}
+
+// Returns the key of the image that stands for a surface's orbit, the symmetry that makes it, and
+// whether that image then needed a half turn. `far` is all ones for the far side of the stack.
+//
+// The image is chosen by its faces alone. If two images have the same faces, an orbit may be kept
+// twice, which only costs time.
+inline fn leading_surface<n>(
+  group: Group,
+  layout: Layout,
+  shown: Squares,
+  far: u64,
+) -> (Row, Image, Bool) {
+  backs = layout.mirrored_x ^ layout.mirrored_y ^ far
+  sides = blend(shown, blend(backs, [2; max_squares], [1; max_squares]), [0; max_squares])
+  symmetries = group.symmetries[..n]
+  var least = u64.max_value()
+  for motion in 0..n / 2 {
+    moved = pick(sides, symmetries[2 * motion].from)
+    (ones, twos) = (squares_where(k => moved[k] & 1 != 0), squares_where(k => moved[k] & 2 != 0))
+    least = min(least, (digest(ones, twos) & ~15) | u64(2 * motion))
+    least = min(least, (digest(twos, ones) & ~15) | u64(2 * motion + 1))
+  }
+
+  way = Int(least & 15)
+  symmetry = symmetries[way]
+  (swaps, transposes) = (all_if(symmetry.swaps_sides), all_if(symmetry.motion.transposes))
+  moved = pick(sides, symmetry.from)
+  first = symmetry.from[first_of(squares_where(k => moved[k] != 0))]
+  is_turned =
+    has((transposes & (layout.mirrored_x ^ swaps ^ far)) | (~transposes & layout.mirrored_y), first)
+
+  (width, height) = (u8(layout.width), u8(layout.height))
+  flips_x = all_if(symmetry.motion.flips_x != is_turned) ^ swaps ^ far
+  xs = blend(flips_x, row_of(k => width -% 1 -% layout.xs[k]), layout.xs)
+  ys = blend(
+    all_if(symmetry.motion.flips_y != is_turned),
+    row_of(k => height -% 1 -% layout.ys[k]),
+    layout.ys,
+  )
+  (columns, rows) = (blend(transposes, ys, xs), blend(transposes, xs, ys))
+  stride = if symmetry.motion.transposes { height } else { width }
+  low_bits = blend(backs ^ swaps, [2; max_squares], [0; max_squares])
+  key = row_of(
+    k => ((rows[k] *% stride +% columns[k]) *% 4)
+      | low_bits[k]
+      | if columns[k] == 0 { 1 } else { 0 }
+  )
+  (pick(blend(shown, key, [0; max_squares]), symmetry.from), way, is_turned)
+}
+
+inline fn digest(fronts: Squares, backs: Squares) -> u64 {
+  (fronts ^ backs.rotate_left(29)) *% 0x9e37_79b9_7f4a_7c15
+}
