@@ -1,54 +1,59 @@
 // Collects the placements of each picture as the search goes deeper. Many stacks show the same
 // faces, so only the first of them is kept, which has the fewest folds.
 import ./brief { Brief, Fragment, Picture }
-import ./grid { Grid }
-import ./artwork { Face }
-import ./faces { Faces }
-import ./matching { Ink, Need, Placements }
-import ./stack_search { Search }
-import ./shard { StateId, shard_count }
+import ./faces { Faces, number_of }
+import ./grid { Grid, Turns }
+import ./matching { Ink, Mark, Need, Placements, ink_of, motif_of }
+import ./recipe { Step }
+import ./search { Search }
+import ./sheet { max_squares }
 import ./stack { Stack }
+import ./surfaces { Surfaces, birth_of, upside_down_bit }
 import ./view { Pose, poses }
+import ./views { Views }
 
 // All that matters about a picture when it's placed. A cell that has a motif lists the ink for each
 // number of turns, and any other cell is empty.
 pub type Pattern = Grid<List<Ink>>
 
-pub data Mark { face: Face, ink: Ink }
-
-// The faces that show a picture, with a mark for each of them that shows a motif.
-pub data Placement { faces: Faces = Faces {}, marks: List<Mark> = [] }
+// A cell of a view, and its ink if the view has that square upright, and if it's upside down.
+data MotifCell { cell: Size, inks: [Ink; 2] }
 
 // The pictures that have one pattern, as positions in the brief.
-pub data Entry {
-  pattern: Pattern,
-  pictures: List<Size>,
-  placements: Map<Placement, StateId> = Map(),
+pub type Entry {
+  pub readonly pattern: Pattern,
+  pub readonly pictures: List<Size>,
+  size: Size,  // This is a position in the catalog's `views`.
+  // Where the motifs are on a view that shows the picture after each number of turns.
+  motif_cells: List<List<MotifCell>>,
+  // Each is a view, above two bits for its turns.
+  placements: List<u32> = [],
 }
 
-pub Entry is Placements {
-  fn count(self) -> Size { @placements.size }
-
-  fn faces(self, position: Int) -> Faces { @placements.key_at(position).faces }
-
-  fn ink(self, position: Int, face: Face) -> Ink? {
-    @placements.key_at(position).marks.first_where(mark => mark.face == face)?.ink
-  }
+pub type Catalog {
+  pub readonly entries: List<Entry>,
+  views: List<Views>,  // There's one for each size of picture.
+  surfaces: Surfaces,
 }
 
-pub type Catalog { pub readonly entries: List<Entry> }
-
-pub fn Catalog.new(pictures: [Picture]) -> Catalog {
-  var entries = List<Entry>()
-  for i, pattern in patterns_of(pictures) {
+pub fn Catalog.new(brief: Brief) -> Catalog {
+  var entries = List<Entry>(), views = List<Views>()
+  for i, pattern in patterns_of(brief.pictures) {
     if entries.find_where(entry => entry.pattern == pattern) is some(at) {
       entries[at].pictures.push(i)
-    } else {
-      entries.push(Entry { pattern, pictures: [i] })
+      continue
     }
+
+    own = Views(pattern.width, pattern.height)
+    size =
+      views.find_where(other => other.long == own.long and other.short == own.short) else views.size
+    if size == views.size { views.push(own) }
+    motif_cells = List.filled_by(4, turns => motif_cells_of(pattern, turns))
+    entries.push(Entry { pattern, pictures: [i], size, motif_cells })
   }
 
-  Catalog { entries }
+  surfaces = Surfaces(brief.sheet, views.map(each => (Int(each.long), Int(each.short))))
+  Catalog { entries, views, surfaces }
 }
 
 fn patterns_of(pictures: [Picture]) -> List<Pattern> {
@@ -58,15 +63,15 @@ fn patterns_of(pictures: [Picture]) -> List<Pattern> {
     for fragment in picture.fragments.cells {
       motif = u32(users.size)
       for turns in 0..4 {
-        _ = inks.get_or_insert(fragment.turned(turns), Ink { motif, turns })
+        _ = inks.get_or_insert(fragment.turned(turns), ink_of(motif, turns))
       }
 
-      users.get_or_insert(inks[fragment].motif, Set()).add(i)
+      users.get_or_insert(motif_of(inks[fragment]), Set()).add(i)
     }
   }
 
   pictures.map(picture => picture.fragments.map(fragment => {
-    if users[inks[fragment].motif].size == 1 { return List<Ink>() }
+    if users[motif_of(inks[fragment])].size == 1 { return List<Ink>() }
     List.filled_by(4, turns => inks[fragment.turned(turns)])
   }))
 }
@@ -74,29 +79,65 @@ fn patterns_of(pictures: [Picture]) -> List<Pattern> {
 pub fn Entry.need(self) -> Need {
   var motifs = Map<u32, Int>()
   for inks in @pattern.cells {
-    if inks.first() is some(ink) { motifs.increment(ink.motif) }
+    if inks.first() is some(ink) { motifs.increment(motif_of(ink)) }
   }
 
   own_faces = @pattern.cells.count(inks => inks.is_empty())
   Need { pictures: @pictures.size, own_faces, motifs: motifs.into_list() }
 }
 
-// Returns none if the packet doesn't have the pattern's outline.
-pub fn Entry.placement(self, stack: Stack, pose: Pose) -> Placement? {
-  if not pose.has_outline(stack, @pattern.width, @pattern.height) { return none }
-  var placement = Placement {}
-  for y in 0..@pattern.height {
-    for x, inks in @pattern.row(y) {
-      (face, turns) = pose.showing(stack, x, y)
-      placement.faces.add(Faces.of(face))
-      if not inks.is_empty() { placement.marks.push(Mark { face, ink: inks[turns] }) }
+fn motif_cells_of(pattern: Pattern, turns: Turns) -> List<MotifCell> {
+  var found = List<MotifCell>()
+  back = (-turns).floor_mod(4)
+  for cell, inks in pattern.turned(back).cells {
+    if not inks.is_empty() {
+      found.push(MotifCell { cell, inks: [inks[back], inks[(back + 2) % 4]] })
     }
   }
 
-  // This makes poses that print the same things equal.
-  placement.marks.sort_by(mark => mark.face.square)
-  placement
+  found
 }
+
+// An entry, with the views that its placements are on.
+pub type Listing {
+  placements: [u32],
+  motif_cells: [List<MotifCell>],
+  faces: [Faces],
+  cells: [u8],
+  area: Size,
+}
+
+inline fn Listing.mark_of(self, placement: u32, index: Int) -> Mark {
+  motif = @motif_cells[placement & 3][index]
+  cell = @cells[Int(placement >> 2) * @area + motif.cell]
+  Mark { face: cell & ~upside_down_bit, ink: motif.inks[cell >> 7] }
+}
+
+pub Listing is Placements {
+  inline fn count(self) -> Size { @placements.size }
+
+  inline fn faces(self, position: Int) -> Faces { @faces[@placements[position] >> 2] }
+
+  inline fn mark_count(self) -> Size { @motif_cells[0].size }
+
+  inline fn mark(self, position: Int, index: Int) -> Mark { @mark_of(@placements[position], index) }
+}
+
+fn Entry.listing(self, views: Views) -> Listing {
+  Listing {
+    placements: @placements,
+    motif_cells: @motif_cells,
+    faces: views.faces,
+    cells: views.cells,
+    area: views.area(),
+  }
+}
+
+pub fn Catalog.listings(self) -> List<Listing> {
+  @entries.map(entry => entry.listing(@views[entry.size]))
+}
+
+pub fn Entry.has_placement(self) -> Bool { not @placements.is_empty() }
 
 fn is_scattered(faces: Faces, brief: Brief) -> Bool {
   wanted = min(brief.scatter, faces.size())
@@ -105,32 +146,112 @@ fn is_scattered(faces: Faces, brief: Brief) -> Bool {
 }
 
 // Returns whether the search's newest stacks had any new placements.
-pub fn Catalog.add_newest(edit self, search: Search, brief: Brief) -> Bool {
-  areas = @entries.map(entry => Int(entry.pattern.cells.size))
-  var has_grown = false
-  for shard in 0..shard_count {
-    batches = search.inspect_newest<(Int, Placement, StateId)>(
-      shard,
-      areas,
-      (id, stack, edit found) => {
-        for i, entry in @entries {
-          for pose in poses {
-            placement = entry.placement(stack, pose) else continue
-            if is_scattered(placement.faces, brief) and not entry.placements.has(placement) {
-              found.push((i, placement, id))
-            }
-          }
-        }
-      },
-    )
+pub fn Catalog.add_newest(edit self, edit search: Search, brief: Brief) -> Bool {
+  search.prepare_births()
+  found = @surfaces.add_newest(search, faces => is_scattered(faces, brief))
+  @views.parallel_each((_, edit views) => views.add_layer(found, search.orbits.group))
 
-    for batch in batches {
-      for (i, placement, id) in batch {
-        _ = @entries[i].placements.get_or_insert(placement, id)
-        has_grown = true
+  known = @entries.sum(entry => entry.placements.size)
+  @entries.parallel_each((_, edit entry) => {
+    entry.placements.append(entry.newest_placements(@views[entry.size]))
+  })
+
+  @entries.sum(entry => entry.placements.size) > known
+}
+
+// These are in the order of their stacks, and then of `poses`.
+fn Entry.newest_placements(self, views: Views) -> List<u32> {
+  // For each of the two ways that a view can lie, and each half turn that its stack gives it, the
+  // turns that show the picture after each turn of the stack. Any that repeat another are left out.
+  options = List.filled_by(4, i => {
+    (is_tall, offset) = (i / 2 == 1, 2 * (i % 2))
+    is_crosswise = is_tall != (@pattern.height > @pattern.width)
+    var useful: [Turns?; 4] = [none; 4]
+    for stack_turns in 0..4 {
+      turns = (stack_turns + offset) % 4
+      fits = views.long == views.short or (turns % 2 == 1) == is_crosswise
+      repeats =
+        useful.any(earlier => earlier is some(other) and @motif_cells[other] == @motif_cells[turns])
+      if fits and not repeats { useful[stack_turns] = turns }
+    }
+
+    useful
+  })
+
+  listing = @listing(views)
+  var found = List<u32>(), view = views.first_newest()
+  while view < views.faces.size {
+    // Both sides of a stack come before its next turn.
+    has_both =
+      views.sightings.get(view + 1) is some(next) and next >> 2 == views.sightings[view] >> 2
+    end = view + 1 + Int(has_both)
+    for stack_turns in 0..4 {
+      for side in view..end {
+        turns = options[2 * Int(views.is_tall[side]) + Int(views.sightings[side] & 1)][stack_turns]
+          else continue
+        placement = (u32(side) << 2) | u32(turns)
+        if views.twins[side] == side or not is_repeat(listing, views, options, placement) {
+          found.push(placement)
+        }
       }
+    }
+
+    view = end
+  }
+
+  found
+}
+
+// Whether an earlier view has a placement that prints just the same.
+fn is_repeat(listing: Listing, views: Views, options: [[Turns?; 4]], placement: u32) -> Bool {
+  var inks: [Ink?; 2 * max_squares] = [none; 2 * max_squares]
+  for index in 0..listing.mark_count() {
+    mark = listing.mark_of(placement, index)
+    inks[mark.face] = mark.ink
+  }
+
+  var view = placement >> 2
+  while views.twins[view] != view {
+    view = views.twins[view]
+    for option in options[2 * Int(views.is_tall[view])] {
+      other = (view << 2) | u32(option else continue)
+      var matched = 0
+      while matched < listing.mark_count() {
+        mark = listing.mark_of(other, matched)
+        if inks[mark.face] != mark.ink { break }
+        matched += 1
+      }
+
+      if matched == listing.mark_count() { return true }
     }
   }
 
-  has_grown
+  false
+}
+
+// Returns the steps to one of an entry's placements, how they leave the stack lying, and the
+// simplest way to hold it then.
+pub fn Catalog.route(self, search: Search, need: Int, position: Int) -> (List<Step>, Stack, Pose) {
+  entry = @entries[need]
+  (views, view) = (@views[entry.size], entry.placements[position] >> 2)
+  (steps, stack) = search.route(views.depth(view), birth_of(views.sightings[view]))
+  listing = entry.listing(views)
+  marks = List.filled_by(listing.mark_count(), index => listing.mark(position, index))
+  pose = poses.first_where(each => entry.is_shown(stack, each, views.faces[view], marks))
+    else panic("the placement came from this stack")
+  (steps, stack, pose)
+}
+
+// Whether the packet shows the pattern on just these faces, with just these marks.
+fn Entry.is_shown(self, stack: Stack, pose: Pose, faces: Faces, marks: [Mark]) -> Bool {
+  if not pose.has_outline(stack, @pattern.width, @pattern.height) { return false }
+  for at, inks in @pattern.cells {
+    (face, turns) = pose.showing(stack, at % @pattern.width, at / @pattern.width)
+    if faces.within(Faces.of(face)).is_empty() { return false }
+    if not inks.is_empty() and not marks.has(Mark { face: number_of(face), ink: inks[turns] }) {
+      return false
+    }
+  }
+
+  true
 }

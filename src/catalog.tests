@@ -1,14 +1,18 @@
-import ./samples { strip_picture, uncut }
+import random
+import ./plain_key { StackKey }
+import ./plain_search { PlainSearch }
+import ./samples { random_sheet, strip_picture, symmetric_sheet, uncut }
 import ./search { Limits }
 
 test "a motif is a fragment that two pictures have, whichever way up" {
-  catalog = Catalog([
+  pictures = [
     strip_picture("a", ["#./..", "aa/aa"]),
     strip_picture("b", [".#/..", "../.#"]),
     strip_picture("c", ["cc/cc", "cc/cc"]),
     strip_picture("d", ["dd/dd", "d./.."]),
-  ])
+  ]
 
+  catalog = Catalog(Brief { sheet: uncut(2, 2), colors: Map(), pictures })
   expect catalog.entries.map(entry => entry.need()) == [
     Need { pictures: 1, own_faces: 1, motifs: [(0, 1)] },
     Need { pictures: 1, own_faces: 0, motifs: [(0, 2)] },
@@ -25,10 +29,93 @@ test "turns that make no difference to a motif give the same ink" {
 test "stacks that show the same faces count once" {
   pictures = [strip_picture("pair", ["a", "b"]), strip_picture("single", ["c"])]
   request = Brief { sheet: uncut(2, 2), colors: Map(), pictures }
-  var catalog = Catalog(pictures), search = Search(request.sheet, Limits {})
+  var catalog = Catalog(request), search = Search(request.sheet, Limits {})
   for (has_grown, pairs, singles) in [(false, 0, 0), (true, 8, 0), (true, 8, 8)] {
-    expect catalog.add_newest(search, request) == has_grown
+    expect catalog.add_newest(edit search, request) == has_grown
     expect catalog.entries.map(entry => Int(entry.placements.size)) == [pairs, singles]
     _ = search.advance()
+  }
+}
+
+data Placement { faces: Faces = Faces {}, marks: List<Mark> = [] }
+
+// Returns none if the packet doesn't have the pattern's outline.
+fn plain_placement(pattern: Pattern, stack: Stack, pose: Pose) -> Placement? {
+  if not pose.has_outline(stack, pattern.width, pattern.height) { return none }
+  var placement = Placement {}
+  for y in 0..pattern.height {
+    for x, inks in pattern.row(y) {
+      (face, turns) = pose.showing(stack, x, y)
+      placement.faces.add(Faces.of(face))
+      if not inks.is_empty() {
+        placement.marks.push(Mark { face: number_of(face), ink: inks[turns] })
+      }
+    }
+  }
+
+  placement.marks.sort_by(mark => mark.face)
+  placement
+}
+
+// With two colors, many fragments are motifs, and many are symmetric.
+fn random_picture(edit rng: random.Rng, width: Size, height: Size) -> Picture {
+  fragments = Grid.filled_by(width, height, (_, _) => {
+    colors = [1, 2, 200][rng.below(3)]
+    Grid.filled_by(2, 2, (_, _) => u8(rng.below(colors)))
+  })
+
+  Picture { name: "", fragments }
+}
+
+test "it lists what trying every pose of every stack does, in the same order" (seed: u64) {
+  var rng = random.new(seed)
+  sheet = if rng.below(3) == 0 { random_sheet(edit rng, 9) } else { symmetric_sheet(edit rng, 16) }
+  pictures = List.filled_by(3, _ => {
+    (width, height) = (1 + rng.below(sheet.columns), 1 + rng.below(sheet.rows))
+    if rng.below(2) == 0 {
+      random_picture(edit rng, width, height)
+    } else {
+      random_picture(edit rng, height, width)
+    }
+  })
+
+  request = Brief { sheet, colors: Map(), pictures, scatter: 1 + rng.below(3) }
+  var catalog = Catalog(request)
+  var search = Search(sheet, Limits {})
+  var plain = PlainSearch(sheet, Limits {})
+  var expected = List.filled(catalog.entries.size, Map<Placement, StackKey>())
+  loop {
+    known = expected.sum(placements => placements.size)
+    for key in plain.queues.flatten() {
+      stack = plain.codec.decode(key)
+      for i, entry in catalog.entries {
+        for pose in poses {
+          placement = plain_placement(entry.pattern, stack, pose) else continue
+          if is_scattered(placement.faces, request) {
+            _ = expected[i].get_or_insert(placement, key)
+          }
+        }
+      }
+    }
+
+    expect catalog.add_newest(edit search, request)
+      == (expected.sum(placements => placements.size) > known)
+    if search.newest_count > 50 or search.advance() is not none { break }
+    _ = plain.advance()
+  }
+
+  for need, listing in catalog.listings() {
+    expect expected[need].keys() == List.filled_by(listing.count(), position => {
+      marks = List.filled_by(listing.mark_count(), index => listing.mark(position, index))
+      Placement { faces: listing.faces(position), marks: marks.sorted_by(mark => mark.face) }
+    })
+
+    if listing.count() == 0 { continue }
+    position = rng.below(listing.count())
+    (_, stack, pose) = catalog.route(search, need, position)
+    expect plain_placement(catalog.entries[need].pattern, stack, pose)
+      == expected[need].key_at(position)
+    expect search.orbits.codec.dark_of(stack)
+      == search.orbits.codec.dark_of(plain.codec.decode(expected[need].value_at(position)))
   }
 }

@@ -5,10 +5,8 @@ import ./catalog { Catalog }
 import ./matching { Choice, Matching }
 import ./paper { Paper }
 import ./recipe { Recipe }
-import ./search { Limits, Stop }
-import ./stack_search { Search }
+import ./search { Limits, Search, Stop }
 import ./sheet { Sheet }
-import ./view { poses }
 
 pub const default_max_tries = 200_000_000
 
@@ -28,7 +26,7 @@ pub fn design(brief: Brief, limits: Limits, max_tries: Size) -> Design {
   require not brief.pictures.is_empty()
   claim if succeeds { works(brief, result) }
 
-  var catalog = Catalog(brief.pictures)
+  var catalog = Catalog(brief)
   needs = catalog.entries.map(entry => entry.need())
   needed = matching.fewest_faces(needs)
   if needed > 2 * brief.sheet.size() { fail NoDesign.too_many_fragments(needed) }
@@ -36,8 +34,8 @@ pub fn design(brief: Brief, limits: Limits, max_tries: Size) -> Design {
   var search = Search(brief.sheet, limits), outcome = Matching.impossible
   loop {
     is_shortest = outcome is :impossible
-    if catalog.add_newest(search, brief) {
-      outcome = matching.choose(needs, catalog.entries, max_tries)
+    if catalog.add_newest(edit search, brief) {
+      outcome = matching.choose(needs, catalog.listings(), max_tries)
     }
 
     if outcome is :found(choices) {
@@ -48,7 +46,7 @@ pub fn design(brief: Brief, limits: Limits, max_tries: Size) -> Design {
     }
 
     stop = search.advance() else continue
-    if catalog.entries.first_where(entry => entry.placements.is_empty()) is some(unplaced) {
+    if catalog.entries.first_where(entry => not entry.has_placement()) is some(unplaced) {
       fail NoDesign.no_outline(brief.pictures[unplaced.pictures[0]].name, stop)
     }
 
@@ -67,10 +65,7 @@ fn lay_out(
     // Of pictures that could swap, the earlier in the brief gets the shorter recipe.
     chosen = choices.filter(choice => choice.need == need).map(choice => choice.placement).sorted()
     for i, picture in entry.pictures {
-      placement = entry.placements.key_at(chosen[i])
-      (steps, stack) = search.route(entry.placements.value_at(chosen[i]))
-      pose = poses.first_where(each => entry.placement(stack, each) == placement)
-        else panic("the placement came from this stack")
+      (steps, stack, pose) = catalog.route(search, need, chosen[i])
       recipes[picture] = Recipe { steps, turns_over: pose.turns_over, turns: pose.turns }
 
       fragments = brief.pictures[picture].fragments

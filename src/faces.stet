@@ -1,6 +1,7 @@
 // Sets of faces, with a bit for each.
 import ./artwork { Face }
-import ./sheet { Squares, each_square, only }
+import ./row { all_if }
+import ./sheet { Squares, max_squares, only }
 
 pub data Faces { fronts: Squares = 0, backs: Squares = 0 }
 
@@ -29,13 +30,14 @@ pub inline fn Faces.size(self) -> Int { @fronts.count_ones() + @backs.count_ones
 
 pub inline fn Faces.is_empty(self) -> Bool { @fronts | @backs == 0 }
 
-pub inline fn Faces.each(self, visit: fn(Face)) {
-  each_square(@fronts, square => visit(Face { square, side: :front }))
-  each_square(@backs, square => visit(Face { square, side: :back }))
+// A face as one number, which is its square, plus 64 if it's the back.
+pub type FaceNumber = Int where 0 <= it < 2 * max_squares
+
+pub inline fn number_of(face: Face) -> FaceNumber {
+  face.square + if face.side is :back { max_squares } else { 0 }
 }
 
-pub inline fn Faces.all(self, test: fn(Face) -> Bool) -> Bool {
-  var passes = true
-  @each(face => { passes = passes and test(face) })
-  passes
+pub inline fn Faces.numbered(face: FaceNumber) -> Faces {
+  (square, is_back) = (only(face % max_squares), all_if(face >= max_squares))
+  Faces { fronts: square & ~is_back, backs: square & is_back }
 }

@@ -5,21 +5,31 @@
 // if they want the same motif on it, printed the same way up.
 import parallel
 import cpu/simd512
-import ./artwork { Face }
-import ./faces { Faces }
+import ./faces { FaceNumber, Faces }
 import ./grid { Turns }
+import ./row { all_if }
+import ./sheet { max_squares }
 import ./shortlist { Candidate, Shortlist }
 
-// Motifs are numbered from 0.
-pub data Ink { motif: u32, turns: Turns }
+// A motif, and the turns that it's printed with. Motifs are numbered from 0.
+pub type Ink = distinct u32
+
+pub inline fn ink_of(motif: u32, turns: Turns) -> Ink { Ink(4 * motif + u32(turns)) }
+
+pub inline fn motif_of(ink: Ink) -> u32 { u32(ink) / 4 }
+
+const no_ink = Ink(u32.max_value())
+
+pub data Mark { face: FaceNumber, ink: Ink }
 
 // The ways to show one picture, with the preferred ones first.
 pub trait Placements {
   count(self) -> Size
   faces(self, position: Int) -> Faces
 
-  // What one of those faces carries, or none if that isn't a motif.
-  ink(self, position: Int, face: Face) -> Ink?
+  // Every placement has this many marks, one for each face that shows a motif.
+  mark_count(self) -> Size
+  mark(self, position: Int, index: Int) -> Mark
 }
 
 // Pictures that could swap placements are matched as one need, so that their orders aren't all
@@ -36,8 +46,9 @@ type Matcher {
   pictures_left: Int,
   tries_left: Int,
   chosen: List<Choice> = [],
+  inks: [Ink; 2 * max_squares] = [no_ink; 2 * max_squares],  // What the choices put on each face.
   printed: List<Int>,  // The number of faces that have been given each motif.
-  most: List<Int>,     // This is scratch space for `wanted`, with a 0 for each motif.
+  most: List<Int>,  // This is scratch space for `wanted`, with a 0 for each motif.
 }
 
 fn Matcher.new(needs: [Need], max_tries: Size) -> Matcher {
@@ -98,49 +109,36 @@ inline fn Matcher.record<P: Placements>(
 
   @needs[chosen.need].pictures -= change
   @pictures_left -= change
-  fresh = chosen.faces.without(chosen.own).without(taken)
-  if @printed.size == 1 {
-    @printed[0] += change * fresh.size()
-  } else {
-    fresh.each(face => {
-      ink = placements[chosen.need].ink(chosen.position, face) else panic("the face has a motif")
-      @printed[ink.motif] += change
-    })
+  list = placements[chosen.need]
+  for index in 0..list.mark_count() {
+    mark = list.mark(chosen.position, index)
+    if not taken.within(Faces.numbered(mark.face)).is_empty() { continue }
+    @inks[mark.face] = if change > 0 { mark.ink } else { no_ink }
+    @printed[motif_of(mark.ink)] += change
   }
 }
 
-inline fn Matcher.candidate<P: Placements>(
-  self,
-  placements: [P],
-  need: Size,
-  position: u32,
-  see: fn(Ink),
-) -> Candidate {
-  faces = placements[need].faces(position)
+inline fn candidate<P: Placements>(list: P, need: Size, position: u32, see: fn(Ink)) -> Candidate {
+  faces = list.faces(position)
   var own = faces
-  if not @needs[need].motifs.is_empty() {
-    faces.each(face => {
-      ink = placements[need].ink(position, face) else return
-      own = own.without(Faces.of(face))
-      see(ink)
-    })
+  for index in 0..list.mark_count() {
+    mark = list.mark(position, index)
+    own = own.without(Faces.numbered(mark.face))
+    see(mark.ink)
   }
 
   Candidate { need, position, faces, own }
 }
 
-// Whether a placement has the same motifs as `chosen` on these faces, which they share.
-inline fn inks_agree<P: Placements>(
-  placements: [P],
-  need: Int,
-  position: Int,
-  shared: Faces,
-  chosen: Candidate,
-) -> Bool {
-  shared.all(face => {
-    placements[need].ink(position, face) is some(ink)
-      and placements[chosen.need].ink(chosen.position, face) == ink
-  })
+// Whether a placement's marks match the choices so far on all the faces that it `shares` with them.
+inline fn Matcher.inks_agree<P: Placements>(self, list: P, position: Int, shares: Faces) -> Bool {
+  var matched = 0
+  for index in 0..list.mark_count() {
+    mark = list.mark(position, index)
+    matched += Int(@inks[mark.face] == mark.ink)
+  }
+
+  matched == shares.size()
 }
 
 // placements[i] are those for needs[i]. A try is one look at one of them.
@@ -179,13 +177,13 @@ fn Matcher.dive<P: Placements>(
     @tries_left -= sizes.sum()
     if @tries_left < 0 { return :gave_up }
 
-    chosen = @candidate(placements, need, open[need].positions[0], _ => {})
+    chosen = candidate(placements[need], need, open[need].positions[0], _ => {})
     var combined = taken
     combined.add(chosen.faces)
     @record(placements, chosen, taken, 1)
     narrowed = parallel.filled_by(open.size, other => {
       if @needs[other].pictures == 0 { return Open {} }
-      narrow(placements, other, open[other].positions, chosen)
+      @narrow(placements[other], open[other].positions, chosen, combined)
     })
 
     outcome = @dive(placements, narrowed, combined)
@@ -198,7 +196,7 @@ fn Matcher.dive<P: Placements>(
   var first_ink: Ink? = none, has_one_ink = true
   for other, each in open {
     for position in each.positions {
-      levels[0].add(@candidate(placements, other, position, ink => {
+      levels[0].add(candidate(placements[other], other, position, ink => {
         has_one_ink = has_one_ink and (first_ink else ink) == ink
         first_ink = ink
       }))
@@ -209,26 +207,27 @@ fn Matcher.dive<P: Placements>(
   @backtrack(placements, edit levels, taken, wanted, has_one_ink)
 }
 
-simd fn narrow<P: Placements>(
-  placements: [P],
-  need: Int,
+// `taken` includes the faces of `chosen`, which is the latest choice.
+simd fn Matcher.narrow<P: Placements>(
+  self,
+  list: P,
   positions: [u32],
   chosen: Candidate,
+  taken: Faces,
 ) -> Open {
   var kept = List.filled(positions.size, u32(0)), count = 0, reach = Faces {}
-  list = placements[need]
+  may_share = list.mark_count() > 0
   for position in positions {
     faces = list.faces(position)
     shared = faces.within(chosen.faces)
     var agrees = shared.is_empty()
-    if (not agrees) & shared.within(chosen.own).is_empty() {
-      agrees = inks_agree(placements, need, position, shared, chosen)
+    if may_share & (not agrees) & shared.within(chosen.own).is_empty() {
+      agrees = @inks_agree(list, position, faces.within(taken))
     }
 
     kept[count] = position
     count += Int(agrees)
-    mask = u64(0) -% u64(Int(agrees))
-    reach.add(faces.within(Faces { fronts: mask, backs: mask }))
+    reach.add(faces.within(Faces { fronts: all_if(agrees), backs: all_if(agrees) }))
   }
 
   kept.truncate(count)
@@ -269,7 +268,7 @@ simd fn Matcher.backtrack<P: Placements>(
     combined.add(chosen.faces)
     finished = if @needs[chosen.need].pictures == 0 { chosen.need } else { -1 }
     reach = levels[0].sift(chosen, finished, has_one_ink, edit levels[1], other => {
-      inks_agree(placements, other.need, other.position, other.faces.within(chosen.faces), chosen)
+      @inks_agree(placements[other.need], other.position, other.faces.within(combined))
     })
 
     // Most choices fail here, before the next shortlist is made.

@@ -1,5 +1,7 @@
 import random
-import ./plain_matching { Mark, Placement }
+import ./artwork { Face }
+import ./faces { number_of }
+import ./plain_matching { Placement }
 import ./sheet { each_square, only }
 
 type Listed { placements: [Placement] }
@@ -9,8 +11,11 @@ Listed is Placements {
 
   fn faces(self, position: Int) -> Faces { @placements[position].faces }
 
-  fn ink(self, position: Int, face: Face) -> Ink? {
-    @placements[position].marks.first_where(mark => mark.face == face)?.ink
+  fn mark_count(self) -> Size { @placements.first()?.marks.size else 0 }
+
+  fn mark(self, position: Int, index: Int) -> Mark {
+    mark = @placements[position].marks[index]
+    Mark { face: number_of(mark.face), ink: mark.ink }
   }
 }
 
@@ -56,7 +61,10 @@ fn random_placement(edit rng: random.Rng, need: Need, face_count: Int, turns: In
   var placement = Placement {}
   for face in faces[..need.own_faces + motifs.size] { placement.faces.add(Faces.of(face)) }
   for i, motif in motifs {
-    placement.marks.push(Mark { face: faces[i], ink: Ink { motif, turns: rng.below(turns) } })
+    placement.marks.push(plain_matching.Mark {
+      face: faces[i],
+      ink: ink_of(motif, rng.below(turns)),
+    })
   }
 
   placement

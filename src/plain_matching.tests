@@ -1,7 +1,7 @@
 // The plain matcher, which the fast one has to follow try for try.
 import ./artwork { Face }
 import ./faces { Faces }
-import ./matching { Choice, Ink, Matching, Need }
+import ./matching { Choice, Ink, Matching, Need, motif_of }
 import ./sheet { each_square, max_squares }
 
 pub data Mark { face: Face, ink: Ink }
@@ -33,7 +33,7 @@ fn fewest_faces(needs: [Need], marked: [Mark]) -> Int {
   }
 
   for motif, count in most {
-    total += max(count - marked.count(mark => mark.ink.motif == motif), 0)
+    total += max(count - marked.count(mark => motif_of(mark.ink) == motif), 0)
   }
 
   total

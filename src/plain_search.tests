@@ -1,6 +1,6 @@
 // The plain search. It really folds every stack, one at a time, in the order of order.stet.
 import ./flaps { each_fold }
-import ./key { Codec, StackKey, flat_key }
+import ./plain_key { Codec, StackKey, flat_key }
 import ./search { Limits, Stop }
 import ./sheet { Sheet }
 

@@ -1,5 +1,5 @@
 import ./grid { Grid }
-import ./key { flat_key }
+import ./plain_key { flat_key }
 import ./key_table { shard_count }
 import ./order { unborn }
 import ./paper { Paper }
@@ -102,7 +102,7 @@ test "it reaches just the stacks that plain paper can, each once and by a route 
 test "a depth that takes several batches has the states that one Set would" {
   var sheet = uncut(5, 4)
   sheet.cut(slit(1, 2, 3, 2))
-  codec = key.Codec(sheet)
+  codec = plain_key.Codec(sheet)
   var search = Search(sheet, Limits {}), seen = Set.of([flat_key]), newest = seen.keys()
   var folded = 0
   while folded <= 256 * 64 {
