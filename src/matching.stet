@@ -47,6 +47,7 @@ type Matcher {
   tries_left: Int,
   chosen: List<Choice> = [],
   inks: [Ink; 2 * max_squares] = [no_ink; 2 * max_squares],  // What the choices put on each face.
+  has_one_ink: Bool = false,  // All the marks in the shortlists are alike.
   printed: List<Int>,  // The number of faces that have been given each motif.
   most: List<Int>,  // This is scratch space for `wanted`, with a 0 for each motif.
 }
@@ -192,19 +193,18 @@ fn Matcher.dive<P: Placements>(
     _ = open[need].positions.remove(0)
   }
 
-  var levels = List.filled(@pictures_left + 1, Shortlist(@needs.size))
   var first_ink: Ink? = none, has_one_ink = true
-  for other, each in open {
-    for position in each.positions {
-      levels[0].add(candidate(placements[other], other, position, ink => {
-        has_one_ink = has_one_ink and (first_ink else ink) == ink
-        first_ink = ink
-      }))
-    }
-  }
+  candidates = Shortlist.filled_by(open.map(each => Int(each.positions.size)), (other, i) => {
+    candidate(placements[other], other, open[other].positions[i], ink => {
+      has_one_ink = has_one_ink and (first_ink else ink) == ink
+      first_ink = ink
+    })
+  })
 
-  wanted = @wanted()
-  @backtrack(placements, edit levels, taken, wanted, has_one_ink)
+  @has_one_ink = has_one_ink
+  level = Level { reach: candidates.reach(), candidates, taken, wanted: @wanted() }
+  var levels = @levels_from(level)
+  @backtrack(placements, edit levels)
 }
 
 // `taken` includes the faces of `chosen`, which is the latest choice.
@@ -234,54 +234,91 @@ simd fn Matcher.narrow<P: Placements>(
   Open { positions: kept, reach }
 }
 
-// levels[0] has the candidates that agree with the choices so far, which have `taken` some faces.
-// One that leads nowhere is dropped, so no combination is tried twice.
+// The candidates that agree with the choices so far, which have `taken` some faces. The needs
+// still want this many more of the faces that the candidates `reach`.
+data Level {
+  candidates: Shortlist,
+  taken: Faces = Faces {},
+  reach: Faces = Faces {},
+  wanted: Int = 0,
+}
+
+// Adds empty levels, for the choices that are left.
+fn Matcher.levels_from(self, take first: Level) -> List<Level> {
+  var levels: List<Level> = [first]
+  levels.grow_by(@pictures_left, Level { candidates: Shortlist(@needs.size) })
+  levels
+}
+
+// Returns the place of the candidate to try next, or none if the needs plainly can't all be met.
+inline fn Matcher.next_choice(self, edit level: Level) -> Int? {
+  scarcest = try @scarcest(level.candidates.sizes)
+  free = level.reach.without(level.taken)
+  if free.size() < level.wanted { return none }
+  if free.size() > level.wanted or level.wanted == 0 { return level.candidates.first_for(scarcest) }
+
+  // Every face that's left has to be used, so start with the one that has the fewest takers.
+  rarest = level.candidates.rarest(free)
+  level.candidates.first_with(Faces.of(rarest))
+}
+
+// A candidate that leads nowhere is dropped, so no combination is tried twice.
+inline fn Level.drop_choice(edit self, place: Int) {
+  @candidates.remove(place)
+  @reach = @candidates.reach()
+}
+
+// Makes the level that follows a choice, which has been recorded. Most choices plainly lead
+// nowhere, and then this returns false without copying any candidates.
+inline fn Matcher.descend<P: Placements>(
+  edit self,
+  placements: [P],
+  edit level: Level,
+  chosen: Candidate,
+  edit next: Level,
+) -> Bool {
+  var taken = level.taken
+  taken.add(chosen.faces)
+  finished = if @needs[chosen.need].pictures == 0 { chosen.need } else { -1 }
+
+  // This is written twice so that the usual case gets a loop of its own.
+  reach = if @has_one_ink {
+    level.candidates.sift(chosen, finished, false, edit next.candidates, (_, _, _) => true)
+  } else {
+    level.candidates.sift(chosen, finished, true, edit next.candidates, (need, position, faces) => {
+      @inks_agree(placements[need], Int(position), faces.within(taken))
+    })
+  }
+
+  if @scarcest(next.candidates.sizes) is none { return false }
+  (next.taken, next.reach, next.wanted) = (taken, reach, @wanted())
+  if reach.without(taken).size() < next.wanted { return false }
+  level.candidates.pass_on(edit next.candidates)
+  true
+}
+
+// Searches from levels[0], on one core.
 simd fn Matcher.backtrack<P: Placements>(
   edit self,
   placements: [P],
-  edit levels: [Shortlist],
-  taken: Faces,
-  wanted: Int,
-  has_one_ink: Bool,
+  edit levels: [Level],
 ) -> Matching {
   simd512.enable()
-  loop {
-    scarcest = @scarcest(levels[0].sizes) else return :impossible
-    free = levels[0].reach().without(taken)
-    if free.size() < wanted { return :impossible }
-
-    // If every face that's left has to be used, start with the one that has the fewest takers.
-    place = if free.size() > wanted or wanted == 0 {
-      levels[0].first_for(scarcest)
-    } else {
-      levels[0].first_with(Faces.of(levels[0].rarest(free)))
-    }
-
-    @tries_left -= levels[0].sizes.sum()
+  while @next_choice(edit levels[0]) is some(place) {
+    @tries_left -= levels[0].candidates.sizes.sum()
     if @tries_left < 0 { return :gave_up }
 
-    chosen = levels[0].get(place)
-    @record(placements, chosen, taken, 1)
+    chosen = levels[0].candidates.get(place)
+    @record(placements, chosen, levels[0].taken, 1)
     if @pictures_left == 0 { return :found(@chosen) }
-
-    var combined = taken
-    combined.add(chosen.faces)
-    finished = if @needs[chosen.need].pictures == 0 { chosen.need } else { -1 }
-    reach = levels[0].sift(chosen, finished, has_one_ink, edit levels[1], other => {
-      @inks_agree(placements[other.need], other.position, other.faces.within(combined))
-    })
-
-    // Most choices fail here, before the next shortlist is made.
-    if @scarcest(levels[1].sizes) is not none {
-      still_wanted = @wanted()
-      if reach.without(combined).size() >= still_wanted {
-        levels[0].pass_on(edit levels[1])
-        outcome = @backtrack(placements, edit levels[1..], combined, still_wanted, has_one_ink)
-        if outcome is not :impossible { return outcome }
-      }
+    if @descend(placements, edit levels[0], chosen, edit levels[1]) {
+      outcome = @backtrack(placements, edit levels[1..])
+      if outcome is not :impossible { return outcome }
     }
 
-    @record(placements, chosen, taken, -1)
-    levels[0].remove(place)
+    @record(placements, chosen, levels[0].taken, -1)
+    levels[0].drop_choice(place)
   }
+
+  :impossible
 }

@@ -1,10 +1,10 @@
 // The placements that are still open at one level of the matcher's search, laid out so that eight
 // of them are compared with a choice at once.
-import masks
+import arrays
 import cpu/simd512
 import ./artwork { Face }
 import ./faces { Faces }
-import ./row { lanes_where }
+import ./row { Words, all_if, lanes_where, squares_where, words_by }
 import ./sheet { Squares, each_square, first_of, has, max_squares, only }
 
 const lanes = 8
@@ -12,43 +12,39 @@ const lanes = 8
 // `own` has those of the faces that carry no motif, and so can't be shared.
 pub data Candidate { need: Size, position: u32, faces: Faces, own: Faces }
 
-// Up to eight candidates for one need. `open` and `kept` have a bit for each.
+// Eight places, for candidates of one need. `open` and `kept` have a bit for each.
 data Block {
-  fronts: [Squares; lanes] = [0; lanes],
-  backs: [Squares; lanes] = [0; lanes],
-  own_fronts: [Squares; lanes] = [0; lanes],
-  own_backs: [Squares; lanes] = [0; lanes],
-  positions: [u32; lanes] = [0; lanes],
-  need: Size = 0,
-  open: u64 = 0,
-  kept: u64 = 0,  // These passed the last `sift`.
+  need: u32 = 0,
+  open: u8 = 0,
+  kept: u8 = 0,  // These passed the last `sift`.
 }
 
-inline fn Block.get(self, lane: Int) -> Candidate {
-  Candidate {
-    need: @need,
-    position: @positions[lane],
-    faces: Faces { fronts: @fronts[lane], backs: @backs[lane] },
-    own: Faces { fronts: @own_fronts[lane], backs: @own_backs[lane] },
+// For each set of lanes, those lanes in order.
+const packings: [[u8; lanes]; 1 << lanes] = arrays.filled_by(set => {
+  var packing = [u8(0); lanes], count = 0
+  for lane in 0..lanes {
+    packing[count] = u8(lane)
+    count += Int(has(u64(set), lane))
   }
-}
 
-inline fn Block.set(edit self, lane: Int, candidate: Candidate) {
-  @positions[lane] = candidate.position
-  (@fronts[lane], @backs[lane]) = (candidate.faces.fronts, candidate.faces.backs)
-  (@own_fronts[lane], @own_backs[lane]) = (candidate.own.fronts, candidate.own.backs)
+  packing
+})
+
+inline fn load(column: [u64], block: Int) -> Words {
+  part = column[block * lanes..block * lanes + lanes]
+  words_by(k => part[k])
 }
 
 // Gathers faces lane by lane.
-type Union { fronts: [Squares; lanes] = [0; lanes], backs: [Squares; lanes] = [0; lanes] }
+type Union { fronts: Words = [0; lanes], backs: Words = [0; lanes] }
 
-inline fn Union.add(edit self, block: Block, chosen: u64) {
+inline fn Union.add(edit self, fronts: Words, backs: Words, chosen: u64) {
   for k in 0..lanes {
-    @fronts[k] |= if has(chosen, k) { block.fronts[k] } else { 0 }
+    @fronts[k] |= if has(chosen, k) { fronts[k] } else { 0 }
   }
 
   for k in 0..lanes {
-    @backs[k] |= if has(chosen, k) { block.backs[k] } else { 0 }
+    @backs[k] |= if has(chosen, k) { backs[k] } else { 0 }
   }
 }
 
@@ -59,51 +55,115 @@ inline fn Union.faces(self) -> Faces {
   Faces { fronts, backs }
 }
 
-pub data Place { block: Size, lane: Size }
+// The number of candidates that take each face.
+data Takers {
+  fronts: [u32; max_squares] = [0; max_squares],
+  backs: [u32; max_squares] = [0; max_squares],
+}
 
 // Only the first `used` blocks count. The rest are kept to be filled again.
 pub type Shortlist {
+  pub readonly sizes: List<Int>,  // The number of candidates for each need.
   blocks: List<Block> = [],
   used: Size = 0,
-  pub readonly sizes: List<Int>,  // The number of candidates for each need.
+
+  // Each of these columns has an item for each place.
+  fronts: List<Squares> = [],
+  backs: List<Squares> = [],
+  own_fronts: List<Squares> = [],
+  own_backs: List<Squares> = [],
+  positions: List<u64> = [],
+
+  // These are counted when they're first needed, and then kept up to date.
+  takers: Takers = Takers {},
+  has_takers: Bool = false,
 }
 
 pub fn Shortlist.new(needs: Size) -> Shortlist { Shortlist { sizes: List.filled(needs, 0) } }
 
-pub inline fn Shortlist.get(self, place: Place) -> Candidate {
-  @blocks[place.block].get(place.lane)
+pub inline fn Shortlist.get(self, place: Int) -> Candidate {
+  Candidate {
+    need: @blocks[place / lanes].need,
+    position: u32(@positions[place]),
+    faces: Faces { fronts: @fronts[place], backs: @backs[place] },
+    own: Faces { fronts: @own_fronts[place], backs: @own_backs[place] },
+  }
 }
 
-// Needs have to be added in order, and before anything is removed.
-pub fn Shortlist.add(edit self, candidate: Candidate) {
-  lane = @sizes[candidate.need] % lanes
-  if lane == 0 {
-    @blocks.push(Block { need: candidate.need })
-    @used += 1
+// There's always a spare block, so that eight lanes can be written at any place.
+fn Shortlist.make_room(edit self, blocks: Size) {
+  @blocks.grow_to(blocks + 1, Block {})
+  places = @blocks.size * lanes
+  @fronts.grow_to(places, 0)
+  @backs.grow_to(places, 0)
+  @own_fronts.grow_to(places, 0)
+  @own_backs.grow_to(places, 0)
+  @positions.grow_to(places, 0)
+}
+
+// Makes places for as many candidates as `sizes` says.
+inline fn Shortlist.lay_out(edit self) {
+  used = @sizes.sum(size => size.ceil_div(lanes))
+  if used >= @blocks.size { @make_room(used) }
+  (@used, @has_takers) = (0, false)
+  for need, size in @sizes {
+    for start in 0..size by lanes {
+      @blocks[@used] = Block { need: u32(need), open: u8((1 << min(size - start, lanes)) - 1) }
+      @used += 1
+    }
+  }
+}
+
+// `candidate_at` is given a need, and a number below its size.
+pub inline fn Shortlist.filled_by(
+  take sizes: List<Int>,
+  candidate_at: fn(Size, Size) -> Candidate,
+) -> Shortlist {
+  var list = Shortlist { sizes }, place = 0
+  list.lay_out()
+  for need in 0..list.sizes.size {
+    for i in 0..list.sizes[need] {
+      Candidate { position, faces, own, .. } = candidate_at(need, i)
+      (list.fronts[place], list.backs[place]) = (faces.fronts, faces.backs)
+      (list.own_fronts[place], list.own_backs[place]) = (own.fronts, own.backs)
+      list.positions[place] = position
+      place += 1
+    }
+
+    place = place.round_up(lanes)
   }
 
-  @blocks[@used - 1].set(lane, candidate)
-  @blocks[@used - 1].open |= only(lane)
-  @sizes[candidate.need] += 1
+  list
 }
 
-pub inline fn Shortlist.remove(edit self, place: Place) {
-  edit block = @blocks[place.block]
-  block.open &= ~only(place.lane)
+pub inline fn Shortlist.remove(edit self, place: Int) {
+  edit block = @blocks[place / lanes]
+  block.open &= ~(u8(1) << (place % lanes))
   @sizes[block.need] -= 1
+  if not @has_takers { return }
+
+  (fronts, backs) = (@fronts[place], @backs[place])
+  for k in 0..max_squares {
+    @takers.fronts[k] = @takers.fronts[k] -% if has(fronts, k) { 1 } else { 0 }
+  }
+
+  for k in 0..max_squares {
+    @takers.backs[k] = @takers.backs[k] -% if has(backs, k) { 1 } else { 0 }
+  }
 }
 
-pub inline fn Shortlist.first_for(self, need: Int) -> Place {
-  block = @blocks[..@used].find_where(each => (each.need == need) & (each.open != 0))
-    else panic("the need has a candidate")
-  Place { block, lane: first_of(@blocks[block].open) }
+pub inline fn Shortlist.first_for(self, need: Int) -> Int {
+  var block = 0
+  while (@blocks[block].need != need) | (@blocks[block].open == 0) { block += 1 }
+  block * lanes + first_of(@blocks[block].open)
 }
 
-pub inline fn Shortlist.first_with(self, faces: Faces) -> Place {
+pub inline fn Shortlist.first_with(self, faces: Faces) -> Int {
   for i, block in @blocks[..@used] {
-    takers = block.open
-      & lanes_where(k => (block.fronts[k] & faces.fronts) | (block.backs[k] & faces.backs) != 0)
-    if takers != 0 { return Place { block: i, lane: first_of(takers) } }
+    (fronts, backs) = (load(@fronts, i), load(@backs, i))
+    takers =
+      block.open & lanes_where(k => (fronts[k] & faces.fronts) | (backs[k] & faces.backs) != 0)
+    if takers != 0 { return i * lanes + first_of(takers) }
   }
 
   panic("a candidate has the face")
@@ -111,82 +171,121 @@ pub inline fn Shortlist.first_with(self, faces: Faces) -> Place {
 
 // All the faces that some candidate takes.
 pub inline fn Shortlist.reach(self) -> Faces {
+  if @has_takers {
+    return Faces {
+      fronts: squares_where(k => @takers.fronts[k] != 0),
+      backs: squares_where(k => @takers.backs[k] != 0),
+    }
+  }
+
   var union = Union {}
-  for block in @blocks[..@used] { union.add(block, block.open) }
+  for i, block in @blocks[..@used] { union.add(load(@fronts, i), load(@backs, i), block.open) }
   union.faces()
 }
 
-// Returns the first of these faces that the fewest candidates take. Each has to have a taker.
-pub simd fn Shortlist.rarest(self, faces: Faces) -> Face {
+simd fn Shortlist.count_takers(edit self) {
   simd512.enable()
-  var fronts = [u32(0); max_squares], backs = [u32(0); max_squares]
+  var takers = Takers {}
 
   // Count in bytes, for as long as they can't overflow.
-  for run in @blocks[..@used].chunks(255 / lanes) {
-    var few_fronts = [u8(0); max_squares], few_backs = [u8(0); max_squares]
-    for block in run {
+  run = 255 / lanes
+  for first in 0..@used by run {
+    // The places that aren't open are emptied first.
+    var fronts = [u8(0); max_squares], backs = [u8(0); max_squares]
+    for i in first..min(first + run, @used) {
+      (open, all_fronts, all_backs) = (@blocks[i].open, load(@fronts, i), load(@backs, i))
+      open_fronts = words_by(k => if has(open, k) { all_fronts[k] } else { 0 })
+      open_backs = words_by(k => if has(open, k) { all_backs[k] } else { 0 })
+      @fronts[i * lanes..][..lanes].copy_from(open_fronts)
+      @backs[i * lanes..][..lanes].copy_from(open_backs)
+    }
+
+    for i in first..min(first + run, @used) {
+      (some_fronts, some_backs) = (@fronts[i * lanes..][..lanes], @backs[i * lanes..][..lanes])
       for lane in 0..lanes {
-        is_open = u64(0) -% ((block.open >> lane) & 1)
-        (front, back) = (block.fronts[lane] & is_open, block.backs[lane] & is_open)
         for k in 0..max_squares {
-          few_fronts[k] = few_fronts[k] +% if has(front, k) { 1 } else { 0 }
+          fronts[k] = if has(some_fronts[lane], k) { fronts[k] +% 1 } else { fronts[k] }
         }
 
         for k in 0..max_squares {
-          few_backs[k] = few_backs[k] +% if has(back, k) { 1 } else { 0 }
+          backs[k] = if has(some_backs[lane], k) { backs[k] +% 1 } else { backs[k] }
         }
       }
     }
 
-    for k in 0..max_squares { fronts[k] += u32(few_fronts[k]) }
-    for k in 0..max_squares { backs[k] += u32(few_backs[k]) }
+    for k in 0..max_squares { takers.fronts[k] += u32(fronts[k]) }
+    for k in 0..max_squares { takers.backs[k] += u32(backs[k]) }
   }
+
+  (@takers, @has_takers) = (takers, true)
+}
+
+// Returns the first of these faces that the fewest candidates take. Each has to have a taker.
+pub inline fn Shortlist.rarest(edit self, faces: Faces) -> Face {
+  if not @has_takers { @count_takers() }
 
   var fewest = u32.max_value()
   for k in 0..max_squares {
-    fewest = min(fewest, if has(faces.fronts, k) { fronts[k] } else { u32.max_value() })
+    front = if has(faces.fronts, k) { @takers.fronts[k] } else { u32.max_value() }
+    fewest =
+      min(fewest, min(front, if has(faces.backs, k) { @takers.backs[k] } else { u32.max_value() }))
   }
 
-  for k in 0..max_squares {
-    fewest = min(fewest, if has(faces.backs, k) { backs[k] } else { u32.max_value() })
-  }
-
-  rare_fronts = faces.fronts & masks.bitmask_x64(k => fronts[k] == fewest)
+  rare_fronts = faces.fronts & squares_where(k => @takers.fronts[k] == fewest)
   if rare_fronts != 0 { return Face { square: first_of(rare_fronts), side: :front } }
-  Face { square: first_of(faces.backs & masks.bitmask_x64(k => backs[k] == fewest)), side: :back }
+  Face {
+    square: first_of(faces.backs & squares_where(k => @takers.backs[k] == fewest)),
+    side: :back,
+  }
 }
 
 // Keeps the candidates that agree with `chosen`, except any for the need that's `finished`. Counts
 // them in `next`, and returns the faces that they take. If two share only faces that have motifs,
-// `inks_agree` decides, unless the motifs are all alike.
+// they agree, unless it `has_inks` that differ. Then `inks_agree` is given the candidate's need,
+// position and faces.
 pub inline fn Shortlist.sift(
   edit self,
   chosen: Candidate,
   finished: Int,
-  has_one_ink: Bool,
+  has_inks: Bool,
   edit next: Shortlist,
-  inks_agree: fn(Candidate) -> Bool,
+  inks_agree: fn(Int, u64, Faces) -> Bool,
 ) -> Faces {
-  (faces, own) = (chosen.faces, chosen.own)
-  var union = Union {}
-  next.sizes.fill(0)
-  for edit block in @blocks[..@used] {
-    var kept = (if block.need == finished { 0 } else { block.open }) & lanes_where(k => {
-      on_own = (block.fronts[k] & own.fronts) | (block.backs[k] & own.backs)
-      on_own | (block.own_fronts[k] & faces.fronts) | (block.own_backs[k] & faces.backs) == 0
+  (faces, own, used) = (chosen.faces, chosen.own, @used)
+  (all_fronts, all_backs) = (@fronts[..used * lanes], @backs[..used * lanes])
+  (all_own_fronts, all_own_backs) = (@own_fronts[..used * lanes], @own_backs[..used * lanes])
+  edit blocks = @blocks[..used]
+  edit totals = next.sizes[..]
+  totals.fill(0)
+  var union = Union {}, total = 0
+  for i in 0..used {
+    block = blocks[i]
+    (fronts, backs) = (load(all_fronts, i), load(all_backs, i))
+    (own_fronts, own_backs) = (load(all_own_fronts, i), load(all_own_backs, i))
+    var kept = block.open & all_if(block.need != finished) & lanes_where(k => {
+      on_own = (fronts[k] & own.fronts) | (backs[k] & own.backs)
+      on_own | (own_fronts[k] & faces.fronts) | (own_backs[k] & faces.backs) == 0
     })
 
-    if not has_one_ink {
-      sharing =
-        lanes_where(k => (block.fronts[k] & faces.fronts) | (block.backs[k] & faces.backs) != 0)
+    if has_inks {
+      sharing = lanes_where(k => (fronts[k] & faces.fronts) | (backs[k] & faces.backs) != 0)
       each_square(kept & sharing, lane => {
-        if not inks_agree(block.get(lane)) { kept &= ~only(lane) }
+        place = i * lanes + lane
+        other = Faces { fronts: all_fronts[place], backs: all_backs[place] }
+        if not inks_agree(block.need, @positions[place], other) { kept &= ~only(lane) }
       })
     }
 
-    block.kept = kept
-    next.sizes[block.need] += kept.count_ones()
-    union.add(block, kept)
+    blocks[i].kept = u8(kept)
+    total += kept.count_ones()
+    totals[block.need] = total
+    union.add(fronts, backs, kept)
+  }
+
+  // Those are running totals, or 0 for a need that has no blocks.
+  var earlier = 0
+  for edit size in totals {
+    (size, earlier) = (max(size - earlier, 0), max(size, earlier))
   }
 
   union.faces()
@@ -194,17 +293,31 @@ pub inline fn Shortlist.sift(
 
 // Fills `next` with what the last `sift` kept.
 pub inline fn Shortlist.pass_on(self, edit next: Shortlist) {
-  next.blocks.grow_to(@used, Block {})
-  var count = 0, need = -1
-  for block in @blocks[..@used] {
-    if block.need != need { (count, need) = (count.round_up(lanes), block.need) }
-    each_square(block.kept, lane => {
-      edit target = next.blocks[count / lanes]
-      target.set(count % lanes, block.get(lane))
-      (target.need, target.open) = (need, (u64(2) << (count % lanes)) - 1)
-      count += 1
-    })
+  next.lay_out()
+  used = @used
+  (fronts, backs) = (@fronts[..used * lanes], @backs[..used * lanes])
+  (own_fronts, own_backs) = (@own_fronts[..used * lanes], @own_backs[..used * lanes])
+  (positions, room) = (@positions[..used * lanes], (next.used + 1) * lanes)
+  edit to_fronts = next.fronts[..room]
+  edit to_backs = next.backs[..room]
+  edit to_own_fronts = next.own_fronts[..room]
+  edit to_own_backs = next.own_backs[..room]
+  edit to_positions = next.positions[..room]
+  var place: Size = 0, need: u32 = 0
+  for i, block in @blocks[..used] {
+    place += -place & (lanes - 1) & -Int(block.need != need)
+    packing = packings[block.kept]
+    pack(edit to_fronts[place..place + lanes], load(fronts, i), packing)
+    pack(edit to_backs[place..place + lanes], load(backs, i), packing)
+    pack(edit to_own_fronts[place..place + lanes], load(own_fronts, i), packing)
+    pack(edit to_own_backs[place..place + lanes], load(own_backs, i), packing)
+    pack(edit to_positions[place..place + lanes], load(positions, i), packing)
+    (place, need) = (place + block.kept.count_ones(), block.need)
   }
+}
 
-  next.used = count.ceil_div(lanes)
+inline fn pack(edit to: [u64], from: Words, packing: [u8; lanes]) {
+  require to.size == lanes
+
+  for k in 0..lanes { to[k] = from[Int(packing[k] & 7)] }
 }
