@@ -41,10 +41,14 @@ pub data Choice { need: Size, placement: Size }
 
 pub type Matching = found(List<Choice>) | impossible | gave_up
 
+// A branch that takes up to about this many tries is searched on one core.
+const default_share = 1_000_000
+
 type Matcher {
   needs: List<Need>,
   pictures_left: Int,
   tries_left: Int,
+  share: Size = default_share,
   chosen: List<Choice> = [],
   inks: [Ink; 2 * max_squares] = [no_ink; 2 * max_squares],  // What the choices put on each face.
   has_one_ink: Bool = false,  // All the marks in the shortlists are alike.
@@ -142,9 +146,16 @@ inline fn Matcher.inks_agree<P: Placements>(self, list: P, position: Int, shares
   matched == shares.size()
 }
 
-// placements[i] are those for needs[i]. A try is one look at one of them.
-pub fn choose<P: Placements>(needs: [Need], placements: [P], max_tries: Size) -> Matching {
+// placements[i] are those for needs[i]. A try is one look at one of them. The result doesn't depend
+// on `share`.
+pub fn choose<P: Placements>(
+  needs: [Need],
+  placements: [P],
+  max_tries: Size,
+  share: Size = default_share,
+) -> Matching {
   var matcher = Matcher(needs, max_tries)
+  matcher.share = share
   if matcher.pictures_left == 0 { return :found([]) }
   if matcher.scarcest(placements.map(each => Int(each.count()))) is none { return :impossible }
 
@@ -203,8 +214,7 @@ fn Matcher.dive<P: Placements>(
 
   @has_one_ink = has_one_ink
   level = Level { reach: candidates.reach(), candidates, taken, wanted: @wanted() }
-  var levels = @levels_from(level)
-  @backtrack(placements, edit levels)
+  @share_out(placements, level)
 }
 
 // `taken` includes the faces of `chosen`, which is the latest choice.
@@ -241,13 +251,6 @@ data Level {
   taken: Faces = Faces {},
   reach: Faces = Faces {},
   wanted: Int = 0,
-}
-
-// Adds empty levels, for the choices that are left.
-fn Matcher.levels_from(self, take first: Level) -> List<Level> {
-  var levels: List<Level> = [first]
-  levels.grow_by(@pictures_left, Level { candidates: Shortlist(@needs.size) })
-  levels
 }
 
 // Returns the place of the candidate to try next, or none if the needs plainly can't all be met.
@@ -321,4 +324,80 @@ simd fn Matcher.backtrack<P: Placements>(
   }
 
   :impossible
+}
+
+// A choice, the tries that it took to make, and the level that follows, if that has to be searched.
+data Branch { chosen: Candidate, tries: Int, next: Level? }
+
+// Gives the result of `backtrack`, but on all cores. No choice depends on where the earlier ones at
+// its level led, so several are searched at once, and then their tries are added up in order.
+fn Matcher.share_out<P: Placements>(edit self, placements: [P], take level: Level) -> Matching {
+  var count = 1
+  loop {
+    branches = @next_branches(placements, edit level, count)
+    if branches.is_empty() { return :impossible }
+
+    attempts = parallel.map(branches, branch => {
+      if count > 1 { @attempt(placements, level.taken, branch) } else { (Matching.gave_up, 0) }
+    })
+
+    tries_before = @tries_left
+    for i, branch in branches {
+      (attempted, tries) = attempts[i]
+      @tries_left -= branch.tries
+      if tries > @tries_left { return :gave_up }
+
+      @record(placements, branch.chosen, level.taken, 1)
+      if @pictures_left == 0 { return :found(@chosen) }
+      if branch.next is some(next) {
+        if attempted is not :gave_up { @tries_left -= tries }
+        outcome = if attempted is :gave_up { @share_out(placements, next) } else { attempted }
+        if outcome is not :impossible { return outcome }
+      }
+
+      @record(placements, branch.chosen, level.taken, -1)
+    }
+
+    // Expect the next branches to be like those. Large ones are shared out in their turn.
+    typical = (tries_before - @tries_left) / branches.size
+    count = if typical > @share { 1 } else { min(8 * @share / typical, 256) }
+  }
+}
+
+// Makes up to `count` choices at a level, and drops them from it.
+simd fn Matcher.next_branches<P: Placements>(
+  edit self,
+  placements: [P],
+  edit level: Level,
+  count: Int,
+) -> List<Branch> {
+  simd512.enable()
+  var branches = List<Branch>()
+  while branches.size < count and @next_choice(edit level) is some(place) {
+    (chosen, tries) = (level.candidates.get(place), level.candidates.sizes.sum())
+    var next = Level { candidates: Shortlist(@needs.size) }
+    @record(placements, chosen, level.taken, 1)
+    goes_on = @pictures_left > 0 and @descend(placements, edit level, chosen, edit next)
+    @record(placements, chosen, level.taken, -1)
+    level.drop_choice(place)
+    branches.push(Branch { chosen, tries, next: if goes_on { next } else { none } })
+  }
+
+  branches
+}
+
+// Searches a branch on this core, but gives up after a few shares. Also returns the tries it took.
+fn Matcher.attempt<P: Placements>(
+  self,
+  placements: [P],
+  taken: Faces,
+  branch: Branch,
+) -> (Matching, Int) {
+  next = branch.next else return (:impossible, 0)
+  allowed = min(@tries_left, 4 * @share)
+  var matcher = Matcher { ..self, tries_left: allowed }, levels: List<Level> = [next]
+  matcher.record(placements, branch.chosen, taken, 1)
+  levels.grow_by(matcher.pictures_left, Level { candidates: Shortlist(@needs.size) })
+  outcome = matcher.backtrack(placements, edit levels)
+  (outcome, allowed - matcher.tries_left)
 }

@@ -19,8 +19,13 @@ Listed is Placements {
   }
 }
 
-fn choose_listed(needs: [Need], lists: [List<Placement>], max_tries: Size) -> Matching {
-  choose(needs, lists.map(placements => Listed { placements }), max_tries)
+fn choose_listed(
+  needs: [Need],
+  lists: [List<Placement>],
+  max_tries: Size,
+  share: Size = default_share,
+) -> Matching {
+  choose(needs, lists.map(placements => Listed { placements }), max_tries, share)
 }
 
 // What each face carries: a motif and its turns, or none for a fragment of the picture's own.
@@ -125,7 +130,7 @@ test "it makes the plain matcher's choices, and gives up on the same try" (seed:
   var too_few = -1, enough = 1 << 12
   while enough - too_few > 1 {
     tries = (too_few + enough) / 2
-    outcome = choose_listed(needs, placements, tries)
+    outcome = choose_listed(needs, placements, tries, share: 1 << rng.below(12))
     expect outcome == plain_matching.choose(needs, placements, tries)
     if outcome is :gave_up { too_few = tries } else { enough = tries }
   }
