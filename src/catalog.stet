@@ -9,6 +9,7 @@ import ./search { Search }
 import ./sheet { max_squares }
 import ./stack { Stack }
 import ./surfaces { Surfaces, birth_of, upside_down_bit }
+import ./symmetry { Group }
 import ./view { Pose, poses }
 import ./views { Views }
 
@@ -52,7 +53,11 @@ pub fn Catalog.new(brief: Brief) -> Catalog {
     entries.push(Entry { pattern, pictures: [i], size, motif_cells })
   }
 
-  surfaces = Surfaces(brief.sheet, views.map(each => (Int(each.long), Int(each.short))))
+  surfaces = Surfaces(
+    brief.sheet,
+    Group(brief.sheet).size(),
+    views.map(each => (Int(each.long), Int(each.short))),
+  )
   Catalog { entries, views, surfaces }
 }
 

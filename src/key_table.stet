@@ -1,7 +1,8 @@
 // A set of keys in shards, which all cores fill without a lock. Each core first sends its keys to
 // an outbox of its own, and then each shard collects its share of all the outboxes.
 import arrays
-import ./row { Words }
+import ./row { Words, lanes_where }
+import ./sheet { first_of }
 
 const shard_bits = 6
 pub const shard_count = 1 << shard_bits
@@ -54,85 +55,125 @@ pub inline fn Outbox.send<n>(
   for k in 0..n { letter[1 + k] = payload[k] }
   for k in 0..8 { letter[1 + n + k] = key[k] }
   mail.used += 1 + n + key_words
+  mail.words.prefetch(end + 8)
+  if n > 1 { mail.words.prefetch(end) }
 }
 
-// One shard. Keys are only ever added, so a key's position names it for good.
+// A probe looks at this many slots at once. A key is in the first such window that has room.
+const window = 8
+const lookahead = 12
+
+// One shard. Keys are only ever added, so a key's position names it for good. Each key is followed
+// by some words of the caller's.
 //
-// A slot is 0 if it's empty. Otherwise it holds a position plus one, below six bits of the hash,
-// which spare most reads of a key that wouldn't match. At most half of the slots are used.
+// A slot is 0 if it's empty. Otherwise it holds a position plus one, below the bits of the hash
+// that didn't choose the slot, which spare nearly all reads of a key that wouldn't match.
 pub type KeyTable {
   number: Size,
   key_words: Size,
+  record_words: Size,
   pub readonly size: Size = 0,
-  keys: List<u64> = [],  // There are at least eight words from the start of each key.
+  records: List<u64> = [],  // There are at least eight words from the start of each.
   slots: List<u32> = [],
+  mask: u32 = 0,  // The last slot where a window can start.
 }
 
-pub fn KeyTable.new(number: Size, key_words: Size) -> KeyTable { KeyTable { number, key_words } }
+pub fn KeyTable.new(number: Size, key_words: Size, value_words: Size = 0) -> KeyTable {
+  KeyTable { number, key_words, record_words: key_words + value_words }
+}
 
 // The words after the first `key_words` mean nothing.
 pub inline fn KeyTable.key(self, position: Int) -> Words {
-  stored = @keys[position * @key_words..][..8]
+  stored = @records[position * @record_words..][..8]
   var key = [u64(0); 8]
   for k in 0..8 { key[k] = stored[k] }
   key
 }
 
+pub inline fn KeyTable.value(self, position: Int) -> [u64] {
+  @records.chunk(position, @record_words)[@key_words..]
+}
+
 pub inline fn KeyTable.prefetch(self, position: Int) {
-  @keys.prefetch(position * @key_words)
-  @keys.prefetch(position * @key_words + @key_words - 1)
+  @records.prefetch(position * @record_words)
+  if @record_words > 8 { @records.prefetch(position * @record_words + 8) }
+  @records.prefetch(position * @record_words + @record_words - 1)
 }
 
 // Frees the hash table. It's made again if another key comes.
-pub fn KeyTable.drop_slots(edit self) { @slots = [] }
+pub fn KeyTable.drop_slots(edit self) { (@slots, @mask) = ([], 0) }
 
-// Adds this shard's keys from the outbox. Visits each letter with its key's position, whether the
-// key is new, its label and its payload.
+// The slots of a window that may hold a key with this hash.
+inline fn matches(slots: [u32], hashed: u32, mask: u32) -> u64 {
+  require slots.size == window
+
+  lanes_where(k => (slots[k] ^ (hashed & ~mask)) -% 1 < mask)
+}
+
+// Adds this shard's keys from the outboxes. Visits each letter with its key's position, whether the
+// key is new, its label, its payload, and the words that follow the key.
 pub inline fn KeyTable.collect(
   edit self,
-  outbox: Outbox,
+  outboxes: [read Outbox],
   payload_words: Size,
-  visit: fn(Size, Bool, u32, [u64]),
+  visit: fn(Size, Bool, u32, [u64], edit [u64]),
 ) {
-  letters = outbox.by_shard[@number].words[..outbox.by_shard[@number].used]
-  key_words = @key_words
+  var letters = List<u64>()
+  letters.reserve_exact(outboxes.sum(outbox => outbox.by_shard[@number].used))
+  for outbox in outboxes {
+    letters.extend(outbox.by_shard[@number].words[..outbox.by_shard[@number].used])
+  }
+
+  (key_words, record_words) = (@key_words, @record_words)
   stride = 1 + payload_words + key_words
   if letters.is_empty() { return }
   @make_room(@size + letters.size / stride)
 
-  // Nearly every read would miss the cache, so ask for all the slots, and then for all the keys.
-  mask = @slots.size - 1
-  for at in 0..letters.size by stride { @slots.prefetch(Int(letters[at] >> 32) & mask) }
+  mask = @mask
   for at in 0..letters.size by stride {
-    hashed = u32(letters[at] >> 32)
-    entry = @slots[Int(hashed) & mask] ^ (hashed & ~position_mask)
-    @prefetch(Int(entry & (u32(0) -% u32(Int(entry <= position_mask)))) - 1)
-  }
+    // Nearly every read would miss the cache, so ask ahead for the slots, and then for the key.
+    if letters.get(at + 2 * lookahead * stride) is some(later) {
+      @slots.prefetch(Int(u32(later >> 32) & mask))
+      @slots.prefetch(Int(u32(later >> 32) & mask) + window - 1)
+    }
 
-  for at in 0..letters.size by stride {
+    if letters.get(at + lookahead * stride) is some(later) {
+      slots = @slots[Int(u32(later >> 32) & mask)..][..window]
+      found = matches(slots, u32(later >> 32), mask)
+      @prefetch((Int(slots[found.trailing_zeros() % window] & mask) - 1) * Int(found != 0))
+    }
+
     letter = letters[at..at + stride]
     (hashed, key) = (u32(letter[0] >> 32), letter[1 + payload_words..])
-    var slot = Int(hashed) & mask, position = @size
-    while @slots[slot] != 0 {
-      entry = @slots[slot] ^ (hashed & ~position_mask)
-      if entry <= position_mask
-          and is_same(@keys[(Int(entry) - 1) * key_words..][..key_words], key) {
-        position = Int(entry) - 1
-        break
+    var start = Int(hashed & mask), position = -1, is_new = false
+    while position < 0 {
+      edit slots = @slots[start..][..window]
+      var found = matches(slots, hashed, mask)
+      while found != 0 {
+        other = Int(slots[first_of(found)] & mask) - 1
+        if is_same(@records[other * record_words..][..key_words], key) {
+          position = other
+          break
+        }
+
+        found &= found - 1
       }
 
-      slot = (slot + 1) & mask
+      if position >= 0 { break }
+      empty = lanes_where(k => slots[k] == 0)
+      if empty != 0 {
+        (position, is_new) = (@size, true)
+        slots[first_of(empty)] = (hashed & ~mask) | u32(position + 1)
+        edit stored = @records[position * record_words..][..key_words]
+        for k, word in key { stored[k] = word }
+        @size += 1
+      }
+
+      start = (start + window) & Int(mask)
     }
 
-    is_new = position == @size
-    if is_new {
-      @slots[slot] = entry_for(hashed, position)
-      edit stored = @keys[position * key_words..][..key_words]
-      for k, word in key { stored[k] = word }
-      @size += 1
-    }
-
-    visit(position, is_new, u32.wrap(letter[0]), letter[1..1 + payload_words])
+    edit value = @records[position * record_words..][key_words..record_words]
+    visit(position, is_new, u32.wrap(letter[0]), letter[1..1 + payload_words], edit value)
   }
 }
 
@@ -146,24 +187,35 @@ inline fn is_same(a: [u64], b: [u64]) -> Bool {
   true
 }
 
-fn KeyTable.make_room(edit self, size: Size) {
-  @keys.grow_to(size * @key_words + 8, 0)
-  if 2 * size <= @slots.size { return }
+// At most three quarters of the slots are used.
+inline fn KeyTable.make_room(edit self, size: Size) {
+  require size <= position_mask
 
-  @slots = []
-  @slots = List.filled(1 << u64(2 * size - 1).bit_width(), u32(0))
-  mask = @slots.size - 1
-  for position in 0..@size {
-    key = @keys[position * @key_words..][..@key_words]
-    hashed = local_hash(hash(key.size, k => key[k]))
-    var slot = Int(hashed) & mask
-    while @slots[slot] != 0 { slot = (slot + 1) & mask }
-    @slots[slot] = entry_for(hashed, position)
-  }
+  @records.grow_to(size * @record_words + 8, 0)
+  if 4 * size > 3 * Int(@mask) { @rehash(max(u64(size * 4 / 3).bit_width(), 4)) }
 }
 
-inline fn entry_for(hashed: u32, position: Size) -> u32 {
-  require position < position_mask
+simd fn KeyTable.rehash(edit self, bits: Int) {
+  mask = (u32(1) << bits) - 1
+  @drop_slots()
+  (@slots, @mask) = (List.filled(Int(mask) + window, u32(0)), mask)
+  hashes = List.filled_by(@size, position => {
+    key = @records[position * @record_words..][..@key_words]
+    local_hash(hash(key.size, k => key[k]))
+  })
 
-  (hashed & ~position_mask) | u32(position + 1)
+  for position, hashed in hashes {
+    if hashes.get(position + 16) is some(later) { @slots.prefetch(later & mask) }
+    var start = Int(hashed & mask)
+    loop {
+      edit slots = @slots[start..][..window]
+      empty = lanes_where(k => slots[k] == 0)
+      if empty != 0 {
+        slots[first_of(empty)] = (hashed & ~mask) | u32(position + 1)
+        break
+      }
+
+      start = (start + window) & Int(mask)
+    }
+  }
 }

@@ -6,7 +6,7 @@ test "the shards hold each key once, and hand over every letter" {
   words = each(1, 3, 8)
   var rng = random.new(1), sent = Map<List<u64>, List<u32>>(), outbox = Outbox()
   var held = Map<List<u64>, List<u32>>()
-  var tables = List.filled_by(shard_count, number => KeyTable(number, words))
+  var tables = List.filled_by(shard_count, number => KeyTable(number, words, 1))
   for batch in 0..4 {
     outbox.clear()
     for i in 0..5000 {
@@ -22,8 +22,9 @@ test "the shards hold each key once, and hand over every letter" {
     for edit table in tables {
       var seen = List<(Int, Bool, u32)>()
       if batch == 2 { table.drop_slots() }
-      table.collect(outbox, 1, (position, is_new, label, payload) => {
+      table.collect([outbox], 1, (position, is_new, label, payload, edit value) => {
         expect payload == [u64(label) + 1]
+        value[0] = if is_new { 1 } else { value[0] + 1 }
         seen.push((position, is_new, label))
       })
 
@@ -36,5 +37,11 @@ test "the shards hold each key once, and hand over every letter" {
   }
 
   expect held == sent
+  for table in tables {
+    for position in 0..table.size {
+      expect table.value(position) == [u64(sent[table.key(position)[..words]].size)]
+    }
+  }
+
   expect tables.sum(table => table.size) == sent.size
 }

@@ -65,7 +65,7 @@ pub fn Orbits.new(sheet: Sheet) -> Orbits {
   outbox.send(codec.key(identity), codec.words, 0, [symmetric_bit])
   shards = List.filled_by(shard_count, number => {
     var shard = Shard { table: KeyTable(number, codec.words), parts: [Part { start: 0 }] }
-    shard.collect(outbox, codec, group)
+    shard.collect([outbox], codec, group)
     shard.parts[0].links.clear()  // The flat sheet has no parent.
     shard
   })
@@ -126,9 +126,9 @@ pub fn Orbits.fold(edit self, parents: [OrbitId]) {
     )
   })
 
-  @shards.parallel_each((_, edit shard) => {
-    for worker in @workers[..busy] { shard.collect(worker.outbox, @codec, @group) }
-  })
+  var outboxes = List<read Outbox>()
+  for worker in @workers[..busy] { outboxes.push(worker.outbox) }
+  @shards.parallel_each((_, edit shard) => shard.collect(outboxes, @codec, @group))
 }
 
 simd fn Worker.send_folds(
@@ -164,10 +164,11 @@ simd fn Worker.send_folds(
   }
 }
 
-fn Shard.collect(edit self, outbox: Outbox, codec: Codec, group: Group) {
+simd fn Shard.collect(edit self, outboxes: [read Outbox], codec: Codec, group: Group) {
+  simd512.enable()
   edit part = @parts[@parts.size - 1]
   (start, known) = (part.start, part.symmetric.size)
-  @table.collect(outbox, 1, (position, is_new, parent, payload) => {
+  @table.collect(outboxes, 1, (position, is_new, parent, payload, edit _) => {
     if position < start { return }
     child = u32(position - start)
     part.links.push(Link { parent: OrbitId(parent), child, fold: payload[0] })

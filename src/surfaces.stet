@@ -51,8 +51,8 @@ fn Surface.from_key(key: Row, sheet: Sheet) -> Surface {
   Surface { cells, faces: Faces { fronts: shown & ~backs, backs }, width }
 }
 
-// `firsts` has a sighting for each image of each surface from position `known` on.
-data Shard { table: KeyTable, known: Size = 0, firsts: List<Sighting> = [] }
+// A surface's value is the first sighting of each image. Those from position `known` on are new.
+data Shard { table: KeyTable, known: Size = 0 }
 
 // Each of these looks at one shard of the search, this many orbits between collections.
 data Scout { outbox: Outbox, births: List<Birth> = [] }
@@ -67,7 +67,7 @@ pub type Surfaces {
 }
 
 // A size is wanted either way up.
-pub fn Surfaces.new(sheet: Sheet, sizes: [(Int, Int)]) -> Surfaces {
+pub fn Surfaces.new(sheet: Sheet, images: Size, sizes: [(Int, Int)]) -> Surfaces {
   var areas: u64 = 0, heights = [u64(0); max_squares]
   for (width, height) in sizes {
     areas |= only(width * height - 1)
@@ -76,7 +76,7 @@ pub fn Surfaces.new(sheet: Sheet, sizes: [(Int, Int)]) -> Surfaces {
   }
 
   shards = List.filled_by(shard_count, number => Shard {
-    table: KeyTable(number, sheet.size().ceil_div(8)),
+    table: KeyTable(number, sheet.size().ceil_div(8), images),
   })
 
   Surfaces { areas, heights, shards }
@@ -127,28 +127,25 @@ pub fn Surfaces.add_newest(
       surface = Surface.from_key(to_row(shard.table.key(shard.known + i)), search.orbits.sheet)
       if not is_wanted(surface.faces) { continue }
       wanted.surfaces.push(surface)
-      wanted.firsts.extend(shard.firsts.chunk(i, images))
+      wanted.firsts.extend(shard.table.value(shard.known + i))
     }
 
     wanted
   })
 
-  for edit shard in @shards { (shard.known, shard.firsts) = (shard.table.size, []) }
+  for edit shard in @shards { shard.known = shard.table.size }
   found
 }
 
 simd fn Shard.collect<n>(edit self, scouts: [Scout]) {
   simd512.enable()
-  for scout in scouts {
-    @table.collect(scout.outbox, n, (position, is_new, _, sightings) => {
-      if is_new {
-        @firsts.extend(sightings)
-      } else if position >= @known {
-        edit firsts = @firsts[(position - @known) * n..][..n]
-        for k in 0..n { firsts[k] = min(firsts[k], sightings[k]) }
-      }
-    })
-  }
+  var outboxes = List<read Outbox>()
+  for scout in scouts { outboxes.push(scout.outbox) }
+  @table.collect(outboxes, n, (_, is_new, _, payload, edit value) => {
+    (sightings, stale) = (payload[..n], all_if(is_new))
+    edit firsts = value[..n]
+    for k in 0..n { firsts[k] = min(firsts[k] | stale, sightings[k]) }
+  })
 }
 
 // Sends the near and the far surface of each of these orbits that has a wanted outline.

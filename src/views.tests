@@ -24,7 +24,8 @@ test "the views are the surfaces that the plain search's stacks show, in its ord
   sheet = if rng.below(4) == 0 { random_sheet(edit rng, 9) } else { symmetric_sheet(edit rng, 16) }
   (width, height) = (1 + rng.below(sheet.columns), 1 + rng.below(sheet.rows))
   var search = Search(sheet, Limits {}), plain = PlainSearch(sheet, Limits {})
-  var surfaces = Surfaces(sheet, [(width, height)]), views = Views(width, height)
+  var surfaces = Surfaces(sheet, search.orbits.group.size(), [(width, height)])
+  var views = Views(width, height)
   var expected = Map<Grid<u8>, Int>()
   loop {
     search.prepare_births()
