@@ -8,8 +8,8 @@
 // Moving, turning or flipping a packet doesn't change what touches what, so duplicates get the same
 // key with no work.
 import ./row {
-  Bits, Row, Words, blend, highest, identity, lowest, pick, row_of, spread, squares_where, squeezed,
-  to_row, to_words, words_by,
+  Bits, Row, Scattered, Words, blend, gathered, scatter, highest, identity, lowest, pick, row_of,
+  spread, squares_where, squeezed, to_row, to_words, words_by,
 }
 import ./sheet { Length, Sheet, Square, Squares, has, max_squares, only }
 import ./stack { Stack }
@@ -89,16 +89,20 @@ pub inline fn Codec.outside(self, touched: Row) -> Squares {
   @squares & squares_where(k => touched[k] == identity[k])
 }
 
-pub inline fn Codec.contacts(self, dark: Row) -> Contacts {
-  // A dark face that touches nothing is written past the end of the row.
-  targets = row_of(k => if dark[k] == identity[k] { 64 } else { dark[k] })
-  var light = [u8(0); 256]
-  light[..max_squares].copy_from(identity)
-  for start in 0..@size by 8 {
-    for k in 0..8 { light[targets[start + k]] = u8(start + k) }
-  }
+// Works out what each light face touches.
+pub inline fn Codec.invert(self, dark: Row, edit light: Scattered) {
+  scatter(
+    edit light,
+    identity,
+    row_of(k => if dark[k] == identity[k] { 64 } else { dark[k] }),
+    @size,
+  )
+}
 
-  Contacts { dark, light: row_of(k => light[k]) }
+pub inline fn Codec.contacts(self, dark: Row) -> Contacts {
+  var light = [u8(0); 2 * max_squares]
+  @invert(dark, edit light)
+  Contacts { dark, light: gathered(light) }
 }
 
 // Follows the contacts of one color from each square to the outside of its pile.

@@ -1,8 +1,12 @@
 // Makes all the folds of a stack on its contacts, for the search. They're the folds that
 // flaps.stet describes, but without twins: of the two sides of a crease, only one is folded whole.
 import hint
+import cpu/simd512
 import ./contacts { Codec, Contacts, Layout }
-import ./row { Row, blend, identity, pick, row_of, squares_where, squeezed }
+import ./row {
+  Row, scatter, blend, bunch_size, gathered, words_by, identity, pick, row_of, squares_where,
+  squeezed,
+}
 import ./sheet { Hinges, Sheet, Squares, each_square, first_of, has, max_squares, only }
 import ./symmetry { Group, Images, swapping_images }
 
@@ -77,10 +81,16 @@ pub type Folder {
   firsts: List<[u8; 8]>,
   // Few creases ever occur, so their panels are kept, in a table for each axis.
   remembered: List<Panels>,
-  pub readonly stacks: List<Contacts> = [],
-  pub readonly moves: List<Move> = [],
+  layouts: List<Layout> = [],
 
-  // The rest is scratch space.
+  // The moves of the last bunch, the stacks that they make, and where each parent's moves end.
+  pub readonly moves: List<Move> = [],
+  pub readonly stacks: List<Contacts> = [],
+  pub readonly ends: List<Size> = [],
+}
+
+// The panels of one crease, all that has to move with each for either swing, and the flaps.
+data Scratch {
   panels: [Squares; max_squares] = [0; max_squares],
   forward: [Squares; max_squares] = [0; max_squares],
   backward: [Squares; max_squares] = [0; max_squares],
@@ -103,11 +113,6 @@ pub fn Folder.new(sheet: Sheet, group: Group) -> Folder {
   Folder { sheet, firsts, remembered: List.filled(2 << remembered_bits, Panels {}) }
 }
 
-pub inline fn Folder.clear(edit self) {
-  @stacks.clear()
-  @moves.clear()
-}
-
 // What the folds of one stack have in common.
 data Packet {
   contacts: Contacts,
@@ -120,17 +125,48 @@ data Packet {
 
 const no_pile: u8 = 255
 
-// Adds each fold of a stack to `moves`, and the stack that it makes to `stacks`.
-pub inline fn Folder.fold(edit self, codec: Codec, dark: Row) {
-  contacts = codec.contacts(dark)
-  layout = codec.layout(dark)
-  width = u8(layout.width)
-  cells = row_of(k => layout.ys[k] *% width +% layout.xs[k])
-  var piles = [no_pile; 256]
-  each_square(codec.outside(dark), square => { piles[cells[square]] = u8(square) })
-  light_ends = codec.pile_ends(contacts.light)
-  packet = Packet { contacts, layout, light_ends, cells, cell_piles: row_of(k => piles[k]) }
+// Makes every fold of a bunch of stacks.
+pub simd fn Folder.fold(edit self, codec: Codec, darks: [Row]) {
+  require darks.size <= bunch_size
 
+  simd512.enable()
+  var lights = [[u8(0); 2 * max_squares]; bunch_size]
+  var piles = [[u8(0); 2 * max_squares]; bunch_size]
+  @layouts.clear()
+  for i, dark in darks {
+    codec.invert(dark, edit lights[i])
+    layout = codec.layout(dark)
+    cells = blend(codec.outside(dark), cells_of(layout), [64; max_squares])
+    scatter(edit piles[i], [no_pile; max_squares], cells, codec.size)
+    @layouts.push(layout)
+  }
+
+  @moves.clear()
+  @stacks.clear()
+  @ends.clear()
+  var scratch = Scratch {}
+  for i, dark in darks {
+    (layout, light) = (copy @layouts[i], gathered(lights[i]))
+    packet = Packet {
+      contacts: Contacts { dark, light },
+      layout,
+      light_ends: codec.pile_ends(light),
+      cells: cells_of(layout),
+      cell_piles: gathered(piles[i]),
+    }
+
+    @fold_packet(codec, packet, edit scratch)
+    @ends.push(@moves.size)
+  }
+}
+
+inline fn cells_of(layout: Layout) -> Row {
+  width = u8(layout.width)
+  row_of(k => layout.ys[k] *% width +% layout.xs[k])
+}
+
+inline fn Folder.fold_packet(edit self, codec: Codec, packet: Packet, edit scratch: Scratch) {
+  layout = packet.layout
   for axis in 0..2 {
     is_sideways = axis == 0
     strips = blend(if is_sideways { u64.max_value() } else { 0 }, layout.xs, layout.ys)
@@ -145,12 +181,12 @@ pub inline fn Folder.fold(edit self, codec: Codec, dark: Row) {
       crease = hinges & squares_where(k => lines[k] == line)
       remaining &= ~crease
       before = codec.squares & squares_where(k => strips[k] < line)
-      count = @find_flaps(codec, packet, axis, line, crease, before)
+      count = @find_flaps(codec, packet, axis, line, crease, before, edit scratch)
       @make_folds(
         codec,
         packet,
         opposite_piles(codec.squares, packet, is_sideways, strips, line),
-        count,
+        scratch.flaps[..count],
       )
     }
   }
@@ -176,7 +212,7 @@ fn find_panels(sheet: Sheet, axis: Int, crease: Squares) -> Panels {
   panels
 }
 
-// Lists the flaps of one crease in `flaps`, and returns their number. `before` has the squares on
+// Lists the flaps of one crease in `scratch`, and returns their number. `before` has the squares on
 // its left, or above it.
 inline fn Folder.find_flaps(
   edit self,
@@ -186,14 +222,15 @@ inline fn Folder.find_flaps(
   line: u8,
   crease: Squares,
   before: Squares,
+  edit scratch: Scratch,
 ) -> Int {
   code = ((u64(axis) * axis_bit) | (u64(line) << line_shift)) << (code_shift - 6)
   backward_code = swing_bit << (code_shift - 6)
   after = codec.squares & ~before
 
   // If the other side is empty, folding all of this one would only turn the packet over.
-  @flaps[0] = Flap { squares: before, move: Move(code) }
-  @flaps[1] = Flap { squares: before, move: Move(code | backward_code) }
+  scratch.flaps[0] = Flap { squares: before, move: Move(code) }
+  scratch.flaps[1] = Flap { squares: before, move: Move(code | backward_code) }
   var found = 2 * Int((before != 0) & (after != 0))
 
   at = @panels_of(axis, crease)
@@ -203,6 +240,64 @@ inline fn Folder.find_flaps(
   (dark, light, dark_near) = (packet.contacts.dark, packet.contacts.light, packet.layout.dark_near)
   (below, above) =
     (pick(labels, blend(dark_near, light, dark)), pick(labels, blend(dark_near, dark, light)))
+  scratch.close(labels, count, below, above)
+  for i in 0..count {
+    // Panels that drag each other along have the same flaps, so only the first of them counts.
+    leading = scratch.forward[i] & scratch.backward[i]
+    is_first = leading & (u64(0) -% leading) & scratch.panels[i] != 0
+    is_before = leading & before != 0
+    side = if is_before { before } else { after }
+    direction = if is_before { 0 } else { decreasing_bit }
+    move = code | ((flap_bit | direction) << (code_shift - 6)) | @first_squares(leading)
+    scratch.flaps[found] = Flap { squares: scratch.forward[i], move: Move(move) }
+    found += Int(is_first & (scratch.forward[i] != side))
+    scratch.flaps[found] = Flap { squares: scratch.backward[i], move: Move(move | backward_code) }
+    found += Int(is_first & (scratch.backward[i] != side))
+  }
+
+  found
+}
+
+// Finds all that has to move with each panel, given the label of the square that's `below` and
+// `above` each square. This is Warshall's transitive closure.
+inline fn Scratch.close(edit self, labels: Row, count: Size, below: Row, above: Row) {
+  if count <= 8 {
+    // This is the usual case, and fits in registers.
+    var forward = [u64(0); 8], backward = [u64(0); 8]
+    for i in 0..count {
+      label = u8(i)
+      panel = squares_where(k => labels[k] == label)
+      @panels[i] = panel
+      (lifted, lowered) = (
+        panel | squares_where(k => below[k] == label),
+        panel | squares_where(k => above[k] == label),
+      )
+      for k in 0..8 {
+        forward[k] = if has(only(i), k) { lifted } else { forward[k] }
+      }
+
+      for k in 0..8 {
+        backward[k] = if has(only(i), k) { lowered } else { backward[k] }
+      }
+    }
+
+    for i in 0..count {
+      (panel, at) = (@panels[i], [u64(i); 8])
+      (lifted, lowered) =
+        (words_by(k => forward[Int(at[k] & 7)]), words_by(k => backward[Int(at[k] & 7)]))
+      for k in 0..8 {
+        forward[k] = if forward[k] & panel != 0 { forward[k] | lifted[k] } else { forward[k] }
+      }
+
+      for k in 0..8 {
+        backward[k] = if backward[k] & panel != 0 { backward[k] | lowered[k] } else { backward[k] }
+      }
+    }
+
+    for k in 0..8 { (@forward[k], @backward[k]) = (forward[k], backward[k]) }
+    return
+  }
+
   for i in 0..count {
     label = u8(i)
     panel = squares_where(k => labels[k] == label)
@@ -211,7 +306,6 @@ inline fn Folder.find_flaps(
     @backward[i] = panel | squares_where(k => above[k] == label)
   }
 
-  // Add all that has to move with those. This is Warshall's transitive closure.
   for i in 0..count {
     (panel, lifted, lowered) = (@panels[i], @forward[i], @backward[i])
     for start in 0..count by 8 {
@@ -224,28 +318,13 @@ inline fn Folder.find_flaps(
       }
     }
   }
-
-  for i in 0..count {
-    // Panels that drag each other along have the same flaps, so only the first of them counts.
-    leading = @forward[i] & @backward[i]
-    is_first = leading & (u64(0) -% leading) & @panels[i] != 0
-    is_before = leading & before != 0
-    side = if is_before { before } else { after }
-    direction = if is_before { 0 } else { decreasing_bit }
-    move = code | ((flap_bit | direction) << (code_shift - 6)) | @first_squares(leading)
-    @flaps[found] = Flap { squares: @forward[i], move: Move(move) }
-    found += Int(is_first & (@forward[i] != side))
-    @flaps[found] = Flap { squares: @backward[i], move: Move(move | backward_code) }
-    found += Int(is_first & (@backward[i] != side))
-  }
-
-  found
 }
 
 inline fn Folder.first_squares(self, squares: Squares) -> u64 {
   firsts = @firsts[..8 * 256]
   var first = [u8(63); 8]
   for byte in 0..8 {
+    if byte == 4 and @sheet.size() <= 32 { break }
     part = firsts[256 * byte + Int((squares >> (8 * byte)) & 255)]
     for k in 0..8 { first[k] = min(first[k], part[k]) }
   }
@@ -296,12 +375,12 @@ simd fn search_piles(squares: Squares, layout: Layout, xs: Row, ys: Row) -> Row 
 
 // A fold breaks the contacts between its flap and the rest, and makes one for each pile that lands
 // on another. Either way, a face changes just if its partner is on the other side of that divide.
-inline fn Folder.make_folds(edit self, codec: Codec, packet: Packet, opposite: Row, count: Int) {
+inline fn Folder.make_folds(edit self, codec: Codec, packet: Packet, opposite: Row, flaps: [Flap]) {
   (dark, light, dark_near) = (packet.contacts.dark, packet.contacts.light, packet.layout.dark_near)
   facing = squares_where(k => opposite[k] != no_pile)
   (dark_meets, light_meets) = (facing & codec.outside(dark), facing & codec.outside(light))
   light_ends = pick(packet.light_ends, opposite)
-  for flap in @flaps[..count] {
+  for flap in flaps {
     is_backward = (u64(flap.move) >> (code_shift + 1)) & 1
     dark_leads = dark_near ^ (u64(0) -% is_backward)
     moving = blend(flap.squares, [u8(255); max_squares], [u8(0); max_squares])

@@ -24,7 +24,7 @@ fn expect_plain_folds(sheet: Sheet, stack: Stack, image: Int) {
   (codec, group) = (Codec(sheet), Group(sheet))
   (dark, symmetry) = (codec.dark_of(stack), group.symmetries[image])
   var folder = Folder(sheet, group), expected = List<Row>()
-  folder.fold(codec, dark)
+  folder.fold(codec, [dark])
 
   moved = stack_of(codec, symmetry.apply(codec.contacts(dark)))
   each_fold(

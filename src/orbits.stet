@@ -4,8 +4,8 @@ import cpu/simd512
 import ./contacts { Codec }
 import ./key_table { KeyTable, Outbox, position_bits, position_mask, shard_count }
 import ./moves { Folder, Move, move_bits }
-import ./row { Row, Words, identity }
-import ./sheet { Sheet, first_of }
+import ./row { Row, Words, all_if, bunch_size, identity }
+import ./sheet { Sheet }
 import ./symmetry { Group, Image, Images }
 
 // Outboxes still hold the duplicates, so only this many stacks are folded between collections.
@@ -117,13 +117,13 @@ pub fn Orbits.fold(edit self, parents: [OrbitId]) {
   }
 
   @workers[..busy].parallel_each((number, edit worker) => {
-    worker.send_folds(
-      @codec,
-      @group,
-      @shards,
-      depth,
-      parents.chunk_up_to(number, stacks_per_worker),
-    )
+    own = parents.chunk_up_to(number, stacks_per_worker)
+    match @group.size() {
+      2 => worker.send_folds<2>(@codec, @group, @shards, depth, own)
+      4 => worker.send_folds<4>(@codec, @group, @shards, depth, own)
+      8 => worker.send_folds<8>(@codec, @group, @shards, depth, own)
+      else => worker.send_folds<16>(@codec, @group, @shards, depth, own)
+    }
   })
 
   var outboxes = List<read Outbox>()
@@ -131,7 +131,7 @@ pub fn Orbits.fold(edit self, parents: [OrbitId]) {
   @shards.parallel_each((_, edit shard) => shard.collect(outboxes, @codec, @group))
 }
 
-simd fn Worker.send_folds(
+simd fn Worker.send_folds<n>(
   edit self,
   codec: Codec,
   group: Group,
@@ -141,25 +141,26 @@ simd fn Worker.send_folds(
 ) {
   simd512.enable()
   @outbox.clear()
-  for i, parent in parents {
-    if parents.get(i + 2) is some(later) {
-      (number, offset) = shard_and_offset(later)
-      shards[number].table.prefetch(shards[number].parts[depth].start + offset)
+  var darks = [identity; bunch_size]
+  for start in 0..parents.size by bunch_size {
+    bunch = parents[start..].first_items(bunch_size)
+    for i, parent in bunch {
+      (number, offset) = shard_and_offset(parent)
+      darks[i] = codec.dark(shards[number].table.key(shards[number].parts[depth].start + offset))
     }
 
-    (number, offset) = shard_and_offset(parent)
-    @folder.clear()
-    @folder.fold(
-      codec,
-      codec.dark(shards[number].table.key(shards[number].parts[depth].start + offset)),
-    )
-    for k, contacts in @folder.stacks {
-      leader = group.leader(contacts)
-      is_symmetric = leader.ways & (leader.ways -% 1) != 0
-      fold = u64(@folder.moves[k])
-        | (u64(first_of(leader.ways)) << move_bits)
-        | (u64(Int(is_symmetric)) * symmetric_bit)
-      @outbox.send(codec.key(leader.dark), codec.words, u32(parent), [fold])
+    @folder.fold(codec, darks[..bunch.size])
+    var first = 0
+    for i, end in @folder.ends {
+      for at in first..end {
+        leader = group.leader<n>(@folder.stacks[at])
+        fold = u64(@folder.moves[at])
+          | (u64(leader.way) << move_bits)
+          | (all_if(leader.is_symmetric) & symmetric_bit)
+        @outbox.send(codec.key(leader.dark), codec.words, u32(bunch[i]), [fold])
+      }
+
+      first = end
     }
   }
 }
@@ -185,5 +186,5 @@ simd fn Shard.collect(edit self, outboxes: [read Outbox], codec: Codec, group: G
 
 simd fn unchanging(codec: Codec, group: Group, key: Words) -> Images {
   simd512.enable()
-  group.leader(codec.contacts(codec.dark(key))).ways
+  group.unchanging(codec.contacts(codec.dark(key)))
 }

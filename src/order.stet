@@ -65,16 +65,17 @@ pub inline fn Queues.of_images<n>(self, orbits: Orbits, contacts: Contacts) -> [
   }
 
   factor = u64(0x9e37_79b9_7f4a_7c15)
-  var mixed = [factor; n]
-  for word in 0..@words {
-    for image in 0..n {
-      input = mixed[image] ^ keys[image][word]
-      mixed[image] = (input *% factor) ^ input.mul_high(factor)
+  var queues = [u64(0); n]
+  for image in 0..n {
+    var mixed = factor
+    for word in keys[image][..@words] {
+      mixed = ((mixed ^ word) *% factor) ^ (mixed ^ word).mul_high(factor)
     }
+
+    queues[image] = (mixed *% factor) >> (64 - queue_bits)
   }
 
-  for image in 0..n { mixed[image] = (mixed[image] *% factor) >> (64 - queue_bits) }
-  mixed
+  queues
 }
 
 // One shard's part of a layer. It has a rank for each image of each orbit.
@@ -311,8 +312,7 @@ pub fn Order.lineage(self, orbits: Orbits, depth: Size, birth: Birth) -> List<Ro
   for layer in reverse 0..depth {
     (shard, at) = @find(layer, u32(next >> turn_bits))
     (offset, image) = (at / orbits.group.size(), at % orbits.group.size())
-    folder.clear()
-    folder.fold(orbits.codec, orbits.leader(layer, shard, offset))
+    folder.fold(orbits.codec, [orbits.leader(layer, shard, offset)])
     righting = @layers[layer].parts[shard].rightings[offset]
     taken = folder.moves.find_where(move => {
       move.turns<16>(orbits.group.transposes, righting)[image] == next & ((1 << turn_bits) - 1)

@@ -64,6 +64,25 @@ pub inline fn to_row(words: Words) -> Row {
   row
 }
 
+// A row that's written a byte at a time. Bytes that aren't wanted can go past its end.
+//
+// Reading it back as a vector stalls until every earlier write has reached the cache, so hot loops
+// first fill these for a bunch of stacks, and only then read them.
+pub type Scattered = [u8; 2 * max_squares]
+
+pub const bunch_size = 32
+
+pub inline fn scatter(edit to: Scattered, initial: Row, targets: Row, count: Size) {
+  require count <= max_squares
+
+  for k in 0..max_squares { to[k] = initial[k] }
+  for start in 0..count by 8 {
+    for k in 0..8 { to[targets[start + k] & 127] = u8(start + k) }
+  }
+}
+
+pub inline fn gathered(from: Scattered) -> Row { row_of(k => from[k]) }
+
 // The width of a square's number.
 pub type Bits = Int where 1 <= it <= 6
 

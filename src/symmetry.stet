@@ -4,7 +4,7 @@
 // Every sheet has at least two, since all the mountain folds can be swapped with the valley folds.
 // An uncut square sheet has 16. The search keeps one stack of each such family, or orbit.
 import ./contacts { Contacts }
-import ./row { Row, blend, identity, pick, row_of, squares_where }
+import ./row { Row, all_if, blend, identity, pick, row_of, squares_where }
 import ./sheet { Sheet, Square, Squares, has }
 
 pub const max_images = 16
@@ -39,8 +39,6 @@ pub inline fn Symmetry.moved(self, squares: Squares) -> Squares {
 
 pub type Group {
   pub readonly symmetries: List<Symmetry>,
-  // rest[first][whole] is the symmetry that makes `whole` when it's applied after `first`.
-  pub readonly rest: List<[u8; max_images]>,
   // after[first][second] is the same as applying those two in turn.
   pub readonly after: List<[u8; max_images]>,
 
@@ -68,18 +66,17 @@ pub fn Group.new(sheet: Sheet) -> Group {
     }
   }
 
-  var rest = List.filled(symmetries.size, [u8(0); max_images]), after = copy rest
+  var after = List.filled(symmetries.size, [u8(0); max_images])
   for i, first in symmetries {
     for j, second in symmetries {
       (to, swaps) = (pick(second.to, first.to), first.swaps_sides != second.swaps_sides)
       whole = symmetries.find_where(each => each.swaps_sides == swaps and each.to == to)
         else panic("two symmetries make a third")
-      (after[i][j], rest[i][whole]) = (u8(whole), u8(j))
+      after[i][j] = u8(whole)
     }
   }
 
   Group {
-    rest,
     after,
     flips_x: images_where(symmetries, motion => motion.flips_x),
     flips_y: images_where(symmetries, motion => motion.flips_y),
@@ -129,21 +126,48 @@ pub inline fn Group.starting_in(self, squares: Squares) -> Images {
   squares_where(k => marked[k] != 0) & ((u64(1) << @size()) - 1)
 }
 
-// The image that stands for a stack's whole orbit, and all the symmetries that lead to it. There's
-// more than one only if the stack is symmetric.
-pub data Leader { dark: Row, ways: Images }
+// The symmetries that leave a stack as it is.
+pub inline fn Group.unchanging(self, contacts: Contacts) -> Images {
+  var found: Images = 0
+  for image, symmetry in @symmetries {
+    dark = symmetry.apply(contacts)
+    found |= u64(Int(squares_where(k => dark[k] != contacts.dark[k]) == 0)) << image
+  }
 
-// The leader is the least image, with the last square as the most significant.
-pub inline fn Leader.consider(edit self, image: Image, dark: Row) {
-  less = squares_where(k => dark[k] < @dark[k])
-  more = squares_where(k => dark[k] > @dark[k])
-  replaced = u64(0) -% u64(Int(less > more))
-  @dark = blend(replaced, dark, @dark)
-  @ways = (@ways & ~replaced) | (u64(Int(less >= more)) << image)
+  found
 }
 
-pub inline fn Group.leader(self, contacts: Contacts) -> Leader {
-  var leader = Leader { dark: contacts.dark, ways: 1 }
-  for image in 1..@size() { leader.consider(image, @symmetries[image].apply(contacts)) }
-  leader
+// The image that stands for a stack's whole orbit, and a symmetry that makes it. If the stack is
+// symmetric, others make it too.
+pub data Leader { dark: Row, way: Image, is_symmetric: Bool }
+
+// The leader is the image with the least summary, which says which squares touch a later one. `n`
+// is the group's size.
+pub inline fn Group.leader<n>(self, contacts: Contacts) -> Leader {
+  symmetries = @symmetries[..n]
+  var first = u64.max_value(), last = u64.max_value()
+  for image in 0..n {
+    dark = if image == 0 { contacts.dark } else { symmetries[image].apply(contacts) }
+    summary = squares_where(k => dark[k] > identity[k]) <<% 4
+    first = min(first, summary | u64(image))
+    last = min(last, summary | u64(15 - image))
+  }
+
+  way = Int(first & 15)
+  if first ^ last != 15 { return @least_image(contacts) }
+  Leader { dark: symmetries[way].apply(contacts), way, is_symmetric: false }
+}
+
+// Where summaries tie, the leader is the least image, with the last square as the most significant.
+inline fn Group.least_image(self, contacts: Contacts) -> Leader {
+  var least = contacts.dark, ways: Images = 1
+  for image in 1..@size() {
+    dark = @symmetries[image].apply(contacts)
+    less = squares_where(k => dark[k] < least[k])
+    more = squares_where(k => dark[k] > least[k])
+    least = blend(all_if(less > more), dark, least)
+    ways = (ways & ~all_if(less > more)) | (u64(Int(less >= more)) << image)
+  }
+
+  Leader { dark: least, way: ways.trailing_zeros(), is_symmetric: ways.count_ones() > 1 }
 }

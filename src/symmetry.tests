@@ -21,7 +21,16 @@ test "a sheet has the symmetries that its slits leave it" {
   expect Group(sheet).size() == count
 }
 
-test "a stack's images have one leader, and combine as the tables say" (seed: u64) {
+fn leader_of(group: Group, contacts: Contacts) -> Leader {
+  match group.size() {
+    2 => group.leader<2>(contacts)
+    4 => group.leader<4>(contacts)
+    8 => group.leader<8>(contacts)
+    else => group.leader<16>(contacts)
+  }
+}
+
+test "a stack's images have one leader, and combine as the table says" (seed: u64) {
   var rng = random.new(seed)
   sheet = symmetric_sheet(edit rng, 64)
   (codec, group) = (Codec(sheet), Group(sheet))
@@ -32,14 +41,18 @@ test "a stack's images have one leader, and combine as the tables say" (seed: u6
 
   contacts = codec.contacts(codec.dark_of(stack))
   images = group.symmetries.map(symmetry => symmetry.apply(contacts))
-  leader = group.leader(contacts)
-  for i, image in images { expect has(leader.ways, i) == (image == leader.dark) }
+  leader = leader_of(group, contacts)
+  expect images[leader.way] == leader.dark
+  expect leader.is_symmetric == (images.count(image => image == leader.dark) > 1)
+  for i, image in images {
+    expect has(group.unchanging(contacts), i) == (image == contacts.dark)
+  }
 
   first = rng.below(images.size)
   moved = codec.contacts(images[first])
-  expect group.leader(moved).dark == leader.dark
+  expect leader_of(group, moved).dark == leader.dark
   for second, symmetry in group.symmetries {
     whole = group.after[first][second]
-    expect symmetry.apply(moved) == images[whole] and group.rest[first][whole] == second
+    expect symmetry.apply(moved) == images[whole]
   }
 }
