@@ -1,12 +1,12 @@
 // Collects the placements of each picture as the search goes deeper. Many stacks show the same
 // faces, so only the first of them is kept, which has the fewest folds.
+import parallel
 import ./brief { Brief, Fragment, Picture }
 import ./faces { Faces, number_of }
 import ./grid { Grid, Turns }
 import ./matching { Ink, Mark, Need, Placements, ink_of, motif_of }
 import ./recipe { Step }
 import ./search { Search }
-import ./sheet { max_squares }
 import ./stack { Stack }
 import ./surfaces { Surfaces, birth_of, upside_down_bit }
 import ./symmetry { Group }
@@ -184,24 +184,47 @@ fn Entry.newest_placements(self, views: Views) -> List<u32> {
   })
 
   listing = @listing(views)
-  var found = List<u32>(), view = views.first_newest()
-  while view < views.faces.size {
+  first = views.first_newest()
+  parts = parallel.filled_by((views.faces.size - first).ceil_div(views_per_part), part => {
+    start = first + part * views_per_part
+    list_placements(listing, views, options, start, min(start + views_per_part, views.faces.size))
+  })
+
+  parts.flatten()
+}
+
+const views_per_part = 1 << 14
+
+// Lists the placements of the stacks whose first view is from `start` to `end`.
+fn list_placements(
+  listing: Listing,
+  views: Views,
+  options: [[Turns?; 4]],
+  start: Int,
+  end: Int,
+) -> List<u32> {
+  var found = List<u32>()
+  var view = start + Int(start > views.first_newest() and views.shares_stack(start - 1))
+  while view < end {
+    if views.twins.get(view + 32) is some(later) {
+      views.cells.prefetch(later * views.area())
+      views.twins.prefetch(later)
+      views.is_tall.prefetch(later)
+    }
+
     // Both sides of a stack come before its next turn.
-    has_both =
-      views.sightings.get(view + 1) is some(next) and next >> 2 == views.sightings[view] >> 2
-    end = view + 1 + Int(has_both)
+    sides = 1 + Int(views.shares_stack(view))
     for stack_turns in 0..4 {
-      for side in view..end {
-        turns = options[2 * Int(views.is_tall[side]) + Int(views.sightings[side] & 1)][stack_turns]
-          else continue
-        placement = (u32(side) << 2) | u32(turns)
+      for side in view..view + sides {
+        option = options[2 * Int(views.is_tall[side]) + Int(views.sightings[side] & 1)][stack_turns]
+        placement = (u32(side) << 2) | u32(option else continue)
         if views.twins[side] == side or not is_repeat(listing, views, options, placement) {
           found.push(placement)
         }
       }
     }
 
-    view = end
+    view += sides
   }
 
   found
@@ -209,29 +232,26 @@ fn Entry.newest_placements(self, views: Views) -> List<u32> {
 
 // Whether an earlier view has a placement that prints just the same.
 fn is_repeat(listing: Listing, views: Views, options: [[Turns?; 4]], placement: u32) -> Bool {
-  var inks: [Ink?; 2 * max_squares] = [none; 2 * max_squares]
-  for index in 0..listing.mark_count() {
-    mark = listing.mark_of(placement, index)
-    inks[mark.face] = mark.ink
-  }
-
   var view = placement >> 2
   while views.twins[view] != view {
     view = views.twins[view]
     for option in options[2 * Int(views.is_tall[view])] {
-      other = (view << 2) | u32(option else continue)
-      var matched = 0
-      while matched < listing.mark_count() {
-        mark = listing.mark_of(other, matched)
-        if inks[mark.face] != mark.ink { break }
-        matched += 1
-      }
-
-      if matched == listing.mark_count() { return true }
+      if listing.has_marks_of(placement, (view << 2) | u32(option else continue)) { return true }
     }
   }
 
   false
+}
+
+inline fn Listing.has_marks_of(self, placement: u32, other: u32) -> Bool {
+  for index in 0..@mark_count() {
+    mark = @mark_of(other, index)
+    var is_found = false
+    for own in 0..@mark_count() { is_found |= @mark_of(placement, own) == mark }
+    if not is_found { return false }
+  }
+
+  true
 }
 
 // Returns the steps to one of an entry's placements, how they leave the stack lying, and the

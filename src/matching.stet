@@ -218,29 +218,38 @@ fn Matcher.dive<P: Placements>(
 }
 
 // `taken` includes the faces of `chosen`, which is the latest choice.
-simd fn Matcher.narrow<P: Placements>(
+fn Matcher.narrow<P: Placements>(
   self,
   list: P,
   positions: [u32],
   chosen: Candidate,
   taken: Faces,
 ) -> Open {
-  var kept = List.filled(positions.size, u32(0)), count = 0, reach = Faces {}
-  may_share = list.mark_count() > 0
-  for position in positions {
-    faces = list.faces(position)
-    shared = faces.within(chosen.faces)
-    var agrees = shared.is_empty()
-    if may_share & (not agrees) & shared.within(chosen.own).is_empty() {
-      agrees = @inks_agree(list, position, faces.within(taken))
+  // Without motifs on both sides, any face in common is a conflict.
+  may_share = list.mark_count() > 0 and chosen.own != chosen.faces
+  barred = if may_share { chosen.own } else { chosen.faces }
+  var kept = List<u32>(), reach = Faces {}, passed = [u32(0); 512]
+  kept.reserve(positions.size)
+  for run in positions.chunks(passed.size) {
+    var count = 0
+    for position in run {
+      passed[count] = position
+      count += Int(list.faces(position).within(barred).is_empty())
     }
 
-    kept[count] = position
-    count += Int(agrees)
-    reach.add(faces.within(Faces { fronts: all_if(agrees), backs: all_if(agrees) }))
+    var agreed = 0
+    for i in 0..count {
+      position = passed[i]
+      faces = list.faces(position)
+      agrees = not may_share or @inks_agree(list, position, faces.within(taken))
+      passed[agreed] = position
+      agreed += Int(agrees)
+      reach.add(faces.within(Faces { fronts: all_if(agrees), backs: all_if(agrees) }))
+    }
+
+    kept.extend(passed[..agreed])
   }
 
-  kept.truncate(count)
   Open { positions: kept, reach }
 }
 

@@ -32,15 +32,15 @@ pub const turn_bits = 16
 pub const move_bits = code_shift + 10
 
 // How each image of a stack has to be mirrored, to get square 0 front up and upright again.
-pub data Righting { flips_x: Images, flips_y: Images, turns_over: Images }
+pub data Righting { flips_x: u16, flips_y: u16, turns_over: u16 }
 
 pub inline fn Righting.of(group: Group, layout: Layout) -> Righting {
   (mirrored_x, mirrored_y) =
     (group.starting_in(layout.mirrored_x), group.starting_in(layout.mirrored_y))
   Righting {
-    flips_x: mirrored_x ^ group.flips_x,
-    flips_y: mirrored_y ^ group.flips_y,
-    turns_over: mirrored_x ^ mirrored_y ^ swapping_images,
+    flips_x: u16(mirrored_x ^ group.flips_x),
+    flips_y: u16(mirrored_y ^ group.flips_y),
+    turns_over: u16(mirrored_x ^ mirrored_y ^ swapping_images),
   }
 }
 

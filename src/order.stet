@@ -15,9 +15,10 @@ import ./key_table { shard_count }
 import ./moves { Folder, Righting, turn_bits }
 import ./orbits { Link, OrbitId, Orbits, shard_and_offset }
 import ./row {
-  Row, blend, identity, lanes_where, pick, row_of, squares_where, squeezed, to_words, words_by,
+  Row, blend, bunch_size, gathered, identity, lanes_where, pick, row_of, squares_where, squeezed,
+  to_words, words_by,
 }
-import ./sheet { each_square }
+import ./sheet { each_square, max_squares }
 
 pub const queue_bits = 6
 const queue_count = 1 << queue_bits
@@ -230,17 +231,29 @@ simd fn Queues.enqueue<n>(
 ) -> Queued {
   simd512.enable()
   var queues = List.filled(births.size, u8(0)), rightings = List<Righting>()
-  for offset in 0..births.size / n {
-    dark = orbits.leader(depth, shard, offset)
-    rightings.push(Righting.of(orbits.group, orbits.codec.layout(dark)))
-    found = @of_images<n>(orbits, orbits.codec.contacts(dark))
-    own = births[offset * n..][..n]
-    edit own_queues = queues[offset * n..][..n]
-    for k in 0..n {
-      own_queues[k] = u8.wrap(if own[k] == unborn { queue_count } else { found[k] })
+  var darks = [identity; bunch_size], lights = [[u8(0); 2 * max_squares]; bunch_size]
+  for start in 0..births.size / n by bunch_size {
+    count = min(births.size / n - start, bunch_size)
+    for i in 0..count {
+      darks[i] = orbits.leader(depth, shard, start + i)
+      orbits.codec.invert(darks[i], edit lights[i])
+    }
+
+    for i in 0..count {
+      rightings.push(Righting.of(orbits.group, orbits.codec.layout(darks[i])))
+    }
+
+    for i in 0..count {
+      found = @of_images<n>(orbits, Contacts { dark: darks[i], light: gathered(lights[i]) })
+      own = births[(start + i) * n..][..n]
+      edit own_queues = queues[(start + i) * n..][..n]
+      for k in 0..n {
+        own_queues[k] = u8.wrap(found[k]) | (u8(Int(own[k] == unborn)) << queue_bits)
+      }
     }
   }
 
+  for edit queue in queues { queue = min(queue, queue_count) }
   var starts: [Size; queue_count + 2] = [0; queue_count + 2]
   for queue in queues { starts[queue + 1] += 1 }
   for queue in 0..=queue_count { starts[queue + 1] += starts[queue] }

@@ -51,6 +51,7 @@ pub type Sheet {
   pub readonly rows: Length,
   pub readonly hinges: Hinges,
   pub readonly slits: List<Slit> = [],
+  uncut_hinges: Hinges,
 } where columns * rows <= max_squares
 
 // Returns none unless that makes from 1 to 64 squares.
@@ -64,7 +65,7 @@ pub fn Sheet.uncut(columns: Int, rows: Int) -> Sheet? {
     if square / width < height - 1 { hinges.south |= only(square) }
   }
 
-  Sheet { columns: width, rows: height, hinges }
+  Sheet { columns: width, rows: height, hinges, uncut_hinges: hinges }
 }
 
 pub inline fn Sheet.size(self) -> Length { @columns * @rows }
@@ -99,33 +100,27 @@ pub fn Sheet.cut(edit self, slit: Slit) {
 
 // The number of patches that these squares make on the flat sheet, before it's slit.
 pub fn Sheet.patch_count(self, squares: Squares) -> Int {
+  joined = Hinges {
+    east: squares & (squares >> 1) & @uncut_hinges.east,
+    south: squares & squares.rotate_right(@columns) & @uncut_hinges.south,
+  }
+
   var count = 0, remaining = squares
   while remaining != 0 {
-    var pending = only(first_of(remaining))
-    while pending != 0 {
-      square = first_of(pending)
-      remaining &= ~only(square)
-      pending = (pending | @neighbors(square)) & remaining
-    }
-
+    remaining &= ~@reached(only(first_of(remaining)), joined)
     count += 1
   }
 
   count
 }
 
-fn Sheet.neighbors(self, square: Square) -> Squares {
-  var neighbors: Squares = 0
-  if square % @columns > 0 { neighbors |= only(square - 1) }
-  if square % @columns < @columns - 1 { neighbors |= only(square + 1) }
-  if square >= @columns { neighbors |= only(square - @columns) }
-  if square + @columns < @size() { neighbors |= only(square + @columns) }
-  neighbors
-}
-
 // Returns all that would still hang together with `start` if the `severed` hinges were cut.
 pub inline fn Sheet.piece(self, start: Squares, severed: Hinges) -> Squares {
-  Hinges { east, south } = @hinges.without(severed)
+  @reached(start, @hinges.without(severed))
+}
+
+inline fn Sheet.reached(self, start: Squares, hinges: Hinges) -> Squares {
+  Hinges { east, south } = hinges
   var piece = start
   loop {
     // These rotate because a row can be 64 squares long. No hinge leads off the end of the word.

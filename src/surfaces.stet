@@ -4,11 +4,13 @@
 // surface of each orbit, and for each of its images the first stack that shows it.
 import parallel
 import cpu/simd512
-import ./contacts { Layout }
+import ./contacts { Contacts, Layout }
 import ./faces { Faces }
 import ./key_table { KeyTable, Outbox, shard_count }
 import ./order { Birth, birth_bits }
-import ./row { Row, all_if, blend, pick, row_of, squares_where, to_row, to_words }
+import ./row {
+  Row, all_if, blend, bunch_size, gathered, identity, pick, row_of, squares_where, to_row, to_words,
+}
 import ./search { Search }
 import ./sheet { Length, Sheet, Squares, each_square, first_of, has, max_squares, only }
 import ./symmetry { Group, Image, swapping_images }
@@ -33,29 +35,43 @@ pub data Surface { cells: Row, faces: Faces, width: Length }
 
 // A key has a byte for each square. It's 0 if that's hidden, and otherwise has the square's cell,
 // then a bit if it shows its back, and then a bit if it's in the left column.
-fn Surface.from_key(key: Row, sheet: Sheet) -> Surface {
+inline fn faces_of(key: Row, sheet: Sheet) -> Faces {
   shown = sheet.squares() & squares_where(k => key[k] != 0)
   backs = shown & squares_where(k => key[k] & 2 != 0)
-  width = shown.count_ones() / (shown & squares_where(k => key[k] & 1 != 0)).count_ones()
-  var cells = [u8(0); max_squares], first_parity: u32? = none
+  Faces { fronts: shown & ~backs, backs }
+}
+
+inline fn Surface.from_key(key: Row, sheet: Sheet) -> Surface {
+  faces = faces_of(key, sheet)
+  shown = faces.fronts | faces.backs
+  width = faces.size() / (shown & squares_where(k => key[k] & 1 != 0)).count_ones()
+
+  // Each fold across the sheet puts the rows beyond it out of step with those of the surface.
+  (odd_cells, odd_squares) = (odd_rows[width], odd_rows[sheet.columns])
+  first = first_of(shown)
+  first_parity = has(odd_cells, key[first] >> 2) != has(odd_squares, first)
+  var cells = [u8(0); max_squares]
   each_square(shown, square => {
-    // Each fold across the sheet puts the rows beyond it out of step with those of the surface.
     cell = key[square] >> 2
-    parity = (u32(square) / u32(sheet.columns) + u32(cell) / u32(width)) & 1
-    first_parity = first_parity else parity
+    is_upside_down = (has(odd_cells, cell) != has(odd_squares, square)) != first_parity
     cells[cell] = u8(square)
-      | (u8(Int(has(backs, square))) * back_bit)
-      | (u8(Int(first_parity != parity)) * upside_down_bit)
+      | (u8(Int(has(faces.backs, square))) * back_bit)
+      | (u8(Int(is_upside_down)) * upside_down_bit)
   })
 
-  Surface { cells, faces: Faces { fronts: shown & ~backs, backs }, width }
+  Surface { cells, faces, width }
 }
+
+// For each width, the cells that are in odd rows.
+const odd_rows: List<u64> = List.filled_by(max_squares + 1, width => {
+  squares_where(cell => width > 0 and cell / width % 2 == 1)
+})
 
 // A surface's value is the first sighting of each image. Those from position `known` on are new.
 data Shard { table: KeyTable, known: Size = 0 }
 
 // Each of these looks at one shard of the search, this many orbits between collections.
-data Scout { outbox: Outbox, births: List<Birth> = [] }
+data Scout { outbox: Outbox, end_of_births: Birth, births: List<Birth> = [] }
 
 const scout_count = 8
 const orbits_per_round = 1024
@@ -93,7 +109,8 @@ pub fn Surfaces.add_newest(
   is_wanted: pure fn(Faces) -> Bool,
 ) -> List<Found> {
   images = search.orbits.group.size()
-  var scouts = List.filled(scout_count, Scout { outbox: Outbox() })
+  var scouts =
+    List.filled(scout_count, Scout { outbox: Outbox(), end_of_births: search.end_of_births() })
   for first in 0..shard_count by scout_count {
     sizes = List.filled_by(scout_count, i => search.orbits.part(search.depth, first + i).size)
     for start in 0..(sizes.max() else 0) by orbits_per_round {
@@ -121,19 +138,21 @@ pub fn Surfaces.add_newest(
     }
   }
 
-  found = parallel.map(@shards, shard => {
-    var wanted = Found {}
-    for i in 0..shard.table.size - shard.known {
-      surface = Surface.from_key(to_row(shard.table.key(shard.known + i)), search.orbits.sheet)
-      if not is_wanted(surface.faces) { continue }
-      wanted.surfaces.push(surface)
-      wanted.firsts.extend(shard.table.value(shard.known + i))
-    }
-
-    wanted
-  })
-
+  found = parallel.map(@shards, shard => shard.newest(search.orbits.sheet, is_wanted))
   for edit shard in @shards { shard.known = shard.table.size }
+  found
+}
+
+simd fn Shard.newest(self, sheet: Sheet, is_wanted: pure fn(Faces) -> Bool) -> Found {
+  simd512.enable()
+  var found = Found {}
+  for position in @known..@table.size {
+    key = to_row(@table.key(position))
+    if not is_wanted(faces_of(key, sheet)) { continue }
+    found.surfaces.push(Surface.from_key(key, sheet))
+    found.firsts.extend(@table.value(position))
+  }
+
   found
 }
 
@@ -158,58 +177,82 @@ simd fn Scout.look<n>(
   end: Int,
 ) {
   simd512.enable()
-  (codec, group, end_of_births) = (search.orbits.codec, search.orbits.group, search.end_of_births())
-  for offset in start..end {
-    dark = search.orbits.leader(search.depth, shard, offset)
-    dark_outside = codec.outside(dark)
-    area = dark_outside.count_ones()
-    if not has(wanted.areas, area - 1) { continue }
-
-    layout = codec.layout(dark)
-    if (layout.width * layout.height != area)
-        | (not has(wanted.heights[layout.width - 1], layout.height - 1)) {
-      continue
+  codec = search.orbits.codec
+  var darks = [identity; bunch_size], offsets = [0; bunch_size]
+  var lights = [[u8(0); 2 * max_squares]; bunch_size]
+  var layouts = [codec.layout(identity); bunch_size]
+  var next = start
+  while next < end {
+    var count = 0
+    while count < bunch_size and next < end {
+      dark = search.orbits.leader(search.depth, shard, next)
+      (darks[count], offsets[count]) = (dark, next)
+      count += Int(has(wanted.areas, codec.outside(dark).count_ones() - 1))
+      next += 1
     }
 
-    contacts = codec.contacts(dark)
-    queues = search.order.queues.of_images<n>(search.orbits, contacts)
-    births = @births[offset * n..][..n]
-    var stacks = [u64(0); n]
+    for i in 0..count { codec.invert(darks[i], edit lights[i]) }
+    for i in 0..count { layouts[i] = codec.layout(darks[i]) }
+    for i in 0..count {
+      (width, height) = (layouts[i].width, layouts[i].height)
+      is_solid = width * height == codec.outside(darks[i]).count_ones()
+      if is_solid & has(wanted.heights[width - 1], height - 1) {
+        @send_sides<n>(
+          search,
+          Contacts { dark: darks[i], light: gathered(lights[i]) },
+          layouts[i],
+          offsets[i],
+        )
+      }
+    }
+  }
+}
+
+inline fn Scout.send_sides<n>(
+  edit self,
+  search: Search,
+  contacts: Contacts,
+  layout: Layout,
+  offset: Int,
+) {
+  (codec, group) = (search.orbits.codec, search.orbits.group)
+  queues = search.order.queues.of_images<n>(search.orbits, contacts)
+  births = @births[offset * n..][..n]
+  var stacks = [u64(0); n]
+  for k in 0..n {
+    stacks[k] = if births[k] < @end_of_births {
+      ((queues[k] <<% birth_bits) | births[k]) <<% 2
+    } else {
+      unseen
+    }
+  }
+
+  (dark_outside, light_outside) = (codec.outside(contacts.dark), codec.outside(contacts.light))
+  corners_x = group.starting_in(layout.mirrored_x) ^ swapping_images
+  corners_y = group.starting_in(layout.mirrored_y)
+  for far in [u64(0), u64.max_value()] {
+    dark_shows = layout.dark_near ^ far
+    shown = (dark_outside & dark_shows) | (light_outside & ~dark_shows)
+    (key, way, is_turned) = leading_surface<n>(group, layout, shown, far)
+
+    // An image of the stack is held with its own square 0 front up and upright.
+    turned_over = corners_x ^ corners_y ^ far
+    way_swaps = all_if(has(swapping_images, way))
+    upside_down = ((group.transposes & (corners_x ^ far)) | (~group.transposes & corners_y))
+      ^ all_if(is_turned)
+      ^ ((swapping_images ^ way_swaps) & all_if(has(group.transposes, way)))
+    var seen = [u64(0); n], sightings = [u64(0); n]
     for k in 0..n {
-      stacks[k] = if births[k] < end_of_births {
-        ((queues[k] <<% birth_bits) | births[k]) <<% 2
-      } else {
-        unseen
-      }
+      seen[k] = stacks[k] | if has(turned_over, k) { 2 } else { 0 }
     }
 
-    light_outside = codec.outside(contacts.light)
-    corners_x = group.starting_in(layout.mirrored_x) ^ swapping_images
-    corners_y = group.starting_in(layout.mirrored_y)
-    for far in [u64(0), u64.max_value()] {
-      dark_shows = layout.dark_near ^ far
-      shown = (dark_outside & dark_shows) | (light_outside & ~dark_shows)
-      (key, way, is_turned) = leading_surface<n>(group, layout, shown, far)
-
-      // An image of the stack is held with its own square 0 front up and upright.
-      turned_over = corners_x ^ corners_y ^ far
-      way_swaps = all_if(has(swapping_images, way))
-      upside_down = ((group.transposes & (corners_x ^ far)) | (~group.transposes & corners_y))
-        ^ all_if(is_turned)
-        ^ ((swapping_images ^ way_swaps) & all_if(has(group.transposes, way)))
-      var seen = [u64(0); n], sightings = [u64(0); n]
-      for k in 0..n {
-        seen[k] = stacks[k] | if has(turned_over, k) { 2 } else { 0 }
-      }
-
-      for k in 0..n {
-        seen[k] |= if has(upside_down, k) { 1 } else { 0 }
-      }
-
-      images = group.after[way]
-      for k in 0..n { sightings[k] = seen[Int(images[k]) & (n - 1)] }
-      @outbox.send(to_words(key), codec.size.ceil_div(8), 0, sightings)
+    for k in 0..n {
+      seen[k] |= if has(upside_down, k) { 1 } else { 0 }
     }
+
+    images = group.after[way]
+    for k in 0..n { sightings[k] = seen[Int(images[k]) & (n - 1)] }
+    @outbox.send(to_words(key), codec.size.ceil_div(8), 0, sightings)
   }
 }
 

@@ -1,4 +1,5 @@
 // The different surfaces of one size that the search has found, in order of their first sightings.
+import parallel
 import cpu/simd512
 import ./faces { Faces }
 import ./row { Row, all_if, blend, pick, row_of, squares_where }
@@ -31,6 +32,11 @@ pub fn Views.first_newest(self) -> Size { @starts.last() else 0 }
 // The number of folds that it takes to show a view.
 pub fn Views.depth(self, view: Int) -> Size { @starts.partition_point(start => start <= view) - 1 }
 
+// Whether the next view is the other side of the same stack.
+pub inline fn Views.shares_stack(self, view: Int) -> Bool {
+  @sightings.get(view + 1) is some(next) and next >> 2 == @sightings[view] >> 2
+}
+
 // One image of a surface that has been found.
 data Source { sighting: Sighting, part: u16, image: u16, surface: u32 }
 
@@ -55,7 +61,7 @@ pub fn Views.add_layer(edit self, found: [Found], group: Group) {
   if sources.is_empty() { return }
 
   // An orbit that was kept twice has the same side of the same stacks in both.
-  sources.sort_by_int(source => Int(source.sighting))
+  parallel.sort_by_int(edit sources, source => Int(source.sighting))
   sources.dedup_by(source => source.sighting >> 1)
   @add_images(found, group, sources)
   @find_twins()
