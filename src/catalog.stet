@@ -152,8 +152,7 @@ fn is_scattered(faces: Faces, brief: Brief) -> Bool {
 
 // Returns whether the search's newest stacks had any new placements.
 pub fn Catalog.add_newest(edit self, edit search: Search, brief: Brief) -> Bool {
-  search.prepare_births()
-  found = @surfaces.add_newest(search, faces => is_scattered(faces, brief))
+  found = @surfaces.add_newest(edit search, faces => is_scattered(faces, brief))
   @views.parallel_each((_, edit views) => views.add_layer(found, search.orbits.group))
 
   known = @entries.sum(entry => entry.placements.size)

@@ -103,6 +103,14 @@ pub inline fn KeyTable.prefetch(self, position: Int) {
 // Frees the hash table. It's made again if another key comes.
 pub fn KeyTable.drop_slots(edit self) { (@slots, @mask) = ([], 0) }
 
+// Frees all but the first `size` keys.
+pub fn KeyTable.truncate(edit self, size: Size) {
+  require size <= @size
+
+  @drop_slots()
+  (@size, @records) = (size, copy @records.first_items(size * @record_words + 8))
+}
+
 // The slots of a window that may hold a key with this hash.
 inline fn matches(slots: [u32], hashed: u32, mask: u32) -> u64 {
   require slots.size == window

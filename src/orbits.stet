@@ -106,6 +106,13 @@ pub fn Orbits.drop_tables(edit self) {
   for edit shard in @shards { shard.table.drop_slots() }
 }
 
+// Frees one shard's part of the newest layer, which can't be folded or looked at again.
+pub fn Orbits.drop_newest(edit self, shard: Int) {
+  start = @part(@depth(), shard).start
+  @shards[shard].table.truncate(start)
+  @shards[shard].parts[@depth()] = Part { start }
+}
+
 // Adds the folds of some orbits of the previous layer to the newest one.
 pub fn Orbits.fold(edit self, parents: [OrbitId]) {
   require parents.size <= round_size

@@ -143,6 +143,7 @@ simd fn follow_links<n>(orbits: Orbits, links: [Link], parents: [Ranked], edit b
     if links.get(i + 16) is some(later) {
       (shard, offset) = shard_and_offset(later.parent)
       parents[shard].ranks.prefetch(offset * n)
+      parents[shard].ranks.prefetch(offset * n + n - 1)
       parents[shard].rightings.prefetch(offset)
       births.prefetch(Int(later.child) * n)
       births.prefetch(Int(later.child) * n + n - 1)

@@ -36,13 +36,18 @@ pub fn Search.new(sheet: Sheet, limits: Limits) -> Search {
   Search { limits, order: Order(orbits), orbits }
 }
 
-// Goes one fold deeper, or returns why it can't.
-pub fn Search.advance(edit self) -> Stop? {
+// The limit that makes this depth the last, if one does.
+pub fn Search.limit_reached(self) -> Stop? {
   if @cut is not none { return :state_limit }
   if @limits.max_folds == @depth { return :fold_limit }
-  room = @limits.max_states - @state_count
-  if room <= 0 { return :state_limit }
+  if @state_count >= @limits.max_states { :state_limit } else { none }
+}
 
+// Goes one fold deeper, or returns why it can't.
+pub fn Search.advance(edit self) -> Stop? {
+  if @limit_reached() is some(stop) { return stop }
+
+  room = @limits.max_states - @state_count
   parents = @orbits.newest_ids()
   @orbits.begin_layer()
   var done = 0
@@ -98,6 +103,11 @@ fn Search.fill(edit self, waiting: [OrbitId], room: Int) -> Int {
 
 // Gets ready to tell the births of the newest stacks.
 pub fn Search.prepare_births(edit self) { @order.prepare_for(@orbits, @depth) }
+
+// Frees one shard's newest stacks if they'll never be folded. Routes to them can still be found.
+pub fn Search.finish_with(edit self, shard: Int) {
+  if @limit_reached() is not none { @orbits.drop_newest(shard) }
+}
 
 // The newest stacks are those that are born before this.
 pub fn Search.end_of_births(self) -> Birth {

@@ -102,12 +102,13 @@ pub fn Surfaces.new(sheet: Sheet, images: Size, sizes: [(Int, Int)]) -> Surfaces
 pub data Found { surfaces: List<Surface> = [], firsts: List<Sighting> = [] }
 
 // Returns the surfaces that no earlier layer has shown, if their faces are wanted. That test has to
-// give the same answer for all of a surface's images. The search has to have its births prepared.
+// give the same answer for all of a surface's images.
 pub fn Surfaces.add_newest(
   edit self,
-  search: Search,
+  edit search: Search,
   is_wanted: pure fn(Faces) -> Bool,
 ) -> List<Found> {
+  search.prepare_births()
   images = search.orbits.group.size()
   var scouts =
     List.filled(scout_count, Scout { outbox: Outbox(), end_of_births: search.end_of_births() })
@@ -136,10 +137,20 @@ pub fn Surfaces.add_newest(
         else => shard.collect<16>(scouts)
       })
     }
+
+    for shard in first..first + scout_count { search.finish_with(shard) }
   }
 
-  found = parallel.map(@shards, shard => shard.newest(search.orbits.sheet, is_wanted))
-  for edit shard in @shards { shard.known = shard.table.size }
+  var found = List.filled(shard_count, Found {})
+  is_last = search.limit_reached() is not none
+  edit shards = @shards[..]
+  parallel.each_index(shard_count, i => {
+    edit shard = shards[i]
+    found[i] = shard.newest(search.orbits.sheet, is_wanted)
+    if is_last { shard.table.truncate(0) }
+    shard.known = shard.table.size
+  })
+
   found
 }
 

@@ -28,8 +28,8 @@ test "the views are the surfaces that the plain search's stacks show, in its ord
   var views = Views(width, height)
   var expected = Map<Grid<u8>, Int>()
   loop {
-    search.prepare_births()
-    views.add_layer(surfaces.add_newest(search, _ => true), search.orbits.group)
+    newest = surfaces.add_newest(edit search, _ => true)
+    views.add_layer(newest, search.orbits.group)
     for key in plain.queues.flatten() {
       stack = plain.codec.decode(key)
       for turns_over in [false, true] {
