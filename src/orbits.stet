@@ -9,9 +9,9 @@ import ./sheet { Sheet }
 import ./symmetry { Group, Image, Images }
 
 // Outboxes still hold the duplicates, so only this many stacks are folded between collections.
-const stacks_per_worker = 256
+pub const round_size = 16_384
 const max_workers = 16
-pub const round_size = stacks_per_worker * max_workers
+const least_per_worker = 256
 
 // A shard's number, above an offset in that shard's part of a layer.
 pub type OrbitId = distinct u32
@@ -118,13 +118,14 @@ pub fn Orbits.fold(edit self, parents: [OrbitId]) {
   require parents.size <= round_size
 
   depth = @depth() - 1
-  busy = parents.size.ceil_div(stacks_per_worker)
+  per_worker = max(parents.size.ceil_div(max_workers), least_per_worker)
+  busy = parents.size.ceil_div(per_worker)
   while @workers.size < busy {
     @workers.push(Worker { folder: Folder(@sheet, @group), outbox: Outbox() })
   }
 
   @workers[..busy].parallel_each((number, edit worker) => {
-    own = parents.chunk_up_to(number, stacks_per_worker)
+    own = parents.chunk_up_to(number, per_worker)
     match @group.size() {
       2 => worker.send_folds<2>(@codec, @group, @shards, depth, own)
       4 => worker.send_folds<4>(@codec, @group, @shards, depth, own)

@@ -74,7 +74,7 @@ data Shard { table: KeyTable, known: Size = 0 }
 data Scout { outbox: Outbox, end_of_births: Birth, births: List<Birth> = [] }
 
 const scout_count = 8
-const orbits_per_round = 1024
+const orbits_per_round = 3072
 
 pub type Surfaces {
   areas: u64,                   // Bit n - 1 is set if a surface of n squares may be wanted.
