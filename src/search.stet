@@ -50,23 +50,33 @@ pub fn Search.advance(edit self) -> Stop? {
   room = @limits.max_states - @state_count
   parents = @orbits.newest_ids()
   @orbits.begin_layer()
-  var done = 0
-  while done < parents.size and @orbits.newest_stacks() < room {
+  var done = 0, found = 0
+  while done < parents.size and not may_overflow(found, done, parents.size, room) {
     @orbits.fold(parents[done..].first_items(round_size))
-    done = min(done + round_size, parents.size)
+    (done, found) = (min(done + round_size, parents.size), @orbits.newest_stacks())
   }
 
-  found = @orbits.newest_stacks()
   if found == 0 { return :exhausted }
 
-  @newest_count = if found < room { found } else { @fill(parents[done..], room) }
+  @newest_count = if done == parents.size and found < room {
+    found
+  } else {
+    @fill(parents[done..], room)
+  }
+
   @state_count += @newest_count
   @depth += 1
   none
 }
 
-// Finishes the layer that reaches the limit. It ends with the first batch that fills the `room`,
-// and this returns the number of its stacks.
+// Whether a layer fills its `room`, or looks as if it will by far, now that some of its parents
+// have been folded. A wrong guess only costs time.
+fn may_overflow(found: Int, done: Int, parents: Int, room: Int) -> Bool {
+  found >= room or (done > 0 and found * (parents / done) >= 4 * room)
+}
+
+// Finishes a layer that may reach the limit. It ends with the first batch that fills the `room`, if
+// one does, and this returns the number of its stacks.
 //
 // The orbits that are `waiting` are folded in order of their first batch, and only until it's
 // certain where the layer ends, since the whole layer could be many times too large.
@@ -78,7 +88,7 @@ fn Search.fill(edit self, waiting: [OrbitId], room: Int) -> Int {
 
   var done = 0, needed = queue.size
   loop {
-    enough = 2 * @orbits.newest_size()
+    enough = @orbits.newest_size() + room.ceil_div(4)
     while done < needed and @orbits.newest_size() < enough {
       round = queue[done..needed].first_items(round_size)
       @orbits.fold(round.map(((_, id)) => id))
@@ -90,7 +100,7 @@ fn Search.fill(edit self, waiting: [OrbitId], room: Int) -> Int {
     // More links can only make births earlier, so the layer ends here or before.
     var count = 0, end = 0
     counts = @order.births_by_batch(@orbits)
-    while count < room { (count, end) = (count + counts[end], end + 1) }
+    while count < room and end < batches { (count, end) = (count + counts[end], end + 1) }
 
     needed = queue.partition_point(((batch, _)) => batch < end)
     if needed <= done {

@@ -137,6 +137,17 @@ test "a layer is cut short where the plain search cuts it" {
   expect search.cut is not none
 }
 
+test "a layer that was wrongly expected to overflow is finished, and the search goes on" {
+  var search = Search(uncut(3, 3), Limits {})
+  _ = search.advance()
+  parents = search.orbits.newest_ids()
+  search.orbits.begin_layer()
+  search.newest_count = search.fill(parents, 1000)
+  (search.state_count, search.depth) = (search.state_count + search.newest_count, 2)
+  while search.advance() is none {}
+  expect search.cut is none and search.state_count == explored(uncut(3, 3)).state_count
+}
+
 test "it says why it stopped" {
   (limits, stop) = each(
     (Limits {}, Stop.exhausted),

@@ -15,6 +15,16 @@ grep -q '<h2>dot</h2>' page.html
 "$PROGRAM" design in --max-states 3000000 > again
 cmp out again
 
+# The checksums are of what the plain search printed. With these slits the sheet has hardly any
+# symmetry, so the limit cuts a layer short long before all of its orbits have been found.
+[ "$(cksum < out)" = '559505420 2418' ]
+printf 'sheet 8x8\nslit 1,0 1,5\nslit 3,2 7,2\nslit 5,4 5,8\n' > in
+printf '\npicture a 4x2\n#.#.\n##..\n\npicture b 3x3\n#.#\n.#.\n..#\n' >> in
+"$PROGRAM" count in --max-states 1500000 > out
+grep -qx 'total  1,717,721' out
+"$PROGRAM" design in --max-states 1500000 > out
+[ "$(cksum < out)" = '1186879676 2327' ]
+
 # The longest strips have the largest x and y that a spot can hold.
 for size in 64x1 1x64; do
   printf 'sheet %s\n\npicture bar 8x1\n#.##...#\n' "$size" > in
