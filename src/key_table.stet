@@ -1,7 +1,6 @@
 // A set of keys in shards, which all cores fill without a lock. Each core first sends its keys to
 // an outbox of its own, and then each shard collects its share of all the outboxes.
-import arrays
-import ./row { Words, lanes_where }
+import ./row { Words, lanes_where, words_by }
 import ./sheet { first_of }
 
 const shard_bits = 6
@@ -10,7 +9,7 @@ pub const position_bits = 32 - shard_bits
 pub const position_mask: u32 = (1 << position_bits) - 1
 
 // These are odd multiples of 2^64 over the golden ratio, scrambled.
-const factors: Words = arrays.filled_by(k => {
+const factors: Words = words_by(k => {
   multiple = u64(2 * k + 1) *% 0x9e37_79b9_7f4a_7c15
   (multiple ^ (multiple >> 29)) | 1
 })

@@ -1,6 +1,5 @@
 // Makes all the folds of a stack on its contacts, for the search. They're the folds that
 // flaps.stet describes, but without twins: of the two sides of a crease, only one is folded whole.
-import hint
 import cpu/simd512
 import ./contacts { Codec, Contacts, Layout }
 import ./row {
@@ -199,7 +198,6 @@ inline fn Folder.panels_of(edit self, axis: Int, crease: Squares) -> Int {
 }
 
 fn find_panels(sheet: Sheet, axis: Int, crease: Squares) -> Panels {
-  hint.no_inline()
   severed = if axis == 0 { Hinges { east: crease } } else { Hinges { south: crease } }
   var panels = Panels { crease }, remaining = sheet.squares()
   while remaining != 0 {

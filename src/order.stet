@@ -53,7 +53,7 @@ pub fn Queues.new(codec: Codec) -> Queues {
   }
 }
 
-// Sets queues[i] to the queue of a stack's image i. The factor is 2^64 over the golden ratio.
+// Returns the queue of each image of a stack. The factor is 2^64 over the golden ratio.
 pub inline fn Queues.of_images<n>(self, orbits: Orbits, contacts: Contacts) -> [u64; n] {
   bits = orbits.codec.bits
   var keys = [[u64(0); 8]; n]

@@ -1,5 +1,4 @@
 // A byte for each square, so that one vector instruction works on the whole sheet.
-import arrays
 import masks
 import ./sheet { Square, Squares, has, max_squares }
 
@@ -8,7 +7,7 @@ pub type Row = [u8; max_squares]
 // A row's bytes, eight to a word.
 pub type Words = [u64; 8]
 
-pub const identity: Row = arrays.filled_by(square => u8(square))
+pub const identity: Row = row_of(square => u8(square))
 
 pub inline fn row_of(byte_of: fn(Square) -> u8) -> Row {
   var row = [u8(0); max_squares]

@@ -1,6 +1,5 @@
 // The placements that are still open at one level of the matcher's search, laid out so that eight
 // of them are compared with a choice at once.
-import arrays
 import cpu/simd512
 import ./artwork { Face }
 import ./faces { Faces }
@@ -20,7 +19,7 @@ data Block {
 }
 
 // For each set of lanes, those lanes in order.
-const packings: [[u8; lanes]; 1 << lanes] = arrays.filled_by(set => {
+const packings: List<[u8; lanes]> = List.filled_by(1 << lanes, set => {
   var packing = [u8(0); lanes], count = 0
   for lane in 0..lanes {
     packing[count] = u8(lane)
