@@ -43,16 +43,28 @@ The exit code is 1 if no design was found, and the message says whether there is
 
 ## How it works
 
-A stack packs each square's location, layer and facing into an integer (src/spot.stet), and its flaps are found with bit masks (src/flaps.stet). To store a stack, the search keeps only which faces touch (src/key.stet). That's 8 bytes for a 4x4 sheet, and is the same however the packet is held. After each further fold, src/matching.stet looks for a way to show every picture with no conflict.
+To store a stack, the search packs which faces touch into a few words (src/contacts.stet). That's 8 bytes for a 4x4 sheet, gives each square's location, facing and layer, and is the same however the packet is held. A stack is folded with a byte for each square, so that one vector instruction covers the sheet (src/moves.stet).
 
-Measured with `count`, on four cores:
+Mirroring a stack, or swapping its mountain and valley folds, gives another. So the search keeps one stack for each family of up to 16 (src/symmetry.stet, src/orbits.stet). src/order.stet then puts all of the stacks in one fixed order, which decides where `--max-states` cuts the search short, and which design is preferred.
 
-| Sheet | Stacks | Time | Memory |
-|-|-|-|-|
-| 16x1 | the first 20 million | 5 s | 0.4 GB |
-| 6x6 | the first 20 million | 3 s | 1.0 GB |
-| 6x6 | all 79,530,333 | 29 s | 3.3 GB |
-| 8x8 | the first 20 million | 3 s | 1.5 GB |
+After each further fold, src/surfaces.stet finds what the new stacks show, and src/matching.stet looks for a way to show every picture with no conflict. The instructions are worked out on stacks that pack each square's location, layer and facing into an integer (src/spot.stet, src/flaps.stet).
+
+Measured on four cores with AVX-512. With only AVX2 it takes up to twice the CPU time.
+
+| Command | Sheet | Stacks | Time | Memory |
+|-|-|-|-|-|
+| `design`, 12 pictures | 6x6, two slits | 4 million | 0.15 to 0.3 s | 0.16 GB |
+| `design`, 12 pictures | 8x8, one slit | the first 20 million | 0.8 s | 0.43 GB |
+| `count` | 4x4, two slits | all 3,711,521 | 0.2 s | 0.07 GB |
+| `count` | 16x1 | the first 20 million | 1.2 s | 0.46 GB |
+| `count` | 6x6 | the first 20 million | 0.3 s | 0.21 GB |
+| `count` | 6x6 | all 79,530,333 | 1.4 s | 0.40 GB |
+| `count` | 8x8 | the first 20 million | 0.16 s | 0.17 GB |
+| `count` | 8x8, uneven slits | the first 20 million | 1.9 s | 1.6 GB |
+
+To run heavy briefs like these, and compare what they print with what the plain search did:
+
+    mkdir -p tmp/heavy && cd tmp/heavy && PROGRAM=../foldpic ../../slow/heavy.sh
 
 ## What's proved, checked and tested
 
@@ -61,7 +73,8 @@ Measured with `count`, on four cores:
 **Checked on every run:** before a design is printed, its steps are followed on a separate, plain model of paper (src/paper.stet). Each has to lift only outer layers and tear nothing, and the packet has to end up showing its picture, pixel for pixel. It's proved that no design is returned without passing that check. The model itself is only tested.
 
 **Only tested:**
-- The search's folds never tear paper, pass it through itself, or lose or repeat a square. They're compared with the paper model on random sheets of up to 64 squares.
+- The search's folds never tear paper, pass it through itself, or lose or repeat a square. They're compared with plain folds, and those with the paper model, on random sheets of up to 64 squares.
 - No stack is missed or counted twice. The search is compared with brute force on small sheets, and with the published counts for strips of stamps.
+- Working on families changes no answer. The order of the stacks, the pictures' placements and the matcher's choices are each compared with a plain version that takes one at a time.
 - A design is found if there is one, and its longest instructions have as few folds as they can.
 - The text and the page say what the design does. A test folds the pictures from the printed text alone. The page's layout hasn't been tried in a browser or on a printer.

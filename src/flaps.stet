@@ -1,4 +1,4 @@
-// Finds the folds that a stack permits.
+// Finds the folds that a stack permits. The search makes the same ones faster, in moves.stet.
 //
 // Think of the hinges on one line as cut. The sheet then falls into stiff panels, each on one side
 // of the line. A flap has to be made of whole panels, or it would tear, and has to include all that

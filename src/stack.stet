@@ -1,5 +1,5 @@
-// A folded sheet, as the search works on it: a packed spot for each square, and sets of squares by
-// column, row and layer, so that a pile or a neighbor is found by ANDing words.
+// A folded sheet, as the instructions hold it: a packed spot for each square, and sets of squares
+// by column, row and layer, so that a pile or a neighbor is found by ANDing words.
 import ./grid { Grid }
 import ./recipe { Direction, Step, Swing }
 import ./sheet { Sheet, Square, Squares, has, max_squares, only }
