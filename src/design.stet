@@ -6,7 +6,6 @@ import ./matching { Choice, Matching }
 import ./paper { Paper }
 import ./recipe { Recipe }
 import ./search { Limits, Search, Stop }
-import ./sheet { Sheet }
 
 pub const default_max_tries = 200_000_000
 
@@ -79,17 +78,19 @@ fn lay_out(
   (artwork.pages(brief.sheet, brief.pictures[0].resolution()), recipes)
 }
 
-// Whether every recipe can be followed on paper, and then shows its picture, pixel for pixel.
+// Whether every recipe can be followed on paper, and then shows its picture, pixel for pixel, on
+// faces that are as scattered as the brief asks.
 pub fn works(brief: Brief, candidate: Design) -> Bool {
   if candidate.recipes.size != brief.pictures.size { return false }
   for i, picture in brief.pictures {
-    if not shows(brief.sheet, candidate.pages, candidate.recipes[i], picture) { return false }
+    if not shows(brief, candidate.pages, candidate.recipes[i], picture) { return false }
   }
 
   true
 }
 
-fn shows(sheet: Sheet, pages: Pages, recipe: Recipe, picture: Picture) -> Bool {
-  paper = Paper.following(sheet, recipe) catch _ { return false }
+fn shows(brief: Brief, pages: Pages, recipe: Recipe, picture: Picture) -> Bool {
+  paper = Paper.following(brief.sheet, recipe) catch _ { return false }
   paper.seen(pages) == picture.fragments
+    and paper.patch_count() >= min(brief.scatter, picture.fragments.cells.size)
 }

@@ -4,6 +4,7 @@ import ./flaps { folds_of }
 import ./grid { Grid }
 import ./recipe { Step }
 import ./samples { random_sheet, strip_picture, uncut }
+import ./sheet { Sheet }
 import ./stack { Stack }
 
 fn brief_of(sheet: Sheet, pictures: [Picture]) -> Brief { Brief { sheet, colors: Map(), pictures } }
@@ -95,4 +96,14 @@ test "scatter keeps a picture from being printed in one piece" {
   is_whole =
     [pages.front, pages.back].any(page => page.cells.contains("ab") or page.cells.contains("ba"))
   expect is_whole == (scatter == 1)
+}
+
+test "the final check rejects a picture that's printed in too few patches" {
+  whole = brief_of(uncut(4, 1), [strip_picture("row", ["a", "b", "c", "d"])])
+  flat = designed(whole)
+  expect works(whole, flat) and not works(Brief { ..whole, scatter: 2 }, flat)
+
+  // Two squares can't be in more than two patches.
+  pair = Brief { ..brief_of(uncut(4, 1), [strip_picture("pair", ["a", "b"])]), scatter: 3 }
+  expect works(pair, designed(pair)) and not works(pair, designed(Brief { ..pair, scatter: 1 }))
 }

@@ -2,7 +2,7 @@
 //
 // It's the judge of the packed search, so it shares none of that code. It has no facings or layer
 // numbers: it moves leaves between piles, and tracks where each corner of each square goes.
-import ./artwork { Pages }
+import ./artwork { Face, Pages }
 import ./brief { Fragment }
 import ./grid { Grid, Point, Turns }
 import ./recipe { Recipe, Step }
@@ -90,11 +90,42 @@ pub fn Paper.seen(self, pages: Pages) -> Grid<Fragment>? {
   surface.map(fragment => fragment else panic("there's no gap"))
 }
 
-fn Leaf.seen(self, pages: Pages, resolution: Size) -> Fragment {
+// The number of separate patches that the faces on show make on the flat sheet.
+pub fn Paper.patch_count(self) -> Size {
+  var patches = List<List<Face>>()
+  for face in @piles.cells.filter_map(pile => pile.last().map(leaf => leaf.face())) {
+    met = patches.filter(patch => patch.any(other => @are_side_by_side(face, other)))
+    patches.retain(patch => not met.has(patch))
+    patches.push(met.flatten() + [face])
+  }
+
+  patches.size
+}
+
+fn Paper.are_side_by_side(self, a: Face, b: Face) -> Bool {
+  across = a.square % @sheet.columns - b.square % @sheet.columns
+  down = a.square / @sheet.columns - b.square / @sheet.columns
+  a.side == b.side and across.abs() + down.abs() == 1
+}
+
+// The ways on the flat sheet that lead to the right of the pile, and down it.
+fn Leaf.axes(self) -> (Point, Point) {
   (origin, right, below) = (@corners.at(0, 0), @corners.at(1, 0), @corners.at(0, 1))
-  across = Point { x: right.x - origin.x, y: right.y - origin.y }
-  down = Point { x: below.x - origin.x, y: below.y - origin.y }
-  shows_front = across.x * down.y - across.y * down.x > 0
+  (
+    Point { x: right.x - origin.x, y: right.y - origin.y },
+    Point { x: below.x - origin.x, y: below.y - origin.y },
+  )
+}
+
+// The face that looks toward the viewer.
+fn Leaf.face(self) -> Face {
+  (across, down) = @axes()
+  Face { square: @square, side: if across.x * down.y > across.y * down.x { :front } else { :back } }
+}
+
+fn Leaf.seen(self, pages: Pages, resolution: Size) -> Fragment {
+  (origin, (across, down)) = (@corners.at(0, 0), @axes())
+  shows_front = @face().side is :front
   Grid.filled_by(resolution, resolution, (x, y) => {
     // Follow the middle of the pixel back to the flat sheet, in half pixels.
     sheet_x = (2 * resolution * origin.x + (2 * x + 1) * across.x + (2 * y + 1) * down.x) / 2

@@ -53,3 +53,17 @@ test "what's seen follows the paper as it's folded, flipped and turned" {
   seen = Paper.following(uncut(1, 2), recipe).seen(pages) else panic("there's no gap")
   expect seen.cells == [drawing(expected)]
 }
+
+test "faces are in one patch if they're side by side on one side of the sheet, even across a slit" {
+  var sheet = uncut(3, 2)
+  sheet.cut(slit(0, 1, 1, 1))
+  (steps, patches) = each<(List<Step>, Int)>(
+    ([], 1),
+    ([step(:right, :backward, 1, "100/000")], 1),
+    ([step(:right, :forward, 1, "100/000")], 2),
+    ([step(:right, :forward, 1, "100/100")], 2),
+    ([step(:left, :forward, 2, "001/001"), step(:right, :forward, 1, "10/00")], 3),
+  )
+
+  expect Paper.following(sheet, Recipe { steps }).patch_count() == patches
+}

@@ -1,5 +1,6 @@
 import random
 import ./artwork { Artwork }
+import ./faces { Faces }
 import ./flaps { folds_of }
 import ./grid { Grid }
 import ./paper { Paper }
@@ -19,15 +20,17 @@ test "fragments that are printed as a pose says are seen upright on paper" (seed
       expect pose.has_outline(stack, width, height) == is_solid
       if not is_solid { continue }
 
-      var artwork = Artwork()
+      var artwork = Artwork(), faces = Faces {}
       picture = Grid.filled_by(width, height, (x, y) => {
         fragment = Grid.filled_by(2, 2, (i, j) => u8(4 * (y * width + x) + 2 * j + i))
         (face, turns) = pose.showing(stack, x, y)
         expect artwork.assign(face, fragment.turned(turns))
+        faces.add(Faces.of(face))
         fragment
       })
 
       expect paper.seen(artwork.pages(sheet, 2)) == picture
+      expect paper.patch_count() == sheet.patch_count(faces.fronts) + sheet.patch_count(faces.backs)
     }
 
     fold = rng.choice(folds_of(sheet, stack)) else panic("a fold can always be opened")
