@@ -1,40 +1,19 @@
 import random
 import ./artwork { blank }
-import ./flaps { folds_of }
 import ./grid { Grid }
 import ./recipe { Step }
-import ./samples { random_sheet, strip_picture, uncut }
+import ./samples { random_sheet, shown_pictures, strip_picture, uncut }
 import ./sheet { Sheet }
-import ./stack { Stack }
 
 fn brief_of(sheet: Sheet, pictures: [Picture]) -> Brief { Brief { sheet, colors: Map(), pictures } }
 
 fn designed(brief: Brief) -> Design { design(brief, Limits {}, default_max_tries) }
 
-// Prints a sheet at random, folds it at random, and asks for the pictures that it showed. With few
-// colors, many fragments are equal or symmetric.
+// With few colors, many fragments are equal or symmetric.
 test "pictures that some sheet shows are designed, with no more folds than it took" (seed: u64) {
-  var rng = random.new(seed), pictures = List<Picture>(), longest = 0
+  var rng = random.new(seed)
   sheet = random_sheet(edit rng, 9)
-  colors = each(2, 200)
-  sides = List.filled_by(2, _ => {
-    Grid.filled_by(2 * sheet.columns, 2 * sheet.rows, (_, _) => u8('!' + rng.below(colors)))
-  })
-
-  while pictures.size < 5 {
-    var stack = Stack.flat(sheet), steps = List<Step>()
-    for _ in 0..rng.below(4) {
-      fold = rng.choice(folds_of(sheet, stack)) else panic("a fold can always be opened")
-      steps.push(stack.step(fold))
-      stack = stack.folded(fold)
-    }
-
-    paper = Paper.following(sheet, Recipe { steps })
-    fragments = paper.seen(Pages { front: sides[0], back: sides[1] }) else continue
-    pictures.push(Picture { name: "{pictures.size}", fragments })
-    longest = max(longest, steps.size)
-  }
-
+  (pictures, longest) = shown_pictures(edit rng, sheet, each(2, 200))
   found = designed(brief_of(sheet, pictures))
   expect found.is_shortest and found.recipes.all(recipe => recipe.steps.size <= longest)
 }

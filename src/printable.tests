@@ -1,8 +1,14 @@
-import ./grid { Grid }
+import random
+import ./artwork { Pages }
+import ./grid { Grid, Point }
+import ./printout { Drawing, Place, sections_of }
+import ./recipe { Direction }
 import ./samples
 import ./search { Limits }
+import ./sheet { Sheet, Slit }
 
 const tiny: Str = embed "../examples/tiny.fold"
+const garden: Str = embed "../examples/garden.fold"
 
 test "pixels become runs of color, and blank faces get no ink" {
   drawn = painted(brief.parse(tiny), samples.drawing("rr#/  r"), 1, 2).into_text()
@@ -14,7 +20,7 @@ test "pixels become runs of color, and blank faces get no ink" {
 
 test "the arrow points the way that the flap goes" {
   layers = Grid.filled_by(2, 2, (_, _) => 0)
-  tips = recipe.Direction.all.map(
+  tips = Direction.all.map(
     toward => near_crease(Step { toward, swing: :forward, line: 1, layers }, 40, -28)
   )
   expect tips == ["140 -28", "60 -28", "-28 140", "-28 60"]
@@ -30,4 +36,165 @@ test "the page has the front with its slit, then the back, then a figure for eac
   expect sections[1].contains("M0 100L100 100") and not sections[2].contains("dasharray")
   expect sections[3..].map(section => section.count("<figure>")) == [2, 3]
   expect sections[4].contains("<h2>&lt;b&gt;</h2>")
+}
+
+// The squares of a drawing, as measured from their gray outlines.
+data Lattice { corner: Place, side: F64, columns: Size, rows: Size }
+
+fn lattice_of(drawing: Drawing) -> Lattice {
+  outlines = drawing.strokes.filter(stroke => stroke.color == "#888")
+  (xs, ys) = (
+    outlines.flat_map(stroke => stroke.points.map(point => point.x)).sorted_by(x => x),
+    outlines.flat_map(stroke => stroke.points.map(point => point.y)).sorted_by(y => y),
+  )
+
+  (corner, side) = (Place { x: xs[0], y: ys[0] }, outlines[0].points[1].x - outlines[0].points[0].x)
+  end = Lattice { corner, side, columns: 0, rows: 0 }.nearest_corner(Place {
+    x: xs[xs.size - 1],
+    y: ys[ys.size - 1],
+  })
+
+  Lattice { corner, side, columns: end.x, rows: end.y }
+}
+
+fn Lattice.nearest_corner(self, at: Place) -> Point {
+  Point {
+    x: ((at.x - @corner.x) / @side).round().to_int_clamped(-64, 64),
+    y: ((at.y - @corner.y) / @side).round().to_int_clamped(-64, 64),
+  }
+}
+
+// Reads each pixel near all four of its corners, so that a drawing can't be far out of line.
+fn Lattice.pixels(self, request: Brief, color_at: fn(Place) -> Text?) -> Pixels {
+  resolution = request.pictures[0].resolution()
+  step = @side / F64(resolution)
+  Grid.filled_by(@columns * resolution, @rows * resolution, (x, y) => {
+    colors = [(0.02, 0.02), (0.98, 0.02), (0.02, 0.98), (0.98, 0.98)].map(((dx, dy)) => {
+      color_at(Place { x: @corner.x + (F64(x) + dx) * step, y: @corner.y + (F64(y) + dy) * step })
+    })
+
+    expect colors.all(color => color == colors[0])
+    color = colors[0] else return blank
+    request.colors.keys().first_where(symbol => request.colors[symbol] == color)
+      else panic("the brief has the color")
+  })
+}
+
+// Cuts the sheet out along the lines on its front. The back is whatever was printed behind that.
+fn cut_out(request: Brief, front: Drawing, back: Drawing) -> (Sheet, Pages) {
+  lattice = lattice_of(front)
+  expect (lattice.side * F64(lattice.columns)) < 180.0
+    and (lattice.side * F64(lattice.rows)) < 180.0
+  var sheet = samples.uncut(lattice.columns, lattice.rows)
+  for stroke in front.strokes.filter(stroke => stroke.dashes > 0) {
+    [from, to] =
+      stroke.points.map(point => lattice.nearest_corner(point)) else panic("it's straight")
+    sheet.cut(Slit { from, to })
+  }
+
+  // Flipping an upright page on its long edge swaps left and right.
+  behind = lattice.pixels(request, at => back.color_at(Place { ..at, x: -at.x }))
+  (
+    sheet,
+    Pages { front: lattice.pixels(request, at => front.color_at(at)), back: behind.mirrored() },
+  )
+}
+
+// Goes by the crease, the arrow and the numbers alone.
+fn drawn_step(drawing: Drawing) -> Step {
+  lattice = lattice_of(drawing)
+  [crease, shaft, head] = drawing.strokes.filter(stroke => stroke.color == "black")
+    else panic("there's a crease and an arrow")
+  (tail, tip) = (shaft.points[0], shaft.points[1])
+  expect head.points[1] == tip
+  toward: Direction = if tip.y == tail.y {
+    if tip.x > tail.x { :right } else { :left }
+  } else {
+    if tip.y > tail.y { :down } else { :up }
+  }
+
+  (start, end) =
+    (lattice.nearest_corner(crease.points[0]), lattice.nearest_corner(crease.points[1]))
+  expect if toward.is_sideways { start.x == end.x } else { start.y == end.y }
+  layers = Grid.filled_by(lattice.columns, lattice.rows, (x, y) => {
+    half = lattice.side / 2.0
+    label = drawing.labels.first_where(((at, _)) => {
+      lattice.nearest_corner(Place { x: at.x - half, y: at.y - half }) == Point { x, y }
+    }) else return 0
+
+    label.1.to_int() else panic("it's a number")
+  })
+
+  Step {
+    toward,
+    swing: if crease.dashes == 2 { :forward } else { :backward },
+    line: if toward.is_sideways { start.x } else { start.y },
+    layers,
+  }
+}
+
+fn expect_likeness(request: Brief, drawing: Drawing, surface: Grid<Pixels?>) {
+  side = request.pictures[0].resolution()
+  expected = Grid.filled_by(surface.width * side, surface.height * side, (x, y) => {
+    surface.at(x / side, y / side)?.at(x % side, y % side) else blank
+  })
+
+  expect lattice_of(drawing).pixels(request, at => drawing.color_at(at)) == expected
+}
+
+fn expect_foldable(request: Brief) {
+  sections = sections_of(render(request, design.design(request, Limits {}, 1_000_000)).text())
+  expect sections.map(section => section.title)
+    == ["Front", "Back"] + request.pictures.map(picture => picture.name)
+  (sheet, pages) = cut_out(request, sections[0].drawings[0], sections[1].drawings[0])
+  expect sheet.hinges == request.sheet.hinges
+  for i, picture in request.pictures {
+    figures = sections[2 + i].drawings
+    var paper = Paper.flat(sheet)
+    for n, drawing in figures[..figures.size - 1] {
+      expect_likeness(request, drawing, paper.surface(pages))
+      step = drawn_step(drawing)
+      expect drawing.caption == "{n + 1}. {step.sentence()}"
+      paper = paper.folded(step)
+    }
+
+    last = figures[figures.size - 1]
+    if last.caption.starts_with("Flip it over, from left to right") { paper = paper.turned_over() }
+    for i_turn, words in ["quarter turn clockwise", "half turn", "quarter turn counterclockwise"] {
+      if last.caption.contains(words) { paper = paper.turned(i_turn + 1) }
+    }
+
+    expect paper.seen(pages) == picture.fragments
+    expect_likeness(request, last, paper.surface(pages))
+  }
+}
+
+test "someone who has only the page, printed on both sides, can fold each picture" {
+  expect_foldable(brief.parse(each(tiny, garden)))
+}
+
+test "so can someone whose sheet has any shape and any slits" (seed: u64) {
+  var rng = random.new(seed)
+  sheet = samples.random_sheet(edit rng, 12)
+  colors = Map.of_pairs(List.filled_by(6, i => (u8('!' + i), "#{i}00")))
+  expect_foldable(Brief { sheet, colors, pictures: samples.shown_pictures(edit rng, sheet, 6).0 })
+}
+
+// The tests above take this for granted.
+test "the style puts both sides in the middle of upright pages, at one height" {
+  rules = style.text().lines().map(line => line.trim())
+  expect rules.has("@page \{ size: portrait; margin: 12mm }")
+  expect rules.any(rule => rule.starts_with("body") and rule.ends_with("margin: 0 auto }"))
+  expect rules.has("svg \{ display: block }")
+  expect rules.filter(rule => rule.starts_with(".side")) == [
+    ".side \{ break-after: page }",
+    ".side header \{ height: 26mm; overflow: hidden; text-align: center }",
+    ".side svg \{ margin: 0 auto }",
+  ]
+
+  expect render(brief.parse(tiny), design.design(brief.parse(tiny), Limits {}, 1000))
+      .text()
+      .split_text(`<section class="side">`)
+      .map(part => part.starts_with("\n<header>") and part.contains("</header>\n<svg "))
+    == [false, true, true]
 }

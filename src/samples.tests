@@ -1,8 +1,13 @@
 // Sheets and grids for the tests of several modules.
 import random
+import ./artwork { Pages }
 import ./brief { Picture }
+import ./flaps { folds_of }
 import ./grid { Grid, Point }
+import ./paper { Paper }
+import ./recipe { Recipe, Step }
 import ./sheet { Sheet, Slit }
+import ./stack { Stack }
 
 pub fn uncut(columns: Int, rows: Int) -> Sheet {
   Sheet.uncut(columns, rows) else panic("a valid size")
@@ -60,4 +65,29 @@ pub fn symmetric_sheet(edit rng: random.Rng, largest: Int) -> Sheet {
 // A picture that's one square high, with a drawing for each square.
 pub fn strip_picture(name: Str, fragments: [Str]) -> Picture {
   Picture { name, fragments: Grid.filled_by(fragments.size, 1, (x, _) => drawing(fragments[x])) }
+}
+
+// Prints a sheet at random, in colors from '!' up, and folds it at random. Returns five pictures
+// that it showed, and the most folds that one of them took.
+pub fn shown_pictures(edit rng: random.Rng, sheet: Sheet, colors: Int) -> (List<Picture>, Int) {
+  var pictures = List<Picture>(), longest = 0
+  sides = List.filled_by(2, _ => {
+    Grid.filled_by(2 * sheet.columns, 2 * sheet.rows, (_, _) => u8('!' + rng.below(colors)))
+  })
+
+  while pictures.size < 5 {
+    var stack = Stack.flat(sheet), steps = List<Step>()
+    for _ in 0..rng.below(4) {
+      fold = rng.choice(folds_of(sheet, stack)) else panic("a fold can always be opened")
+      steps.push(stack.step(fold))
+      stack = stack.folded(fold)
+    }
+
+    paper = Paper.following(sheet, Recipe { steps })
+    fragments = paper.seen(Pages { front: sides[0], back: sides[1] }) else continue
+    pictures.push(Picture { name: "{pictures.size}", fragments })
+    longest = max(longest, steps.size)
+  }
+
+  (pictures, longest)
 }

@@ -1,0 +1,127 @@
+// Reads the page back as a printer would draw it, using none of the code that wrote it.
+import html
+
+// A place on the paper, in millimeters to the right of the middle of the page, and below the top of
+// its drawing.
+pub data Place { x: F64, y: F64 }
+
+pub data Stroke { points: List<Place>, color: Text, dashes: Size }
+
+data Blot { from: Place, to: Place, color: Text }
+
+pub data Drawing {
+  strokes: List<Stroke> = [],
+  labels: List<(Place, Text)> = [],
+  caption: Text = "",
+  blots: List<Blot> = [],
+}
+
+pub data Section { title: Text = "", drawings: List<Drawing> = [] }
+
+// Where the origin of some units is, and how long one of them is.
+data Frame { origin: Place = Place { x: 0.0, y: 0.0 }, across: F64 = 1.0, down: F64 = 1.0 }
+
+fn Frame.place(self, x: F64, y: F64) -> Place {
+  Place { x: @origin.x + x * @across, y: @origin.y + y * @down }
+}
+
+fn numbers_in(text: Str) -> List<F64> {
+  spaced = text.bytes.map(c => if c is '0'..='9' | '.' | '-' { c } else { ' ' })
+  spaced.words().map(word => word.to_float() else panic("it's a number"))
+}
+
+fn numbers(tag: html.Tag, name: Str) -> List<F64> { numbers_in(tag.get(name) else "") }
+
+// Returns the points of each part of a path.
+fn traced(path: Str, frame: Frame) -> List<List<Place>> {
+  var parts = List<List<Place>>(), x = 0.0, y = 0.0, rest = path
+  while not rest.is_empty() {
+    end = 1 + (rest.bytes[1..].find_where(c => c.is_letter()) else rest.size - 1)
+    (command, values) = (rest[0], numbers_in(rest[1..end]))
+    rest = rest[end..]
+    match command {
+      'M' | 'L' => (x, y) = (values[0], values[1])
+      'h' => x += values[0]
+      'v' => y += values[0]
+      'z' => continue
+      else => panic("this reader knows the command")
+    }
+
+    if command == 'M' { parts.push([]) }
+    parts[parts.size - 1].push(frame.place(x, y))
+  }
+
+  parts
+}
+
+fn Drawing.add_path(edit self, tag: html.Tag, frame: Frame) {
+  for points in traced(tag.get("d") else "", frame) {
+    if tag.get("stroke") is some(color) {
+      @strokes.push(Stroke { points, color, dashes: numbers(tag, "stroke-dasharray").size })
+    }
+
+    if tag.get("fill") is some(color) and color != "none" {
+      [from, right, to, below] = points else panic("only rectangles are filled")
+      expect (right.x, right.y, below.x, below.y) == (to.x, from.y, from.x, to.y)
+      @blots.push(Blot { from, to, color })
+    }
+  }
+}
+
+// Returns the color that was printed last at a place, if any was.
+pub fn Drawing.color_at(self, at: Place) -> Text? {
+  blot =
+    try @blots.last_where(each => each.from.x < at.x < each.to.x and each.from.y < at.y < each.to.y)
+  blot.color
+}
+
+// The style centers each side's drawing below a header of one height, which printable.tests checks.
+fn frame_of(svg: html.Tag) -> Frame {
+  [left, top, width, height] = numbers(svg, "viewbox") else panic("a drawing has bounds")
+  (width_mm, height_mm) = (numbers(svg, "width")[0], numbers(svg, "height")[0])
+  (across, down) = (width_mm / width, height_mm / height)
+  Frame { origin: Place { x: -width_mm / 2.0 - left * across, y: -top * down }, across, down }
+}
+
+pub fn sections_of(page: Str) -> List<Section> {
+  var sections = List<Section>(), frames = List<Frame>(), last = html.Tag { name: "" }
+  for token in html.tokens(page) {
+    if token is :start(tag) and tag.name == "section" { sections.push(Section {}) }
+    edit section = sections.last() else continue
+    match token {
+      :start(tag) => {
+        if tag.name == "svg" {
+          section.drawings.push(Drawing {})
+          frames = [frame_of(tag)]
+        } else if tag.name == "g" {
+          [x, y, scale] = numbers(tag, "transform") else panic("it's moved and then scaled")
+          outer = copy frames[frames.size - 1]
+          frames.push(Frame {
+            origin: outer.place(x, y),
+            across: outer.across * scale,
+            down: outer.down * scale,
+          })
+        } else if tag.name == "path" {
+          section.drawings[section.drawings.size - 1].add_path(tag, frames[frames.size - 1])
+        }
+
+        last = tag
+      }
+      :end(name) => {
+        if name == "g" { _ = frames.pop() }
+        last = html.Tag { name: "" }
+      }
+      :text(text) => {
+        if last.name == "h2" { section.title += text }
+        edit drawing = section.drawings.last() else continue
+        if last.name == "figcaption" { drawing.caption += text }
+        if last.name == "text" {
+          drawing.labels.push((frames[0].place(numbers(last, "x")[0], numbers(last, "y")[0]), text))
+        }
+      }
+      :comment(_) => {}
+    }
+  }
+
+  sections
+}
