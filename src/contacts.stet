@@ -7,9 +7,12 @@
 //
 // Moving, turning or flipping a packet doesn't change what touches what, so duplicates get the same
 // key with no work.
+part proofs/contacts
+
 import ./row {
-  Bits, Row, Scattered, Words, blend, gathered, scatter, highest, identity, lowest, pick, row_of,
-  spread, squares_where, squeezed, to_row, to_words, words_by,
+  Bits, Row, Scattered, byte_at, field_of, has_small_bytes, Words, blend, gathered, scatter,
+  highest, identity, lowest, pick, row_of, spread, squares_where, squeezed, to_row, to_words,
+  words_by,
 }
 import ./sheet { Length, Sheet, Square, Squares, has, max_squares, only }
 import ./stack { Stack }
@@ -39,13 +42,25 @@ data Tree {
   steps_y: Row,
 }
 
+// The most is for 64 fields of six bits.
+pub type WordCount = Int where 1 <= it <= 6
+
 pub type Codec {
   pub readonly size: Length,
   pub readonly squares: Squares,
   pub readonly dark_fronts: Squares,
   pub readonly bits: Bits,
-  pub readonly words: Size,  // A key has this many.
+  pub readonly words: WordCount,  // A key has this many.
   tree: Tree,
+}
+  claim @size <= 1 << @bits and @size * @bits <= 64 * @words
+  claim every square in 0..max_squares { has(@squares, square) == (square < @size) }
+
+// The sheet's squares touch only each other, and the rest of the row is as it is on the flat sheet.
+pub spec fn Codec.fits(self, touched: Row) -> Bool {
+  every k in 0..max_squares {
+    if k < @size { touched[k] < @size } else { touched[k] == k }
+  }
 }
 
 pub fn Codec.new(sheet: Sheet) -> Codec {
@@ -69,19 +84,82 @@ const closing_up: List<Row> = List.filled_by(7, bits => {
 
 const opening_up: List<Row> = List.filled_by(7, bits => row_of(k => u8(k / 8 * bits + k % 8)))
 
-// A square's field is its number XOR that of the square that it touches. Unused words are 0.
+// A square's field is its number XOR that of the square that it touches.
+inline fn fields_of(dark: Row) -> Words {
+  claim every k in 0..max_squares { byte_at(result, k) == dark[k] ^ u8(k) }
+
+  proof identity_is_right()
+  to_words(row_of(k => dark[k] ^ identity[k]))
+}
+
+// Unused words are 0.
 pub inline fn Codec.key(self, dark: Row) -> Words {
-  fields = to_words(row_of(k => dark[k] ^ identity[k]))
+  claim if @fits(dark) { is_packed(result, fields_of(dark), @bits) } by {
+    fields_are_small(self, dark)
+  }
+
+  fields = fields_of(dark)
   bits = @bits
-  to_words(pick(to_row(words_by(k => squeezed(fields[k], bits))), closing_up[bits]))
+  closed_up(words_by(k => squeezed(fields[k], bits)), bits)
+}
+
+inline fn closed_up(words: Words, bits: Bits) -> Words {
+  claim every k in 0..max_squares {
+    byte_at(result, k)
+      == if k < 8 * bits { byte_of(words[k / bits], k % bits) } else { byte_of(words[7], 7) }
+  } by {
+    cases bits
+  }
+
+  proof tables_are_right(bits)
+  to_words(pick(to_row(words), closing_up[bits]))
+}
+
+// Each word gets the fields of eight squares, with other bits above them.
+inline fn opened_up(key: Words, bits: Bits) -> Words {
+  claim every k in 0..max_squares { byte_at(result, k) == byte_at(key, k / 8 * bits + k % 8) }
+
+  proof tables_are_right(bits)
+  to_words(pick(to_row(key), opening_up[bits]))
 }
 
 // Undoes `key`, whatever is in the unused words.
 pub inline fn Codec.dark(self, key: Words) -> Row {
+  claim every k in 0..max_squares {
+    result[k]
+      == if k < @size { field_of(opened_up(key, @bits)[k / 8], @bits, k % 8) ^ k } else { k }
+  }
+
   bits = @bits
-  opened = to_words(pick(to_row(key), opening_up[bits]))
+  opened = opened_up(key, bits)
+  proof identity_is_right()
   fields = to_row(words_by(k => spread(opened[k], bits)))
   blend(@squares, row_of(k => fields[k] ^ identity[k]), identity)
+}
+
+// So two stacks are taken for duplicates only if they have the same contacts. Only the used words
+// are stored, and `stored` is those followed by anything.
+pub proof fn key_loses_nothing(codec: Codec, dark: Row, stored: Words) {
+  require codec.fits(dark), every k in 0..codec.words { stored[k] == codec.key(dark)[k] }
+  claim codec.dark(stored) == dark
+
+  fields_are_small(codec, dark)
+  prove every k in 0..codec.size {
+    field_of(opened_up(stored, codec.bits)[k / 8], codec.bits, k % 8) == byte_at(fields_of(dark), k)
+  } by {
+    field_reads_back(codec.key(dark), stored, fields_of(dark), codec.bits, codec.words, k)
+  }
+
+  prove every k in 0..max_squares { codec.dark(stored)[k] == dark[k] }
+}
+
+// The key table hashes all eight words of a new key, but only the used ones when it grows.
+pub proof fn unused_words_are_empty(codec: Codec, dark: Row) {
+  require codec.fits(dark)
+  claim every k in codec.words..8 { codec.key(dark)[k] == 0 } by {
+    fields_are_small(codec, dark)
+    word_is_empty(codec.key(dark), fields_of(dark), codec.bits, codec.size, k)
+  }
 }
 
 // The squares whose face is on the outside. There's one of each color for each pile.

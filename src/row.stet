@@ -9,9 +9,11 @@ pub type Words = [u64; 8]
 
 pub const identity: Row = row_of(square => u8(square))
 
-pub inline fn row_of(byte_of: fn(Square) -> u8) -> Row {
+pub inline fn row_of(byte_for: fn(Square) -> u8) -> Row {
+  claim every k in 0..max_squares { result[k] == byte_for(k) }
+
   var row = [u8(0); max_squares]
-  for k in 0..max_squares { row[k] = byte_of(k) }
+  for k in 0..max_squares { row[k] = byte_for(k) }
   row
 }
 
@@ -40,6 +42,8 @@ pub inline fn highest(row: Row) -> u8 {
 }
 
 pub inline fn words_by(word_of: fn(Int) -> u64) -> Words {
+  claim every k in 0..8 { result[k] == word_of(k) }
+
   var words = [u64(0); 8]
   for k in 0..8 { words[k] = word_of(k) }
   words
@@ -55,9 +59,21 @@ pub inline fn lanes_where(test: fn(Int) -> Bool) -> u64 {
   u64(found)
 }
 
-pub inline fn to_words(row: Row) -> Words { words_by(k => row.load_le64(8 * k)) }
+pub spec fn byte_at(words: Words, k: Int) -> u8 {
+  require 0 <= k < max_squares
+
+  byte_of(words[k / 8], k % 8)
+}
+
+pub inline fn to_words(row: Row) -> Words {
+  claim every k in 0..max_squares { byte_at(result, k) == row[k] }
+
+  words_by(k => row.load_le64(8 * k))
+}
 
 pub inline fn to_row(words: Words) -> Row {
+  claim every k in 0..max_squares { result[k] == byte_at(words, k) }
+
   var row = [u8(0); max_squares]
   for k in 0..8 { row.store_le64(8 * k, words[k]) }
   row
@@ -85,8 +101,23 @@ pub inline fn gathered(from: Scattered) -> Row { row_of(k => from[k]) }
 // The width of a square's number.
 pub type Bits = Int where 1 <= it <= 6
 
+// One of the numbers that lie side by side in a word, counting from its bottom.
+pub spec fn field_of(word: u64, bits: Bits, k: Int) -> u64 {
+  require 0 <= k < 8
+
+  (word >> (k * bits)) & ((u64(1) << bits) - 1)
+}
+
+pub spec fn has_small_bytes(word: u64, bits: Bits) -> Bool {
+  every k in 0..8 { byte_of(word, k) >> bits == 0 }
+}
+
 // Moves the low bits of a word's eight bytes together, to the bottom of the word.
 pub inline fn squeezed(word: u64, bits: Bits) -> u64 {
+  claim if has_small_bytes(word, bits) {
+    result >> (8 * bits) == 0 and every k in 0..8 { field_of(result, bits, k) == byte_of(word, k) }
+  }
+
   pairs = (word & 0x00ff_00ff_00ff_00ff) | ((word & 0xff00_ff00_ff00_ff00) >> (8 - bits))
   fours = (pairs & 0x0000_ffff_0000_ffff) | ((pairs & 0xffff_0000_ffff_0000) >> (16 - 2 * bits))
   (fours & 0x0000_0000_ffff_ffff) | ((fours & 0xffff_ffff_0000_0000) >> (32 - 4 * bits))
@@ -94,6 +125,8 @@ pub inline fn squeezed(word: u64, bits: Bits) -> u64 {
 
 // Undoes `squeezed`, and ignores any higher bits.
 pub inline fn spread(word: u64, bits: Bits) -> u64 {
+  claim every k in 0..8 { byte_of(result, k) == field_of(word, bits, k) }
+
   one = (u64(1) << bits) - 1
   two = (u64(1) << (2 * bits)) - 1
   four = (u64(1) << (4 * bits)) - 1
