@@ -53,6 +53,27 @@ pub type Sheet {
   pub readonly slits: List<Slit> = [],
   uncut_hinges: Hinges,
 } where columns * rows <= max_squares
+  claim @hinges.are_inside(@columns, @rows)
+
+// No hinge leads off the sheet.
+spec fn Hinges.are_inside(self, columns: Length, rows: Length) -> Bool {
+  every k in 0..max_squares {
+    (if has_bit(@east, k) { k + 1 < columns * rows and k % columns + 1 < columns })
+      and (if has_bit(@south, k) { k + columns < columns * rows })
+  }
+}
+
+// Whether a hinge joins square `a` to `b`, which is on its right if `is_sideways`, or else below
+// it.
+pub spec fn Sheet.joins(self, a: Int, b: Int, is_sideways: Bool) -> Bool {
+  claim if result { 0 <= a < b < @size() }
+
+  if is_sideways {
+    has_bit(@hinges.east, a) and b == a + 1
+  } else {
+    has_bit(@hinges.south, a) and b == a + @columns
+  }
+}
 
 // Returns none unless that makes from 1 to 64 squares.
 pub fn Sheet.uncut(columns: Int, rows: Int) -> Sheet? {
@@ -61,6 +82,8 @@ pub fn Sheet.uncut(columns: Int, rows: Int) -> Sheet? {
   size = try Length.of(width * height)
   var hinges = Hinges {}
   for square in 0..size {
+    invariant hinges.are_inside(width, height)
+
     if square % width < width - 1 { hinges.east |= only(square) }
     if square / width < height - 1 { hinges.south |= only(square) }
   }
