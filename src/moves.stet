@@ -1,12 +1,17 @@
 // Makes all the folds of a stack on its contacts, for the search. They're the folds that
 // flaps.stet describes, but without twins: of the two sides of a crease, only one is folded whole.
+part proofs/moves
+
 import cpu/simd512
 import ./contacts { Codec, Contacts, Layout }
 import ./row {
   Row, scatter, blend, bunch_size, gathered, words_by, identity, pick, row_of, squares_where,
   squeezed,
 }
-import ./sheet { Hinges, Sheet, Squares, each_square, first_of, has, max_squares, only }
+import ./sheet {
+  Hinges, Sheet, Square, Squares, each_square, first_of, has, is_within, max_squares, only,
+  no_bits_make_zero,
+}
 import ./symmetry { Group, Images, swapping_images }
 
 // A fold, with all that's needed to tell where it comes among the folds of any image of the stack.
@@ -67,7 +72,9 @@ pub inline fn Move.turns<n>(self, transposes: Images, righting: Righting) -> [u6
 
 // The stiff pieces that the sheet falls into if the hinges of a crease are cut. `labels` numbers
 // them by their first squares, and has 255 beyond the sheet.
-data Panels { labels: Row = [255; max_squares], crease: Squares = 0, count: Size = 0 }
+data Panels { labels: Row = [255; max_squares], crease: Squares = 0, count: PanelCount = 0 }
+
+type PanelCount = Int where 0 <= it <= max_squares
 
 const remembered_bits = 8
 
@@ -197,12 +204,21 @@ inline fn Folder.panels_of(edit self, axis: Int, crease: Squares) -> Int {
   at
 }
 
+fn hinges_on(axis: Int, crease: Squares) -> Hinges {
+  if axis == 0 { Hinges { east: crease } } else { Hinges { south: crease } }
+}
+
 fn find_panels(sheet: Sheet, axis: Int, crease: Squares) -> Panels {
-  severed = if axis == 0 { Hinges { east: crease } } else { Hinges { south: crease } }
+  claim result.crease == crease and result.are_right(sheet, axis)
+
+  severed = hinges_on(axis, crease)
   var panels = Panels { crease }, remaining = sheet.squares()
   while remaining != 0 {
+    invariant panels.crease == crease and panels.are_right_but_for(remaining, sheet, axis)
+
     panel = sheet.piece(only(first_of(remaining)), severed)
-    each_square(panel, square => { panels.labels[square] = u8(panels.count) })
+    proof panel_is_right(sheet, panels, remaining, axis, panel)
+    panels.labels = blend(panel, [u8(panels.count); max_squares], panels.labels)
     panels.count += 1
     remaining &= ~panel
   }
@@ -256,20 +272,31 @@ inline fn Folder.find_flaps(
   found
 }
 
+inline fn labeled(labels: Row, label: Square) -> Squares {
+  claim every k in 0..max_squares { has_bit(result, k) == (labels[k] == label) }
+
+  byte = u8(label)
+  squares_where(k => labels[k] == byte)
+}
+
 // Finds all that has to move with each panel, given the label of the square that's `below` and
 // `above` each square. This is Warshall's transitive closure.
-inline fn Scratch.close(edit self, labels: Row, count: Size, below: Row, above: Row) {
+inline fn Scratch.close(edit self, labels: Row, count: PanelCount, below: Row, above: Row) {
+  claim every i in 0..count { @panels[i] == labeled(labels, i) }
+  claim are_closed(@forward, labels, below, count, count)
+  claim are_closed(@backward, labels, above, count, count)
+
   if count <= 8 {
     // This is the usual case, and fits in registers.
     var forward = [u64(0); 8], backward = [u64(0); 8]
     for i in 0..count {
-      label = u8(i)
-      panel = squares_where(k => labels[k] == label)
+      invariant every j in 0..i { @panels[j] == labeled(labels, j) }
+      invariant every j in 0..i { forward[j] == dragged(labels, below, j) }
+      invariant every j in 0..i { backward[j] == dragged(labels, above, j) }
+
+      panel = labeled(labels, i)
       @panels[i] = panel
-      (lifted, lowered) = (
-        panel | squares_where(k => below[k] == label),
-        panel | squares_where(k => above[k] == label),
-      )
+      (lifted, lowered) = (panel | labeled(below, i), panel | labeled(above, i))
       for k in 0..8 {
         forward[k] = if has(only(i), k) { lifted } else { forward[k] }
       }
@@ -279,7 +306,13 @@ inline fn Scratch.close(edit self, labels: Row, count: Size, below: Row, above: 
       }
     }
 
+    proof closure_starts(forward, labels, below, count)
+    proof closure_starts(backward, labels, above, count)
     for i in 0..count {
+      invariant are_closed(forward, labels, below, count, i)
+      invariant are_closed(backward, labels, above, count, i)
+
+      spec before = (forward, backward)
       (panel, at) = (@panels[i], [u64(i); 8])
       (lifted, lowered) =
         (words_by(k => forward[Int(at[k] & 7)]), words_by(k => backward[Int(at[k] & 7)]))
@@ -290,23 +323,45 @@ inline fn Scratch.close(edit self, labels: Row, count: Size, below: Row, above: 
       for k in 0..8 {
         backward[k] = if backward[k] & panel != 0 { backward[k] | lowered[k] } else { backward[k] }
       }
+
+      proof closure_grows(before.0, forward, labels, below, count, i)
+      proof closure_grows(before.1, backward, labels, above, count, i)
     }
 
     for k in 0..8 { (@forward[k], @backward[k]) = (forward[k], backward[k]) }
+    proof closure_is_copied(forward, @forward, labels, below, count)
+    proof closure_is_copied(backward, @backward, labels, above, count)
     return
   }
 
   for i in 0..count {
-    label = u8(i)
-    panel = squares_where(k => labels[k] == label)
+    invariant every j in 0..i { @panels[j] == labeled(labels, j) }
+    invariant every j in 0..i { @forward[j] == dragged(labels, below, j) }
+    invariant every j in 0..i { @backward[j] == dragged(labels, above, j) }
+
+    panel = labeled(labels, i)
     @panels[i] = panel
-    @forward[i] = panel | squares_where(k => below[k] == label)
-    @backward[i] = panel | squares_where(k => above[k] == label)
+    @forward[i] = panel | labeled(below, i)
+    @backward[i] = panel | labeled(above, i)
   }
 
+  proof closure_starts(@forward, labels, below, count)
+  proof closure_starts(@backward, labels, above, count)
   for i in 0..count {
+    invariant are_closed(@forward, labels, below, count, i)
+    invariant are_closed(@backward, labels, above, count, i)
+
+    spec before = (@forward, @backward)
     (panel, lifted, lowered) = (@panels[i], @forward[i], @backward[i])
     for start in 0..count by 8 {
+      invariant every j in 0..max_squares {
+        @forward[j] == if j < start { grown(before.0[j], panel, lifted) } else { before.0[j] }
+      }
+
+      invariant every j in 0..max_squares {
+        @backward[j] == if j < start { grown(before.1[j], panel, lowered) } else { before.1[j] }
+      }
+
       for k in 0..8 {
         @forward[start + k] |= if @forward[start + k] & panel != 0 { lifted } else { 0 }
       }
@@ -315,6 +370,9 @@ inline fn Scratch.close(edit self, labels: Row, count: Size, below: Row, above: 
         @backward[start + k] |= if @backward[start + k] & panel != 0 { lowered } else { 0 }
       }
     }
+
+    proof closure_grows(before.0, @forward, labels, below, count, i)
+    proof closure_grows(before.1, @backward, labels, above, count, i)
   }
 }
 

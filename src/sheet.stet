@@ -1,4 +1,6 @@
 // The flat sheet: a grid of squares, joined by hinges wherever no slit has been cut.
+part proofs/sheet
+
 import ./grid { Point }
 
 pub const max_squares = 64
@@ -11,12 +13,23 @@ pub type Squares = u64
 
 pub type Length = Int where 1 <= it <= max_squares
 
-pub inline fn only(square: Square) -> Squares { u64(1) << square }
+pub inline fn only(square: Square) -> Squares {
+  claim every k in 0..max_squares { has_bit(result, k) == (k == square) }
+
+  u64(1) << square
+}
 
 pub inline fn has(squares: Squares, square: Square) -> Bool { (squares >> square) & 1 == 1 }
 
+pub spec fn is_within(part: Squares, whole: Squares) -> Bool {
+  every k in 0..max_squares {
+    if has_bit(part, k) { has_bit(whole, k) }
+  }
+}
+
 pub inline fn first_of(squares: Squares) -> Square {
   require squares != 0
+  claim has_bit(squares, result)
 
   squares.trailing_zeros()
 }
@@ -34,6 +47,10 @@ pub data Hinges { east: Squares = 0, south: Squares = 0 }
 
 pub inline fn Hinges.without(self, other: Hinges) -> Hinges {
   Hinges { east: @east & ~other.east, south: @south & ~other.south }
+}
+
+pub spec fn Hinges.has(self, square: Int, is_sideways: Bool) -> Bool {
+  has_bit(if is_sideways { @east } else { @south }, square)
 }
 
 // A cut along a grid line, between two corners of squares. The sheet's top left corner is 0,0.
@@ -93,7 +110,11 @@ pub fn Sheet.uncut(columns: Int, rows: Int) -> Sheet? {
 
 pub inline fn Sheet.size(self) -> Length { @columns * @rows }
 
-pub inline fn Sheet.squares(self) -> Squares { u64.max_value() >> (max_squares - @size()) }
+pub inline fn Sheet.squares(self) -> Squares {
+  claim every k in 0..max_squares { has_bit(result, k) == (k < @size()) }
+
+  u64.max_value() >> (max_squares - @size())
+}
 
 pub fn Sheet.is_slit_right_of(self, column: Int, row: Int) -> Bool {
   column < @columns - 1 and not has(@hinges.east, row * @columns + column)
@@ -137,19 +158,58 @@ pub fn Sheet.patch_count(self, squares: Squares) -> Int {
   count
 }
 
+// Whether no hinge would join these squares to the rest, if the `severed` ones were cut.
+pub spec fn Sheet.comes_away(self, squares: Squares, severed: Hinges) -> Bool {
+  every a in 0..max_squares {
+    every b in 0..max_squares {
+      every is_sideways: Bool {
+        if @joins(a, b, is_sideways) and has_bit(squares, a) != has_bit(squares, b) {
+          severed.has(a, is_sideways)
+        }
+      }
+    }
+  }
+}
+
 // Returns all that would still hang together with `start` if the `severed` hinges were cut.
 pub inline fn Sheet.piece(self, start: Squares, severed: Hinges) -> Squares {
+  claim is_within(start, result) and @comes_away(result, severed)
+  claim every other: Squares {
+    if is_within(start, other) and @comes_away(other, severed) { is_within(result, other) }
+  }
+
+  proof staying_is_coming_away(self, severed)
   @reached(start, @hinges.without(severed))
 }
 
 inline fn Sheet.reached(self, start: Squares, hinges: Hinges) -> Squares {
+  claim is_within(start, result)
+  claim if hinges.are_inside(@columns, @rows) { hinges.stay_within(result, @columns) }
+  claim every other: Squares {
+    if hinges.are_inside(@columns, @rows)
+        and is_within(start, other)
+        and hinges.stay_within(other, @columns) {
+      is_within(result, other)
+    }
+  }
+
   Hinges { east, south } = hinges
   var piece = start
   loop {
+    invariant is_within(start, piece)
+    invariant every other: Squares {
+      if hinges.are_inside(@columns, @rows)
+          and is_within(start, other)
+          and hinges.stay_within(other, @columns) {
+        is_within(piece, other)
+      }
+    }
+
     // These rotate because a row can be 64 squares long. No hinge leads off the end of the word.
     across = ((piece & east) <<% 1) | ((piece >> 1) & east)
     along = (piece & south).rotate_left(@columns) | (piece.rotate_right(@columns) & south)
     grown = piece | across | along
+    proof growth_is_exact(piece, grown, hinges, @columns, @rows)
     if grown == piece { return piece }
     piece = grown
   }
