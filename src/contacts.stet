@@ -7,13 +7,14 @@
 //
 // Moving, turning or flipping a packet doesn't change what touches what, so duplicates get the same
 // key with no work.
-part proofs/contacts
+part proofs/contacts, proofs/piles
 
 import ./row {
-  Bits, Row, Scattered, byte_at, field_of, has_small_bytes, Words, blend, gathered, scatter,
-  highest, identity, lowest, pick, row_of, spread, squares_where, squeezed, to_row, to_words,
-  words_by,
+  Bits, Row, Scattered, identity_is_right, is_scattered, byte_at, field_of, has_small_bytes, Words,
+  blend, gathered, scatter, highest, identity, lowest, pick, row_of, spread, squares_where,
+  squeezed, to_row, to_words, words_by,
 }
+import ./rules { Lie, has_each_once }
 import ./sheet { Length, Sheet, Square, Squares, has, max_squares, only }
 import ./stack { Stack }
 
@@ -51,10 +52,15 @@ pub type Codec {
   pub readonly dark_fronts: Squares,
   pub readonly bits: Bits,
   pub readonly words: WordCount,  // A key has this many.
+  pub readonly sheet: ProofOnly<Sheet>,
   tree: Tree,
 }
+  claim @size == @sheet.size()
+  claim every k in 0..@size {
+    has_bit(@dark_fronts, k) == ((k % @sheet.columns + k / @sheet.columns) % 2 == 0)
+  }
   claim @size <= 1 << @bits and @size * @bits <= 64 * @words
-  claim every square in 0..max_squares { has(@squares, square) == (square < @size) }
+  claim every square in 0..max_squares { has_bit(@squares, square) == (square < @size) }
 
 // The sheet's squares touch only each other, and the rest of the row is as it is on the flat sheet.
 pub spec fn Codec.fits(self, touched: Row) -> Bool {
@@ -63,7 +69,43 @@ pub spec fn Codec.fits(self, touched: Row) -> Bool {
   }
 }
 
+// Whether a square's dark face looks toward the viewer.
+pub spec fn Codec.is_dark_near(self, square: Int, lie: Lie) -> Bool {
+  has_bit(@dark_fronts, square) == (lie.mirrors_x == lie.mirrors_y)
+}
+
+// What a row of contacts means. Each face of one color touches the next square that it looks at in
+// its pile, if there is one. The piles are colored like a chessboard too.
+pub spec fn Codec.describes(self, touched: Row, is_dark: Bool, lies: [Lie]) -> Bool {
+  has_each_once(@sheet, lies)
+    and @fits(touched)
+    and (every k in 0..@size {
+      is_next(lies, k, touched[k], @is_dark_near(k, lies[k]) == is_dark)
+    })
+    and @is_checkered(lies)
+}
+
+pub spec fn is_next(lies: [Lie], square: Int, next: Int, is_nearer: Bool) -> Bool {
+  require 0 <= square < lies.size, 0 <= next < lies.size
+
+  (next == square or lies[next].is_over(lies[square], is_nearer)) and every other in lies {
+    if other.is_over(lies[square], is_nearer) {
+      next != square and not lies[next].is_beyond(other, is_nearer)
+    }
+  }
+}
+
+pub spec fn Codec.is_checkered(self, lies: [Lie]) -> Bool {
+  every k, lie in lies { @tint(k, lie) == @tint(0, lies[0]) }
+}
+
+pub spec fn Codec.tint(self, square: Int, lie: Lie) -> Bool {
+  @is_dark_near(square, lie) == ((lie.x + lie.y) % 2 == 0)
+}
+
 pub fn Codec.new(sheet: Sheet) -> Codec {
+  claim result.sheet == sheet
+
   bits = max(u64(sheet.size() - 1).bit_width(), 1)
   Codec {
     size: sheet.size(),
@@ -72,6 +114,7 @@ pub fn Codec.new(sheet: Sheet) -> Codec {
       & squares_where(square => (square % sheet.columns + square / sheet.columns) % 2 == 0),
     bits,
     words: (sheet.size() * bits).ceil_div(64),
+    sheet: proof_only(sheet),
     tree: spanning_tree(sheet),
   }
 }
@@ -164,20 +207,25 @@ pub proof fn unused_words_are_empty(codec: Codec, dark: Row) {
 
 // The squares whose face is on the outside. There's one of each color for each pile.
 pub inline fn Codec.outside(self, touched: Row) -> Squares {
+  claim every k in 0..max_squares { has_bit(result, k) == (k < @size and touched[k] == k) }
+
+  proof identity_is_right()
   @squares & squares_where(k => touched[k] == identity[k])
 }
 
 // Works out what each light face touches.
 pub inline fn Codec.invert(self, dark: Row, edit light: Scattered) {
-  scatter(
-    edit light,
-    identity,
-    row_of(k => if dark[k] == identity[k] { 64 } else { dark[k] }),
-    @size,
-  )
+  claim if @fits(dark) { is_inverse(dark, gathered(light)) }
+
+  proof identity_is_right()
+  targets = row_of(k => if dark[k] == identity[k] { 64 } else { dark[k] })
+  scatter(edit light, identity, targets, @size)
+  proof if @fits(dark) { scattering_inverts(self, dark, targets, light) }
 }
 
 pub inline fn Codec.contacts(self, dark: Row) -> Contacts {
+  claim result.dark == dark and if @fits(dark) { is_inverse(dark, result.light) }
+
   var light = [u8(0); 2 * max_squares]
   @invert(dark, edit light)
   Contacts { dark, light: gathered(light) }
@@ -185,8 +233,24 @@ pub inline fn Codec.contacts(self, dark: Row) -> Contacts {
 
 // Follows the contacts of one color from each square to the outside of its pile.
 pub inline fn Codec.pile_ends(self, touched: Row) -> Row {
+  claim @are_ends(result, touched)
+
   var ends = touched
-  for _ in 0..@bits { ends = pick(ends, ends) }
+  for round in 0..@bits {
+    invariant every k in 0..max_squares {
+      if @fits(touched) { ends[k] == walked(touched, k, 1 << round) }
+    }
+
+    prove every k in 0..max_squares {
+      walked(touched, walked(touched, k, 1 << round), 1 << round)
+        == walked(touched, k, 1 << (round + 1))
+    } by {
+      walks_add_up(touched, k, 1 << round, 1 << round)
+    }
+
+    ends = pick(ends, ends)
+  }
+
   ends
 }
 

@@ -9,6 +9,10 @@ pub type Words = [u64; 8]
 
 pub const identity: Row = row_of(square => u8(square))
 
+pub proof fn identity_is_right() {
+  claim every k in 0..max_squares { identity[k] == k }
+}
+
 pub inline fn row_of(byte_for: fn(Square) -> u8) -> Row {
   claim every k in 0..max_squares { result[k] == byte_for(k) }
 
@@ -18,9 +22,17 @@ pub inline fn row_of(byte_for: fn(Square) -> u8) -> Row {
 }
 
 // Each square gets the value of the square that it has in `at`.
-pub inline fn pick(values: Row, at: Row) -> Row { row_of(k => values[Int(at[k] & 63)]) }
+pub inline fn pick(values: Row, at: Row) -> Row {
+  claim every k in 0..max_squares { result[k] == values[at[k] % 64] }
+
+  row_of(k => values[Int(at[k] & 63)])
+}
 
 pub inline fn blend(squares: Squares, inside: Row, outside: Row) -> Row {
+  claim every k in 0..max_squares {
+    result[k] == if has_bit(squares, k) { inside[k] } else { outside[k] }
+  }
+
   row_of(k => if has(squares, k) { inside[k] } else { outside[k] })
 }
 
@@ -30,12 +42,16 @@ pub inline fn all_if(condition: Bool) -> u64 { u64(0) -% u64(Int(condition)) }
 pub inline fn squares_where(test: fn(Square) -> Bool) -> Squares { masks.bitmask_x64(test) }
 
 pub inline fn lowest(row: Row) -> u8 {
+  claim every k in 0..max_squares { result <= row[k] }
+
   var low = u8.max_value()
   for k in 0..max_squares { low = min(low, row[k]) }
   low
 }
 
 pub inline fn highest(row: Row) -> u8 {
+  claim every k in 0..max_squares { result >= row[k] }
+
   var high: u8 = 0
   for k in 0..max_squares { high = max(high, row[k]) }
   high
@@ -89,14 +105,35 @@ pub const bunch_size = 32
 
 pub inline fn scatter(edit to: Scattered, initial: Row, targets: Row, count: Size) {
   require count <= max_squares
+  claim is_scattered(to, initial, targets, count)
 
   for k in 0..max_squares { to[k] = initial[k] }
   for start in 0..count by 8 {
-    for k in 0..8 { to[targets[start + k] & 127] = u8(start + k) }
+    invariant is_scattered(to, initial, targets, start)
+
+    for k in 0..8 {
+      invariant is_scattered(to, initial, targets, start + k)
+
+      to[targets[start + k] & 127] = u8(start + k)
+    }
   }
 }
 
-pub inline fn gathered(from: Scattered) -> Row { row_of(k => from[k]) }
+// Each place in the row has a square that targets it. If none of the first `count` do, it may have
+// its initial value instead.
+pub spec fn is_scattered(to: Scattered, initial: Row, targets: Row, count: Int) -> Bool {
+  every place in 0..max_squares {
+    (to[place] < max_squares and targets[to[place]] % 128 == place)
+      or (to[place] == initial[place]
+        and every k in 0..min(count, max_squares) { targets[k] % 128 != place })
+  }
+}
+
+pub inline fn gathered(from: Scattered) -> Row {
+  claim every k in 0..max_squares { result[k] == from[k] }
+
+  row_of(k => from[k])
+}
 
 // The width of a square's number.
 pub type Bits = Int where 1 <= it <= 6

@@ -35,6 +35,10 @@ pub spec fn Lie.is_beyond(self, other: Lie, is_nearer: Bool) -> Bool {
   if is_nearer { @height > other.height } else { @height < other.height }
 }
 
+pub spec fn Lie.is_over(self, other: Lie, is_nearer: Bool) -> Bool {
+  @shares_pile(other) and @is_beyond(other, is_nearer)
+}
+
 // This square's right or bottom edge is on the next one's left or top edge, the same way round.
 pub spec fn Lie.meets(self, next: Lie, is_sideways: Bool) -> Bool {
   @end(is_sideways) == next.start(is_sideways)
@@ -134,9 +138,7 @@ pub spec fn Turn.tears_nothing(self, sheet: Sheet, lies: [Lie]) -> Bool {
 pub spec fn Turn.is_free(self, lies: [Lie]) -> Bool {
   every a, first in lies {
     every b, second in lies {
-      if @moves(a) and second.shares_pile(first) and second.is_beyond(first, @is_forward) {
-        @moves(b)
-      }
+      if @moves(a) and second.is_over(first, @is_forward) { @moves(b) }
     }
   }
 }

@@ -8,10 +8,6 @@ spec fn is_packed(key: Words, fields: Words, bits: Bits) -> Bool {
   }
 }
 
-proof fn identity_is_right() {
-  claim every k in 0..max_squares { identity[k] == k }
-}
-
 proof fn tables_are_right(bits: Bits) {
   claim closing_up.size == 7 and opening_up.size == 7
   claim every k in 0..max_squares {
