@@ -7,14 +7,14 @@
 //
 // Moving, turning or flipping a packet doesn't change what touches what, so duplicates get the same
 // key with no work.
-part proofs/contacts, proofs/piles
+part proofs/contacts, proofs/piles, proofs/layout
 
 import ./row {
   Bits, Row, Scattered, identity_is_right, is_scattered, byte_at, field_of, has_small_bytes, Words,
   blend, gathered, scatter, highest, identity, lowest, pick, row_of, spread, squares_where,
   squeezed, to_row, to_words, words_by,
 }
-import ./rules { Lie, has_each_once }
+import ./rules { Folding, Lie, has_each_once, is_untorn }
 import ./sheet { Length, Sheet, Square, Squares, has, max_squares, only }
 import ./stack { Stack }
 
@@ -41,7 +41,7 @@ data Tree {
   // The way from the parent on the flat sheet, with 255 for -1.
   steps_x: Row,
   steps_y: Row,
-}
+} where 1 <= ancestors.size <= 6
 
 // The most is for 64 fields of six bits.
 pub type WordCount = Int where 1 <= it <= 6
@@ -55,7 +55,7 @@ pub type Codec {
   pub readonly sheet: ProofOnly<Sheet>,
   tree: Tree,
 }
-  claim @size == @sheet.size()
+  claim @size == @sheet.size() and @tree.spans(@sheet)
   claim every k in 0..@size {
     has_bit(@dark_fronts, k) == ((k % @sheet.columns + k / @sheet.columns) % 2 == 0)
   }
@@ -257,39 +257,75 @@ pub inline fn Codec.pile_ends(self, touched: Row) -> Row {
 // A flat hinge leads to the next pile, and a folded one mirrors what's beyond it. Each square adds
 // up its path to square 0, in strides that double.
 pub inline fn Codec.layout(self, dark: Row) -> Layout {
+  claim @is_layout_of(result, dark)
+
   piles = @pile_ends(dark)
   parents = pick(piles, @tree.ancestors[0])
   folded = squares_where(k => piles[k] == parents[k])
-  (steps_x, steps_y, zeros) = (@tree.steps_x, @tree.steps_y, [u8(0); max_squares])
+  (mirrored_x, mirrored_y) = @tree.mirrored(folded)
+  steps =
+    (flat_steps(@tree.steps_x, folded, mirrored_x), flat_steps(@tree.steps_y, folded, mirrored_y))
+  offsets = @tree.path_sums(steps.0, steps.1)
+  ((xs, width), (ys, height)) = (from_zero(offsets.0), from_zero(offsets.1))
+  dark_near = @dark_fronts ^ mirrored_x ^ mirrored_y
+  layout = Layout { xs, ys, piles, width, height, mirrored_x, mirrored_y, dark_near }
+  proof layout_is_right(self, dark, layout, folded, steps, offsets)
+  layout
+}
 
+// The squares that are mirrored from side to side, and from top to bottom. A square is `folded` if
+// it's in its parent's pile.
+inline fn Tree.mirrored(self, folded: Squares) -> (Squares, Squares) {
+  claim @are_mirrored(result.0, true, folded) and @are_mirrored(result.1, false, folded)
+
+  (steps_x, steps_y, zeros) = (@steps_x, @steps_y, [u8(0); max_squares])
   var mirrors = blend(folded, row_of(k => (steps_x[k] & 1) | (steps_y[k] +% steps_y[k]) & 2), zeros)
-  for ancestors in @tree.ancestors {
+  for round, ancestors in @ancestors {
+    invariant every k in 0..max_squares {
+      (mirrors[k] & 1 != 0) == @is_flipped(true, folded, round, k)
+    }
+
+    invariant every k in 0..max_squares {
+      (mirrors[k] & 2 != 0) == @is_flipped(false, folded, round, k)
+    }
+
     earlier = pick(mirrors, ancestors)
     mirrors = row_of(k => mirrors[k] ^ earlier[k])
   }
 
-  mirrored_x = squares_where(k => mirrors[k] & 1 != 0)
-  mirrored_y = squares_where(k => mirrors[k] & 2 != 0)
-  var xs = blend(folded, zeros, blend(mirrored_x, row_of(k => 0 -% steps_x[k]), steps_x))
-  var ys = blend(folded, zeros, blend(mirrored_y, row_of(k => 0 -% steps_y[k]), steps_y))
-  for ancestors in @tree.ancestors {
+  (squares_where(k => mirrors[k] & 1 != 0), squares_where(k => mirrors[k] & 2 != 0))
+}
+
+// The way from each square's parent along one axis of the packet.
+inline fn flat_steps(steps: Row, folded: Squares, mirrored: Squares) -> Row {
+  claim are_flat_steps(result, steps, folded, mirrored)
+
+  blend(folded, [0; max_squares], blend(mirrored, row_of(k => 0 -% steps[k]), steps))
+}
+
+inline fn Tree.path_sums(self, steps_x: Row, steps_y: Row) -> (Row, Row) {
+  claim @are_sums(result.0, steps_x, @ancestors.size)
+    and @are_sums(result.1, steps_y, @ancestors.size)
+
+  var xs = steps_x, ys = steps_y
+  for round, ancestors in @ancestors {
+    invariant @are_sums(xs, steps_x, round) and @are_sums(ys, steps_y, round)
+
     (earlier_x, earlier_y) = (pick(xs, ancestors), pick(ys, ancestors))
     (xs, ys) = (row_of(k => xs[k] +% earlier_x[k]), row_of(k => ys[k] +% earlier_y[k]))
   }
 
-  // Square 0 is at 0,0, and no other is more than 63 from it.
-  (xs, ys) = (row_of(k => xs[k] +% 64), row_of(k => ys[k] +% 64))
-  (left, top) = (lowest(xs), lowest(ys))
-  Layout {
-    xs: row_of(k => xs[k] -% left),
-    ys: row_of(k => ys[k] -% top),
-    piles,
-    width: Int(highest(xs)) - left + 1,
-    height: Int(highest(ys)) - top + 1,
-    mirrored_x,
-    mirrored_y,
-    dark_near: @dark_fronts ^ mirrored_x ^ mirrored_y,
-  }
+  (xs, ys)
+}
+
+// Moves the least of some offsets from square 0 to 0, and returns their span too. No square is more
+// than 63 from square 0.
+inline fn from_zero(offsets: Row) -> (Row, Length) {
+  claim is_shifted(result.0, result.1, offsets)
+
+  raised = row_of(k => offsets[k] +% 64)
+  least = lowest(raised)
+  (row_of(k => raised[k] -% least), Int(highest(raised)) - least + 1)
 }
 
 // What each dark face touches in a stack, however it's held.
@@ -305,22 +341,33 @@ pub fn Codec.dark_of(self, stack: Stack) -> Row {
 
 // The search is breadth first, to keep the paths short.
 fn spanning_tree(sheet: Sheet) -> Tree {
+  claim result.spans(sheet)
+
   var parents = [u8(0); max_squares], steps_x = [u8(0); max_squares], steps_y = [u8(0); max_squares]
   var queue: List<Square> = [0], reached = only(0)
   for at in 0..sheet.size() {
+    invariant are_hung(sheet, reached, parents, steps_x, steps_y)
+
     from = queue[at]
     for (dx, dy) in [(1, 0), (-1, 0), (0, 1), (0, -1)] {
+      invariant are_hung(sheet, reached, parents, steps_x, steps_y)
+
       to = Square.of(from + dx + dy * sheet.columns) else continue
       hinges = if dy == 0 { sheet.hinges.east } else { sheet.hinges.south }
       if has(reached, to) or not has(hinges, min(from, to)) { continue }
+      prove hangs(sheet, to, from, u8.wrap(dx), u8.wrap(dy))
       (parents[to], steps_x[to], steps_y[to]) = (u8(from), u8.wrap(dx), u8.wrap(dy))
       reached |= only(to)
       queue.push(to)
     }
   }
 
+  if reached != sheet.squares() { panic("a sheet is in one piece") }
   var ancestors: List<Row> = [parents], higher = pick(parents, parents)
   while highest(higher) != 0 {
+    invariant ancestors.size > 0 and ancestors[0] == parents and are_doubled(ancestors)
+    invariant is_doubled(higher, ancestors[ancestors.size - 1])
+
     ancestors.push(higher)
     higher = pick(higher, higher)
   }
