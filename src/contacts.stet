@@ -14,7 +14,7 @@ import ./row {
   blend, gathered, scatter, highest, identity, lowest, pick, row_of, spread, squares_where,
   squeezed, to_row, to_words, words_by,
 }
-import ./rules { Folding, Lie, has_each_once, is_untorn }
+import ./rules { Folding, Hold, Lie, Turn, has_each_once, is_untorn, keeps_rules }
 import ./sheet { Length, Sheet, Square, Squares, has, max_squares, only }
 import ./stack { Stack }
 
@@ -101,6 +101,55 @@ pub spec fn Codec.is_checkered(self, lies: [Lie]) -> Bool {
 
 pub spec fn Codec.tint(self, square: Int, lie: Lie) -> Bool {
   @is_dark_near(square, lie) == ((lie.x + lie.y) % 2 == 0)
+}
+
+// Whether these are the contacts of a stack that keeps rules 1 to 3.
+pub spec fn Codec.is_real(self, dark: Row) -> Bool {
+  opaque
+  any folding: Folding {
+    keeps_rules(@sheet, folding.lies) and @describes(dark, true, folding.lies)
+  }
+}
+
+// Whether one permitted fold takes such a stack to one that has the contacts `after`.
+pub spec fn Codec.folds_into(self, dark: Row, after: Contacts) -> Bool {
+  opaque
+  any folding: Folding {
+    any turn: Turn { @is_fold(dark, after, folding.lies, turn) }
+  }
+}
+
+pub spec fn Codec.is_fold(self, dark: Row, after: Contacts, lies: [Lie], turn: Turn) -> Bool {
+  keeps_rules(@sheet, lies)
+    and @describes(dark, true, lies)
+    and turn.is_permitted(@sheet, lies)
+    and @describes(after.dark, true, turn.applied(lies))
+    and @describes(after.light, false, turn.applied(lies))
+}
+
+pub proof fn flat_sheet_is_real(codec: Codec) {
+  claim codec.is_real(identity)
+
+  spec flat = Folding { lies: rules.flat(codec.sheet) }
+  identity_is_right()
+  rules.flat_sheet_keeps_rules(codec.sheet)
+  prove codec.describes(identity, true, flat.lies)
+  unfold codec.is_real(identity)
+}
+
+pub proof fn folded_stacks_are_real(codec: Codec, dark: Row, after: Contacts) {
+  require codec.folds_into(dark, after)
+  claim codec.is_real(after.dark)
+
+  unfold codec.folds_into(dark, after)
+  prove every folding: Folding {
+    every turn: Turn {
+      if codec.is_fold(dark, after, folding.lies, turn) { codec.is_real(after.dark) }
+    }
+  } by {
+    rules.permitted_folds_keep_rules(codec.sheet, folding.lies, turn)
+    is_real_by(codec, after.dark, Folding { lies: turn.applied(folding.lies) })
+  }
 }
 
 pub fn Codec.new(sheet: Sheet) -> Codec {

@@ -193,6 +193,27 @@ pub spec fn flat(sheet: Sheet) -> [Lie] {
   })
 }
 
+// Another way to hold the whole packet. It may be flipped either way, and is then slid along.
+pub spec data Hold { flips_x: Bool = false, flips_y: Bool = false, right: Int = 0, down: Int = 0 }
+
+pub spec fn Hold.moved(self, lie: Lie) -> Lie {
+  Lie {
+    x: @right + if @flips_x { -lie.x } else { lie.x },
+    y: @down + if @flips_y { -lie.y } else { lie.y },
+    height: if @flips_x != @flips_y { -lie.height } else { lie.height },
+    mirrors_x: lie.mirrors_x != @flips_x,
+    mirrors_y: lie.mirrors_y != @flips_y,
+  }
+}
+
+pub spec fn Hold.applied(self, lies: [Lie]) -> [Lie] {
+  opaque
+
+  claim result.size == lies.size and every k in 0..lies.size { result[k] == @moved(lies[k]) }
+
+  lies.map(lie => @moved(lie))
+}
+
 pub proof fn flat_sheet_keeps_rules(sheet: Sheet) {
   claim keeps_rules(sheet, flat(sheet))
 
@@ -206,6 +227,16 @@ pub proof fn permitted_folds_keep_rules(sheet: Sheet, lies: [Lie], turn: Turn) {
   fold_keeps_each_once(sheet, lies, turn)
   fold_tears_nothing(sheet, lies, turn)
   fold_crosses_nothing(sheet, lies, turn)
+}
+
+pub proof fn holds_keep_rules(sheet: Sheet, lies: [Lie], hold: Hold) {
+  require keeps_rules(sheet, lies)
+  claim keeps_rules(sheet, hold.applied(lies))
+
+  prove has_each_once(sheet, hold.applied(lies))
+  prove is_untorn(sheet, hold.applied(lies))
+
+  hold_crosses_nothing(sheet, lies, hold)
 }
 
 // Rule 2 does rule something out. Of these two piles of a strip of four, paper can only take one.

@@ -161,3 +161,24 @@ pub proof fn pile_has_one_end(codec: Codec, touched: Row, is_dark: Bool, lies: [
     }
   }
 }
+
+pub proof fn is_real_by(codec: Codec, dark: Row, folding: Folding) {
+  require keeps_rules(codec.sheet, folding.lies), codec.describes(dark, true, folding.lies)
+  claim codec.is_real(dark)
+
+  unfold codec.is_real(dark)
+}
+
+pub proof fn holds_keep_contacts(codec: Codec, dark: Row, lies: [Lie], hold: Hold) {
+  require keeps_rules(codec.sheet, lies), codec.describes(dark, true, lies)
+  claim keeps_rules(codec.sheet, hold.applied(lies))
+    and codec.describes(dark, true, hold.applied(lies))
+
+  spec after = hold.applied(lies)
+  rules.holds_keep_rules(codec.sheet, lies, hold)
+  prove every k in 0..codec.size { is_next(after, k, dark[k], codec.is_dark_near(k, after[k])) }
+  prove every k in 0..codec.size {
+    (codec.tint(k, after[k]) == codec.tint(k, lies[k]))
+      == (((hold.right + hold.down) % 2 == 0) == (hold.flips_x == hold.flips_y))
+  }
+}

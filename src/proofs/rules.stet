@@ -86,3 +86,54 @@ proof fn fold_crosses_nothing(sheet: Sheet, lies: [Lie], turn: Turn) {
 
   unfold is_uncrossed(sheet, after)
 }
+
+proof fn held_hinges_stay_apart(
+  sheet: Sheet,
+  lies: [Lie],
+  hold: Hold,
+  a: Int,
+  b: Int,
+  c: Int,
+  d: Int,
+  is_sideways: Bool,
+) {
+  require keeps_rules(sheet, lies)
+  require a != c, sheet.joins(a, b, is_sideways), sheet.joins(c, d, is_sideways)
+  claim not hinges_cross(
+    hold.moved(lies[a]),
+    hold.moved(lies[b]),
+    hold.moved(lies[c]),
+    hold.moved(lies[d]),
+    is_sideways,
+  )
+
+  prove not hinges_cross(lies[a], lies[b], lies[c], lies[d], is_sideways) by {
+    unfold is_uncrossed(sheet, lies)
+  }
+
+  prove lies[a].meets(lies[b], is_sideways) and lies[c].meets(lies[d], is_sideways)
+}
+
+proof fn hold_crosses_nothing(sheet: Sheet, lies: [Lie], hold: Hold) {
+  require keeps_rules(sheet, lies)
+  claim is_uncrossed(sheet, hold.applied(lies))
+
+  spec after = hold.applied(lies)
+  prove every is_sideways: Bool {
+    every a in 0..lies.size {
+      every b in 0..lies.size {
+        every c in 0..lies.size {
+          every d in 0..lies.size {
+            if a != c and sheet.joins(a, b, is_sideways) and sheet.joins(c, d, is_sideways) {
+              not hinges_cross(after[a], after[b], after[c], after[d], is_sideways)
+            }
+          }
+        }
+      }
+    }
+  } by {
+    held_hinges_stay_apart(sheet, lies, hold, a, b, c, d, is_sideways)
+  }
+
+  unfold is_uncrossed(sheet, after)
+}
