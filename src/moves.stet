@@ -1,12 +1,13 @@
 // Makes all the folds of a stack on its contacts, for the search. They're the folds that
 // flaps.stet describes, but without twins: of the two sides of a crease, only one is folded whole.
-part proofs/moves
+part proofs/moves, proofs/flaps
 
 import cpu/simd512
 import ./contacts { Codec, Contacts, Layout }
+import ./rules { Folding, Lie, Turn, keeps_rules }
 import ./row {
-  Row, scatter, blend, bunch_size, gathered, words_by, identity, pick, row_of, squares_where,
-  squeezed,
+  Row, Scattered, all_if, identity_is_right, scatter, blend, bunch_size, gathered, words_by,
+  identity, pick, row_of, squares_where, squeezed,
 }
 import ./sheet {
   Hinges, Sheet, Square, Squares, each_square, first_of, has, is_within, max_squares, only,
@@ -80,6 +81,8 @@ const remembered_bits = 8
 
 data Flap { squares: Squares, move: Move }
 
+inline fn Flap.is_backward(self) -> Bool { (u64(@move) >> (code_shift + 1)) & 1 == 1 }
+
 // Each core needs its own.
 pub type Folder {
   sheet: Sheet,
@@ -94,6 +97,10 @@ pub type Folder {
   pub readonly stacks: List<Contacts> = [],
   pub readonly ends: List<Size> = [],
 }
+  claim @remembered.size == 2 << remembered_bits
+  claim every at, panels in @remembered {
+    panels.crease == 0 or panels.are_right(@sheet, at >> remembered_bits)
+  }
 
 // The panels of one crease, all that has to move with each for either swing, and the flaps.
 data Scratch {
@@ -199,6 +206,10 @@ inline fn Folder.fold_packet(edit self, codec: Codec, packet: Packet, edit scrat
 }
 
 inline fn Folder.panels_of(edit self, axis: Int, crease: Squares) -> Int {
+  require 0 <= axis < 2
+  claim 0 <= result < @remembered.size and @remembered[result].crease == crease
+  claim crease == 0 or @remembered[result].are_right(@sheet, axis)
+
   at = (axis << remembered_bits) + Int((crease *% 0x9e37_79b9_7f4a_7c15) >> (64 - remembered_bits))
   if @remembered[at].crease != crease { @remembered[at] = find_panels(@sheet, axis, crease) }
   at
@@ -238,6 +249,13 @@ inline fn Folder.find_flaps(
   before: Squares,
   edit scratch: Scratch,
 ) -> Int {
+  claim 0 <= result <= scratch.flaps.size
+  claim if codec.sheet == @sheet and is_crease(@sheet, packet.layout, axis, line, crease, before) {
+    every i in 0..result { packet.permits(codec, scratch.flaps[i], axis, line) }
+  }
+
+  spec is_sound =
+    codec.sheet == @sheet and is_crease(@sheet, packet.layout, axis, line, crease, before)
   code = ((u64(axis) * axis_bit) | (u64(line) << line_shift)) << (code_shift - 6)
   backward_code = swing_bit << (code_shift - 6)
   after = codec.squares & ~before
@@ -246,6 +264,10 @@ inline fn Folder.find_flaps(
   scratch.flaps[0] = Flap { squares: before, move: Move(code) }
   scratch.flaps[1] = Flap { squares: before, move: Move(code | backward_code) }
   var found = 2 * Int((before != 0) & (after != 0))
+  proof if is_sound {
+    side_is_permitted(codec, packet, axis, line, crease, before, scratch.flaps[0])
+    side_is_permitted(codec, packet, axis, line, crease, before, scratch.flaps[1])
+  }
 
   at = @panels_of(axis, crease)
   (labels, count) = (@remembered[at].labels, @remembered[at].count)
@@ -255,18 +277,37 @@ inline fn Folder.find_flaps(
   (below, above) =
     (pick(labels, blend(dark_near, light, dark)), pick(labels, blend(dark_near, dark, light)))
   scratch.close(labels, count, below, above)
+  spec panels = @remembered[at]
   for i in 0..count {
+    invariant 0 <= found <= 2 * i + 2
+    invariant if is_sound {
+      every j in 0..found { packet.permits(codec, scratch.flaps[j], axis, line) }
+    }
+
     // Panels that drag each other along have the same flaps, so only the first of them counts.
     leading = scratch.forward[i] & scratch.backward[i]
     is_first = leading & (u64(0) -% leading) & scratch.panels[i] != 0
     is_before = leading & before != 0
     side = if is_before { before } else { after }
     direction = if is_before { 0 } else { decreasing_bit }
-    move = code | ((flap_bit | direction) << (code_shift - 6)) | @first_squares(leading)
-    scratch.flaps[found] = Flap { squares: scratch.forward[i], move: Move(move) }
-    found += Int(is_first & (scratch.forward[i] != side))
-    scratch.flaps[found] = Flap { squares: scratch.backward[i], move: Move(move | backward_code) }
-    found += Int(is_first & (scratch.backward[i] != side))
+    firsts = @first_squares(leading)
+    move = code | ((flap_bit | direction) << (code_shift - 6)) | firsts
+    forward = Flap { squares: scratch.forward[i], move: Move(move) }
+    backward = Flap { squares: scratch.backward[i], move: Move(move | backward_code) }
+    prove not forward.is_backward() and backward.is_backward()
+    proof if is_sound {
+      flap_is_permitted(
+        codec, packet, axis, line, before, panels, below, scratch.forward, i, forward,
+      )
+      flap_is_permitted(
+        codec, packet, axis, line, before, panels, above, scratch.backward, i, backward,
+      )
+    }
+
+    scratch.flaps[found] = forward
+    found += Int(is_first & (forward.squares != side))
+    scratch.flaps[found] = backward
+    found += Int(is_first & (backward.squares != side))
   }
 
   found
@@ -377,14 +418,19 @@ inline fn Scratch.close(edit self, labels: Row, count: PanelCount, below: Row, a
 }
 
 inline fn Folder.first_squares(self, squares: Squares) -> u64 {
+  claim result >> code_shift == 0
+
   firsts = @firsts[..8 * 256]
   var first = [u8(63); 8]
   for byte in 0..8 {
+    invariant every k in 0..8 { first[k] < 64 }
+
     if byte == 4 and @sheet.size() <= 32 { break }
     part = firsts[256 * byte + Int((squares >> (8 * byte)) & 255)]
     for k in 0..8 { first[k] = min(first[k], part[k]) }
   }
 
+  proof loaded_word_has_bytes(first, 0)
   squeezed(first.load_le64(0), 6)
 }
 
@@ -437,8 +483,7 @@ inline fn Folder.make_folds(edit self, codec: Codec, packet: Packet, opposite: R
   (dark_meets, light_meets) = (facing & codec.outside(dark), facing & codec.outside(light))
   light_ends = pick(packet.light_ends, opposite)
   for flap in flaps {
-    is_backward = (u64(flap.move) >> (code_shift + 1)) & 1
-    dark_leads = dark_near ^ (u64(0) -% is_backward)
+    dark_leads = dark_near ^ all_if(flap.is_backward())
     moving = blend(flap.squares, [u8(255); max_squares], [u8(0); max_squares])
     @stacks.push(Contacts {
       dark: toggled(dark, blend(dark_meets & dark_leads, light_ends, dark), moving),
