@@ -1,16 +1,16 @@
 // Makes all the folds of a stack on its contacts, for the search. They're the folds that
 // flaps.stet describes, but without twins: of the two sides of a crease, only one is folded whole.
-part proofs/moves, proofs/flaps
+part proofs/moves, proofs/flaps, proofs/landing
 
 import cpu/simd512
 import ./contacts { Codec, Contacts, Layout }
-import ./rules { Folding, Lie, Turn, keeps_rules }
+import ./rules { Folding, Hold, Lie, Turn, keeps_rules }
 import ./row {
   Row, Scattered, all_if, identity_is_right, scatter, blend, bunch_size, gathered, words_by,
   identity, pick, row_of, squares_where, squeezed,
 }
 import ./sheet {
-  Hinges, Sheet, Square, Squares, each_square, first_of, has, is_within, max_squares, only,
+  Hinges, Length, Sheet, Square, Squares, first_of, has, is_within, max_squares, only,
   no_bits_make_zero,
 }
 import ./symmetry { Group, Images, swapping_images }
@@ -138,19 +138,34 @@ data Packet {
 
 const no_pile: u8 = 255
 
+// Each stack that was made from a real one is a permitted fold of it, and so is real too.
+pub spec fn are_folds_of(stacks: [Contacts], ends: [Size], codec: Codec, darks: [Row]) -> Bool {
+  ends.size <= darks.size and stacks.size == (ends.last() else 0) and every i, end in ends {
+    end <= stacks.size and every at in (ends.get(i - 1) else 0)..end {
+      if codec.is_real(darks[i]) { codec.folds_into(darks[i], stacks[at]) }
+    }
+  }
+}
+
 // Makes every fold of a bunch of stacks.
 pub simd fn Folder.fold(edit self, codec: Codec, darks: [Row]) {
   require darks.size <= bunch_size
+  claim @ends.size == darks.size
+  claim if codec.sheet == @sheet { are_folds_of(@stacks, @ends, codec, darks) }
 
   simd512.enable()
   var lights = [[u8(0); 2 * max_squares]; bunch_size]
   var piles = [[u8(0); 2 * max_squares]; bunch_size]
   @layouts.clear()
   for i, dark in darks {
+    invariant @layouts.size == i
+    invariant every j in 0..i { is_ready(codec, darks[j], @layouts[j], lights[j], piles[j]) }
+
     codec.invert(dark, edit lights[i])
     layout = codec.layout(dark)
     cells = blend(codec.outside(dark), cells_of(layout), [64; max_squares])
     scatter(edit piles[i], [no_pile; max_squares], cells, codec.size)
+    proof stack_is_ready(codec, dark, layout, lights[i], piles[i], cells)
     @layouts.push(layout)
   }
 
@@ -159,6 +174,13 @@ pub simd fn Folder.fold(edit self, codec: Codec, darks: [Row]) {
   @ends.clear()
   var scratch = Scratch {}
   for i, dark in darks {
+    invariant @layouts.size == darks.size and @ends.size == i and @moves.size == @stacks.size
+    invariant every j in 0..darks.size {
+      is_ready(codec, darks[j], @layouts[j], lights[j], piles[j])
+    }
+
+    invariant if codec.sheet == @sheet { are_folds_of(@stacks, @ends, codec, darks) }
+
     (layout, light) = (copy @layouts[i], gathered(lights[i]))
     packet = Packet {
       contacts: Contacts { dark, light },
@@ -168,19 +190,31 @@ pub simd fn Folder.fold(edit self, codec: Codec, darks: [Row]) {
       cell_piles: gathered(piles[i]),
     }
 
+    proof packet_is_sound(codec, packet, lights[i], piles[i])
     @fold_packet(codec, packet, edit scratch)
     @ends.push(@moves.size)
   }
 }
 
 inline fn cells_of(layout: Layout) -> Row {
+  claim every k in 0..max_squares {
+    result[k] == (layout.ys[k] * layout.width + layout.xs[k]) % 256
+  }
+
   width = u8(layout.width)
   row_of(k => layout.ys[k] *% width +% layout.xs[k])
 }
 
 inline fn Folder.fold_packet(edit self, codec: Codec, packet: Packet, edit scratch: Scratch) {
+  spec is_sound = codec.sheet == old @sheet and packet.is_sound(codec)
+  claim @moves.size - @stacks.size == old @moves.size - old @stacks.size
+  claim adds_folds(@stacks, old @stacks, codec, packet, is_sound)
+
   layout = packet.layout
   for axis in 0..2 {
+    invariant @moves.size - @stacks.size == old @moves.size - old @stacks.size
+    invariant adds_folds(@stacks, old @stacks, codec, packet, is_sound)
+
     is_sideways = axis == 0
     strips = blend(if is_sideways { u64.max_value() } else { 0 }, layout.xs, layout.ys)
     mirrored = if is_sideways { layout.mirrored_x } else { layout.mirrored_y }
@@ -190,17 +224,33 @@ inline fn Folder.fold_packet(edit self, codec: Codec, packet: Packet, edit scrat
     lines = blend(mirrored, strips, row_of(k => strips[k] +% 1))
     var remaining = hinges
     while remaining != 0 {
+      invariant is_within(remaining, hinges)
+      invariant @moves.size - @stacks.size == old @moves.size - old @stacks.size
+      invariant adds_folds(@stacks, old @stacks, codec, packet, is_sound)
+
       line = lines[first_of(remaining)]
       crease = hinges & squares_where(k => lines[k] == line)
+      prove has_bit(crease, first_of(remaining))
       remaining &= ~crease
       before = codec.squares & squares_where(k => strips[k] < line)
+      prove if is_sound { is_crease(@sheet, layout, axis, line, crease, before) }
       count = @find_flaps(codec, packet, axis, line, crease, before, edit scratch)
-      @make_folds(
-        codec,
-        packet,
-        opposite_piles(codec.squares, packet, is_sideways, strips, line),
-        scratch.flaps[..count],
-      )
+      opposite = opposite_piles(codec.squares, packet, is_sideways, strips, line)
+      spec earlier = @stacks
+      @make_folds(codec, packet, opposite, scratch.flaps[..count])
+      prove every at in earlier.size..@stacks.size {
+        if is_sound { codec.folds_into(packet.contacts.dark, @stacks[at]) }
+      } by {
+        flap_is_folded(
+          codec,
+          packet,
+          axis,
+          line,
+          opposite,
+          scratch.flaps[at - earlier.size],
+          @stacks[at],
+        )
+      }
     }
   }
 }
@@ -442,8 +492,13 @@ inline fn opposite_piles(
   strips: Row,
   line: u8,
 ) -> Row {
+  claim if packet.is_mapped(squares) and strips == packet.strips(is_sideways) {
+    packet.are_opposite(result, squares, is_sideways, line)
+  }
+
   layout = packet.layout
-  mirrored = row_of(k => (2 * line) -% 1 -% strips[k])
+  twice = 2 * line
+  mirrored = row_of(k => twice -% 1 -% strips[k])
   if layout.width * layout.height > max_squares {
     return search_piles(
       squares,
@@ -461,16 +516,39 @@ inline fn opposite_piles(
 
   piles =
     pick(packet.cell_piles, row_of(k => packet.cells[k] +% (mirrored[k] -% strips[k]) *% stride))
-  row_of(k => if mirrored[k] < span { piles[k] } else { no_pile })
+  opposite = row_of(k => if mirrored[k] < span { piles[k] } else { no_pile })
+  prove every k in 0..max_squares {
+    if packet.is_mapped(squares) and strips == packet.strips(is_sideways) and has_bit(squares, k) {
+      packet.is_opposite(opposite[k], k, squares, is_sideways, line)
+    }
+  } by {
+    cell_is_opposite(packet, squares, is_sideways, line, k, mirrored[k], stride, piles[k])
+  }
+
+  opposite
 }
 
 // Slits can let a packet sprawl over more cells than a row has.
 simd fn search_piles(squares: Squares, layout: Layout, xs: Row, ys: Row) -> Row {
+  claim every k in 0..max_squares { is_pile_at(result[k], xs[k], ys[k], squares, layout) }
+
   var piles = [no_pile; max_squares]
-  each_square(squares & squares_where(k => layout.piles[k] == identity[k]), pile => {
+  var remaining = squares & squares_where(k => layout.piles[k] == identity[k])
+  proof identity_is_right()
+  while remaining != 0 {
+    invariant every k in 0..max_squares {
+      if has_bit(remaining, k) { has_bit(squares, k) and layout.piles[k] == k }
+    }
+
+    invariant every k in 0..max_squares {
+      is_pile_at(piles[k], xs[k], ys[k], squares & ~remaining, layout)
+    }
+
+    pile = first_of(remaining)
     (x, y) = (layout.xs[pile], layout.ys[pile])
     piles = row_of(k => if (xs[k] == x) & (ys[k] == y) { u8(pile) } else { piles[k] })
-  })
+    remaining &= ~only(pile)
+  }
 
   piles
 }
@@ -478,23 +556,41 @@ simd fn search_piles(squares: Squares, layout: Layout, xs: Row, ys: Row) -> Row 
 // A fold breaks the contacts between its flap and the rest, and makes one for each pile that lands
 // on another. Either way, a face changes just if its partner is on the other side of that divide.
 inline fn Folder.make_folds(edit self, codec: Codec, packet: Packet, opposite: Row, flaps: [Flap]) {
+  claim @moves.size == old @moves.size + flaps.size
+  claim adds_flaps(@stacks, old @stacks, codec, packet, opposite, flaps)
+
   (dark, light, dark_near) = (packet.contacts.dark, packet.contacts.light, packet.layout.dark_near)
   facing = squares_where(k => opposite[k] != no_pile)
   (dark_meets, light_meets) = (facing & codec.outside(dark), facing & codec.outside(light))
   light_ends = pick(packet.light_ends, opposite)
-  for flap in flaps {
-    dark_leads = dark_near ^ all_if(flap.is_backward())
-    moving = blend(flap.squares, [u8(255); max_squares], [u8(0); max_squares])
-    @stacks.push(Contacts {
-      dark: toggled(dark, blend(dark_meets & dark_leads, light_ends, dark), moving),
-      light: toggled(light, blend(light_meets & ~dark_leads, opposite, light), moving),
-    })
+  for i, flap in flaps {
+    invariant @moves.size == old @moves.size + i
+    invariant adds_flaps(@stacks, old @stacks, codec, packet, opposite, flaps[..i])
 
+    dark_leads = dark_near ^ all_if(flap.is_backward())
+    folded = Contacts {
+      dark: toggled(dark, blend(dark_meets & dark_leads, light_ends, dark), flap.squares),
+      light: toggled(light, blend(light_meets & ~dark_leads, opposite, light), flap.squares),
+    }
+
+    prove every k in 0..max_squares {
+      has_bit(dark_leads, k) == (has_bit(dark_near, k) != flap.is_backward())
+    }
+
+    prove packet.is_toggled(folded, codec, opposite, flap) by {
+      unfold packet.is_toggled(folded, codec, opposite, flap)
+    }
+
+    @stacks.push(folded)
     @moves.push(flap.move)
   }
 }
 
-inline fn toggled(touched: Row, partners: Row, moving: Row) -> Row {
+inline fn toggled(touched: Row, partners: Row, flap: Squares) -> Row {
+  claim every k in 0..max_squares { result[k] == toggle(touched[k], partners[k], k, flap) }
+
+  proof identity_is_right()
+  moving = blend(flap, [u8(255); max_squares], [u8(0); max_squares])
   partner_moves = pick(moving, partners)
   row_of(k => touched[k] ^ ((moving[k] ^ partner_moves[k]) & (partners[k] ^ identity[k])))
 }

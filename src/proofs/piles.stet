@@ -182,3 +182,10 @@ pub proof fn holds_keep_contacts(codec: Codec, dark: Row, lies: [Lie], hold: Hol
       == (((hold.right + hold.down) % 2 == 0) == (hold.flips_x == hold.flips_y))
   }
 }
+
+pub proof fn folds_into_by(codec: Codec, dark: Row, after: Contacts, folding: Folding, turn: Turn) {
+  require codec.is_fold(dark, after, folding.lies, turn)
+  claim codec.folds_into(dark, after)
+
+  unfold codec.folds_into(dark, after)
+}
