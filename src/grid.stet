@@ -11,9 +11,23 @@ pub type Grid<T> {
   pub readonly height: Size,
   pub readonly cells: List<T>,
 }
+  claim @cells.size == @width * @height
 
 pub fn Grid.filled_by<T>(width: Size, height: Size, cell: fn(Int, Int) -> T) -> Grid<T> {
+  claim result.width == width and result.height == height
+  claim every y in 0..height {
+    every x in 0..width { identical(result.at(x, y), cell(x, y)) }
+  } by {
+    index_is_inside(width, height, x, y)
+  }
+
   Grid { width, height, cells: List.filled_by(width * height, i => cell(i % width, i / width)) }
+}
+
+pub proof fn index_is_inside(width: Size, height: Size, x: Int, y: Int) {
+  require 0 <= x < width, 0 <= y < height
+  claim 0 <= y * width + x < width * height
+  claim (y * width + x) % width == x and (y * width + x) / width == y
 }
 
 pub fn Grid.at(self, x: Int, y: Int) -> read T {

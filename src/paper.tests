@@ -67,3 +67,9 @@ test "faces are in one patch if they're side by side on one side of the sheet, e
 
   expect Paper.following(sheet, Recipe { steps }).patch_count() == patches
 }
+
+test "a crease has to be on the packet" {
+  flat = Paper.flat(uncut(2, 1))
+  expect flat.folded(step(:right, :forward, 2, "11")).squares() == "[[1], [0]]"
+  expect flat.folded(step(:right, :forward, each(3, Int.max_value()), "11")) fails :no_such_flap
+}
