@@ -25,6 +25,22 @@ pub fn design(brief: Brief, limits: Limits, max_tries: Size) -> Design {
   require not brief.pictures.is_empty()
   claim if succeeds { works(brief, result) }
 
+  // It gives up only if the faces are too few, or the search can go no deeper for the reason given.
+  claim if fails NoDesign.too_many_fragments(needed) { needed > 2 * brief.sheet.size() }
+  claim if fails NoDesign.no_outline(_, stop) {
+    last Search.advance returned some(given) and given == stop
+  }
+
+  claim if fails NoDesign.always_conflicts(stop) {
+    last Search.advance returned some(given) and given == stop
+  }
+
+  claim if fails NoDesign.always_conflicts(_) {
+    not (last matching.choose returned :gave_up) and not (last matching.choose returned :found(_))
+  }
+
+  claim if fails NoDesign.out_of_tries { last matching.choose returned :gave_up }
+
   var catalog = Catalog(brief)
   needs = catalog.entries.map(entry => entry.need())
   needed = matching.fewest_faces(needs)
@@ -81,6 +97,15 @@ fn lay_out(
 // Whether every recipe can be followed on paper, and then shows its picture, pixel for pixel, on
 // faces that are as scattered as the brief asks.
 pub fn works(brief: Brief, candidate: Design) -> Bool {
+  claim if result { candidate.recipes.size == brief.pictures.size }
+  claim if result {
+    every i, picture in brief.pictures {
+      Paper.following(brief.sheet, candidate.recipes[i]) returns paper
+        and paper.seen(candidate.pages) == picture.fragments
+        and paper.patch_count() >= min(brief.scatter, picture.fragments.cells.size)
+    }
+  }
+
   if candidate.recipes.size != brief.pictures.size { return false }
   for i, picture in brief.pictures {
     if not shows(brief, candidate.pages, candidate.recipes[i], picture) { return false }

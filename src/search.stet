@@ -45,6 +45,13 @@ pub fn Search.limit_reached(self) -> Stop? {
 
 // Goes one fold deeper, or returns why it can't.
 pub fn Search.advance(edit self) -> Stop? {
+  claim @depth == old @depth + Int(result is none)
+  claim if result is some(:fold_limit) { @limits.max_folds == @depth }
+  claim if result is some(:state_limit) { @cut is not none or @state_count >= @limits.max_states }
+
+  // A search that a limit has stopped is never said to have found all that there is.
+  claim if (old self).limit_reached() is some(stop) { result == stop }
+
   if @limit_reached() is some(stop) { return stop }
 
   room = @limits.max_states - @state_count
