@@ -1,8 +1,9 @@
 import random
 import ./artwork { blank }
+import ./brute_force
 import ./grid { Grid }
 import ./recipe { Step }
-import ./samples { random_sheet, shown_pictures, strip_picture, uncut }
+import ./samples { drawing, random_sheet, shown_pictures, strip_picture, uncut }
 import ./sheet { Sheet }
 
 fn brief_of(sheet: Sheet, pictures: [Picture]) -> Brief { Brief { sheet, colors: Map(), pictures } }
@@ -16,6 +17,46 @@ test "pictures that some sheet shows are designed, with no more folds than it to
   (pictures, longest) = shown_pictures(edit rng, sheet, each(2, 200))
   found = designed(brief_of(sheet, pictures))
   expect found.is_shortest and found.recipes.all(recipe => recipe.steps.size <= longest)
+}
+
+// A few fragments, some of them symmetric, are used again and again at any angle.
+fn random_brief(edit rng: random.Rng, sheet: Sheet) -> Brief {
+  drawings = ["aa/aa", "ab/ba", "ab/bb", "cc/cc", "cd/cc", "ee/ff"].first_items(1 + rng.below(6))
+  rarity = 1 + rng.below(4)
+  pictures = List.filled_by(2 + rng.below(3), i => {
+    outline = Grid.filled_by(1 + rng.below(sheet.columns), 1 + rng.below(sheet.rows), (_, _) => {
+      if rng.below(rarity) > 0 {
+        return drawing(drawings[rng.below(drawings.size)]).turned(rng.below(4))
+      }
+
+      Grid.filled_by(2, 2, (_, _) => u8(rng.below(256)))
+    })
+
+    Picture { name: "{i}", fragments: outline.turned(rng.below(4)) }
+  })
+
+  Brief { ..brief_of(sheet, pictures), scatter: 1 + rng.below(3) }
+}
+
+test "it finds a design just when brute force does, and with as few folds" {
+  set_time_limit(120s)
+  number = each(0..brute_force.small_sheets().size)
+  sheet = brute_force.small_sheets()[number]
+  sights = brute_force.sights_of(sheet)
+  var rng = random.new(u64(number)), found = 0
+  for _ in 0..60 {
+    brief = random_brief(edit rng, sheet)
+    expected = brute_force.fewest_folds(brief, sights)
+    made = designed(brief) catch reason {
+      expect expected is none and reason is not :out_of_tries
+      continue
+    }
+
+    expect made.is_shortest and made.recipes.map(recipe => Int(recipe.steps.size)).max() == expected
+    found += 1
+  }
+
+  expect 5 < found < 55
 }
 
 fn four_pairs() -> List<Picture> {

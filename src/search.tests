@@ -1,10 +1,10 @@
-import ./grid { Grid }
+import ./brute_force { name_of, valid_steps }
 import ./plain_key { flat_key }
 import ./key_table { shard_count }
 import ./order { unborn }
 import ./paper { Paper }
 import ./plain_search { PlainSearch }
-import ./recipe { Direction, Recipe, Swing }
+import ./recipe { Recipe }
 import ./samples { slit, uncut }
 
 fn explored(sheet: Sheet) -> Search {
@@ -46,38 +46,6 @@ test "it finds the 40 ways to fold a 3 by 2 map" {
   expect single_piles(explored(uncut(3, 2))) == 40
 }
 
-// The same for a packet however it's flipped.
-fn name_of(paper: Paper) -> Text {
-  ways = [paper, paper.turned(2), paper.turned_over(), paper.turned_over().turned(2)]
-  names = ways.map(way => {
-    "{way.piles.width} {way.piles.cells.map(pile => pile.map(leaf => (leaf.square, leaf.corners.at(0, 0))))}"
-  })
-
-  names.sorted()[0]
-}
-
-// Tries every number of layers from every pile, on every line, and keeps what doesn't tear.
-fn plain_folds(paper: Paper) -> List<Paper> {
-  (width, height) = (paper.piles.width, paper.piles.height)
-  var choices: List<List<Int>> = [[]], results = List<Paper>()
-  for pile in paper.piles.cells {
-    choices = choices.flat_map(counts => List.filled_by(pile.size + 1, count => counts + [count]))
-  }
-
-  for counts in choices {
-    layers = Grid.filled_by(width, height, (x, y) => counts[y * width + x])
-    for toward in Direction.all {
-      for line in 0..=if toward.is_sideways { width } else { height } {
-        for swing in Swing.all {
-          results.push(paper.folded(Step { toward, swing, line, layers }) catch _ { continue })
-        }
-      }
-    }
-  }
-
-  results
-}
-
 test "it reaches just the stacks that plain paper can, each once and by a route that works" {
   (columns, rows, slits) = each((5, 1, 0), (2, 2, 0), (2, 2, 1), (3, 2, 0), (2, 3, 1), (3, 2, 2))
   var sheet = uncut(columns, rows)
@@ -85,7 +53,8 @@ test "it reaches just the stacks that plain paper can, each once and by a route 
 
   var pending: List<Paper> = [Paper.flat(sheet)], expected = Set.of([name_of(Paper.flat(sheet))])
   while pending.pop() is some(paper) {
-    for next in plain_folds(paper) {
+    for step in valid_steps(paper) {
+      next = paper.folded(step)
       if expected.add(name_of(next)) { pending.push(next) }
     }
   }
@@ -97,6 +66,13 @@ test "it reaches just the stacks that plain paper can, each once and by a route 
   })
 
   expect found.sorted() == expected.keys().sorted()
+}
+
+test "each stack is counted at the number of steps that it takes on plain paper" {
+  sheet = brute_force.small_sheets()[each(0..brute_force.small_sheets().size)]
+  var search = Search(sheet, Limits {}), counts: List<Int> = [1]
+  while search.advance() is none { counts.push(search.newest_count) }
+  expect counts == brute_force.packets_by_depth(sheet).map(layer => Int(layer.size))
 }
 
 test "a depth that takes several batches has the states that one Set would" {
