@@ -45,3 +45,40 @@ test "the shards hold each key once, and hand over every letter" {
 
   expect tables.sum(table => table.size) == sent.size
 }
+
+// The inverse of an odd number, by Newton's method.
+fn reciprocal(odd: u64) -> u64 {
+  var guess = odd
+  for _ in 0..5 { guess = guess *% (2 -% odd *% guess) }
+  guess
+}
+
+// The key that has this hash, and whose words are all 0 but one.
+fn key_with_hash(wanted: u64, word: Int) -> Words {
+  mixed = wanted *% reciprocal(factors[0])
+  scrambled = (mixed ^ (mixed >> 32)) *% reciprocal(factors[word])
+  words_by(k => if k == word { scrambled ^ (scrambled >> 31) ^ (scrambled >> 62) } else { 0 })
+}
+
+// Random keys hardly ever share the 38 bits of their hashes that the table uses. These all do, so
+// they fill window after window, and some of those runs wrap around the end of the slots.
+test "keys whose hashes collide are told apart, whichever word they differ in" {
+  (words, local) = (each(1, 2, 6, 8), each(u64(0), 0x1234_567a, 0xffff_ffff))
+  keys = List.filled_by(
+    20 * words,
+    i => key_with_hash((local << position_bits) | u64(1 + i / words), i % words),
+  )
+  expect keys.all(key => hash(8, k => key[k]) >> position_bits == local)
+
+  var table = KeyTable(0, words), outbox = Outbox(), known = 0
+  for count in [3, 9, 10, 20 * words, 20 * words] {
+    outbox.clear()
+    for i, key in keys[..count] { outbox.send(key, words, u32(i), [u64(0)]) }
+    table.collect([outbox], 1, (position, is_new, label, _, edit _) => {
+      expect position == label and is_new == (label >= known)
+    })
+
+    known = count
+    expect table.size == count
+  }
+}
