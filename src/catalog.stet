@@ -163,8 +163,8 @@ pub fn Catalog.add_newest(edit self, edit search: Search, brief: Brief) -> Bool 
   @entries.sum(entry => entry.placements.size) > known
 }
 
-// These are in the order of their stacks, and then of `poses`.
-fn Entry.newest_placements(self, views: Views) -> List<u32> {
+// These are in the order of their stacks, and then of `poses`. Each core takes `per_part` views.
+fn Entry.newest_placements(self, views: Views, per_part: Size = views_per_part) -> List<u32> {
   // For each of the two ways that a view can lie, and each half turn that its stack gives it, the
   // turns that show the picture after each turn of the stack. Any that repeat another are left out.
   options = List.filled_by(4, i => {
@@ -184,9 +184,9 @@ fn Entry.newest_placements(self, views: Views) -> List<u32> {
 
   listing = @listing(views)
   first = views.first_newest()
-  parts = parallel.filled_by((views.faces.size - first).ceil_div(views_per_part), part => {
-    start = first + part * views_per_part
-    list_placements(listing, views, options, start, min(start + views_per_part, views.faces.size))
+  parts = parallel.filled_by((views.faces.size - first).ceil_div(per_part), part => {
+    start = first + part * per_part
+    list_placements(listing, views, options, start, min(start + per_part, views.faces.size))
   })
 
   parts.flatten()

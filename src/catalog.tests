@@ -119,3 +119,19 @@ test "it lists what trying every pose of every stack does, in the same order" (s
       == search.orbits.codec.dark_of(plain.codec.decode(expected[need].value_at(position)))
   }
 }
+
+test "placements are the same wherever the views are divided among the cores" {
+  pictures = [strip_picture("a", ["#./..", "ab/cd"]), strip_picture("b", ["#./..", "ef/gh"])]
+  request = Brief { sheet: uncut(3, 3), colors: Map(), pictures }
+  var catalog = Catalog(request), search = Search(request.sheet, Limits {})
+  for _ in 0..4 {
+    _ = search.advance()
+    _ = catalog.add_newest(edit search, request)
+    (entry, views) = (catalog.entries[0], catalog.views[0])
+    for per_part in 1..4 {
+      expect entry.newest_placements(views, per_part) == entry.newest_placements(views)
+    }
+  }
+
+  expect catalog.entries[0].has_placement()
+}

@@ -52,6 +52,21 @@ test "design exits with 1 if it finds nothing, and names any limit that stopped 
       "",
       "no packet has the outline of a, however the sheet is folded. Try slits, or another size of sheet",
     ),
+    (
+      "sheet 2x1\nscatter 2\npicture a 2x1\n#.",
+      "--max-folds 0",
+      "no packet has the outline of a with scatter 2, within --max-folds",
+    ),
+    (
+      "sheet 1x1\npicture a 1x1\n#.\n..\n\npicture b 1x1\n##\n..\n\npicture c 1x1\n##\n#.",
+      "",
+      "the pictures need at least 3 faces, but the sheet has 2",
+    ),
+    (
+      "sheet 3x1\npicture a 3x1\n#..\n\npicture b 3x1\n.#.\n\npicture c 3x1\n...",
+      "--max-folds 0",
+      "the pictures conflict on some face, within --max-folds",
+    ),
   )
 
   with_brief(text, () => {

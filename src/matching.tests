@@ -55,9 +55,15 @@ fn is_possible(lists: [List<Placement>], chosen: [Placement]) -> Bool {
   lists.is_empty() or lists[0].any(next => is_possible(lists[1..], chosen + [next]))
 }
 
-fn random_placement(edit rng: random.Rng, need: Need, face_count: Int, turns: Int) -> Placement {
+fn random_placement(
+  edit rng: random.Rng,
+  need: Need,
+  face_count: Int,
+  turns: Int,
+  first_square: Int = 0,
+) -> Placement {
   var faces = List.filled_by(face_count, i => Face {
-    square: i / 2,
+    square: first_square + i / 2,
     side: if i % 2 == 0 { :front } else { :back },
   })
 
@@ -134,4 +140,28 @@ test "it makes the plain matcher's choices, and gives up on the same try" (seed:
     expect outcome == plain_matching.choose(needs, placements, tries)
     if outcome is :gave_up { too_few = tries } else { enough = tries }
   }
+}
+
+// These lists are longer than a run of `narrow`, and a face can have more takers than a byte
+// counts.
+test "it makes the plain matcher's choices from long lists, on any of 128 faces" (seed: u64) {
+  var rng = random.new(seed)
+  needs = List.filled_by(3, _ => Need {
+    pictures: 1 + rng.below(2),
+    own_faces: 2 + rng.below(4),
+    motifs: List.filled_by(rng.below(2), motif => (u32(motif), 1)),
+  })
+
+  face_count = fewest_faces(needs)
+  first_square = rng.below(max_squares + 1 - face_count.ceil_div(2))
+  placements = needs.map(need => {
+    List.filled_by(
+      500 + rng.below(200),
+      _ => random_placement(edit rng, need, face_count, 2, first_square),
+    )
+  })
+
+  tries = 1 << (13 + rng.below(5))
+  expect choose_listed(needs, placements, tries, share: 1 << rng.below(16))
+    == plain_matching.choose(needs, placements, tries)
 }

@@ -113,6 +113,20 @@ test "a layer is cut short where the plain search cuts it" {
   expect search.cut is not none
 }
 
+test "a layer is cut in the same place if its parents are folded only as they're needed" {
+  set_time_limit(120s)
+  (sheet, max_states) = each((uncut(13, 1), 40_000), (uncut(5, 4), 40_000))
+  var whole = Search(sheet, Limits { max_states })
+  while whole.advance() is none {}
+
+  var search = Search(sheet, Limits { max_folds: whole.depth - 1 })
+  while search.advance() is none {}
+  parents = search.orbits.newest_ids()
+  search.orbits.begin_layer()
+  expect search.fill(parents, max_states - search.state_count) == whole.newest_count
+  expect search.cut == whole.cut and search.cut is not none
+}
+
 test "a layer that was wrongly expected to overflow is finished, and the search goes on" {
   var search = Search(uncut(3, 3), Limits {})
   _ = search.advance()

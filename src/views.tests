@@ -1,9 +1,9 @@
 import random
 import ./grid { Grid }
 import ./plain_search { PlainSearch }
-import ./samples { random_sheet, symmetric_sheet }
+import ./samples { random_sheet, symmetric_sheet, uncut }
 import ./search { Limits, Search }
-import ./sheet { has }
+import ./sheet { Sheet, has }
 import ./stack { Stack }
 import ./surfaces { Surfaces }
 import ./view { Pose }
@@ -19,11 +19,9 @@ fn seen(stack: Stack, turns_over: Bool) -> Grid<u8> {
 
 fn half_turned(cells: Grid<u8>) -> Grid<u8> { cells.turned(2).map(cell => cell ^ upside_down_bit) }
 
-test "the views are the surfaces that the plain search's stacks show, in its order" (seed: u64) {
-  var rng = random.new(seed)
-  sheet = if rng.below(4) == 0 { random_sheet(edit rng, 9) } else { symmetric_sheet(edit rng, 16) }
-  (width, height) = (1 + rng.below(sheet.columns), 1 + rng.below(sheet.rows))
-  var search = Search(sheet, Limits {}), plain = PlainSearch(sheet, Limits {})
+// Goes on until a layer has more than `enough` stacks, or the search stops.
+fn expect_plain_views(sheet: Sheet, width: Length, height: Length, limits: Limits, enough: Int) {
+  var search = Search(sheet, limits), plain = PlainSearch(sheet, limits)
   var surfaces = Surfaces(sheet, search.orbits.group.size(), [(width, height)])
   var views = Views(width, height)
   var expected = Map<Grid<u8>, Int>()
@@ -42,7 +40,7 @@ test "the views are the surfaces that the plain search's stacks show, in its ord
       }
     }
 
-    if search.newest_count > 50 or search.advance() is not none { break }
+    if search.newest_count > enough or search.advance() is not none { break }
     _ = plain.advance()
   }
 
@@ -65,4 +63,16 @@ test "the views are the surfaces that the plain search's stacks show, in its ord
   }
 
   expect found.entry_list() == expected.entry_list()
+}
+
+test "the views are the surfaces that the plain search's stacks show, in its order" (seed: u64) {
+  var rng = random.new(seed)
+  sheet = if rng.below(4) == 0 { random_sheet(edit rng, 9) } else { symmetric_sheet(edit rng, 16) }
+  (width, height) = (1 + rng.below(sheet.columns), 1 + rng.below(sheet.rows))
+  expect_plain_views(sheet, width, height, Limits {}, 50)
+}
+
+test "a layer that's cut short has the views of just the stacks before the cut" {
+  set_time_limit(120s)
+  expect_plain_views(uncut(13, 1), 4, 1, Limits { max_states: 40_000 }, Int.max_value())
 }
