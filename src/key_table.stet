@@ -1,7 +1,9 @@
 // A set of keys in shards, which all cores fill without a lock. Each core first sends its keys to
 // an outbox of its own, and then each shard collects its share of all the outboxes.
+part proofs/key_table
+
 import ./row { Words, lanes_where, words_by }
-import ./sheet { first_of }
+import ./sheet { first_of, no_bits_make_zero }
 
 const shard_bits = 6
 pub const shard_count = 1 << shard_bits
@@ -23,6 +25,8 @@ inline fn hash(count: Int, word_at: fn(Int) -> u64) -> u64 {
 
 // The top bits of a hash choose the shard. The 32 below those are for the shard's own table.
 inline fn local_hash(whole: u64) -> u32 { u32.wrap(whole >> position_bits) }
+
+inline fn hash_of(key: [u64]) -> u32 { local_hash(hash(key.size, k => key[k])) }
 
 // A letter is a word with its local hash above its label, then its payload, and then its key.
 data Mail { words: List<u64> = [], used: Size = 0 }
@@ -113,6 +117,9 @@ pub fn KeyTable.truncate(edit self, size: Size) {
 // The slots of a window that may hold a key with this hash.
 inline fn matches(slots: [u32], hashed: u32, mask: u32) -> u64 {
   require slots.size == window
+  claim every k in 0..64 {
+    has_bit(result, k) == (k < window and may_hold(slots[k], hashed, mask))
+  }
 
   lanes_where(k => (slots[k] ^ (hashed & ~mask)) -% 1 < mask)
 }
@@ -151,41 +158,110 @@ pub inline fn KeyTable.collect(
     }
 
     letter = letters[at..at + stride]
-    (hashed, key) = (u32(letter[0] >> 32), letter[1 + payload_words..])
-    var start = Int(hashed & mask), position = -1, is_new = false
-    while position < 0 {
-      edit slots = @slots[start..][..window]
-      var found = matches(slots, hashed, mask)
-      while found != 0 {
-        other = Int(slots[first_of(found)] & mask) - 1
-        if is_same(@records[other * record_words..][..key_words], key) {
-          position = other
-          break
-        }
-
-        found &= found - 1
-      }
-
-      if position >= 0 { break }
-      empty = lanes_where(k => slots[k] == 0)
-      if empty != 0 {
-        (position, is_new) = (@size, true)
-        slots[first_of(empty)] = (hashed & ~mask) | u32(position + 1)
-        edit stored = @records[position * record_words..][..key_words]
-        for k, word in key { stored[k] = word }
-        @size += 1
-      }
-
-      start = (start + window) & Int(mask)
-    }
-
+    (position, is_new) = @find_or_add(letter[1 + payload_words..], u32(letter[0] >> 32))
     edit value = @records[position * record_words..][key_words..record_words]
     visit(position, is_new, u32.wrap(letter[0]), letter[1..1 + payload_words], edit value)
   }
 }
 
+// Returns the key's position, and whether it's new. There has to be room for it.
+inline fn KeyTable.find_or_add(edit self, key: [u64], hashed: u32) -> (Size, Bool) {
+  spec is_sound = (old self).is_indexed()
+    and (old self).has_room(1)
+    and key.size == old @key_words
+    and hashed == hash_of(key)
+  claim if is_sound {
+    @is_indexed() and result.0 < @size and @stored(result.0) == key
+  }
+
+  claim if is_sound {
+    result.1 == every position in 0..old @size { (old self).stored(position) != key }
+  }
+
+  claim if is_sound {
+    @size == old @size + Int(result.1) and @keeps_keys_of(old self)
+  }
+
+  (mask, key_words, record_words) = (@mask, @key_words, @record_words)
+  var start = Int(hashed & mask)
+  spec var probes = Probes { count: 0 }
+  loop {
+    invariant identical(self, old self) and probes.count >= 0
+    invariant if is_sound {
+      start == window_start(hashed, mask, probes.count)
+        and are_full(@slots, hashed, mask, probes.count)
+    }
+
+    invariant if is_sound {
+      every passed in 0..probes.count { @lacks(key, window_start(hashed, mask, passed)) }
+    }
+
+    if @find_in_window(start, key, hashed) is some(position) { return (position, false) }
+    empty = empty_lanes(@slots[start..][..window])
+    if empty != 0 {
+      position = @size
+      proof if is_sound { key_is_absent(self, key, probes, start + first_of(empty)) }
+      @slots[start + first_of(empty)] = slot_for(position, hashed, mask)
+      edit stored = @records[position * record_words..][..key_words]
+      stored.copy_from(key)
+      @size += 1
+      proof if is_sound {
+        key_is_added(old self, self, key, probes, start + first_of(empty))
+      }
+
+      return (position, true)
+    }
+
+    start = (start + window) & Int(mask)
+    spec probes = Probes { count: probes.count + 1 }
+  }
+}
+
+inline fn KeyTable.find_in_window(self, start: Int, key: [u64], hashed: u32) -> Size? {
+  spec is_sound = @is_indexed() and key.size == @key_words and hashed == hash_of(key)
+  claim if is_sound {
+    if result is some(position) {
+      position < @size and @stored(position) == key
+    } else {
+      @lacks(key, start)
+    }
+  }
+
+  slots = @slots[start..][..window]
+  var found = matches(slots, hashed, @mask)
+  while found != 0 {
+    invariant every k in 0..64 {
+      if has_bit(found, k) { k < window and may_hold(slots[k], hashed, @mask) }
+    }
+
+    invariant if is_sound {
+      every k in 0..window { has_bit(found, k) or not @is_slot_of(slots[k], key) }
+    }
+
+    lane = first_of(found)
+    other = Int(slots[lane] & @mask) - 1
+    if is_same(@records[other * @record_words..][..@key_words], key) { return other }
+    proof lowest_bit_is_cleared(found)
+    found &= found - 1
+  }
+
+  none
+}
+
+inline fn empty_lanes(slots: [u32]) -> u64 {
+  require slots.size == window
+  claim every k in 0..64 { has_bit(result, k) == (k < window and slots[k] == 0) }
+
+  lanes_where(k => slots[k] == 0)
+}
+
+inline fn slot_for(position: Size, hashed: u32, mask: u32) -> u32 {
+  (hashed & ~mask) | u32(position + 1)
+}
+
 inline fn is_same(a: [u64], b: [u64]) -> Bool {
   require a.size == b.size
+  claim result == (a == b)
 
   for k, word in a {
     if word != b[k] { return false }
@@ -197,32 +273,54 @@ inline fn is_same(a: [u64], b: [u64]) -> Bool {
 // At most three quarters of the slots are used.
 inline fn KeyTable.make_room(edit self, size: Size) {
   require size <= position_mask
+  spec is_sound = (old self).is_kept() and size > old @size
+  claim if is_sound { @is_indexed() and @has_room(size - @size) }
+  claim if is_sound { @size == old @size and @keeps_keys_of(old self) }
 
   @records.grow_to(size * @record_words + 8, 0)
+  proof if is_sound { keys_are_kept(old self, self) }
   if 4 * size > 3 * Int(@mask) { @rehash(max(u64(size * 4 / 3).bit_width(), 4)) }
 }
 
 simd fn KeyTable.rehash(edit self, bits: Int) {
+  spec is_sound = (old self).has_its_records() and 4 <= bits < 32 and old @size < 1 << bits
+  claim if is_sound {
+    @is_indexed() and @size == old @size and @keeps_keys_of(old self)
+  }
+
+  claim @mask == (1 << bits) - 1
+
   mask = (u32(1) << bits) - 1
   @drop_slots()
   (@slots, @mask) = (List.filled(Int(mask) + window, u32(0)), mask)
-  hashes = List.filled_by(@size, position => {
-    key = @records[position * @record_words..][..@key_words]
-    local_hash(hash(key.size, k => key[k]))
-  })
-
+  hashes =
+    List.filled_by(@size, position => hash_of(@records[position * @record_words..][..@key_words]))
   for position, hashed in hashes {
+    invariant if is_sound { @indexes(position) }
+
     if hashes.get(position + 16) is some(later) { @slots.prefetch(later & mask) }
     var start = Int(hashed & mask)
+    spec var probes = Probes { count: 0 }
+    spec before = self
     loop {
-      edit slots = @slots[start..][..window]
-      empty = lanes_where(k => slots[k] == 0)
+      invariant identical(self, before) and probes.count >= 0
+      invariant if is_sound {
+        start == window_start(hashed, mask, probes.count)
+          and are_full(@slots, hashed, mask, probes.count)
+      }
+
+      empty = empty_lanes(@slots[start..][..window])
       if empty != 0 {
-        slots[first_of(empty)] = (hashed & ~mask) | u32(position + 1)
+        @slots[start + first_of(empty)] = slot_for(position, hashed, mask)
+        proof if is_sound {
+          key_is_indexed(before, self, position, probes, start + first_of(empty))
+        }
+
         break
       }
 
       start = (start + window) & Int(mask)
+      spec probes = Probes { count: probes.count + 1 }
     }
   }
 }

@@ -67,8 +67,12 @@ pub inline fn words_by(word_of: fn(Int) -> u64) -> Words {
 
 // Returns a bit for each of eight words.
 pub inline fn lanes_where(test: fn(Int) -> Bool) -> u64 {
+  claim every k in 0..64 { has_bit(result, k) == (k < 8 and test(k)) }
+
   var found: u8 = 0
   for k in 0..8 {
+    invariant every j in 0..64 { has_bit(found, j) == (j < k and test(j)) }
+
     found |= if test(k) { u8(1) << k } else { 0 }
   }
 
