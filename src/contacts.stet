@@ -139,15 +139,18 @@ pub proof fn flat_sheet_is_real(codec: Codec) {
 
 pub proof fn folded_stacks_are_real(codec: Codec, dark: Row, after: Contacts) {
   require codec.folds_into(dark, after)
-  claim codec.is_real(after.dark)
+  claim codec.is_real(after.dark) and is_inverse(after.dark, after.light)
 
   unfold codec.folds_into(dark, after)
   prove every folding: Folding {
     every turn: Turn {
-      if codec.is_fold(dark, after, folding.lies, turn) { codec.is_real(after.dark) }
+      if codec.is_fold(dark, after, folding.lies, turn) {
+        codec.is_real(after.dark) and is_inverse(after.dark, after.light)
+      }
     }
   } by {
     rules.permitted_folds_keep_rules(codec.sheet, folding.lies, turn)
+    contacts_are_mutual(codec, after, turn.applied(folding.lies))
     is_real_by(codec, after.dark, Folding { lies: turn.applied(folding.lies) })
   }
 }

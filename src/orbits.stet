@@ -1,12 +1,12 @@
 // Finds one stack of each orbit that a sheet can be folded into, a layer at a time, on all cores.
 // Layer n has those that take n folds. The result is the same on any number of cores.
 import cpu/simd512
-import ./contacts { Codec }
+import ./contacts { Codec, Contacts }
 import ./key_table { KeyTable, Outbox, position_bits, position_mask, shard_count }
 import ./moves { Folder, Move, move_bits }
 import ./row { Row, Words, all_if, bunch_size, identity }
 import ./sheet { Sheet }
-import ./symmetry { Group, Image, Images }
+import ./symmetry { Group, Image, Images, Leader }
 
 // Outboxes still hold the duplicates, so only this many stacks are folded between collections.
 pub const round_size = 16_384
@@ -161,16 +161,38 @@ simd fn Worker.send_folds<n>(
     var first = 0
     for i, end in @folder.ends {
       for at in first..end {
-        leader = group.leader<n>(@folder.stacks[at])
+        (key, leader) = leading_key<n>(codec, group, @folder.stacks[at])
         fold = u64(@folder.moves[at])
           | (u64(leader.way) << move_bits)
           | (all_if(leader.is_symmetric) & symmetric_bit)
-        @outbox.send(codec.key(leader.dark), codec.words, u32(bunch[i]), [fold])
+        @outbox.send(key, codec.words, u32(bunch[i]), [fold])
       }
 
       first = end
     }
   }
+}
+
+// What's stored for a fold of a real stack reads back as a real stack, which can be folded in turn.
+inline fn leading_key<n>(codec: Codec, group: Group, stack: Contacts) -> (Words, Leader) {
+  claim every parent: Row {
+    if codec.sheet == group.sheet and n == group.size() and codec.folds_into(parent, stack) {
+      group.is_leader(result.1, stack)
+        and codec.dark(result.0) == result.1.dark
+        and codec.is_real(result.1.dark)
+    }
+  } by {
+    if codec.sheet == group.sheet and n == group.size() and codec.folds_into(parent, stack) {
+      contacts.folded_stacks_are_real(codec, parent, stack)
+      contacts.real_stacks_fit(codec, stack.dark)
+      symmetry.images_are_real(group, codec, stack, result.1.way)
+      contacts.real_stacks_fit(codec, result.1.dark)
+      contacts.key_loses_nothing(codec, result.1.dark, result.0)
+    }
+  }
+
+  leader = group.leader<n>(stack)
+  (codec.key(leader.dark), leader)
 }
 
 simd fn Shard.collect(edit self, outboxes: [read Outbox], codec: Codec, group: Group) {

@@ -189,3 +189,27 @@ pub proof fn folds_into_by(codec: Codec, dark: Row, after: Contacts, folding: Fo
 
   unfold codec.folds_into(dark, after)
 }
+
+proof fn contacts_are_mutual(codec: Codec, stack: Contacts, lies: [Lie]) {
+  require codec.describes(stack.dark, true, lies), codec.describes(stack.light, false, lies)
+  claim is_inverse(stack.dark, stack.light)
+
+  prove every k in 0..codec.size {
+    if stack.dark[k] != k { stack.light[stack.dark[k]] == k }
+  } by {
+    prove codec.is_dark_near(stack.dark[k], lies[stack.dark[k]]) == codec.is_dark_near(k, lies[k])
+  }
+
+  prove every k in 0..codec.size {
+    if stack.light[k] != k { stack.dark[stack.light[k]] == k }
+  } by {
+    prove codec.is_dark_near(stack.light[k], lies[stack.light[k]]) == codec.is_dark_near(k, lies[k])
+  }
+}
+
+pub proof fn real_stacks_fit(codec: Codec, dark: Row) {
+  require codec.is_real(dark)
+  claim codec.fits(dark)
+
+  unfold codec.is_real(dark)
+}
