@@ -68,13 +68,32 @@ To run heavy briefs like these, and compare what they print with what the plain 
 
 ## What's proved, checked and tested
 
-**Proved:** once a face has been assigned a fragment, it can't be assigned a different one. A square's location, layer and facing come out of their packed integer as they went in.
+A stack is *real* if it isn't torn, no paper passes through paper, and it has each square exactly once. src/rules.stet says that exactly, and which folds are permitted. The claims are beside the code, and the longer proofs are in src/proofs/.
 
-**Checked on every run:** before a design is printed, its steps are followed on a separate, plain model of paper (src/paper.stet). Each has to lift only outer layers and tear nothing, and the packet has to end up showing its picture, pixel for pixel. It's proved that no design is returned without passing that check. The model itself is only tested.
+### Proved
 
-**Only tested:**
-- The search's folds never tear paper, pass it through itself, or lose or repeat a square. They're compared with plain folds, and those with the paper model, on random sheets of up to 64 squares.
-- No stack is missed or counted twice. The search is compared with brute force on small sheets, and with the published counts for strips of stamps.
-- Working on families changes no answer. The order of the stacks, the pictures' placements and the matcher's choices are each compared with a plain version that takes one at a time.
-- A design is found if there is one, and its longest instructions have as few folds as they can.
-- The text and the page say what the design does. A test folds the pictures from the printed text alone. The page's layout hasn't been tried in a browser or on a printer.
+These are about calls that return, unless they say otherwise.
+
+| What | Where the proof stops |
+|-|-|
+| The flat sheet is real, and a permitted fold leaves a real stack real. | It's about the sheet's hinges. That a slit cuts the right ones is only tested. |
+| Each fold that the search makes from a real stack is a permitted one, and has just the contacts that paper would. | That it makes *all* the folds that it should is only tested. |
+| A key reads back as the contacts that were packed into it. Those give each square's true location and facing, and the order of its pile. | Which faces a packet then shows is only tested. |
+| A real stack's mirror images are real, and the search picks the same one to stand for them all. So the key that it makes for a fold reads back as a real stack. | It starts from the check on the symmetries, below. Handing stacks and keys from one stage to the next is only tested. |
+| A lookup in the key table finds a key just if it's there, and adds it if not. Growing the table loses no key. | It's for one lookup or one growth of a sound table. The loop around them, and the outboxes, are only tested. |
+| The paper model (src/paper.stet) stays real after every step. It refuses a step only if the flap isn't there or would tear, and a step never panics on a packet up to 64 squares each way. | Flipping or turning the finished packet, seeing its pixels and counting its patches are only tested. |
+| Once a face has been assigned a fragment, it can't be assigned a different one. | Drawing the two sides from those fragments is only tested, and checked below. |
+| In the instructions' stacks, a square's location, layer and facing come out of their packed integer as they went in. | Folding those stacks is only tested, and checked below. |
+| If the search for a design ends without one, the message names the reason that the search gave for stopping. Running out of tries is never called a conflict. | That the search and the matcher were right is only tested. |
+
+### Checked on every run
+
+- Before a design is printed, its steps are followed on the paper model. The packet has to end up showing its picture, pixel for pixel, on faces that are as scattered as the brief asks. It's proved that no design is returned without passing that check, but not that any design passes it. One that didn't would stop the program.
+- Before the search begins, each symmetry has to take hinges to hinges, and any two have to make the third that the table names.
+
+### Only tested
+
+- No stack is missed or counted twice. The counts for each number of folds are compared with brute force on the paper model, on sheets of up to six squares, and with the published counts for strips of stamps. On sheets of up to 64 squares, the folds are compared with plain ones.
+- A design is found if there is one, and its longest instructions have as few folds as they can. That's compared with brute force too, on the same small sheets.
+- The order of the stacks, where `--max-states` cuts a layer short, the pictures' placements and the matcher's choices are each compared with a plain version that takes one at a time.
+- The text and the page say what the design does. One test folds the pictures from the printed text alone. Another measures the page's drawings, flips the back on the long edge, cuts the slits and follows the figures. It takes the style sheet's centering on trust, as the page hasn't been tried in a browser or on a printer.
