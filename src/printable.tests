@@ -115,7 +115,13 @@ fn drawn_step(drawing: Drawing) -> Step {
 
   (start, end) =
     (lattice.nearest_corner(crease.points[0]), lattice.nearest_corner(crease.points[1]))
-  expect if toward.is_sideways { start.x == end.x } else { start.y == end.y }
+  expect (start, end)
+    == if toward.is_sideways {
+      (Point { ..start, y: 0 }, Point { ..start, y: lattice.rows })
+    } else {
+      (Point { ..start, x: 0 }, Point { ..start, x: lattice.columns })
+    }
+
   layers = Grid.filled_by(lattice.columns, lattice.rows, (x, y) => {
     half = lattice.side / 2.0
     label = drawing.labels.first_where(((at, _)) => {
