@@ -134,14 +134,12 @@ pub proof fn flat_sheet_is_real(codec: Codec) {
   identity_is_right()
   rules.flat_sheet_keeps_rules(codec.sheet)
   prove codec.describes(identity, true, flat.lies)
-  unfold codec.is_real(identity)
 }
 
 pub proof fn folded_stacks_are_real(codec: Codec, dark: Row, after: Contacts) {
   require codec.folds_into(dark, after)
   claim codec.is_real(after.dark) and is_inverse(after.dark, after.light)
 
-  unfold codec.folds_into(dark, after)
   prove every folding: Folding {
     every turn: Turn {
       if codec.is_fold(dark, after, folding.lies, turn) {
@@ -151,7 +149,6 @@ pub proof fn folded_stacks_are_real(codec: Codec, dark: Row, after: Contacts) {
   } by {
     rules.permitted_folds_keep_rules(codec.sheet, folding.lies, turn)
     contacts_are_mutual(codec, after, turn.applied(folding.lies))
-    is_real_by(codec, after.dark, Folding { lies: turn.applied(folding.lies) })
   }
 }
 
@@ -183,7 +180,6 @@ const opening_up: List<Row> = List.filled_by(7, bits => row_of(k => u8(k / 8 * b
 inline fn fields_of(dark: Row) -> Words {
   claim every k in 0..max_squares { byte_at(result, k) == dark[k] ^ u8(k) }
 
-  proof identity_is_right()
   to_words(row_of(k => dark[k] ^ identity[k]))
 }
 
@@ -202,8 +198,6 @@ inline fn closed_up(words: Words, bits: Bits) -> Words {
   claim every k in 0..max_squares {
     byte_at(result, k)
       == if k < 8 * bits { byte_of(words[k / bits], k % bits) } else { byte_of(words[7], 7) }
-  } by {
-    cases bits
   }
 
   proof tables_are_right(bits)
@@ -245,7 +239,11 @@ pub proof fn key_loses_nothing(codec: Codec, dark: Row, stored: Words) {
     field_reads_back(codec.key(dark), stored, fields_of(dark), codec.bits, codec.words, k)
   }
 
-  prove every k in 0..max_squares { codec.dark(stored)[k] == dark[k] }
+  // The second XOR undoes the first.
+  prove every k in 0..max_squares { codec.dark(stored)[k] == dark[k] } by {
+    xor_is_undone(dark[k], k, field_of(opened_up(stored, codec.bits)[k / 8], codec.bits, k % 8))
+    cases k < codec.size
+  }
 }
 
 // The key table hashes all eight words of a new key, but only the used ones when it grows.
@@ -261,7 +259,6 @@ pub proof fn unused_words_are_empty(codec: Codec, dark: Row) {
 pub inline fn Codec.outside(self, touched: Row) -> Squares {
   claim every k in 0..max_squares { has_bit(result, k) == (k < @size and touched[k] == k) }
 
-  proof identity_is_right()
   @squares & squares_where(k => touched[k] == identity[k])
 }
 
@@ -269,7 +266,6 @@ pub inline fn Codec.outside(self, touched: Row) -> Squares {
 pub inline fn Codec.invert(self, dark: Row, edit light: Scattered) {
   claim if @fits(dark) { is_inverse(dark, gathered(light)) }
 
-  proof identity_is_right()
   targets = row_of(k => if dark[k] == identity[k] { 64 } else { dark[k] })
   scatter(edit light, identity, targets, @size)
   proof if @fits(dark) { scattering_inverts(self, dark, targets, light) }
@@ -289,6 +285,7 @@ pub inline fn Codec.pile_ends(self, touched: Row) -> Row {
 
   var ends = touched
   for round in 0..@bits {
+    // Each round doubles the length of the walk.
     invariant every k in 0..max_squares {
       if @fits(touched) { ends[k] == walked(touched, k, 1 << round) }
     }
@@ -360,9 +357,7 @@ inline fn Tree.path_sums(self, steps_x: Row, steps_y: Row) -> (Row, Row) {
     and @are_sums(result.1, steps_y, @ancestors.size)
 
   var xs = steps_x, ys = steps_y
-  for round, ancestors in @ancestors {
-    invariant @are_sums(xs, steps_x, round) and @are_sums(ys, steps_y, round)
-
+  for ancestors in @ancestors {
     (earlier_x, earlier_y) = (pick(xs, ancestors), pick(ys, ancestors))
     (xs, ys) = (row_of(k => xs[k] +% earlier_x[k]), row_of(k => ys[k] +% earlier_y[k]))
   }
@@ -398,8 +393,6 @@ fn spanning_tree(sheet: Sheet) -> Tree {
   var parents = [u8(0); max_squares], steps_x = [u8(0); max_squares], steps_y = [u8(0); max_squares]
   var queue: List<Square> = [0], reached = only(0)
   for at in 0..sheet.size() {
-    invariant are_hung(sheet, reached, parents, steps_x, steps_y)
-
     from = queue[at]
     for (dx, dy) in [(1, 0), (-1, 0), (0, 1), (0, -1)] {
       invariant are_hung(sheet, reached, parents, steps_x, steps_y)

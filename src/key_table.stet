@@ -192,6 +192,7 @@ inline fn KeyTable.find_or_add(edit self, key: [u64], hashed: u32) -> (Size, Boo
         and are_full(@slots, hashed, mask, probes.count)
     }
 
+    // The key isn't in any window that's been passed.
     invariant if is_sound {
       every passed in 0..probes.count { @lacks(key, window_start(hashed, mask, passed)) }
     }

@@ -158,7 +158,6 @@ pub simd fn Folder.fold(edit self, codec: Codec, darks: [Row]) {
   var piles = [[u8(0); 2 * max_squares]; bunch_size]
   @layouts.clear()
   for i, dark in darks {
-    invariant @layouts.size == i
     invariant every j in 0..i { is_ready(codec, darks[j], @layouts[j], lights[j], piles[j]) }
 
     codec.invert(dark, edit lights[i])
@@ -175,11 +174,6 @@ pub simd fn Folder.fold(edit self, codec: Codec, darks: [Row]) {
   var scratch = Scratch {}
   for i, dark in darks {
     invariant @layouts.size == darks.size and @ends.size == i and @moves.size == @stacks.size
-    invariant every j in 0..darks.size {
-      is_ready(codec, darks[j], @layouts[j], lights[j], piles[j])
-    }
-
-    invariant if codec.sheet == @sheet { are_folds_of(@stacks, @ends, codec, darks) }
 
     (layout, light) = (copy @layouts[i], gathered(lights[i]))
     packet = Packet {
@@ -329,7 +323,7 @@ inline fn Folder.find_flaps(
   scratch.close(labels, count, below, above)
   spec panels = @remembered[at]
   for i in 0..count {
-    invariant 0 <= found <= 2 * i + 2
+    // Each flap that's been listed so far is a permitted one.
     invariant if is_sound {
       every j in 0..found { packet.permits(codec, scratch.flaps[j], axis, line) }
     }
@@ -400,6 +394,7 @@ inline fn Scratch.close(edit self, labels: Row, count: PanelCount, below: Row, a
     proof closure_starts(forward, labels, below, count)
     proof closure_starts(backward, labels, above, count)
     for i in 0..count {
+      // A flap that has part of one of the first i panels has the whole flap of that panel.
       invariant are_closed(forward, labels, below, count, i)
       invariant are_closed(backward, labels, above, count, i)
 
@@ -420,8 +415,6 @@ inline fn Scratch.close(edit self, labels: Row, count: PanelCount, below: Row, a
     }
 
     for k in 0..8 { (@forward[k], @backward[k]) = (forward[k], backward[k]) }
-    proof closure_is_copied(forward, @forward, labels, below, count)
-    proof closure_is_copied(backward, @backward, labels, above, count)
     return
   }
 
@@ -439,6 +432,7 @@ inline fn Scratch.close(edit self, labels: Row, count: PanelCount, below: Row, a
   proof closure_starts(@forward, labels, below, count)
   proof closure_starts(@backward, labels, above, count)
   for i in 0..count {
+    // The same holds here.
     invariant are_closed(@forward, labels, below, count, i)
     invariant are_closed(@backward, labels, above, count, i)
 
@@ -563,10 +557,7 @@ inline fn Folder.make_folds(edit self, codec: Codec, packet: Packet, opposite: R
   facing = squares_where(k => opposite[k] != no_pile)
   (dark_meets, light_meets) = (facing & codec.outside(dark), facing & codec.outside(light))
   light_ends = pick(packet.light_ends, opposite)
-  for i, flap in flaps {
-    invariant @moves.size == old @moves.size + i
-    invariant adds_flaps(@stacks, old @stacks, codec, packet, opposite, flaps[..i])
-
+  for flap in flaps {
     dark_leads = dark_near ^ all_if(flap.is_backward())
     folded = Contacts {
       dark: toggled(dark, blend(dark_meets & dark_leads, light_ends, dark), flap.squares),
@@ -577,9 +568,7 @@ inline fn Folder.make_folds(edit self, codec: Codec, packet: Packet, opposite: R
       has_bit(dark_leads, k) == (has_bit(dark_near, k) != flap.is_backward())
     }
 
-    prove packet.is_toggled(folded, codec, opposite, flap) by {
-      unfold packet.is_toggled(folded, codec, opposite, flap)
-    }
+    prove packet.is_toggled(folded, codec, opposite, flap)
 
     @stacks.push(folded)
     @moves.push(flap.move)
@@ -589,7 +578,6 @@ inline fn Folder.make_folds(edit self, codec: Codec, packet: Packet, opposite: R
 inline fn toggled(touched: Row, partners: Row, flap: Squares) -> Row {
   claim every k in 0..max_squares { result[k] == toggle(touched[k], partners[k], k, flap) }
 
-  proof identity_is_right()
   moving = blend(flap, [u8(255); max_squares], [u8(0); max_squares])
   partner_moves = pick(moving, partners)
   row_of(k => touched[k] ^ ((moving[k] ^ partner_moves[k]) & (partners[k] ^ identity[k])))

@@ -184,9 +184,7 @@ inline fn leading_key<n>(codec: Codec, group: Group, stack: Contacts) -> (Words,
   } by {
     if codec.sheet == group.sheet and n == group.size() and codec.folds_into(parent, stack) {
       contacts.folded_stacks_are_real(codec, parent, stack)
-      contacts.real_stacks_fit(codec, stack.dark)
       symmetry.images_are_real(group, codec, stack, result.1.way)
-      contacts.real_stacks_fit(codec, result.1.dark)
       contacts.key_loses_nothing(codec, result.1.dark, result.0)
     }
   }

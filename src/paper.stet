@@ -67,11 +67,7 @@ fn Paper.after(sheet: Sheet, steps: [Step]) -> Paper {
   claim if succeeds { result.is_real() }
 
   var paper = Paper.flat(sheet)
-  for step in steps {
-    invariant paper.is_real()
-
-    paper = paper.folded(step)
-  }
+  for step in steps { paper = paper.folded(step) }
 
   paper
 }
@@ -114,13 +110,7 @@ fn Paper.has_flap(self, step: Step) -> Bool {
   }
 
   for y in 0..@piles.height {
-    invariant every row in 0..y {
-      every x in 0..@piles.width { @can_lift(step, x, row) }
-    }
-
     for x in 0..@piles.width {
-      invariant every column in 0..x { @can_lift(step, column, y) }
-
       if not @can_lift(step, x, y) { return false }
     }
   }
@@ -157,19 +147,7 @@ fn Paper.bounds_after(self, step: Step) -> (Point, Point) {
   var first = Point { x: Int.max_value(), y: Int.max_value() }
   var last = Point { x: Int.min_value(), y: Int.min_value() }
   for y in 0..@piles.height {
-    invariant is_near(first, last)
-    invariant every row in 0..y {
-      every x in 0..@piles.width { @ends_within(step, x, row, first, last) }
-    }
-
     for x in 0..@piles.width {
-      invariant is_near(first, last)
-      invariant every row in 0..y {
-        every column in 0..@piles.width { @ends_within(step, column, row, first, last) }
-      }
-
-      invariant every column in 0..x { @ends_within(step, column, y, first, last) }
-
       count = layers_at(step, x, y)
       if count < @pile(x, y).size { stretch(edit first, edit last, Point { x, y }) }
       if count > 0 { stretch(edit first, edit last, landing_place(step, x, y)) }
@@ -291,8 +269,6 @@ fn Paper.is_loose(self, square: Square) -> Bool {
     if @lies_as(folding.lies) and square < @sheet.size() {
       result == not holds_on(@sheet, folding.lies, square)
     }
-  } by {
-    neighbors_share_corners(@sheet, square)
   }
 
   (x, y) = (square % @sheet.columns, square / @sheet.columns)
@@ -315,10 +291,6 @@ fn Paper.place_of(self, square: Square, point: Point) -> Point? {
   }
 
   for y in 0..@piles.height {
-    invariant every row in 0..y {
-      every x in 0..@piles.width { lacks(@pile(x, row), square) }
-    }
-
     for x in 0..@piles.width {
       invariant every column in 0..x { lacks(@pile(column, y), square) }
 

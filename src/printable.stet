@@ -56,8 +56,6 @@ fn side_drawing(brief: Brief, pixels: Pixels, side: Side) -> Html {
 fn instructions(brief: Brief, design: Design, name: Str, recipe: Recipe) -> Html {
   var paper = Paper.flat(brief.sheet), figures = List<Html>()
   for n, step in recipe.steps {
-    invariant paper.is_real()
-
     figures.push(figure(brief, design, paper, fold_marks(step), "{n + 1}. {step.sentence()}"))
     paper = paper.folded(step) catch _ { panic("the design was checked") }
   }

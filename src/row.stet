@@ -113,8 +113,6 @@ pub inline fn scatter(edit to: Scattered, initial: Row, targets: Row, count: Siz
 
   for k in 0..max_squares { to[k] = initial[k] }
   for start in 0..count by 8 {
-    invariant is_scattered(to, initial, targets, start)
-
     for k in 0..8 {
       invariant is_scattered(to, initial, targets, start + k)
 

@@ -224,7 +224,6 @@ pub proof fn permitted_folds_keep_rules(sheet: Sheet, lies: [Lie], turn: Turn) {
   require keeps_rules(sheet, lies), turn.is_permitted(sheet, lies)
   claim keeps_rules(sheet, turn.applied(lies))
 
-  fold_keeps_each_once(sheet, lies, turn)
   fold_tears_nothing(sheet, lies, turn)
   fold_crosses_nothing(sheet, lies, turn)
 }
@@ -246,10 +245,7 @@ pub proof fn crossing_is_noticed(sheet: Sheet) {
 
   spec (good, bad) = (piled([0, 3, 2, 1]), piled([0, 2, 1, 3]))
   prove every a in 0..4 { sheet.joins(a, a + 1, true) == (a < 3) }
-  prove sheet.joins(0, 1, true) and sheet.joins(2, 3, true)
   prove hinges_cross(bad[0], bad[1], bad[2], bad[3], true)
-  unfold is_uncrossed(sheet, good)
-  unfold is_uncrossed(sheet, bad)
 }
 
 spec fn piled(heights: [Int]) -> [Lie] {

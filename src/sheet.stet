@@ -99,8 +99,6 @@ pub fn Sheet.uncut(columns: Int, rows: Int) -> Sheet? {
   size = try Length.of(width * height)
   var hinges = Hinges {}
   for square in 0..size {
-    invariant hinges.are_inside(width, height)
-
     if square % width < width - 1 { hinges.east |= only(square) }
     if square / width < height - 1 { hinges.south |= only(square) }
   }
@@ -196,15 +194,6 @@ inline fn Sheet.reached(self, start: Squares, hinges: Hinges) -> Squares {
   Hinges { east, south } = hinges
   var piece = start
   loop {
-    invariant is_within(start, piece)
-    invariant every other: Squares {
-      if hinges.are_inside(@columns, @rows)
-          and is_within(start, other)
-          and hinges.stay_within(other, @columns) {
-        is_within(piece, other)
-      }
-    }
-
     // These rotate because a row can be 64 squares long. No hinge leads off the end of the word.
     across = ((piece & east) <<% 1) | ((piece >> 1) & east)
     along = (piece & south).rotate_left(@columns) | (piece.rotate_right(@columns) & south)

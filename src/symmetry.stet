@@ -242,7 +242,6 @@ pub inline fn Group.unchanging(self, contacts: Contacts) -> Images {
     }
 
     dark = symmetry.apply(contacts)
-    proof sheet.no_bits_make_zero(differences(dark, contacts.dark))
     found |= u64(Int(differences(dark, contacts.dark) == 0)) << image
   }
 
@@ -263,6 +262,7 @@ pub inline fn Group.leader<n>(self, contacts: Contacts) -> Leader {
   symmetries = @symmetries[..n]
   var first = u64.max_value(), last = u64.max_value()
   for image in 0..n {
+    // Both have the least summary so far, with the first image that has it and with the last.
     invariant if is_sound { @are_least(first, last, contacts, image) }
 
     dark = if image == 0 { contacts.dark } else { symmetries[image].apply(contacts) }

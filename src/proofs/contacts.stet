@@ -12,11 +12,9 @@ proof fn tables_are_right(bits: Bits) {
   claim closing_up.size == 7 and opening_up.size == 7
   claim every k in 0..max_squares {
     closing_up[bits][k] == if k < 8 * bits { k / bits * 8 + k % bits } else { 63 }
-  } by {
-    cases bits
   }
 
-  claim every k in 0..max_squares { opening_up[bits][k] == k / 8 * bits + k % 8 } by { cases bits }
+  claim every k in 0..max_squares { opening_up[bits][k] == k / 8 * bits + k % 8 }
 }
 
 proof fn fields_are_small(codec: Codec, dark: Row) {
@@ -24,9 +22,7 @@ proof fn fields_are_small(codec: Codec, dark: Row) {
   claim every group in 0..8 { has_small_bytes(fields_of(dark)[group], codec.bits) }
   claim every k in codec.size..max_squares { byte_at(fields_of(dark), k) == 0 }
 
-  prove every k in 0..max_squares { byte_at(fields_of(dark), k) >> codec.bits == 0 } by {
-    cases codec.bits
-  }
+  prove every k in 0..max_squares { byte_at(fields_of(dark), k) >> codec.bits == 0 }
 
   prove every group in 0..8 {
     every k in 0..8 {
@@ -64,13 +60,6 @@ proof fn field_reads_back(
     }
   } by {
     spec at = group * bits + i
-    prove i < bits
-        and at < 8 * bits
-        and at < 8 * words
-        and at / bits == group
-        and at % bits == i by {
-      cases bits
-    }
 
     prove byte_at(opened, 8 * group + i) == byte_at(stored, at)
     prove byte_at(stored, at) == byte_at(key, at)
@@ -88,11 +77,6 @@ proof fn byte_is_empty(word: u64, bits: Bits, i: Int) {
   claim byte_of(squeezed(word, bits), i) == 0
 }
 
-proof fn empty_bytes_make_zero(word: u64) {
-  require every i in 0..8 { byte_of(word, i) == 0 }
-  claim word == 0
-}
-
 proof fn word_is_empty(key: Words, fields: Words, bits: Bits, size: Length, word: Int) {
   require is_packed(key, fields, bits), every group in 0..8 { has_small_bytes(fields[group], bits) }
   require every k in size..max_squares { byte_at(fields, k) == 0 }
@@ -103,7 +87,6 @@ proof fn word_is_empty(key: Words, fields: Words, bits: Bits, size: Length, word
     prove every k in 0..8 {
       if 8 * (at % bits) < (k + 1) * bits { byte_of(fields[at / bits], k) == 0 }
     } by {
-      prove size <= 8 * (at / bits) + k < max_squares by { cases bits }
       prove byte_at(fields, 8 * (at / bits) + k) == 0
     }
 
@@ -111,6 +94,8 @@ proof fn word_is_empty(key: Words, fields: Words, bits: Bits, size: Length, word
   }
 
   prove every i in 0..8 { byte_of(key[word], i) == 0 } by { prove byte_at(key, 8 * word + i) == 0 }
+}
 
-  empty_bytes_make_zero(key[word])
+proof fn xor_is_undone(touched: u8, square: Square, field: u64) {
+  claim if field == touched ^ u8(square) { field ^ square == touched }
 }

@@ -76,9 +76,6 @@ proof fn crease_is_on_line(
   claim is_crease_of(codec.sheet, lies, axis, line, crease, before)
 
   prove every k, lie in lies { has_bit(before, k) == (lie.along(axis == 0) < line) }
-  prove every k, lie in lies {
-    has_bit(crease, k) == (codec.sheet.hinges.has(k, axis == 0) and lie.end(axis == 0) == line)
-  }
 
   prove every a in 0..max_squares {
     every b in 0..max_squares {
@@ -113,8 +110,6 @@ proof fn side_is_permitted(
   } by {
     crease_is_on_line(codec, packet, folding.lies, axis, line, crease, before)
   }
-
-  unfold packet.permits(codec, flap, axis, line)
 }
 
 // The square that's next to one in its pile, on the side that a swing leaves.
@@ -179,7 +174,6 @@ proof fn flap_is_whole(flaps: [Squares], labels: Row, behind: Row, count: PanelC
     }
   } by {
     unfold are_closed(flaps, labels, behind, count, count)
-    prove overlap(flaps[i], labeled(labels, labels[a]))
     prove has_bit(dragged(labels, behind, labels[a]), b)
   }
 }
@@ -210,7 +204,6 @@ proof fn flap_is_least(
 
   claim is_within(flaps[i], squares)
 
-  unfold are_closed(flaps, labels, behind, count, count)
   prove drags_nothing_else(squares, labels, behind, count)
   prove is_within(dragged(labels, behind, i), squares)
 }

@@ -99,12 +99,6 @@ proof fn only_used_slots_match(slot: u32, hashed: u32, mask: u32) {
   }
 }
 
-proof fn records_are_apart(table: KeyTable, position: Int) {
-  require table.has_its_records(), 0 <= position < table.size
-  claim 0 <= position * table.record_words
-  claim position * table.record_words + table.key_words <= table.size * table.record_words
-}
-
 proof fn key_is_absent(table: KeyTable, key: [u64], probes: Probes, empty: Int) {
   spec start = window_start(hash_of(key), table.mask, probes.count)
 
@@ -117,8 +111,7 @@ proof fn key_is_absent(table: KeyTable, key: [u64], probes: Probes, empty: Int) 
   claim every position in 0..table.size { table.stored(position) != key }
 
   prove not is_full(table.slots, start)
-  prove every other: Probes { not table.is_found_after(key, other) }
-  prove not table.finds(key) by { unfold table.finds(key) }
+  prove not table.finds(key)
 }
 
 // `after` has filled one empty slot, and still has the first `count` keys.
@@ -134,16 +127,6 @@ spec fn KeyTable.fills(self, after: KeyTable, empty: Int, count: Int) -> Bool {
 proof fn key_is_still_found(table: KeyTable, after: KeyTable, empty: Int, count: Int, key: [u64]) {
   require table.indexes(count), table.fills(after, empty, count), table.finds(key)
   claim after.finds(key)
-
-  unfold table.finds(key)
-  unfold after.finds(key)
-  prove every probes: Probes {
-    if table.is_found_after(key, probes) { after.is_found_after(key, probes) }
-  } by {
-    prove every at in 0..table.slots.size {
-      if table.is_slot_of(table.slots[at], key) { after.is_slot_of(after.slots[at], key) }
-    }
-  }
 }
 
 proof fn key_is_indexed(
@@ -172,7 +155,6 @@ proof fn key_is_indexed(
   slot_reads_back(position, hash_of(key), table.mask)
   prove after.is_slot_of(after.slots[empty], key)
   prove after.is_found_after(key, probes)
-  prove after.finds(key) by { unfold after.finds(key) }
   prove every earlier in 0..position { after.finds(after.stored(earlier)) } by {
     key_is_still_found(table, after, empty, position, table.stored(earlier))
   }
@@ -198,10 +180,6 @@ proof fn key_is_added(table: KeyTable, after: KeyTable, key: [u64], probes: Prob
 
   claim after.is_indexed() and after.keeps_keys_of(table) and after.stored(table.size) == key
 
-  prove every position in 0..table.size { after.stored(position) == table.stored(position) } by {
-    records_are_apart(table, position)
-  }
-
   key_is_indexed(table, after, table.size, probes, empty)
 }
 
@@ -217,22 +195,12 @@ proof fn keys_are_kept(table: KeyTable, after: KeyTable) {
   require table.records.is_prefix_of(after.records)
   claim after.is_kept() and after.keeps_keys_of(table)
 
-  prove every position in 0..table.size { after.stored(position) == table.stored(position) } by {
-    records_are_apart(table, position)
-  }
+  prove every position in 0..table.size { after.stored(position) == table.stored(position) }
 
   if table.mask != 0 {
     prove every position in 0..table.size { after.finds(after.stored(position)) } by {
       spec key = table.stored(position)
       unfold table.finds(key)
-      unfold after.finds(key)
-      prove every at in 0..table.slots.size {
-        if table.is_slot_of(table.slots[at], key) { after.is_slot_of(after.slots[at], key) }
-      }
-
-      prove every probes: Probes {
-        if table.is_found_after(key, probes) { after.is_found_after(key, probes) }
-      }
     }
   }
 }

@@ -41,8 +41,6 @@ proof fn stack_is_ready(
   claim is_ready(codec, dark, layout, light, piles)
 
   prove has_cell_piles(gathered(piles), cells_of(layout), codec.outside(dark))
-
-  unfold is_ready(codec, dark, layout, light, piles)
 }
 
 spec fn Packet.strips(self, is_sideways: Bool) -> Row {
@@ -79,13 +77,6 @@ spec fn Packet.is_sound(self, codec: Codec) -> Bool {
   any folding: Folding { @is_exactly(codec, folding.lies) }
 }
 
-proof fn is_sound_by(codec: Codec, packet: Packet, folding: Folding) {
-  require packet.is_exactly(codec, folding.lies)
-  claim packet.is_sound(codec)
-
-  unfold packet.is_sound(codec)
-}
-
 proof fn upright_packet_is_sound(codec: Codec, packet: Packet, folding: Folding) {
   spec dark = packet.contacts.dark
 
@@ -105,9 +96,7 @@ proof fn upright_packet_is_sound(codec: Codec, packet: Packet, folding: Folding)
 
   spec slid = Folding { lies: slide.applied(folding.lies) }
   contacts.holds_keep_contacts(codec, dark, folding.lies, slide)
-  prove codec.lays_out(packet.layout, dark, slid.lies) by {
-    unfold codec.is_layout_of(packet.layout, dark)
-  }
+  prove codec.lays_out(packet.layout, dark, slid.lies)
 
   contacts.inverse_describes(codec, dark, packet.contacts.light, slid.lies)
   contacts.ends_are_outermost(codec, packet.light_ends, packet.contacts.light, false, slid.lies)
@@ -115,9 +104,6 @@ proof fn upright_packet_is_sound(codec: Codec, packet: Packet, folding: Folding)
   prove every k in 0..max_squares {
     is_pile(k, codec.squares, packet.layout) == has_bit(codec.outside(dark), k)
   }
-
-  prove packet.is_mapped(codec.squares)
-  is_sound_by(codec, packet, slid)
 }
 
 proof fn packet_is_sound(codec: Codec, packet: Packet, light: Scattered, piles: Scattered) {
@@ -130,8 +116,6 @@ proof fn packet_is_sound(codec: Codec, packet: Packet, light: Scattered, piles: 
 
   claim if codec.is_real(dark) { packet.is_sound(codec) }
 
-  unfold is_ready(codec, dark, packet.layout, light, piles)
-  unfold codec.is_real(dark)
   prove every folding: Folding {
     if keeps_rules(codec.sheet, folding.lies) and codec.describes(dark, true, folding.lies) {
       packet.is_sound(codec)
@@ -185,12 +169,6 @@ spec fn Packet.are_opposite(
   }
 }
 
-proof fn cells_differ(width: Length, height: Length, x: Int, y: Int, other_x: Int, other_y: Int) {
-  require 0 <= x < width, 0 <= y < height, 0 <= other_x < width, 0 <= other_y < height
-  claim 0 <= y * width + x < width * height
-  claim (y * width + x == other_y * width + other_x) == (x == other_x and y == other_y)
-}
-
 proof fn cell_has_its_pile(packet: Packet, squares: Squares, x: Int, y: Int) {
   spec layout = packet.layout
 
@@ -199,16 +177,6 @@ proof fn cell_has_its_pile(packet: Packet, squares: Squares, x: Int, y: Int) {
 
   claim 0 <= y * layout.width + x < max_squares
   claim is_pile_at(packet.cell_piles[y * layout.width + x], x, y, squares, layout)
-
-  cells_differ(layout.width, layout.height, x, y, x, y)
-  prove every k in 0..max_squares {
-    if has_bit(squares, k) {
-      packet.cells[k] < max_squares
-        and (packet.cells[k] == y * layout.width + x) == (layout.xs[k] == x and layout.ys[k] == y)
-    }
-  } by {
-    cells_differ(layout.width, layout.height, layout.xs[k], layout.ys[k], x, y)
-  }
 }
 
 proof fn cell_is_moved(cell: u8, from: u8, to: u8, stride: u8) {
@@ -247,15 +215,8 @@ proof fn cell_is_opposite(
   )
 
   spec (x, y) = (layout.xs[square], layout.ys[square])
-  cell_has_its_pile(packet, squares, x, y)
-  prove packet.cells[square] == y * layout.width + x
   if mirrored < span {
-    prove mirrored == 2 * line - 1 - strip
-    if is_sideways {
-      cell_has_its_pile(packet, squares, mirrored, y)
-    } else {
-      cell_has_its_pile(packet, squares, x, mirrored)
-    }
+    if is_sideways {} else { cell_has_its_pile(packet, squares, x, mirrored) }
 
     cell_is_moved(packet.cells[square], strip, mirrored, stride)
   }
@@ -382,7 +343,6 @@ proof fn face_is_folded(
 
   claim contacts.is_next(turn.applied(lies), square, next, is_nearer != turn.moves(square)) by {
     cases turn.moves(square)
-    cases touched == square
   }
 }
 
@@ -420,15 +380,6 @@ proof fn color_is_folded(
     spec is_nearer = codec.is_dark_near(k, lies[k]) == is_dark
     partner_is_right(codec, packet, lies, axis, line, opposite, flap, is_dark, k)
     face_is_folded(codec.sheet, lies, turn, k, is_nearer, touched[k], partner)
-    prove (codec.is_dark_near(k, moved[k]) == is_dark) == (is_nearer != turn.moves(k))
-    prove after[k]
-      == if turn.moves(k) == turn.moves(partner) {
-        touched[k]
-      } else if touched[k] == k {
-        partner
-      } else {
-        k
-      }
   }
 
   prove every k in codec.size..max_squares { after[k] == k }
@@ -476,9 +427,6 @@ proof fn partner_is_right(
   } else {
     spec pile = opposite[square]
     prove pile < codec.size and lies[pile].shares_pile(image) and packet.contacts.dark[pile] == pile
-    prove codec.is_dark_near(pile, lies[pile]) != codec.is_dark_near(square, lies[square])
-    prove codec.is_dark_near(packet.light_ends[pile], lies[packet.light_ends[pile]])
-      == codec.is_dark_near(pile, lies[pile])
   }
 }
 
@@ -500,14 +448,10 @@ proof fn flap_is_folded(
 
   claim codec.folds_into(packet.contacts.dark, after)
 
-  unfold packet.is_sound(codec)
-  unfold packet.permits(codec, flap, axis, line)
-  unfold packet.is_toggled(after, codec, opposite, flap)
   prove every folding: Folding {
     if packet.is_exactly(codec, folding.lies) { codec.folds_into(packet.contacts.dark, after) }
   } by {
     color_is_folded(codec, packet, folding.lies, axis, line, opposite, flap, true, after.dark)
     color_is_folded(codec, packet, folding.lies, axis, line, opposite, flap, false, after.light)
-    contacts.folds_into_by(codec, packet.contacts.dark, after, folding, flap.turn(axis, line))
   }
 }

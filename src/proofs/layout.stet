@@ -41,8 +41,6 @@ spec fn Tree.above(self, square: Square, rounds: Int) -> Square {
 proof fn strides_double(sheet: Sheet, tree: Tree, square: Square, rounds: Int) {
   require tree.spans(sheet), 0 < rounds <= tree.ancestors.size
   claim tree.above(square, rounds) == tree.above(tree.above(square, rounds - 1), rounds - 1)
-
-  unfold tree.spans(sheet)
 }
 
 // Whether an odd number of the 2^rounds hinges above a square are folded along one axis.
@@ -142,17 +140,7 @@ proof fn step_is_right(
       1
     }
 
-  unfold tree.spans(sheet)
-  if 0 < square < lies.size {
-    prove hangs(
-      sheet,
-      square,
-      tree.ancestors[0][square],
-      tree.steps_x[square],
-      tree.steps_y[square],
-    )
-    prove tree.ancestors[0][square] < lies.size
-  }
+  if 0 < square < lies.size { prove tree.ancestors[0][square] < lies.size }
 }
 
 proof fn flips_add_up(
@@ -177,7 +165,6 @@ proof fn flips_add_up(
   if rounds == 0 {
     step_is_right(sheet, tree, lies, folded, is_sideways, square)
   } else {
-    strides_double(sheet, tree, square, rounds)
     flips_add_up(sheet, tree, lies, folded, is_sideways, rounds - 1, square)
     flips_add_up(sheet, tree, lies, folded, is_sideways, rounds - 1, tree.above(square, rounds - 1))
   }
@@ -218,7 +205,6 @@ proof fn steps_add_up(
     strides_double(sheet, tree, square, rounds)
     steps_add_up(sheet, tree, steps, lies, is_sideways, rounds - 1, square)
     steps_add_up(sheet, tree, steps, lies, is_sideways, rounds - 1, tree.above(square, rounds - 1))
-    prove 1 << rounds == 2 * (1 << (rounds - 1)) and 1 << rounds <= 64
   }
 }
 
@@ -329,15 +315,7 @@ proof fn layout_is_right(
 
   claim codec.is_layout_of(layout, dark)
 
-  prove every k in 0..max_squares { tree.above(k, 0) < codec.size } by {
-    unfold tree.spans(codec.sheet)
-  }
-
-  prove every k in 0..max_squares {
-    has_bit(layout.dark_near, k)
-      == (has_bit(codec.dark_fronts, k)
-        == (has_bit(layout.mirrored_x, k) == has_bit(layout.mirrored_y, k)))
-  }
+  prove every k in 0..max_squares { tree.above(k, 0) < codec.size }
 
   prove every folding: Folding {
     if codec.describes(dark, true, folding.lies)
@@ -350,7 +328,6 @@ proof fn layout_is_right(
     spec lies = folding.lies
     ends_are_outermost(codec, layout.piles, dark, true, lies)
     pile_has_one_end(codec, dark, true, lies)
-    prove tree.is_folded_as(folded, lies)
     axis_is_right(
       codec.sheet, tree, lies, folded, true, layout.mirrored_x, steps.0, offsets.0, layout.xs,
       layout.width,
@@ -360,6 +337,4 @@ proof fn layout_is_right(
       layout.height,
     )
   }
-
-  unfold codec.is_layout_of(layout, dark)
 }

@@ -56,14 +56,7 @@ proof fn panel_is_right(
     prove if sheet.comes_away(squares, hinges_on(axis, panels.crease)) {
       sheet.comes_away(~squares, hinges_on(axis, panels.crease))
     }
-
-    prove is_within(only(first_of(remaining)), squares)
-      or is_within(only(first_of(remaining)), ~squares)
   }
-
-  prove sheet.comes_away(sheet.squares(), hinges_on(axis, panels.crease))
-  prove is_within(only(first_of(remaining)), sheet.squares())
-  prove is_within(panel, sheet.squares())
 }
 
 spec fn overlap(a: Squares, b: Squares) -> Bool {
@@ -146,17 +139,4 @@ proof fn closure_grows(
   claim are_closed(next, labels, beneath, count, done + 1)
 
   unfold are_closed(flaps, labels, beneath, count, done)
-  unfold are_closed(next, labels, beneath, count, done + 1)
-}
-
-proof fn closure_is_copied(
-  flaps: [Squares],
-  same: [Squares],
-  labels: Row,
-  beneath: Row,
-  count: PanelCount,
-) {
-  require count <= flaps.size, count <= same.size, are_closed(flaps, labels, beneath, count, count)
-  require every i in 0..count { same[i] == flaps[i] }
-  claim are_closed(same, labels, beneath, count, count)
 }

@@ -34,13 +34,6 @@ spec fn lacks(pile: [Leaf], square: Int) -> Bool {
   every leaf in pile { leaf.square != square }
 }
 
-proof fn is_real_by(paper: Paper, folding: Folding) {
-  require keeps_rules(paper.sheet, folding.lies), paper.lies_as(folding.lies)
-  claim paper.is_real()
-
-  unfold paper.is_real()
-}
-
 spec fn is_flat_pile(pile: [Leaf], sheet: Sheet, x: Int, y: Int) -> Bool {
   pile.size == 1 and pile[0].square == y * sheet.columns + x and every down in 0..2 {
     every right in 0..2 {
@@ -63,15 +56,6 @@ proof fn flat_paper_is_real(paper: Paper) {
   spec lies = rules.flat(sheet)
   rules.flat_sheet_keeps_rules(sheet)
   prove every lie in lies { 0 <= lie.x < sheet.columns and 0 <= lie.y < sheet.rows }
-  prove every y in 0..sheet.rows {
-    every x in 0..sheet.columns { is_pile_of(paper.pile(x, y), x, y, sheet, lies) }
-  } by {
-    grid.index_is_inside(sheet.columns, sheet.rows, x, y)
-    prove is_flat_pile(paper.pile(x, y), sheet, x, y)
-    unfold has_corners_of(paper.pile(x, y)[0], sheet, lies[y * sheet.columns + x])
-  }
-
-  is_real_by(paper, Folding { lies })
 }
 
 // A square still meets the one on its right and the one below it, if it's joined to them.
@@ -82,15 +66,6 @@ spec fn holds_on(sheet: Sheet, lies: [Lie], square: Int) -> Bool {
     and (if sheet.joins(square, square + sheet.columns, false) {
       lies[square].meets(lies[square + sheet.columns], false)
     })
-}
-
-proof fn neighbors_share_corners(sheet: Sheet, square: Square) {
-  spec (x, y, below) = (square % sheet.columns, square / sheet.columns, square + sheet.columns)
-  claim if sheet.joins(square, square + 1, true) {
-    (square + 1) % sheet.columns == x + 1 and (square + 1) / sheet.columns == y
-  }
-
-  claim below % sheet.columns == x and below / sheet.columns == y + 1
 }
 
 spec fn is_place_of(place: Point?, sheet: Sheet, square: Square, lie: Lie, point: Point) -> Bool {
@@ -154,7 +129,6 @@ proof fn some_paper_is_left(paper: Paper, step: Step, first: Point, last: Point)
 
   claim first.x <= last.x and first.y <= last.y
 
-  unfold paper.is_real()
   prove every folding: Folding {
     if paper.lies_as(folding.lies) { first.x <= last.x and first.y <= last.y }
   } by {
@@ -358,9 +332,6 @@ proof fn corners_follow(
   require lie_after.mirrors_x == (lie.mirrors_x != (is_moved and is_sideways))
   require lie_after.mirrors_y == (lie.mirrors_y != (is_moved and not is_sideways))
   claim has_corners_of(after, sheet, lie_after)
-
-  unfold has_corners_of(leaf, sheet, lie)
-  unfold has_corners_of(after, sheet, lie_after)
 }
 
 proof fn pile_is_folded(
@@ -400,7 +371,6 @@ proof fn pile_is_folded(
       if is_moved { other[landing - 1 - i] } else { own[i - landing + leaving] }
     }
 
-    prove source.square == leaf.square and turn.moves(leaf.square) == is_moved
     corners_follow(
       sheet,
       source,
@@ -410,27 +380,6 @@ proof fn pile_is_folded(
       is_moved,
       turn.is_sideways,
     )
-  }
-
-  prove every i, low in after {
-    every j, high in after {
-      if i < j { moved[low.square].height < moved[high.square].height }
-    }
-  } by {
-    cases turn.is_forward
-  }
-
-  prove every i, leaf in own {
-    if not turn.moves(leaf.square) {
-      after[if turn.is_forward { i } else { i + landing - leaving }].square == leaf.square
-    }
-  }
-
-  prove every i, leaf in other {
-    if turn.moves(leaf.square) {
-      after[if turn.is_forward { kept + other.size - 1 - i } else { landing - 1 - i }].square
-        == leaf.square
-    }
   }
 
   prove every k, lie in moved {
@@ -443,20 +392,6 @@ proof fn pile_is_folded(
 proof fn pile_is_slid(sheet: Sheet, pile: [Leaf], x: Int, y: Int, lies: [Lie], slide: Hold) {
   require is_pile_of(pile, x, y, sheet, lies), not slide.flips_x, not slide.flips_y
   claim is_pile_of(pile, x + slide.right, y + slide.down, sheet, slide.applied(lies))
-
-  prove every leaf in pile {
-    has_corners_of(leaf, sheet, slide.applied(lies)[leaf.square])
-  } by {
-    corners_follow(
-      sheet,
-      leaf,
-      lies[leaf.square],
-      leaf,
-      slide.applied(lies)[leaf.square],
-      false,
-      false,
-    )
-  }
 }
 
 // `after` has all the piles that a step leaves, which are from `first` to `last`.
@@ -527,21 +462,6 @@ proof fn paper_is_folded(
 proof fn tearing_shows(sheet: Sheet, lies: [Lie], turn: Turn, slide: Hold) {
   require lies.size == sheet.size(), is_untorn(sheet, lies), not slide.flips_x, not slide.flips_y
   claim if is_untorn(sheet, slide.applied(turn.applied(lies))) { turn.tears_nothing(sheet, lies) }
-
-  spec after = slide.applied(turn.applied(lies))
-  if is_untorn(sheet, after) {
-    prove every a in 0..lies.size {
-      every b in 0..lies.size {
-        every is_sideways: Bool {
-          if sheet.joins(a, b, is_sideways) and turn.moves(a) != turn.moves(b) {
-            is_sideways == turn.is_sideways and lies[a].end(is_sideways) == turn.line
-          }
-        }
-      }
-    } by {
-      prove lies[a].meets(lies[b], is_sideways) and after[a].meets(after[b], is_sideways)
-    }
-  }
 }
 
 proof fn step_is_followed(
@@ -565,7 +485,6 @@ proof fn step_is_followed(
 
   claim goal
 
-  unfold paper.is_real()
   prove every folding: Folding {
     if keeps_rules(paper.sheet, folding.lies) and paper.lies_as(folding.lies) { goal }
   } by {
@@ -583,16 +502,10 @@ proof fn step_is_followed(
     flap_is_outermost(paper, step, lies, turn)
     paper_is_folded(paper, step, after, first, last, lies, turn)
     tearing_shows(paper.sheet, lies, turn, slide)
-    prove paper.is_step(step, folding.lies, turn)
     prove is_torn == not is_untorn(after.sheet, ending.lies)
     if turn.tears_nothing(paper.sheet, lies) {
       rules.permitted_folds_keep_rules(paper.sheet, lies, turn)
       rules.holds_keep_rules(paper.sheet, turn.applied(lies), slide)
-      is_real_by(after, ending)
-      prove paper.is_fold(step, after, folding.lies, turn, slide)
-      unfold paper.folds_into(step, after)
-    } else {
-      unfold paper.would_tear(step)
     }
   }
 }

@@ -30,8 +30,6 @@ proof fn something_touches(codec: Codec, dark: Row, lies: [Lie], from: Int, to: 
   decreases max(lies[to].height - lies[from].height, lies[from].height - lies[to].height)
   claim any k in 0..codec.size { k != to and dark[k] == to }
 
-  prove codec.is_dark_near(from, lies[from]) == codec.is_dark_near(to, lies[to])
-
   if dark[from] != to { something_touches(codec, dark, lies, dark[from], to) }
 }
 
@@ -39,19 +37,12 @@ pub proof fn inverse_describes(codec: Codec, dark: Row, light: Row, lies: [Lie])
   require codec.describes(dark, true, lies), is_inverse(dark, light)
   claim codec.describes(light, false, lies)
 
-  prove codec.fits(light)
   prove every k in 0..codec.size {
     every other in 0..codec.size {
       if lies[k].is_over(lies[other], codec.is_dark_near(k, lies[k])) { light[k] != k }
     }
   } by {
     something_touches(codec, dark, lies, other, k)
-  }
-
-  prove every k in 0..codec.size {
-    is_next(lies, k, light[k], not codec.is_dark_near(k, lies[k]))
-  } by {
-    prove codec.is_dark_near(light[k], lies[light[k]]) == codec.is_dark_near(k, lies[k])
   }
 }
 
@@ -109,7 +100,6 @@ proof fn walk_gets_outside(
   claim touched[walked(touched, from, steps)] == walked(touched, from, steps)
 
   spec next = touched[from]
-  prove codec.is_dark_near(next, lies[next]) == codec.is_dark_near(from, lies[from])
   if next != from {
     fewer_are_beyond(
       lies,
@@ -141,7 +131,6 @@ pub proof fn ends_are_outermost(codec: Codec, ends: Row, touched: Row, is_dark: 
   require codec.describes(touched, is_dark, lies), codec.are_ends(ends, touched)
   claim codec.are_outermost(ends, touched, lies)
 
-  unfold codec.are_ends(ends, touched)
   prove every k in 0..codec.size {
     ends[k] < codec.size and lies[ends[k]].shares_pile(lies[k]) and touched[ends[k]] == ends[k]
   } by {
@@ -165,8 +154,6 @@ pub proof fn pile_has_one_end(codec: Codec, touched: Row, is_dark: Bool, lies: [
 pub proof fn is_real_by(codec: Codec, dark: Row, folding: Folding) {
   require keeps_rules(codec.sheet, folding.lies), codec.describes(dark, true, folding.lies)
   claim codec.is_real(dark)
-
-  unfold codec.is_real(dark)
 }
 
 pub proof fn holds_keep_contacts(codec: Codec, dark: Row, lies: [Lie], hold: Hold) {
@@ -186,8 +173,6 @@ pub proof fn holds_keep_contacts(codec: Codec, dark: Row, lies: [Lie], hold: Hol
 pub proof fn folds_into_by(codec: Codec, dark: Row, after: Contacts, folding: Folding, turn: Turn) {
   require codec.is_fold(dark, after, folding.lies, turn)
   claim codec.folds_into(dark, after)
-
-  unfold codec.folds_into(dark, after)
 }
 
 proof fn contacts_are_mutual(codec: Codec, stack: Contacts, lies: [Lie]) {
@@ -196,20 +181,10 @@ proof fn contacts_are_mutual(codec: Codec, stack: Contacts, lies: [Lie]) {
 
   prove every k in 0..codec.size {
     if stack.dark[k] != k { stack.light[stack.dark[k]] == k }
-  } by {
-    prove codec.is_dark_near(stack.dark[k], lies[stack.dark[k]]) == codec.is_dark_near(k, lies[k])
-  }
-
-  prove every k in 0..codec.size {
-    if stack.light[k] != k { stack.dark[stack.light[k]] == k }
-  } by {
-    prove codec.is_dark_near(stack.light[k], lies[stack.light[k]]) == codec.is_dark_near(k, lies[k])
   }
 }
 
 pub proof fn real_stacks_fit(codec: Codec, dark: Row) {
   require codec.is_real(dark)
   claim codec.fits(dark)
-
-  unfold codec.is_real(dark)
 }

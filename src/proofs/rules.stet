@@ -1,11 +1,5 @@
 part of rules
 
-proof fn neighbors_are_next(sheet: Sheet, a: Int, b: Int, is_sideways: Bool) {
-  require sheet.joins(a, b, is_sideways)
-  claim b % sheet.columns == a % sheet.columns + Int(is_sideways)
-  claim b / sheet.columns == a / sheet.columns + Int(not is_sideways)
-}
-
 proof fn flat_sheet_is_whole(sheet: Sheet) {
   claim keeps_rules(sheet, flat(sheet))
 
@@ -17,16 +11,9 @@ proof fn flat_sheet_is_whole(sheet: Sheet) {
         if sheet.joins(a, b, is_sideways) { lies[a].meets(lies[b], is_sideways) }
       }
     }
-  } by {
-    neighbors_are_next(sheet, a, b, is_sideways)
   }
 
-  prove is_uncrossed(sheet, lies) by { unfold is_uncrossed(sheet, lies) }
-}
-
-proof fn fold_keeps_each_once(sheet: Sheet, lies: [Lie], turn: Turn) {
-  require has_each_once(sheet, lies)
-  claim has_each_once(sheet, turn.applied(lies))
+  prove is_uncrossed(sheet, lies)
 }
 
 proof fn fold_tears_nothing(sheet: Sheet, lies: [Lie], turn: Turn) {
@@ -83,8 +70,6 @@ proof fn fold_crosses_nothing(sheet: Sheet, lies: [Lie], turn: Turn) {
   } by {
     hinges_stay_apart(sheet, lies, turn, a, b, c, d, is_sideways)
   }
-
-  unfold is_uncrossed(sheet, after)
 }
 
 proof fn held_hinges_stay_apart(
@@ -134,6 +119,4 @@ proof fn hold_crosses_nothing(sheet: Sheet, lies: [Lie], hold: Hold) {
   } by {
     held_hinges_stay_apart(sheet, lies, hold, a, b, c, d, is_sideways)
   }
-
-  unfold is_uncrossed(sheet, after)
 }

@@ -60,9 +60,7 @@ proof fn image_hinges_stay_apart(
   hinge_has_a_source(sheet, symmetry, a, b, is_sideways)
   hinge_has_a_source(sheet, symmetry, c, d, is_sideways)
   prove p != r and q != s and sheet.joins(p, q, was_sideways) and sheet.joins(r, s, was_sideways)
-  prove not hinges_cross(lies[p], lies[q], lies[r], lies[s], was_sideways) by {
-    unfold is_uncrossed(sheet, lies)
-  }
+  prove not hinges_cross(lies[p], lies[q], lies[r], lies[s], was_sideways)
 
   prove lies[p].meets(lies[q], was_sideways) and lies[r].meets(lies[s], was_sideways)
 }
@@ -97,8 +95,6 @@ proof fn image_keeps_rules(sheet: Sheet, symmetry: Symmetry, lies: [Lie], after:
   } by {
     image_hinges_stay_apart(sheet, symmetry, lies, after, a, b, c, d, is_sideways)
   }
-
-  unfold is_uncrossed(sheet, after)
 }
 
 proof fn image_touches_next(
@@ -133,8 +129,6 @@ proof fn image_is_described(
   prove every k in 0..codec.size {
     (codec.is_dark_near(k, after[k]) == codec.is_dark_near(from[k], lies[from[k]]))
       == (keeps_color != symmetry.swaps_sides)
-  } by {
-    prove symmetry.suits_square(codec.sheet, k)
   }
 
   prove every k in 0..codec.size {
@@ -153,11 +147,7 @@ proof fn image_is_described(
 
   prove every k in 0..codec.size {
     (codec.tint(k, after[k]) == codec.tint(0, lies[0])) == (keeps_color != symmetry.swaps_sides)
-  } by {
-    prove ((after[k].x + after[k].y) % 2 == 0) == ((lies[from[k]].x + lies[from[k]].y) % 2 == 0)
   }
-
-  prove codec.fits(dark)
 }
 
 proof fn image_is_real(codec: Codec, symmetry: Symmetry, stack: Contacts) {
@@ -166,8 +156,6 @@ proof fn image_is_real(codec: Codec, symmetry: Symmetry, stack: Contacts) {
     contacts.is_inverse(stack.dark, stack.light)
   claim codec.is_real(symmetry.apply(stack))
 
-  unfold codec.is_real(stack.dark)
-  prove every k in 0..codec.size { symmetry.from[k] < codec.size }
   prove every folding: Folding {
     if keeps_rules(codec.sheet, folding.lies) and codec.describes(stack.dark, true, folding.lies) {
       codec.is_real(symmetry.apply(stack))
@@ -176,11 +164,9 @@ proof fn image_is_real(codec: Codec, symmetry: Symmetry, stack: Contacts) {
     spec lies = folding.lies
     spec after = range_list(0, codec.size)
       .map(k => symmetry.lie_from(lies.get(symmetry.from.get(k) else 0) else lies[0]))
-    prove symmetry.takes(codec.sheet, lies, after)
     contacts.inverse_describes(codec, stack.dark, stack.light, lies)
     image_keeps_rules(codec.sheet, symmetry, lies, after)
     image_is_described(codec, symmetry, stack, lies, after)
-    contacts.is_real_by(codec, symmetry.apply(stack), Folding { lies: after })
   }
 }
 
@@ -204,7 +190,6 @@ proof fn first_image_is_itself(group: Group, stack: Contacts) {
 
   row.identity_is_right()
   prove group.symmetries[0].suits(group.sheet)
-  prove every k in 0..max_squares { group.image(0, stack)[k] == stack.dark[k] }
 }
 
 spec fn precedes(a: Row, b: Row) -> Bool {
@@ -217,11 +202,6 @@ spec fn precedes(a: Row, b: Row) -> Bool {
 proof fn rows_are_ordered(a: Row, b: Row, c: Row) {
   claim not (precedes(a, b) and precedes(b, a))
   claim if precedes(a, b) and precedes(b, c) { precedes(a, c) }
-
-  unfold precedes(a, b)
-  unfold precedes(b, a)
-  unfold precedes(b, c)
-  unfold precedes(a, c)
 }
 
 proof fn top_bit_decides(high: u64, low: u64) {
@@ -239,14 +219,8 @@ proof fn rows_compare(a: Row, b: Row, less: u64, more: u64) {
 
   claim if less > more { precedes(a, b) } else if less < more { precedes(b, a) } else { a == b }
 
-  sheet.no_bits_make_zero(less & more)
-  unfold precedes(a, b)
-  unfold precedes(b, a)
   if less > more { top_bit_decides(less, more) }
   if less < more { top_bit_decides(more, less) }
-  if less == more {
-    prove every k in 0..max_squares { a[k] == b[k] }
-  }
 }
 
 spec fn Group.is_least_so_far(self, least: Row, ways: Images, stack: Contacts, count: Int) -> Bool {
@@ -285,7 +259,6 @@ proof fn least_is_kept(
 
   claim group.is_least_so_far(next, next_ways, stack, image + 1)
 
-  rows_are_ordered(dark, dark, dark)
   prove every k in 0..image {
     if precedes(dark, least) { precedes(dark, group.image(k, stack)) }
   } by {
@@ -300,14 +273,6 @@ proof fn bits_are_counted(ways: Images) {
   claim has_bit(ways, ways.trailing_zeros())
   claim (ways.count_ones() > 1)
     == any k in 0..64 { k != ways.trailing_zeros() and has_bit(ways, k) }
-
-  spec rest = ways & (ways - 1)
-  prove (ways.count_ones() > 1) == (rest != 0) by bits
-  prove every k in 0..64 {
-    has_bit(rest, k) == (k != ways.trailing_zeros() and has_bit(ways, k))
-  }
-
-  sheet.no_bits_make_zero(rest)
 }
 
 // It's the image that its `way` makes, and it's symmetric just if another way makes it too.
@@ -386,7 +351,6 @@ proof fn ties_show(group: Group, stack: Contacts, first: u64, last: u64) {
   }
 
   prove (first ^ last == 15) == (first / 16 == last / 16 and first % 16 == 15 - last % 16) by bits
-  prove every k in 0..group.size() { group.summary(k, stack) % 16 == 0 }
 }
 
 proof fn images_combine(group: Group, stack: Contacts, first: Image, second: Image) {
