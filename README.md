@@ -68,7 +68,7 @@ To run heavy briefs like these, and compare what they print with what the plain 
 
 ## What's proved, checked and tested
 
-A stack is *real* if it isn't torn, no paper passes through paper, and it has each square exactly once. src/rules.stet says that exactly, and which folds are permitted. The claims are beside the code, and the longer proofs are in src/proofs/.
+A stack is *real* if it isn't torn, no paper passes through paper, and it has each square exactly once. src/rules.stet says that exactly, and which folds are permitted, and src/contacts_meaning.stet ties the search's contacts to that. The claims are beside the code, and the longer proofs are in src/proofs/.
 
 ### Proved
 
@@ -78,13 +78,13 @@ These are about calls that return, unless they say otherwise.
 |-|-|
 | The flat sheet is real, and a permitted fold leaves a real stack real. | It's about the sheet's hinges. That a slit cuts the right ones is only tested. |
 | Each fold that the search makes from a real stack is a permitted one, and has just the contacts that paper would. | That it makes *all* the folds that it should is only tested. |
-| A key reads back as the contacts that were packed into it. Those give each square's true location and facing, and the order of its pile. | Which faces a packet then shows is only tested. |
+| A key reads back as the contacts that were packed into it. Those give each square's pile, location and facing. | The packet's outline, and which faces it shows, are only tested. |
 | A real stack's mirror images are real, and the search picks the same one to stand for them all. So the key that it makes for a fold reads back as a real stack. | It starts from the check on the symmetries, below. Handing stacks and keys from one stage to the next is only tested. |
 | A lookup in the key table finds a key just if it's there, and adds it if not. Growing the table loses no key. | It's for one lookup or one growth of a sound table. The loop around them, and the outboxes, are only tested. |
 | The paper model (src/paper.stet) stays real after every step. It refuses a step only if the flap isn't there or would tear, and a step never panics on a packet up to 64 squares each way. | Flipping or turning the finished packet, seeing its pixels and counting its patches are only tested. |
 | Once a face has been assigned a fragment, it can't be assigned a different one. | Drawing the two sides from those fragments is only tested, and checked below. |
 | In the instructions' stacks, a square's location, layer and facing come out of their packed integer as they went in. | Folding those stacks is only tested, and checked below. |
-| If the search for a design ends without one, the message names the reason that the search gave for stopping. Running out of tries is never called a conflict. | That the search and the matcher were right is only tested. |
+| A refusal for a missing outline or a conflict has the reason that the search gave for stopping, and running out of tries is never called a conflict. | That the search and the matcher were right is only tested, and so is the message's wording. |
 
 ### Checked on every run
 

@@ -6,12 +6,12 @@ import cpu/simd512
 import ./contacts { Codec, Contacts, Layout }
 import ./rules { Folding, Hold, Lie, Turn, keeps_rules }
 import ./row {
-  Row, Scattered, all_if, identity_is_right, scatter, blend, bunch_size, gathered, words_by,
-  identity, pick, row_of, squares_where, squeezed,
+  Row, Scattered, all_if, blend, bunch_size, gathered, identity, identity_is_right, pick, row_of,
+  scatter, squares_where, squeezed, words_by,
 }
 import ./sheet {
-  Hinges, Length, Sheet, Square, Squares, first_of, has, is_within, max_squares, only,
-  no_bits_make_zero,
+  Hinges, Length, Sheet, Square, Squares, first_of, has, is_within, max_squares, no_bits_make_zero,
+  only,
 }
 import ./symmetry { Group, Images, swapping_images }
 

@@ -1,3 +1,4 @@
+// Why a key reads back as the contacts that were packed into it.
 part of contacts
 
 // The key has the squeezed words of `fields`, with no gaps between them.

@@ -1,3 +1,4 @@
+// Why each flap that the search lists is a permitted one.
 part of moves
 
 // The packet's contacts and layout are those of this stack, which keeps the rules.

@@ -1,3 +1,4 @@
+// Why a probe finds a key just if the table has it.
 part of key_table
 
 spec data Probes { count: Int }

@@ -1,3 +1,4 @@
+// Why toggling contacts gives the stack that a permitted fold leaves.
 part of moves
 
 // What the first pass over a bunch has worked out for one stack.

@@ -1,3 +1,4 @@
+// Why adding up the hinges on the way to square 0 gives a square's location and facing.
 part of contacts
 
 spec fn hangs(sheet: Sheet, square: Int, parent: Int, step_x: u8, step_y: u8) -> Bool {

@@ -1,3 +1,4 @@
+// Why a crease's panels, and the flaps that they drag along, are closed and no larger than needed.
 part of moves
 
 // Joined squares have one label unless the crease is between them, and no panel could come apart.

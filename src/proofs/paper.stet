@@ -1,3 +1,4 @@
+// Why the paper model's piles follow a permitted fold.
 part of paper
 
 spec fn has_corners_of(leaf: Leaf, sheet: Sheet, lie: Lie) -> Bool {

@@ -1,3 +1,4 @@
+// Why a stack's piles can be read from its contacts.
 part of contacts
 
 // Each light face touches a dark one that touches it, if there is one.

@@ -1,3 +1,4 @@
+// Why folding a stack, or holding it another way, keeps the rules.
 part of rules
 
 proof fn flat_sheet_is_whole(sheet: Sheet) {

@@ -1,3 +1,4 @@
+// Why growing a piece finds just the squares that hang together.
 part of sheet
 
 // None of these hinges joins one of the squares to the rest.

@@ -1,3 +1,4 @@
+// Why a real stack's images are real, and have one leader.
 part of symmetry
 
 // The lie of a square's image, if the table is mirrored as the sheet is.
