@@ -149,7 +149,8 @@ fn expect_likeness(request: Brief, drawing: Drawing, surface: Grid<Pixels?>) {
 }
 
 fn expect_foldable(request: Brief) {
-  sections = sections_of(render(request, design.design(request, Limits {}, 1_000_000)).text())
+  found = design.design(request, Limits {}, design.default_max_tries)
+  sections = sections_of(render(request, found).text())
   expect sections.map(section => section.title)
     == ["Front", "Back"] + request.pictures.map(picture => picture.name)
   (sheet, pages) = cut_out(request, sections[0].drawings[0], sections[1].drawings[0])
@@ -184,6 +185,26 @@ test "so can someone whose sheet has any shape and any slits" (seed: u64) {
   sheet = samples.random_sheet(edit rng, 12)
   colors = Map.of_pairs(List.filled_by(6, i => (u8('!' + i), "#{i}00")))
   expect_foldable(Brief { sheet, colors, pictures: samples.shown_pictures(edit rng, sheet, 6).0 })
+}
+
+// They share so many fragments that it takes millions of tries.
+test "so can someone whose pictures are hard to fit together" {
+  pictures = [
+    "ad/bc bf/ee df/de ee/ae fd/ec ee/ac",
+    "ff/fc db/cf df/de cd/be bf/ee df/de ee/ae",
+    "ee/ae fc/ad bd/fc fc/ad fe/bb ed/ff da/cb ac/fb dd/ea fd/ec ee/ac cc/ad",
+    "bf/ee df/de ae/dd ff/bc dd/ea fd/ec ee/ac cc/ad",
+    "ff/fc db/cf df/de cd/be be/ef be/af be/ea",
+  ].map(column => {
+    fragments = column.words().map(fragment => samples.drawing(fragment))
+    brief.Picture {
+      name: column,
+      fragments: Grid.filled_by(1, fragments.size, (_, y) => fragments[y]),
+    }
+  })
+
+  colors = Map.of_pairs(List.filled_by(6, i => (u8('a' + i), "#{i}00")))
+  expect_foldable(Brief { sheet: samples.uncut(1, 12), colors, pictures })
 }
 
 // The tests above take this for granted.
