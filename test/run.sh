@@ -25,5 +25,16 @@ expect_text out 'total  1,295,569'
 expect_exit 2 "$PROGRAM" count missing
 expect_text err 'no such file or folder'
 
+# The page can go to a pipe, for another program to convert or print.
+printf 'sheet 2x1\n\npicture dot 1x1\n#\n' > in
+expect_exit 0 "$PROGRAM" design in --html saved.html
+mv out instructions
+mkfifo pipe
+timeout 20 cat pipe > piped.html &
+expect_exit 0 "$PROGRAM" design in --html pipe
+wait $!
+cmp saved.html piped.html
+cmp instructions out
+
 expect_exit 0 "$PROGRAM" --help
 expect_text out usage
