@@ -107,7 +107,8 @@ fn design_sheet(input: Path, limits: Limits, options: DesignOptions) {
   }
 
   if options.html is some(output) {
-    io.save(output.path(), printable.render(request, found).text()) catch e {
+    page = printable.render(request, found)
+    io.save_or_print(output.path(), add => add(page.text())) catch e {
       fail Failure { outcome: :output_lost, message: "{e}" }
     }
   }
