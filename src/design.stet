@@ -25,7 +25,8 @@ pub fn design(brief: Brief, limits: Limits, max_tries: Size) -> Design {
   require not brief.pictures.is_empty()
   claim if succeeds { works(brief, result) }
 
-  // It gives up only if the faces are too few, or the search can go no deeper for the reason given.
+  // A refusal agrees with what was found. That the count of faces, the search and the matcher were
+  // right is only tested.
   claim if fails NoDesign.too_many_fragments(needed) { needed > 2 * brief.sheet.size() }
   claim if fails NoDesign.no_outline(_, stop) {
     last Search.advance returned some(given) and given == stop
