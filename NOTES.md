@@ -1,9 +1,14 @@
 # Notes
 
 ## Open questions
-- **Which flaps are "permitted"?** The spec doesn't say. Here a flap is any set of top layers, or of bottom layers, that can swing half a turn around one grid line as a stiff piece. That includes opening an earlier fold, and leaves out tucking a flap into a pocket.
+- **Which flaps are "permitted"?** The spec doesn't say. Here a flap is any set of top layers, or of bottom layers, that can swing half a turn around one grid line as a stiff piece. That includes opening an earlier fold, and leaves out tucking a flap into a pocket. A refusal that says "however the sheet is folded" means by these folds alone.
 - **What is a picture?** Here it's pixel art that covers a rectangle of whole squares, and the folded packet has to have exactly that outline.
 - **How small is a "small grid"?** Here it's at most 64 squares, so that a set of squares is one machine word.
+- **Should a second `color` line for a character be refused?** Here the last one holds for every picture. So if two pictures are pasted into one brief, each with its own `color r`, the first is printed in the second's color, with no warning. Refusing it would catch that, but nobody could then recolor a brief by adding lines at its end.
+- **Are two characters of one color the same pixel?** Here they aren't. So pictures that draw white as `.` and as `w` share no white face, and can be refused although they'd fit. If they were, the printed text would show one character in place of the other.
+- **Should the number of layers in a fold be limited?** Here paper has no thickness. A 1x1 picture on an 8x8 sheet ends by folding 32 layers onto 32, in squares that are printed 21 mm wide. A limit would keep to what hands can do, and refuse more briefs.
+- **Should a plain white square count as a patch for `scatter`?** Here it does. So with `scatter 2`, all of a picture's ink can be printed in one piece, with only a white square set apart.
+- **How large should the page's figures be?** Here each is 40 mm at most. The first step's layer counts are then in 4 pt type for an 8x8 sheet, and 2 pt for a 16x1 strip, so they have to be read from the screen or the text. Larger figures would take more pages.
 
 ## Rules that must always hold
 1. No fold tears the paper: squares that are joined on the sheet stay joined along the same edge.
@@ -14,14 +19,14 @@
 6. No way of folding is missed or counted twice, so I'm told that my pictures can't be done only when that's true.
 
 ## Other rules
-- Paper has no thickness, so a step may fold any number of layers. Creases lie only on grid lines.
+- Creases lie only on grid lines.
 - One step folds one flap with all that must come with it, or everything on one side of the crease. Other flaps on the same crease take a step each.
 - The design keeps the longest of the instructions as short as it can, and not their total. If `--max-tries` may have cost a fold, a warning says so.
 - The packet is only flipped or turned after its last fold.
-- Pictures share a face if they need the same pixels on it, the same way up. Pixels are compared by character, and not by color.
+- Pictures share a face if they need the same pixels on it, the same way up.
 - A face that no picture needs is left blank.
 - For `scatter`, faces are in one patch if they're side by side on the same side of the sheet, even across a slit. A picture with fewer squares than that gets a patch for each.
 - A slit that would cut the sheet into pieces, or that runs along its border, is refused.
-- If `scatter` or a character's `color` is given twice, the last one holds for every picture.
+- If `scatter` is given twice, the last one holds for every picture.
 - The same brief and options always give the same design.
-- `--html` replaces an existing file, unless that's the brief.
+- `--html` replaces an existing file, unless that's the brief. It can also name a pipe, and then waits for a reader.

@@ -29,7 +29,7 @@
       rrrrrr
       ....r.
 
-Slits, scatter and colors are optional. A square can have any number of pixels (here 3 by 3), as long as all the pictures agree.
+Slits, scatter and colors are optional. A square can have any number of pixels (here 3 by 3), as long as all the pictures agree. A character has one color in the whole brief, so a second `color` line for it also changes the pictures above.
 
 ## Limits
 
@@ -38,6 +38,8 @@ Slits, scatter and colors are optional. A square can have any number of pixels (
 | `--max-folds N` | none | The most folds for one picture |
 | `--max-states N` | 20000000 | About how many stacks to search |
 | `--max-tries N` | 200000000 | How hard to try fitting the pictures together before allowing one more fold |
+
+The search tries every way to make one fold, then two, and so on. So a tiny picture on a long or heavily slit sheet can be out of its reach, such as a 2x1 picture on a 64x1 strip.
 
 The exit code is 1 if no design was found, and the message says whether there is none or a limit was reached. It's 2 for bad input, and 3 if the output can't be written.
 
