@@ -1,5 +1,6 @@
 // These tests run the real main on a simulated machine.
 import server/scenarios { CommandResult, run_command }
+import ./recipe
 
 fn with_brief(text: Str, scene: fn()) {
   scenarios.run(main, autostart: false, files: [("in", text)], scene)
@@ -101,5 +102,47 @@ test "a design that's found after giving up on fewer folds comes with a warning"
     expect hurried.exit_code == 0
     expect hurried.stderr == "foldpic: a higher --max-tries might find fewer folds\n"
     expect run_command("design in").stderr == ""
+  })
+}
+
+test "a line that would change a color or the scatter is refused" with scenarios {
+  (text, message) = each(
+    (
+      "sheet 1x1\ncolor r #ff0000\n\npicture rose 1x1\nr\n\ncolor r #0000ff\n\npicture sky 1x1\nr\n",
+      "line 7: r already has the color #ff0000",
+    ),
+    (
+      "sheet 1x1\n\npicture night 1x1\n#\n\ncolor # #00f\n",
+      "line 6: # already has the color #000000",
+    ),
+    (
+      "sheet 2x2\nscatter 2\nscatter 2\nscatter 1\n\npicture flag 2x1\n#.\n",
+      "line 4: scatter is already 2",
+    ),
+  )
+
+  with_brief(text, () => {
+    expect run_command(each("design in --html out", "count in"))
+      == CommandResult { exit_code: 2, stderr: "foldpic: {message}\n" }
+    expect scenarios.read_file("out") is none
+  })
+}
+
+// What `design` prints, given the two sides and the instructions.
+fn printed(front: Str, back: Str, recipes: [Str]) -> CommandResult {
+  sides = "Front\n{front}\n\nBack (flip the sheet from left to right)\n{back}"
+  CommandResult { stdout: "{sides}\n\n{recipe.how_to_read}\n\n{recipes.join("\n\n")}\n" }
+}
+
+test "a color can be repeated, which changes nothing" with scenarios {
+  text = "sheet 1x1\ncolor r #F00\n\npicture rose 1x1\nr\n\ncolor r #ff0000\ncolor . #eee\n\npicture fog 1x1\n.\n"
+  with_brief(text, () => {
+    expect run_command("design in --html out") == printed("+-+\n|r|\n+-+", "+-+\n|.|\n+-+", [
+      "rose (0 folds)\n  Done.",
+      "fog (0 folds)\n  Flip it over, from left to right. Done.",
+    ])
+
+    page = scenarios.read_file("out") else panic("it was saved")
+    expect page.contains("fill='#F00'") and page.contains("fill='#eee'")
   })
 }
