@@ -1,3 +1,4 @@
+import random
 import ./samples { drawing, slit }
 
 const sample = """
@@ -62,4 +63,93 @@ test "damaged input is read or refused, without a panic" (position: u16, new_byt
   index = Int(position) % input.size
   if new_byte is some(byte) { input[index] = byte } else { input.truncate(index) }
   _ = parse(input.utf8_lossy()) catch _ {}
+}
+
+// A shade is a position in this list, which spells each color in two ways.
+const spellings = [
+  ["#ffffff", "#FFF"],
+  ["#000000", "#000"],
+  ["#F00", "#ff0000"],
+  ["#000f00", "#000F00"],
+  ["#aBc", "#AAbbcc"],
+]
+
+fn shade_of(color: Str) -> Int {
+  spellings.find_where(pair => pair.has(color)) else panic("the brief gave this color")
+}
+
+// A brief that's written an entry at a time, and what its writer takes it to mean so far.
+data Draft {
+  text: Text = "sheet 2x2\n",
+  shades: Map<u8, Int> = Map(),    // These are fixed.
+  pictures: List<List<Int>> = [],  // Each has its pixels' shades, in reading order.
+  scatter: Int? = none,
+}
+
+fn Draft.expect_refused(self, line: Str, message: Str) {
+  _ = parse(@text + line) catch e {
+    expect e.line_number == @text.count("\n") + 1 and e.message.starts_with(message)
+    return
+  }
+
+  panic("it was accepted")
+}
+
+fn Draft.add_color(edit self, symbol: u8, color: Str) {
+  line = "color {Char(symbol)} {color}\n"
+  if @shades.get_or_insert(symbol, shade_of(color)) == shade_of(color) {
+    @text += line
+  } else {
+    @expect_refused(line, "{Char(symbol)} already has the color")
+  }
+}
+
+fn Draft.add_scatter(edit self, count: Int) {
+  line = "scatter {count}\n"
+  if @scatter is some(given) and given != count {
+    @expect_refused(line, "scatter is already {given}")
+  } else {
+    @text += line
+    @scatter = count
+  }
+}
+
+// It's two squares wide, so reading it by rows isn't the same as reading it by squares.
+fn Draft.add_picture(edit self, edit rng: random.Rng) {
+  known = ".#ab".bytes.filter(symbol => @shades.has(symbol) or symbol is '.' | '#')
+  symbols = known.filter(_ => rng.below(2) == 0)
+  if symbols.is_empty() { return }
+  pixels = List.filled_by(8, _ => symbols[rng.below(symbols.size)])
+  @text += "picture p{@pictures.size} 2x1\n{pixels[..4].utf8_lossy()}\n{pixels[4..].utf8_lossy()}\n\n"
+  for symbol in pixels {
+    if not @shades.has(symbol) {
+      @shades[symbol] = shade_of(if symbol == '.' { "#FFF" } else { "#000" })
+    }
+  }
+
+  @pictures.push(pixels.map(symbol => @shades[symbol]))
+}
+
+fn Draft.add_any(edit self, edit rng: random.Rng) {
+  match rng.below(5) {
+    0 => @add_scatter(1 + rng.below(2))
+    1 | 2 => @add_picture(edit rng)
+    else => @add_color(".#ab"[rng.below(4)], spellings[rng.below(spellings.size)][rng.below(2)])
+  }
+}
+
+fn in_reading_order(picture: Picture) -> List<u8> {
+  List.filled_by(8, i => picture.fragments.at(i % 4 / 2, 0).at(i % 2, i / 4))
+}
+
+test "whatever follows, a picture keeps the colors that it was drawn in" (seed: u64) {
+  var rng = random.new(seed), draft = Draft {}
+  for _ in 0..16 {
+    draft.add_any(edit rng)
+    brief = parse(draft.text)
+    expect brief.scatter == (draft.scatter else 1)
+    expect draft.pictures == brief.pictures.map(picture => {
+      in_reading_order(picture).map(pixel => shade_of(brief.colors[pixel]))
+    })
+  }
 }
