@@ -4,7 +4,6 @@
 - **Which flaps are "permitted"?** The spec doesn't say. Here a flap is any set of top layers, or of bottom layers, that can swing half a turn around one grid line as a stiff piece. That includes opening an earlier fold, and leaves out tucking a flap into a pocket. A refusal that says "however the sheet is folded" means by these folds alone.
 - **What is a picture?** Here it's pixel art that covers a rectangle of whole squares, and the folded packet has to have exactly that outline.
 - **How small is a "small grid"?** Here it's at most 64 squares, so that a set of squares is one machine word.
-- **Should a second `color` line for a character be refused?** Here the last one holds for every picture. So if two pictures are pasted into one brief, each with its own `color r`, the first is printed in the second's color, with no warning. Refusing it would catch that, but nobody could then recolor a brief by adding lines at its end.
 - **Are two characters of one color the same pixel?** Here they aren't. So pictures that draw white as `.` and as `w` share no white face, and can be refused although they'd fit. If they were, the printed text would show one character in place of the other.
 - **Should the number of layers in a fold be limited?** Here paper has no thickness. A 1x1 picture on an 8x8 sheet ends by folding 32 layers onto 32, in squares that are printed 21 mm wide. A limit would keep to what hands can do, and refuse more briefs.
 - **Should a plain white square count as a patch for `scatter`?** Here it does. So with `scatter 2`, all of a picture's ink can be printed in one piece, with only a white square set apart.
@@ -17,6 +16,7 @@
 4. If I follow a picture's instructions, I see that picture, with every fragment the right way up.
 5. No face of a square is given two different fragments.
 6. No way of folding is missed or counted twice, so I'm told that my pictures can't be done only when that's true.
+7. If my brief is accepted, each picture prints in the colors that its characters had where I drew it.
 
 ## Other rules
 - Creases lie only on grid lines.
@@ -27,6 +27,6 @@
 - A face that no picture needs is left blank.
 - For `scatter`, faces are in one patch if they're side by side on the same side of the sheet, even across a slit. A picture with fewer squares than that gets a patch for each.
 - A slit that would cut the sheet into pieces, or that runs along its border, is refused.
-- If `scatter` is given twice, the last one holds for every picture.
+- `scatter` and slits hold for every picture, even one that's above their line.
 - The same brief and options always give the same design.
 - `--html` replaces an existing file, unless that's the brief. It can also name a pipe, and then waits for a reader.

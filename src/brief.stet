@@ -1,5 +1,6 @@
 // Reads what the designer asks for. README.md describes the format.
 import ./grid { Grid, Point }
+import ./palette { Palette }
 import ./sheet { Length, Sheet, Slit, SlitError, max_squares }
 
 // Each pixel is the character that it was drawn with.
@@ -29,10 +30,10 @@ data Mistake { message: Text }
 
 fn mistake(message: Str) -> Mistake { Mistake { message } }
 
-type Reader { lines: List<Str>, line_number: Size = 0 }
+type Reader { lines: List<Str>, line_number: Size = 0, palette: Palette }
 
 pub fn parse(text: Str) -> Brief {
-  var reader = Reader { lines: text.trim_prefix("\u{feff}").lines() }
+  var reader = Reader { lines: text.trim_prefix("\u{feff}").lines(), palette: Palette() }
   reader.read_brief() catch Mistake(e) {
     fail BriefError { line_number: max(reader.line_number, 1), message: e.message }
   }
@@ -41,27 +42,32 @@ pub fn parse(text: Str) -> Brief {
 fn Reader.read_brief(edit self) -> Brief {
   some(["sheet", size]) = @read_words() else fail mistake("begin with a line like: sheet 4x4")
   (columns, rows) = parse_pair(size, 'x') else fail mistake("expected a size like 4x4")
-  sheet =
+  var sheet =
     Sheet.uncut(columns, rows) else fail mistake("a sheet has from 1 to {max_squares} squares")
 
-  colors: Map<u8, Text> = Map.of_pairs([('.', "#ffffff"), ('#', "#000000")])
-  var brief = Brief { sheet, colors, pictures: [] }
+  var pictures = List<Picture>(), scatter: Length? = none
   while @read_words() is some(words) {
     match words[0] {
-      "slit" => brief.sheet.cut(parse_slit(words)) catch SlitError(e) { fail mistake(e.message) }
+      "slit" => sheet.cut(parse_slit(words)) catch SlitError(e) { fail mistake(e.message) }
       "color" => {
         (symbol, color) =
           parse_color(words) else fail mistake("expected a line like: color r #dd3333")
-        brief.colors[symbol] = color
+        if not @palette.define(symbol, color) {
+          fail mistake("{Char(symbol)} already has the color {@palette.colors[symbol]}")
+        }
       }
-      "scatter" => brief.scatter =
-        parse_scatter(words) else fail mistake("scatter takes a number from 1 to {max_squares}")
-      "picture" => brief.pictures.push(@read_picture(words, brief))
+      "scatter" => {
+        count =
+          parse_scatter(words) else fail mistake("scatter takes a number from 1 to {max_squares}")
+        if scatter is some(given) and given != count { fail mistake("scatter is already {given}") }
+        scatter = count
+      }
+      "picture" => pictures.push(@read_picture(words, sheet, pictures))
       else => fail mistake("expected slit, color, scatter or picture")
     }
   }
 
-  brief
+  Brief { sheet, colors: @palette.colors, pictures, scatter: scatter else 1 }
 }
 
 // Skips blank lines and comments.
@@ -75,25 +81,23 @@ fn Reader.read_words(edit self) -> List<Text>? {
   }
 }
 
-fn Reader.read_picture(edit self, words: [Text], brief: Brief) -> Picture {
+fn Reader.read_picture(edit self, words: [Text], sheet: Sheet, earlier: [Picture]) -> Picture {
   [_, name, size] = words else fail mistake("expected a line like: picture heart 2x2")
   (width, height) = parse_pair(size, 'x') else fail mistake("expected a size like 2x2")
-  if width < 1 or height < 1 or width > brief.sheet.size() / height {
+  if width < 1 or height < 1 or width > sheet.size() / height {
     fail mistake("a picture has from 1 square to as many as the sheet has")
   }
 
   if name.chars.any(c => c.is_unsafe_to_print()) { fail mistake("the name can't be printed") }
-  if brief.pictures.any(other => other.name == name) {
-    fail mistake("two pictures are called {name}")
-  }
+  if earlier.any(other => other.name == name) { fail mistake("two pictures are called {name}") }
 
-  rows = @read_pixel_rows(brief.colors)
+  rows = @read_pixel_rows()
   side = rows.size / height
   if side == 0 or rows.size != side * height or rows[0].size != side * width {
     fail mistake("the pixels of {name} don't divide into {width}x{height} equal squares")
   }
 
-  if brief.pictures.first() is some(first) and first.resolution() != side {
+  if earlier.first() is some(first) and first.resolution() != side {
     fail mistake(
       "the squares of {name} are {side} pixels wide, but those of {first.name} are {first.resolution()}"
     )
@@ -107,8 +111,8 @@ fn Reader.read_picture(edit self, words: [Text], brief: Brief) -> Picture {
 }
 
 // Reads up to a blank line, or the end.
-fn Reader.read_pixel_rows(edit self, colors: Map<u8, Text>) -> List<Text> {
-  var rows = List<Text>()
+fn Reader.read_pixel_rows(edit self) -> List<List<u8>> {
+  var rows = List<List<u8>>()
   while @lines.get(@line_number) is some(line) and not line.is_blank() {
     row = line.trim()
     @line_number += 1
@@ -116,15 +120,16 @@ fn Reader.read_pixel_rows(edit self, colors: Map<u8, Text>) -> List<Text> {
       fail mistake("a pixel is a visible ASCII character, and a blank line has to end the picture")
     }
 
-    if row.bytes.first_where(pixel => not colors.has(pixel)) is some(unknown) {
-      fail mistake("{Char(unknown)} needs a color line above this picture")
-    }
+    pixels = row.bytes.map(symbol => {
+      @palette.draw(symbol)
+        else fail mistake("{Char(symbol)} needs a color line above this picture")
+    })
 
     if rows.size > 0 and row.size != rows[0].size {
       fail mistake("this row has {row.size} pixels, but the first has {rows[0].size}")
     }
 
-    rows.push(row)
+    rows.push(pixels)
   }
 
   rows
