@@ -146,3 +146,60 @@ test "a color can be repeated, which changes nothing" with scenarios {
     expect page.contains("fill='#F00'") and page.contains("fill='#eee'")
   })
 }
+
+test "two characters of one color share a face, and two colors don't" with scenarios {
+  pictures = "\npicture snow 1x1\nw\n\npicture fog 1x1\n.\n\npicture night 1x1\n#\n"
+  with_brief("sheet 1x1\ncolor w #FFF\n{pictures}", () => {
+    expect run_command("design in") == printed("+-+\n|w|\n+-+", "+-+\n|#|\n+-+", [
+      "snow (0 folds)\n  Done.",
+      "fog (0 folds)\n  Done.",
+      "night (0 folds)\n  Flip it over, from left to right. Done.",
+    ])
+
+    scenarios.write_file("in", "sheet 1x1\ncolor w #FFF\ncolor . #eee\n{pictures}")
+    expect run_command("design in") == CommandResult {
+      exit_code: 1,
+      stderr: "foldpic: the pictures need at least 3 faces, but the sheet has 2\n",
+    }
+  })
+}
+
+test "a color is printed as the first character that the pictures use for it" with scenarios {
+  text = """
+    sheet 2x1
+    color k #000
+    color a #d33
+    color b #DD3333
+
+    picture kite 2x1
+    b.#.
+    ..b#
+
+    picture boat 2x1
+    ##a.
+    a##a
+
+    picture buoy 1x1
+    .a
+    ..
+
+    picture sail 1x1
+    k.
+    ak
+    """
+
+  front = "+--+--+\n|b.|#.|\n|..|b#|\n+--+--+"
+  back = "+--+--+\n|##|b.|\n|b#|#b|\n+--+--+"
+  fold = "  1. Fold away from you, from left to right.\n       1 | ."
+  with_brief(text, () => {
+    expect run_command("design in --html out") == printed(front, back, [
+      "kite (0 folds)\n  Done.",
+      "boat (0 folds)\n  Flip it over, from left to right. Done.",
+      "buoy (1 fold)\n{fold}\n  Flip it over, from left to right. Give it a quarter turn clockwise. Done.",
+      "sail (1 fold)\n{fold}\n  Done.",
+    ])
+
+    page = scenarios.read_file("out") else panic("it was saved")
+    expect page.contains("fill='#DD3333'") and not page.contains("fill='#d33'")
+  })
+}
