@@ -83,6 +83,7 @@ data Draft {
   text: Text = "sheet 2x2\n",
   shades: Map<u8, Int> = Map(),    // These are fixed.
   pictures: List<List<Int>> = [],  // Each has its pixels' shades, in reading order.
+  typed: List<u8> = [],            // These are the characters of all those pixels.
   scatter: Int? = none,
 }
 
@@ -127,6 +128,7 @@ fn Draft.add_picture(edit self, edit rng: random.Rng) {
     }
   }
 
+  @typed.extend(pixels)
   @pictures.push(pixels.map(symbol => @shades[symbol]))
 }
 
@@ -152,4 +154,15 @@ test "whatever follows, a picture keeps the colors that it was drawn in" (seed: 
       in_reading_order(picture).map(pixel => shade_of(brief.colors[pixel]))
     })
   }
+}
+
+test "each pixel is the first character that was drawn in its color" (seed: u64) {
+  var rng = random.new(seed), draft = Draft {}
+  for _ in 0..16 { draft.add_any(edit rng) }
+
+  expected = draft.typed.filter_map(symbol => {
+    draft.typed.first_where(other => draft.shades[other] == draft.shades[symbol])
+  })
+
+  expect parse(draft.text).pictures.flat_map(in_reading_order) == expected
 }

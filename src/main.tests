@@ -1,4 +1,5 @@
 // These tests run the real main on a simulated machine.
+import random
 import server/scenarios { CommandResult, run_command }
 import ./recipe
 
@@ -202,4 +203,36 @@ test "a color is printed as the first character that the pictures use for it" wi
     page = scenarios.read_file("out") else panic("it was saved")
     expect page.contains("fill='#DD3333'") and not page.contains("fill='#d33'")
   })
+}
+
+// Each of `shades` is a picture's rows, with 0 for white, 1 for black and 2 for red.
+fn typed_brief(shades: [List<List<Int>>], symbol_for: fn(Int) -> u8) -> Text {
+  var text = "sheet 3x1\ncolor w #FFF\ncolor k #000\ncolor ! #d33\ncolor ~ #DD3333\n"
+  for i, rows in shades {
+    text += "\npicture p{i} {rows[0].size / 2}x1\n"
+    for row in rows { text += "{row.map(symbol_for).utf8_lossy()}\n" }
+  }
+
+  text
+}
+
+// All that `design` answers, but for the two sides.
+fn folds_for(text: Str) -> CommandResult {
+  scenarios.write_file("in", text)
+  answer = run_command("design in")
+  CommandResult { ..answer, stdout: answer.stdout.cut_text(recipe.how_to_read).1 else "" }
+}
+
+test "which character is typed for a color never changes the folds or a refusal" (seed: u64)
+    with scenarios {
+  var rng = random.new(seed)
+  fragments = List.filled_by(2 + rng.below(6), _ => List.filled_by(4, _ => rng.below(3)))
+  shades: List<List<List<Int>>> = List.filled_by(2 + rng.below(4), _ => {
+    squares = List.filled_by(1 + rng.below(3), _ => fragments[rng.below(fragments.size)])
+    [squares.flat_map(square => square[..2]), squares.flat_map(square => square[2..])]
+  })
+
+  plain = typed_brief(shades, shade => ".#!"[shade])
+  mixed = typed_brief(shades, shade => [".w", "#k", "!~"][shade][rng.below(2)])
+  with_brief(plain, () => { expect folds_for(mixed) == folds_for(plain) })
 }
