@@ -4,7 +4,6 @@
 - **Which flaps are "permitted"?** The spec doesn't say. Here a flap is any set of top layers, or of bottom layers, that can swing half a turn around one grid line as a stiff piece. That includes opening an earlier fold, and leaves out tucking a flap into a pocket. A refusal that says "however the sheet is folded" means by these folds alone.
 - **What is a picture?** Here it's pixel art that covers a rectangle of whole squares, and the folded packet has to have exactly that outline.
 - **How small is a "small grid"?** Here it's at most 64 squares, so that a set of squares is one machine word.
-- **Are two characters of one color the same pixel?** Here they aren't. So pictures that draw white as `.` and as `w` share no white face, and can be refused although they'd fit. If they were, the printed text would show one character in place of the other.
 - **Should the number of layers in a fold be limited?** Here paper has no thickness. A 1x1 picture on an 8x8 sheet ends by folding 32 layers onto 32, in squares that are printed 21 mm wide. A limit would keep to what hands can do, and refuse more briefs.
 - **Should a plain white square count as a patch for `scatter`?** Here it does. So with `scatter 2`, all of a picture's ink can be printed in one piece, with only a white square set apart.
 - **How large should the page's figures be?** Here each is 40 mm at most. The first step's layer counts are then in 4 pt type for an 8x8 sheet, and 2 pt for a 16x1 strip, so they have to be read from the screen or the text. Larger figures would take more pages.
@@ -13,10 +12,11 @@
 1. No fold tears the paper: squares that are joined on the sheet stay joined along the same edge.
 2. No fold passes paper through paper.
 3. Every square is in each folded state exactly once.
-4. If I follow a picture's instructions, I see that picture, with every fragment the right way up.
-5. No face of a square is given two different fragments.
+4. If I follow a picture's instructions, I see that picture, color for color, with every fragment the right way up.
+5. No face of a square is given two fragments that look different.
 6. No way of folding is missed or counted twice, so I'm told that my pictures can't be done only when that's true.
 7. If my brief is accepted, each picture prints in the colors that its characters had where I drew it.
+8. Which of two characters I type for one color never changes the folds, or whether there's a design.
 
 ## Other rules
 - Creases lie only on grid lines.

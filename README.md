@@ -33,6 +33,8 @@ Slits, scatter and colors are optional. A square can have any number of pixels (
 
 A character's color is fixed by its first `color` line, or by the first picture that uses it. So to give `.` or `#` a color, put the line above that picture. A later line that gives a character a different color is refused, and so is a second `scatter` line with a different number. Repeating one changes nothing, and `#F00` is the same color as `#ff0000`.
 
+Characters of one color are the same pixel. The text shows them all as the first that the pictures use, reading the brief from the top, and each row from the left.
+
 ## Limits
 
 | Option | Default | |
@@ -86,7 +88,7 @@ These are about calls that return, unless they say otherwise.
 | A real stack's mirror images are real, and the search picks the same one to stand for them all. So the key that it makes for a fold reads back as a real stack. | It starts from the check on the symmetries, below. Handing stacks and keys from one stage to the next is only tested. |
 | A lookup in the key table finds a key just if it's there, and adds it if not. Growing the table loses no key. | It's for one lookup or one growth of a sound table. The loop around them, and the outboxes, are only tested. |
 | The paper model (src/paper.stet) stays real after every step. It refuses a step only if the flap isn't there or would tear, and a step never panics on a packet up to 64 squares each way. | Telling whether the flap is there is only tested. So are taking a recipe's steps in turn, flipping or turning the finished packet, seeing its pixels and counting its patches. |
-| Once a character's color is fixed, by a `color` line or by drawing with it, it never changes. A color is refused just if the character already has a different one. | It's about the palette (src/palette.stet). Reading the brief's lines into it, and telling that two spellings are one color, are only tested. |
+| Once a character's color is fixed, by a `color` line or by drawing with it, it never changes. A color is refused just if the character already has a different one. A character draws a pixel of its own color, and characters of one color draw the same pixel. | It's about the palette (src/palette.stet). Reading the brief's lines into it, telling that two spellings are one color, and which character stands for a color are only tested. So is that the choice of character never changes the folds. |
 | Once a face has been assigned a fragment, it can't be assigned a different one. | Drawing the two sides from those fragments is only tested, and checked below. |
 | In the instructions' stacks, a square's location, layer and facing come out of their packed integer as they went in. | Folding those stacks is only tested, and checked below. |
 | A refusal for a missing outline or a conflict has the reason that the search gave for stopping, and running out of tries is never called a conflict. | That the search and the matcher were right is only tested. So are the count of faces that the pictures need, and the message's wording. |

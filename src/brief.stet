@@ -3,7 +3,8 @@ import ./grid { Grid, Point }
 import ./palette { Palette }
 import ./sheet { Length, Sheet, Slit, SlitError, max_squares }
 
-// Each pixel is the character that it was drawn with.
+// Each pixel is the first character that the pictures use for its color, so pixels are equal just
+// if they look the same.
 pub type Pixels = Grid<u8>
 
 // The pixels of one square of a picture.

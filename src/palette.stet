@@ -1,13 +1,33 @@
-// The colors of the characters that pictures are drawn with.
+// The colors of the characters that pictures are drawn with, and the pixel that each one draws.
 
-// It has the colors that are fixed so far, each spelled as it was first given.
-pub type Palette { pub readonly colors: Map<u8, Text> }
-  // Once a character has a color, nothing can give it a different one.
+pub type Palette {
+  // These are the colors that are fixed so far, each spelled as it was first given.
+  pub readonly colors: Map<u8, Text>,
+  // For each character that has been drawn, this is the first that was drawn in its color.
+  pixels: Map<u8, u8>,
+}
+  // Once a character has a color or a pixel, nothing can give it a different one.
   claim every method {
     every symbol, color in old @colors { @colors.get(symbol) == color }
   }
 
-pub fn Palette.new() -> Palette { Palette { colors: Map() } }
+  claim every method {
+    every symbol, pixel in old @pixels { @pixels.get(symbol) == pixel }
+  }
+
+  // A pixel has its character's color, and characters of one color draw the same pixel.
+  claim every symbol, pixel in @pixels { look_alike(@colors, symbol, pixel) }
+  claim every symbol, pixel in @pixels {
+    every other, its_pixel in @pixels {
+      if look_alike(@colors, symbol, other) { pixel == its_pixel }
+    }
+  }
+
+spec fn look_alike(colors: Map<u8, Text>, one: u8, other: u8) -> Bool {
+  colors.has(one) and colors.has(other) and rgb(colors[one]) == rgb(colors[other])
+}
+
+pub fn Palette.new() -> Palette { Palette { colors: Map(), pixels: Map() } }
 
 // Returns false if the character already has a different color.
 pub fn Palette.define(edit self, symbol: u8, color: Str) -> Bool {
@@ -20,10 +40,14 @@ pub fn Palette.define(edit self, symbol: u8, color: Str) -> Bool {
 // Returns the pixel that a character draws, or none if it has no color. This fixes its color.
 pub fn Palette.draw(edit self, symbol: u8) -> u8? {
   claim (result is none) == (not (old @colors).has(symbol) and symbol is not '.' | '#')
-  claim if result is not none { @colors.has(symbol) }
+  claim result == @pixels.get(symbol)
 
+  if @pixels.get(symbol) is some(pixel) { return pixel }
   if not @colors.has(symbol) { @colors[symbol] = try default_color(symbol) }
-  symbol
+  color = rgb(@colors[symbol])
+  pixel = @pixels.values().first_where(earlier => rgb(@colors[earlier]) == color) else symbol
+  @pixels[symbol] = pixel
+  pixel
 }
 
 table default_color(symbol: u8) -> Str? {
