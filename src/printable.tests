@@ -124,11 +124,11 @@ fn drawn_step(drawing: Drawing) -> Step {
 
   layers = Grid.filled_by(lattice.columns, lattice.rows, (x, y) => {
     half = lattice.side / 2.0
-    label = drawing.labels.first_where(((at, _)) => {
-      lattice.nearest_corner(Place { x: at.x - half, y: at.y - half }) == Point { x, y }
+    label = drawing.labels.first_where(each => {
+      lattice.nearest_corner(Place { x: each.at.x - half, y: each.at.y - half }) == Point { x, y }
     }) else return 0
 
-    label.1.to_int() else panic("it's a number")
+    label.text.to_int() else panic("it's a number")
   })
 
   Step {
@@ -205,6 +205,14 @@ test "so can someone whose pictures are hard to fit together" {
 
   colors = Map.of_pairs(List.filled_by(6, i => (u8('a' + i), "#{i}00")))
   expect_foldable(Brief { sheet: samples.uncut(1, 12), colors, pictures })
+}
+
+test "the layer counts for a long strip can be read in every step" {
+  request = brief.parse("sheet 16x1\n\npicture dot 1x1\n#\n")
+  page = render(request, design.design(request, Limits {}, design.default_max_tries))
+  figures = sections_of(page.text())[2].drawings
+  expect figures.map(drawing => drawing.labels.size) == [8, 4, 2, 1, 0]
+  for label in figures.flat_map(drawing => drawing.labels) { expect label.points() >= 7.0 }
 }
 
 // The tests above take this for granted.

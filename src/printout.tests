@@ -7,11 +7,16 @@ pub data Place { x: F64, y: F64 }
 
 pub data Stroke { points: List<Place>, color: Text, dashes: Size }
 
+// `at` is the middle of its baseline.
+pub data Label { text: Text, at: Place, size_mm: F64 }
+
+pub fn Label.points(self) -> F64 { @size_mm / 25.4 * 72.0 }
+
 data Blot { from: Place, to: Place, color: Text }
 
 pub data Drawing {
   strokes: List<Stroke> = [],
-  labels: List<(Place, Text)> = [],
+  labels: List<Label> = [],
   caption: Text = "",
   blots: List<Blot> = [],
 }
@@ -83,6 +88,15 @@ fn frame_of(svg: html.Tag) -> Frame {
   Frame { origin: Place { x: -width_mm / 2.0 - left * across, y: -top * down }, across, down }
 }
 
+// A drawing keeps its shape, so if its two scales differ, it's printed at the smaller.
+fn label_of(tag: html.Tag, text: Str, frame: Frame) -> Label {
+  Label {
+    text,
+    at: frame.place(numbers(tag, "x")[0], numbers(tag, "y")[0]),
+    size_mm: numbers(tag, "font-size")[0] * min(frame.across, frame.down),
+  }
+}
+
 pub fn sections_of(page: Str) -> List<Section> {
   var sections = List<Section>(), frames = List<Frame>(), last = html.Tag { name: "" }
   for token in html.tokens(page) {
@@ -115,9 +129,7 @@ pub fn sections_of(page: Str) -> List<Section> {
         if last.name == "h2" { section.title += text }
         edit drawing = section.drawings.last() else continue
         if last.name == "figcaption" { drawing.caption += text }
-        if last.name == "text" {
-          drawing.labels.push((frames[0].place(numbers(last, "x")[0], numbers(last, "y")[0]), text))
-        }
+        if last.name == "text" { drawing.labels.push(label_of(last, text, frames[0])) }
       }
       :comment(_) => {}
     }
