@@ -1,5 +1,5 @@
 import random
-import ./artwork { Pages }
+import ./artwork { Artwork, Pages }
 import ./grid { Grid, Point }
 import ./printout { Drawing, Place, sections_of }
 import ./recipe { Direction }
@@ -148,6 +148,29 @@ fn expect_likeness(request: Brief, drawing: Drawing, surface: Grid<Pixels?>) {
   expect lattice_of(drawing).pixels(request, at => drawing.color_at(at)) == expected
 }
 
+// A figure is just as large as its counts need, and stays inside its own box and the page.
+fn expect_readable(drawing: Drawing) {
+  lattice = lattice_of(drawing)
+  (length, size_mm) = (max(lattice.columns, lattice.rows), max(drawing.width_mm, drawing.height_mm))
+  expect 40.0 <= size_mm <= 170.0
+  expect (drawing.box_mm else 40.0) == max(drawing.width_mm, 40.0)
+  if drawing.labels.is_empty() { expect size_mm == 40.0 }
+  for label in drawing.labels {
+    if length <= 21 {
+      expect label.points() >= 7.0
+      expect size_mm == 40.0 or label.points() < 7.01
+    } else {
+      expect size_mm == 170.0
+    }
+
+    // The digits of a wide sans-serif font are 0.64 of its size across.
+    reach = 0.64 * label.size_mm * F64(label.text.size) / 2.0
+    (x, y) = (label.at.x - lattice.corner.x, label.at.y - lattice.corner.y)
+    expect ((x - reach) / lattice.side).floor() == ((x + reach) / lattice.side).floor()
+    expect ((y - label.size_mm) / lattice.side).floor() == (y / lattice.side).floor()
+  }
+}
+
 fn expect_foldable(request: Brief) {
   found = design.design(request, Limits {}, design.default_max_tries)
   sections = sections_of(render(request, found).text())
@@ -157,6 +180,8 @@ fn expect_foldable(request: Brief) {
   expect sheet.hinges == request.sheet.hinges
   for i, picture in request.pictures {
     figures = sections[2 + i].drawings
+    for drawing in figures { expect_readable(drawing) }
+
     var paper = Paper.flat(sheet)
     for n, drawing in figures[..figures.size - 1] {
       expect_likeness(request, drawing, paper.surface(pages))
@@ -215,7 +240,65 @@ test "the layer counts for a long strip can be read in every step" {
   for label in figures.flat_map(drawing => drawing.labels) { expect label.points() >= 7.0 }
 }
 
-// The tests above take this for granted.
+// Folds the whole packet in half, or nearly, until it's one square.
+fn halving(sheet: Sheet) -> Recipe {
+  var paper = Paper.flat(sheet), steps = List<Step>()
+  while paper.piles.cells.size > 1 {
+    (width, height) = (paper.piles.width, paper.piles.height)
+    (toward, line) = if width > 1 {
+      (Direction.right, width / 2)
+    } else {
+      (Direction.down, height / 2)
+    }
+
+    layers = Grid.filled_by(width, height, (x, y) => {
+      if (if toward.is_sideways { x } else { y }) < line {
+        Int(paper.piles.at(x, y).size)
+      } else {
+        0
+      }
+    })
+
+    step = Step { toward, swing: :forward, line, layers }
+    paper = paper.folded(step)
+    steps.push(step)
+  }
+
+  Recipe { steps }
+}
+
+test "the figures can be read and fit on the page, for every size of sheet" {
+  columns = each(1..=64)
+  for rows in 1..=64 / columns {
+    request = brief.parse("sheet {columns}x{rows}\npicture dot 1x1\n#")
+    recipe = halving(request.sheet)
+    found = Design {
+      pages: Artwork().pages(request.sheet, 1),
+      recipes: [recipe],
+      is_shortest: false,
+    }
+
+    figures = sections_of(instructions(request, found, "dot", recipe).text())[0].drawings
+    expect figures.map(drawing => drawing.labels.is_empty())
+      == List.filled(recipe.steps.size, false) + [true]
+    for drawing in figures { expect_readable(drawing) }
+
+    // The last has no counts, even if it's the whole sheet.
+    expect_readable(
+      sections_of(instructions(request, found, "all", Recipe {}).text())[0].drawings[0]
+    )
+  }
+}
+
+// The tests that measure figures take this for granted.
+test "the style sets figures side by side, with room for the widest between the margins" {
+  rules = style.text().lines().map(line => line.trim())
+  expect rules.any(rule => rule.starts_with("body") and rule.contains("max-width: 180mm;"))
+  expect rules.filter(rule => rule.starts_with("figure"))
+    == ["figure \{ display: inline-block; vertical-align: top; width: 40mm; margin: 0 3mm 3mm 0 }"]
+}
+
+// The tests that cut the sheet out take this for granted.
 test "the style puts both sides in the middle of upright pages, at one height" {
   rules = style.text().lines().map(line => line.trim())
   expect rules.has("@page \{ size: portrait; margin: 12mm }")

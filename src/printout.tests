@@ -15,6 +15,9 @@ pub fn Label.points(self) -> F64 { @size_mm / 25.4 * 72.0 }
 data Blot { from: Place, to: Place, color: Text }
 
 pub data Drawing {
+  width_mm: F64,
+  height_mm: F64,
+  box_mm: F64?,  // This is the width of its figure, if that overrides the style sheet's.
   strokes: List<Stroke> = [],
   labels: List<Label> = [],
   caption: Text = "",
@@ -97,6 +100,11 @@ fn label_of(tag: html.Tag, text: Str, frame: Frame) -> Label {
   }
 }
 
+fn box_of(figure: html.Tag) -> F64? {
+  style = try figure.get("style")
+  style.strip_prefix("width: ")?.strip_suffix("mm")?.to_float() else panic("it only has a width")
+}
+
 pub fn sections_of(page: Str) -> List<Section> {
   var sections = List<Section>(), frames = List<Frame>(), last = html.Tag { name: "" }
   for token in html.tokens(page) {
@@ -105,7 +113,11 @@ pub fn sections_of(page: Str) -> List<Section> {
     match token {
       :start(tag) => {
         if tag.name == "svg" {
-          section.drawings.push(Drawing {})
+          section.drawings.push(Drawing {
+            width_mm: numbers(tag, "width")[0],
+            height_mm: numbers(tag, "height")[0],
+            box_mm: if last.name == "figure" { box_of(last) } else { none },
+          })
           frames = [frame_of(tag)]
         } else if tag.name == "g" {
           [x, y, scale] = numbers(tag, "transform") else panic("it's moved and then scaled")
