@@ -6,7 +6,6 @@
 - **How small is a "small grid"?** Here it's at most 64 squares, so that a set of squares is one machine word.
 - **Should the number of layers in a fold be limited?** Here paper has no thickness. A 1x1 picture on an 8x8 sheet ends by folding 32 layers onto 32, in squares that are printed 21 mm wide. A limit would keep to what hands can do, and refuse more briefs.
 - **Should a plain white square count as a patch for `scatter`?** Here it does. So with `scatter 2`, all of a picture's ink can be printed in one piece, with only a white square set apart.
-- **How large should the page's figures be?** Here each is 40 mm at most. The first step's layer counts are then in 4 pt type for an 8x8 sheet, and 2 pt for a 16x1 strip, so they have to be read from the screen or the text. Larger figures would take more pages.
 
 ## Rules that must always hold
 1. No fold tears the paper: squares that are joined on the sheet stay joined along the same edge.
@@ -28,5 +27,6 @@
 - For `scatter`, faces are in one patch if they're side by side on the same side of the sheet, even across a slit. A picture with fewer squares than that gets a patch for each.
 - A slit that would cut the sheet into pieces, or that runs along its border, is refused.
 - `scatter` and slits hold for every picture, even one that's above their line.
+- A picture's last figure on the page has no layer counts, so it's 40 mm however long the packet is.
 - The same brief and options always give the same design.
 - `--html` replaces an existing file, unless that's the brief. It can also name a pipe, and then waits for a reader.

@@ -9,6 +9,8 @@
 
 `design` prints text, like [examples/tiny.txt](examples/tiny.txt). `--html` also saves a page in color, with illustrated steps. Print it on both sides, flipping on the long edge. `count` says how many different stacks the sheet folds into.
 
+The page's layer counts print at 7 pt or more. A figure is 40 mm along its longer side, and grows as far as its counts need, up to 170 mm. A packet that's 22 or more squares long is too long even for that, so it's drawn at 170 mm with smaller counts, which are 6.7 pt at 22 squares and 2.4 pt at 64.
+
 ## The brief
 
     # The sheet comes first: columns x rows, up to 64 squares.
@@ -103,4 +105,5 @@ These are about calls that return, unless they say otherwise.
 - No stack is missed or counted twice. The counts for each number of folds are compared with brute force on the paper model, on sheets of up to six squares, and with the published counts for strips of stamps. On sheets of up to 64 squares, the folds are compared with plain ones.
 - A design is found if there is one, and its longest instructions have as few folds as they can. That's compared with brute force too, on the same small sheets.
 - The order of the stacks, where `--max-states` cuts a layer short, the pictures' placements and the matcher's choices are each compared with a plain version that takes one at a time.
-- The text and the page say what the design does. One test folds the pictures from the printed text alone. Another measures the page's drawings, flips the back on the long edge, cuts the slits and follows the figures. It takes the style sheet's centering on trust, as the page hasn't been tried in a browser or on a printer.
+- The text and the page say what the design does. One test folds the pictures from the printed text alone. Another measures the page's drawings, flips the back on the long edge, cuts the slits and follows the figures.
+- The layer counts are large enough and inside their squares, and each figure fits its own box and the page's width. That's measured for every size of sheet. The page's tests take the style sheet's centering and its rows of figures on trust, as the page hasn't been tried in a browser or on a printer.

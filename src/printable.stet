@@ -12,8 +12,16 @@ const style: Html = embed "printable.html"
 const unit = 100
 
 // This fits on both A4 and Letter paper.
-const sheet_mm = 170
-const diagram_mm = 40
+const largest_mm = 170.0
+
+// A figure has this size unless its layer counts need more. It's also the style sheet's width.
+const diagram_mm = 40.0
+
+// The size of a layer count's type, in the units of the drawings.
+const count_size = 32
+
+// In a square of this size, that type is 7 pt. It's rounded up to the two places that are printed.
+const readable_square_mm = (7.0 / 72.0 * 25.4 * F64(unit) / F64(count_size) * 100.0).ceil() / 100.0
 
 pub fn render(brief: Brief, design: Design) -> Html {
   recipes = List.filled_by(design.recipes.size, i => {
@@ -50,7 +58,7 @@ fn side_drawing(brief: Brief, pixels: Pixels, side: Side) -> Html {
     }
   }
 
-  drawing(columns, rows, 2, sheet_mm, parts)
+  drawing(Canvas { columns, rows, margin: 2, size_mm: largest_mm }, parts)
 }
 
 fn instructions(brief: Brief, design: Design, name: Str, recipe: Recipe) -> Html {
@@ -77,8 +85,18 @@ fn figure(brief: Brief, design: Design, paper: Paper, marks: [Html], caption: St
   }
 
   parts.extend(marks)
-  image = drawing(surface.width, surface.height, unit / 2, diagram_mm, parts)
-  "<figure>{image}<figcaption>{caption}</figcaption></figure>\n"
+  canvas = figure_canvas(surface.width, surface.height, has_counts: not marks.is_empty())
+  content: Html = "{drawing(canvas, parts)}<figcaption>{caption}</figcaption>"
+  width_mm = (canvas.to_mm(canvas.width()) * 100.0).round() / 100.0
+  if width_mm <= diagram_mm { return "<figure>{content}</figure>\n" }
+  "<figure style='width: {width_mm}mm'>{content}</figure>\n"
+}
+
+// There's a margin of half a square all around, for the arrow.
+fn figure_canvas(columns: Int, rows: Int, has_counts: Bool) -> Canvas {
+  readable_mm = F64(max(columns, rows) + 1) * readable_square_mm
+  size_mm = if has_counts { readable_mm.clamp(diagram_mm, largest_mm) } else { diagram_mm }
+  Canvas { columns, rows, margin: unit / 2, size_mm }
 }
 
 // The numbers of layers, the crease, and an arrow that crosses it just outside the packet.
@@ -89,7 +107,9 @@ fn fold_marks(step: Step) -> List<Html> {
       if count == 0 { continue }
       (x, y) = (unit * column + unit / 2, unit * row + unit / 2)
       marks.push("<circle cx='{x}' cy='{y}' r='24' fill='white' stroke='black' stroke-width='2'/>")
-      marks.push("<text x='{x}' y='{y + 11}' font-size='32' text-anchor='middle'>{count}</text>")
+      marks.push(
+        "<text x='{x}' y='{y + 11}' font-size='{count_size}' text-anchor='middle'>{count}</text>"
+      )
     }
   }
 
@@ -148,11 +168,18 @@ fn painted(brief: Brief, pixels: Pixels, column: Int, row: Int) -> Html {
   "<g transform='{transform}' shape-rendering='crispEdges'>{paths}</g>"
 }
 
-// The longer side of the drawing, with its margins, is `size_mm`.
-fn drawing(columns: Int, rows: Int, margin: Int, size_mm: Int, parts: List<Html>) -> Html {
-  (width, height) = (unit * columns + 2 * margin, unit * rows + 2 * margin)
-  mm = F64(size_mm) / F64(max(width, height))
-  (width_mm, height_mm) = ((F64(width) * mm).to_fixed(2), (F64(height) * mm).to_fixed(2))
-  bounds = "{-margin} {-margin} {width} {height}"
+// The longer side of a drawing, with its margins, is `size_mm`.
+data Canvas { columns: Int, rows: Int, margin: Int, size_mm: F64 }
+
+fn Canvas.width(self) -> Int { unit * @columns + 2 * @margin }
+
+fn Canvas.height(self) -> Int { unit * @rows + 2 * @margin }
+
+fn Canvas.to_mm(self, units: Int) -> F64 { F64(units) * (@size_mm / F64(max(@width(), @height()))) }
+
+fn drawing(canvas: Canvas, parts: List<Html>) -> Html {
+  (width, height) = (canvas.width(), canvas.height())
+  (width_mm, height_mm) = (canvas.to_mm(width).to_fixed(2), canvas.to_mm(height).to_fixed(2))
+  bounds = "{-canvas.margin} {-canvas.margin} {width} {height}"
   "<svg width='{width_mm}mm' height='{height_mm}mm' viewBox='{bounds}'>{parts}</svg>"
 }

@@ -118,6 +118,7 @@ pub fn sections_of(page: Str) -> List<Section> {
             height_mm: numbers(tag, "height")[0],
             box_mm: if last.name == "figure" { box_of(last) } else { none },
           })
+
           frames = [frame_of(tag)]
         } else if tag.name == "g" {
           [x, y, scale] = numbers(tag, "transform") else panic("it's moved and then scaled")
