@@ -1,6 +1,7 @@
 // These tests run the real main on a simulated machine.
 import random
 import server/scenarios { CommandResult, run_command }
+import ./printout
 import ./recipe
 
 fn with_brief(text: Str, scene: fn()) {
@@ -235,4 +236,29 @@ test "which character is typed for a color never changes the folds or a refusal"
   plain = typed_brief(shades, shade => ".#!"[shade])
   mixed = typed_brief(shades, shade => [".w", "#k", "!~"][shade][rng.below(2)])
   with_brief(plain, () => { expect folds_for(mixed) == folds_for(plain) })
+}
+
+test "a long strip gets larger figures on the page, and the same text" with scenarios {
+  edge = "{"+-".repeat(16)}+"
+  front = "{edge}\n| | | | | | | | | | | | | | | | |\n{edge}"
+  back = "{edge}\n| | | | | | | | |#| | | | | | | |\n{edge}"
+  steps = """
+    dot (4 folds)
+      1. Fold toward you, from left to right.
+           1 1 1 1 1 1 1 1 | . . . . . . . .
+      2. Fold away from you, from left to right.
+           2 2 2 2 | . . . .
+      3. Fold toward you, from left to right.
+           4 4 | . .
+      4. Fold toward you, from left to right.
+           8 | .
+      Flip it over, from left to right. Done.
+    """
+
+  with_brief("sheet 16x1\n\npicture dot 1x1\n#\n", () => {
+    expect run_command("design in --html out") == printed(front, back, [steps])
+    page = scenarios.read_file("out") else panic("it was saved")
+    expect printout.sections_of(page)[2].drawings.map(drawing => drawing.width_mm)
+      == [131.24, 69.48, 40.0, 40.0, 40.0]
+  })
 }
