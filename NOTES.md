@@ -1,11 +1,7 @@
 # Notes
 
 ## Open questions
-- **Which flaps are "permitted"?** The spec doesn't say. Here a flap is any set of top layers, or of bottom layers, that can swing half a turn around one grid line as a stiff piece. That includes opening an earlier fold, and leaves out tucking a flap into a pocket. A refusal that says "however the sheet is folded" means by these folds alone.
-- **What is a picture?** Here it's pixel art that covers a rectangle of whole squares, and the folded packet has to have exactly that outline.
-- **How small is a "small grid"?** Here it's at most 64 squares, so that a set of squares is one machine word.
-- **Should the number of layers in a fold be limited?** Here paper has no thickness. A 1x1 picture on an 8x8 sheet ends by folding 32 layers onto 32, in squares that are printed 21 mm wide. A limit would keep to what hands can do, and refuse more briefs.
-- **Should a plain white square count as a patch for `scatter`?** Here it does. So with `scatter 2`, all of a picture's ink can be printed in one piece, with only a white square set apart.
+There are none.
 
 ## Rules that must always hold
 1. No fold tears the paper: squares that are joined on the sheet stay joined along the same edge.
@@ -18,13 +14,17 @@
 8. Which of two characters I type for one color never changes the folds, or whether there's a design.
 
 ## Other rules
+- A flap is any set of top layers, or of bottom layers, that can swing half a turn around one grid line as a stiff piece. That includes opening an earlier fold, and a flap is never tucked into a pocket. A refusal that says "however the sheet is folded" means by these folds alone.
+- Paper has no thickness, so a fold can take any number of layers.
+- A picture is pixel art that covers a rectangle of whole squares, and the folded packet has to have exactly that outline.
+- A sheet has at most 64 squares.
 - Creases lie only on grid lines.
 - One step folds one flap with all that must come with it, or everything on one side of the crease. Other flaps on the same crease take a step each.
 - The design keeps the longest of the instructions as short as it can, and not their total. If `--max-tries` may have cost a fold, a warning says so.
 - The packet is only flipped or turned after its last fold.
 - Pictures share a face if they need the same pixels on it, the same way up.
 - A face that no picture needs is left blank.
-- For `scatter`, faces are in one patch if they're side by side on the same side of the sheet, even across a slit. A picture with fewer squares than that gets a patch for each.
+- For `scatter`, faces are in one patch if they're side by side on the same side of the sheet, even across a slit. A plain square counts like any other, whether or not it's white. A picture with fewer squares than the number gets a patch for each.
 - A slit that would cut the sheet into pieces, or that runs along its border, is refused.
 - `scatter` and slits hold for every picture, even one that's above their line.
 - A picture's last figure on the page has no layer counts, so it's 40 mm however long the packet is.
