@@ -12,6 +12,9 @@ There are none.
 6. No way of folding is missed or counted twice, so I'm told that my pictures can't be done only when that's true.
 7. If my brief is accepted, each picture prints in the colors that its characters had where I drew it.
 8. Which of two characters I type for one color never changes the folds, or whether there's a design.
+9. I'm never given more slits than my pictures need within `--max-folds`, unless I'm warned, and I'm told that no slits will do only when that's true.
+10. No added slit cuts the sheet apart, or runs along a `keep` line.
+11. If I cut just the slits that are printed and follow a picture's instructions, I see that picture, and nothing tears.
 
 ## Other rules
 - A flap is any set of top layers, or of bottom layers, that can swing half a turn around one grid line as a stiff piece. That includes opening an earlier fold, and a flap is never tucked into a pocket. A refusal that says "however the sheet is folded" means by these folds alone.
@@ -26,7 +29,11 @@ There are none.
 - A face that no picture needs is left blank.
 - For `scatter`, faces are in one patch if they're side by side on the same side of the sheet, even across a slit. A plain square counts like any other, whether or not it's white. A picture with fewer squares than the number gets a patch for each.
 - A slit that would cut the sheet into pieces, or that runs along its border, is refused.
-- `scatter` and slits hold for every picture, even one that's above their line.
+- `scatter`, slits and `keep` lines hold for every picture, even one that's above their line.
+- An added slit can't run over one of the brief's, so lengthening that at both ends takes two added slits.
+- Only sets of slits that may be cut count toward `--max-sheets`. Mirror images count separately.
+- A refusal that says "however the sheet is slit and folded" means with up to N added slits that stay off the `keep` lines. It mentions those lines if the brief has any.
+- The warning that less cutting might do has a line of its own, after any warning about fewer folds.
 - A picture's last figure on the page has no layer counts, so it's 40 mm however long the packet is.
 - The same brief and options always give the same design.
 - `--html` replaces an existing file, unless that's the brief. It can also name a pipe, and then waits for a reader.
