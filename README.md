@@ -19,6 +19,9 @@ The page's layer counts print at 7 pt or more. A figure is 40 mm along its longe
     # A cut between two corners of squares. The top left corner is 0,0.
     slit 1,1 3,1
 
+    # No cut may run along this line. It can still be crossed, or folded on.
+    keep 2,0 2,2
+
     # Print each picture in at least 2 separate patches, to hide it until it's folded.
     scatter 2
 
@@ -31,7 +34,9 @@ The page's layer counts print at 7 pt or more. A figure is 40 mm along its longe
       rrrrrr
       ....r.
 
-Slits, scatter and colors are optional. A square can have any number of pixels (here 3 by 3), as long as all the pictures agree.
+Slits, keeps, scatter and colors are optional. A square can have any number of pixels (here 3 by 3), as long as all the pictures agree.
+
+A `keep` is written like a slit, but it may span the sheet, and two may overlap. If a `keep` and a slit share an edge, the later line is refused.
 
 A character's color is fixed by its first `color` line, or by the first picture that uses it. So to give `.` or `#` a color, put the line above that picture. A later line that gives a character a different color is refused, and so is a second `scatter` line with a different number. Repeating one changes nothing, and `#F00` is the same color as `#ff0000`.
 

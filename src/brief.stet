@@ -49,7 +49,8 @@ fn Reader.read_brief(edit self) -> Brief {
   var pictures = List<Picture>(), scatter: Length? = none
   while @read_words() is some(words) {
     match words[0] {
-      "slit" => sheet.cut(parse_slit(words)) catch SlitError(e) { fail mistake(e.message) }
+      "slit" => sheet.cut(parse_slit(words)) catch SlitError(e) { fail mistake(e.message("slit")) }
+      "keep" => sheet.keep(parse_slit(words)) catch SlitError(e) { fail mistake(e.message("keep")) }
       "color" => {
         (symbol, color) =
           parse_color(words) else fail mistake("expected a line like: color r #dd3333")
@@ -64,7 +65,7 @@ fn Reader.read_brief(edit self) -> Brief {
         scatter = count
       }
       "picture" => pictures.push(@read_picture(words, sheet, pictures))
-      else => fail mistake("expected slit, color, scatter or picture")
+      else => fail mistake("expected slit, keep, color, scatter or picture")
     }
   }
 
@@ -144,7 +145,7 @@ fn parse_pair(word: Str, separator: u8) -> (Int, Int)? {
 }
 
 fn parse_slit(words: [Text]) -> Slit {
-  usage = mistake("expected a line like: slit 1,2 3,2")
+  usage = mistake("expected a line like: {words[0]} 1,2 3,2")
   [_, from, to] = words else fail usage
   (some((x1, y1)), some((x2, y2))) = (parse_pair(from, ','), parse_pair(to, ',')) else fail usage
   Slit { from: Point { x: x1, y: y1 }, to: Point { x: x2, y: y2 } }

@@ -34,6 +34,13 @@ test "a mistake is reported with its line" {
     ("sheet 2x2\nsheet 2x2", 2, "expected slit"),
     ("sheet 2x2\nslit 1,1", 2, "slit 1,2 3,2"),
     ("sheet 2x2\nslit 0,1 2,1", 2, "into pieces"),
+    ("sheet 2x2\nkeep 1,1", 2, "keep 1,2 3,2"),
+    ("sheet 2x2\nkeep 1,0 1,3", 2, "the keep goes off the sheet"),
+    ("sheet 2x2\nkeep 0,0 1,1", 2, "a keep has to run along one grid line"),
+    ("sheet 2x2\nkeep 1,1 1,1", 2, "two different corners"),
+    ("sheet 2x2\nkeep 0,2 2,2", 2, "the keep runs along the border"),
+    ("sheet 3x2\nkeep 1,1 3,1\n\nslit 2,1 0,1", 4, "can't share an edge"),
+    ("sheet 3x2\nslit 2,1 0,1\n\nkeep 1,1 3,1", 4, "can't share an edge"),
     ("sheet 2x2\ncolor r red", 2, "color r #"),
     ("sheet 2x2\ncolor r #12345", 2, "color r #"),
     ("sheet 2x2\nscatter 0", 2, "from 1 to 64"),

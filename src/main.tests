@@ -262,3 +262,21 @@ test "a long strip gets larger figures on the page, and the same text" with scen
       == [131.24, 69.48, 40.0, 40.0, 40.0]
   })
 }
+
+test "a keep that shares an edge with a slit is refused" with scenarios {
+  with_brief("sheet 4x2\nslit 0,1 2,1\nkeep 1,0 1,2\nkeep 4,1 1,1\n", () => {
+    expect run_command(each("count in", "design in")) == CommandResult {
+      exit_code: 2,
+      stderr: "foldpic: line 4: a slit and a keep can't share an edge\n",
+    }
+  })
+}
+
+test "any other keep changes nothing, even on a crease" with scenarios {
+  with_brief(tiny, () => {
+    command = each("count in", "design in --html out")
+    before = (run_command(command), scenarios.read_file("out"))
+    scenarios.write_file("in", "{tiny}\nkeep 1,0 1,2\nkeep 1,1 2,1\n")
+    expect (run_command(command), scenarios.read_file("out")) == before
+  })
+}

@@ -49,6 +49,12 @@ pub inline fn Hinges.without(self, other: Hinges) -> Hinges {
   Hinges { east: @east & ~other.east, south: @south & ~other.south }
 }
 
+fn Hinges.union(self, other: Hinges) -> Hinges {
+  Hinges { east: @east | other.east, south: @south | other.south }
+}
+
+pub fn Hinges.is_empty(self) -> Bool { @east | @south == 0 }
+
 pub spec fn Hinges.has(self, square: Int, is_sideways: Bool) -> Bool {
   has_bit(if is_sideways { @east } else { @south }, square)
 }
@@ -56,11 +62,17 @@ pub spec fn Hinges.has(self, square: Int, is_sideways: Bool) -> Bool {
 // A cut along a grid line, between two corners of squares. The sheet's top left corner is 0,0.
 pub data Slit { from: Point, to: Point }
 
-pub table SlitError | message: Str {
-  off_sheet         | "the slit goes off the sheet"
-  not_straight      | "a slit has to run along one grid line, between two different corners"
-  on_border         | "the slit runs along the border of the sheet"
-  cuts_apart        | "the slit would cut the sheet into pieces"
+pub type SlitError = off_sheet | not_straight | on_border | cuts_apart | kept_and_cut
+
+// `noun` is "slit" or "keep".
+pub fn SlitError.message(self, noun: Str) -> Text {
+  match self {
+    :off_sheet => "the {noun} goes off the sheet"
+    :not_straight => "a {noun} has to run along one grid line, between two different corners"
+    :on_border => "the {noun} runs along the border of the sheet"
+    :cuts_apart => "the slit would cut the sheet into pieces"
+    :kept_and_cut => "a slit and a keep can't share an edge"
+  }
 }
 
 pub type Sheet {
@@ -68,6 +80,7 @@ pub type Sheet {
   pub readonly rows: Length,
   pub readonly hinges: Hinges,
   pub readonly slits: List<Slit> = [],
+  pub readonly kept: Hinges = Hinges {},  // These can't be cut.
   uncut_hinges: Hinges,
 } where columns * rows <= max_squares
   claim @hinges.are_inside(@columns, @rows)
@@ -122,22 +135,40 @@ pub fn Sheet.is_slit_below(self, column: Int, row: Int) -> Bool {
   row < @rows - 1 and not has(@hinges.south, row * @columns + column)
 }
 
-pub fn Sheet.cut(edit self, slit: Slit) {
-  claim if fails { identical(self, old self) }
-
-  (left, right) = (min(slit.from.x, slit.to.x), max(slit.from.x, slit.to.x))
-  (top, bottom) = (min(slit.from.y, slit.to.y), max(slit.from.y, slit.to.y))
+// The hinges that a line runs along, whether or not they've been cut.
+fn Sheet.hinges_along(self, line: Slit) -> Hinges {
+  (left, right) = (min(line.from.x, line.to.x), max(line.from.x, line.to.x))
+  (top, bottom) = (min(line.from.y, line.to.y), max(line.from.y, line.to.y))
   if left < 0 or top < 0 or right > @columns or bottom > @rows { fail SlitError.off_sheet }
   if (left == right) == (top == bottom) { fail SlitError.not_straight }
   if right == 0 or bottom == 0 or left == @columns or top == @rows { fail SlitError.on_border }
 
-  var severed = Hinges {}
-  for y in top..bottom { severed.east |= only(y * @columns + left - 1) }
-  for x in left..right { severed.south |= only((top - 1) * @columns + x) }
+  var along = Hinges {}
+  for y in top..bottom { along.east |= only(y * @columns + left - 1) }
+  for x in left..right { along.south |= only((top - 1) * @columns + x) }
+  along
+}
+
+// Whether none of the edges along a line has been cut.
+pub fn Sheet.is_joined_along(self, line: Slit) -> Bool {
+  @hinges_along(line).without(@hinges).is_empty()
+}
+
+pub fn Sheet.cut(edit self, slit: Slit) {
+  claim if fails { identical(self, old self) }
+
+  severed = @hinges_along(slit)
+  if @kept.without(severed) != @kept { fail SlitError.kept_and_cut }
   if @piece(only(0), severed) != @squares() { fail SlitError.cuts_apart }
 
   @hinges = @hinges.without(severed)
   @slits.push(slit)
+}
+
+// From now on, no slit can run along any part of this line.
+pub fn Sheet.keep(edit self, line: Slit) {
+  if not @is_joined_along(line) { fail SlitError.kept_and_cut }
+  @kept = @kept.union(@hinges_along(line))
 }
 
 // The number of patches that these squares make on the flat sheet, before it's slit.

@@ -33,6 +33,35 @@ test "a slit that can't be cut is refused" {
   expect sheet.cut(slit(0, 1, 1, 1)) fails :cuts_apart
 }
 
+test "a keep can span the sheet, overlap another, and cross or touch a slit" {
+  var sheet = uncut(3, 3)
+  sheet.cut(slit(1, 0, 1, 2))
+  sheet.keep(slit(0, 1, 3, 1))
+  sheet.keep(slit(2, 1, 1, 1))
+  sheet.keep(slit(1, 3, 1, 2))
+  sheet.cut(slit(2, 1, 2, 3))
+  expect sheet.kept == Hinges { east: 0b001_000_000, south: 0b000_000_111 }
+  expect sheet.hinges == Hinges { east: 0b001_000_010, south: 0b000_111_111 }
+}
+
+test "a slit and a keep are refused just if they share an edge, whichever comes first" {
+  (top, bottom, from, to) = (each(0..4), each(0..4), each(0..4), each(0..4))
+  if top >= bottom or from == to { return }
+
+  (cut, kept) = (slit(1, top, 1, bottom), slit(1, from, 1, to))
+  var cut_first = uncut(2, 4), kept_first = uncut(2, 4)
+  cut_first.cut(cut)
+  kept_first.keep(kept)
+  if max(top, min(from, to)) < min(bottom, max(from, to)) {
+    expect cut_first.keep(kept) fails :kept_and_cut
+    expect kept_first.cut(cut) fails :kept_and_cut
+  } else {
+    cut_first.keep(kept)
+    kept_first.cut(cut)
+    expect cut_first == kept_first
+  }
+}
+
 test "patches join along edges, even slit ones, but not at corners or around the sheet" {
   var sheet = uncut(3, 3)
   sheet.cut(slit(1, 0, 1, 1))
