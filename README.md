@@ -42,6 +42,22 @@ A character's color is fixed by its first `color` line, or by the first picture 
 
 Characters of one color are the same pixel. The text shows them all as the first that the pictures use, reading the brief from the top, and each row from the left.
 
+## Letting it choose the slits
+
+`design --add-slits N` may add up to N slits to those in the brief, where N is from 1 to 4. Without its own slits, the garden gets one:
+
+    grep -v '^slit' examples/garden.fold > tmp/uncut.fold
+    tmp/foldpic design tmp/uncut.fold --add-slits 2
+
+    Added slits
+    slit 0,1 3,1
+
+The rest is just what you'd get with those lines pasted after the brief's slits. If none was needed, there's no heading.
+
+An added slit runs straight along one inner grid line, cuts only edges that are still joined, and never runs along a `keep`. It may reach the border, cross or touch another slit, or lengthen one of the brief's, as long as the sheet stays in one piece. Two added slits never meet end to end on one line.
+
+Sets of slits are tried with the fewest slits first, starting with none, then by least total length, and then by their numbers as they're printed. The first set that has a design wins. `scatter` and the limits on folds, states and tries apply to each set afresh, so a lower `--max-folds` can buy shorter instructions with more cutting. If an earlier set was refused at `--max-states` or `--max-tries`, a warning says that less cutting might do. If no set works, the message names each limit that was reached.
+
 ## Limits
 
 | Option | Default | |
@@ -49,6 +65,7 @@ Characters of one color are the same pixel. The text shows them all as the first
 | `--max-folds N` | none | The most folds for one picture |
 | `--max-states N` | 20000000 | About how many stacks to search |
 | `--max-tries N` | 200000000 | How hard to try fitting the pictures together before allowing one more fold |
+| `--max-sheets N` | 2000 | How many sets of slits `--add-slits` tries, counting the empty one |
 
 The search tries every way to make one fold, then two, and so on. So a tiny picture on a long or heavily slit sheet can be out of its reach, such as a 2x1 picture on a 64x1 strip.
 

@@ -3,10 +3,13 @@ import cli
 import io
 import system
 import ./brief { Brief }
-import ./design { NoDesign }
+import ./design { Design, NoDesign }
 import ./plain_text
 import ./printable
 import ./search { Limits, Search, StateCount, Stop }
+import ./sheet { Slit }
+import ./slit_sets { SlitCount }
+import ./slitting { Allowance, Limit, NoSlits, SheetCount }
 
 // Designs a printed sheet that folds into each of your pictures.
 data Options {
@@ -23,6 +26,9 @@ data DesignOptions {
   html: cli.File?,  // also save it in color, as a page to print on both sides
   // compare at most N placements for each number of folds
   max_tries: Size = design.default_max_tries,
+  add_slits: SlitCount?,  // add up to N slits, if the pictures need them
+  // with --add-slits, try at most N sets of slits
+  max_sheets: SheetCount = slitting.default_max_sheets,
 }
 
 Options is cli.Cli { command as "COMMAND" }
@@ -65,7 +71,7 @@ fn count_stacks(request: Brief, limits: Limits) {
 }
 
 table failure_ending(stop: Stop) -> Str {
-  :exhausted   => "however the sheet is folded. Try slits, or another size of sheet"
+  :exhausted   => "however the sheet is folded. Try --add-slits, or another size of sheet"
   :fold_limit  => "within --max-folds"
   :state_limit => "within --max-states"
 }
@@ -81,6 +87,20 @@ fn explain(reason: NoDesign, request: Brief) -> Text {
     :always_conflicts(stop) => "the pictures conflict on some face, {failure_ending(stop)}"
     :out_of_tries =>
       "gave up fitting the pictures together at --max-tries, though a design may exist"
+  }
+}
+
+fn options_for(limits: Set<Limit>) -> List<Str> {
+  Limit.all.filter(limit => limits.has(limit)).map(limit => limit.option)
+}
+
+fn explain_slits(refusal: NoSlits, request: Brief, most: SlitCount) -> Text {
+  keeps = if request.sheet.kept.is_empty() { "" } else { " off the keep lines" }
+  wanted = "design with up to {most.with_noun("added slit", "added slits")}{keeps}"
+  if refusal.reached.is_empty() {
+    "there is no {wanted}, however the sheet is slit and folded"
+  } else {
+    "found no {wanted}, within {options_for(refusal.reached).join(" and ")}"
   }
 }
 
@@ -102,10 +122,35 @@ fn design_sheet(input: Path, limits: Limits, options: DesignOptions) {
     fail Failure { outcome: :bad_input, message: "the brief has no pictures" }
   }
 
+  if options.add_slits is some(most) { return design_with_slits(request, most, limits, options) }
+
   found = design.design(request, limits, options.max_tries) catch reason {
     fail Failure { outcome: :no_design, message: explain(reason, request) }
   }
 
+  present(request, [], found, options)
+}
+
+fn design_with_slits(request: Brief, most: SlitCount, limits: Limits, options: DesignOptions) {
+  allowance = Allowance { slits: most, sheets: options.max_sheets }
+  chosen = slitting.choose(request, allowance, limits, options.max_tries) catch e {
+    message = match e {
+      NoDesign(reason) => explain(reason, request)
+      NoSlits(refusal) => explain_slits(refusal, request, most)
+    }
+
+    fail Failure { outcome: :no_design, message }
+  }
+
+  present(chosen.brief, chosen.added, chosen.design, options)
+  if not chosen.doubts.is_empty() {
+    higher = options_for(chosen.doubts).join(" or ")
+    io.print_error("foldpic: less cutting might do, with a higher {higher}")
+  }
+}
+
+// The request's sheet already has the slits that were `added`.
+fn present(request: Brief, added: [Slit], found: Design, options: DesignOptions) {
   if options.html is some(output) {
     page = printable.render(request, found)
     io.save_or_print(output.path(), add => add(page.text())) catch e {
@@ -113,7 +158,7 @@ fn design_sheet(input: Path, limits: Limits, options: DesignOptions) {
     }
   }
 
-  print(plain_text.render(request, found))
+  print(plain_text.added_slits(added) + plain_text.render(request, found))
   if not found.is_shortest {
     io.print_error("foldpic: a higher --max-tries might find fewer folds")
   }

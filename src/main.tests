@@ -53,7 +53,7 @@ test "design exits with 1 if it finds nothing, and names any limit that stopped 
     (
       "sheet 2x2\npicture a 3x1\n#.#",
       "",
-      "no packet has the outline of a, however the sheet is folded. Try slits, or another size of sheet",
+      "no packet has the outline of a, however the sheet is folded. Try --add-slits, or another size of sheet",
     ),
     (
       "sheet 2x1\nscatter 2\npicture a 2x1\n#.",
@@ -265,7 +265,7 @@ test "a long strip gets larger figures on the page, and the same text" with scen
 
 test "a keep that shares an edge with a slit is refused" with scenarios {
   with_brief("sheet 4x2\nslit 0,1 2,1\nkeep 1,0 1,2\nkeep 4,1 1,1\n", () => {
-    expect run_command(each("count in", "design in")) == CommandResult {
+    expect run_command(each("count in", "design in", "design in --add-slits 1")) == CommandResult {
       exit_code: 2,
       stderr: "foldpic: line 4: a slit and a keep can't share an edge\n",
     }
@@ -278,5 +278,176 @@ test "any other keep changes nothing, even on a crease" with scenarios {
     before = (run_command(command), scenarios.read_file("out"))
     scenarios.write_file("in", "{tiny}\nkeep 1,0 1,2\nkeep 1,1 2,1\n")
     expect (run_command(command), scenarios.read_file("out")) == before
+  })
+}
+
+const red_and_blue = "color r #e63946\ncolor b #1d4e89\n"
+
+fn kite(sheet: Str, scatter: Int) -> Text {
+  "sheet {sheet}\nscatter {scatter}\n{red_and_blue}\npicture kite 2x2\n.rb.\nrrbb\n#rb.\n#.b#\n"
+}
+
+// What `design` prints for one picture, if it adds these slits.
+fn printed_with(added: [Str], front: Str, back: Str, steps: Str) -> CommandResult {
+  rest = printed(front, back, [steps]).stdout.replace("Front\n", "Front (cut along ═ and ║)\n")
+  CommandResult { stdout: "Added slits\nslit {added.join("\nslit ")}\n\n{rest}" }
+}
+
+test "--add-slits prints the slit that it adds above the design" with scenarios {
+  front = "+--+--+--+--+\n|.r|  |  |  |\n|rr|  |  |  |\n+══+══+══+--+\n|  |  |  |b.|\n|  |  |  |b#|\n+--+--+--+--+"
+  back = "+--+--+--+--+\n|  |b.|  |  |\n|  |bb|  |  |\n+--+--+--+--+\n|  |  |#r|  |\n|  |  |#.|  |\n+--+--+--+--+"
+  steps = """
+    kite (4 folds)
+      1. Fold toward you, from left to right.
+           1 1 1 | .
+           . . . | .
+      2. Fold toward you, from left to right.
+           . | . . . . .
+           1 | . . . . .
+      3. Fold away from you, from right to left.
+           . . . | 1 1
+           . . . | . .
+      4. Fold toward you, from left to right.
+           . | . .
+           2 | . .
+      Done.
+    """
+
+  with_brief(kite("4x2", 4), () => {
+    expect run_command("design in --add-slits 2") == printed_with(["0,1 3,1"], front, back, steps)
+  })
+}
+
+test "a lower --max-folds buys shorter instructions with more cutting" with scenarios {
+  front = "+--+--+--+--+\n|  |  |.r║  |\n|  |  |rr║  |\n+══+══+--+--+\n|  |  |  |  |\n|  |  |  |  |\n+--+--+--+--+"
+  back = "+--+--+--+--+\n|#b|  |  |b.|\n|.b|  |  |bb|\n+--+--+--+--+\n|  |  |#r|  |\n|  |  |#.|  |\n+--+--+--+--+"
+  steps = """
+    kite (3 folds)
+      1. Fold toward you, from left to right.
+           . . | . .
+           1 1 | . .
+      2. Fold toward you, from top to bottom.
+           . . . 1
+           -------
+           . . . .
+      3. Fold away from you, from left to right.
+           1 1 | . .
+           . . | . .
+      Done.
+    """
+
+  with_brief(kite("4x2", 4), () => {
+    expect run_command("design in --add-slits 2 --max-folds 3")
+      == printed_with(["0,1 2,1", "3,0 3,1"], front, back, steps)
+  })
+}
+
+test "the last set that --max-sheets allows is tried" with scenarios {
+  front = "+--+--+--+\n|  ║  |  |\n|  ║  |  |\n+--+--+--+\n|  |#r║  |\n|  |#.║  |\n+--+--+--+"
+  back = "+--+--+--+\n|#b|  |.r|\n|.b|  |rr|\n+--+--+--+\n|bb|  |  |\n|.b|  |  |\n+--+--+--+"
+  steps = """
+    kite (3 folds)
+      1. Fold away from you, from top to bottom.
+           . 1 1
+           -----
+           . . .
+      2. Fold toward you, from bottom to top.
+           . . .
+           -----
+           . . 1
+      3. Fold away from you, from left to right.
+           1 | . .
+           1 | . .
+      Done.
+    """
+
+  with_brief(kite("3x2", 3), () => {
+    expect run_command("design in --add-slits 2 --max-sheets 16")
+      == printed_with(["1,0 1,1", "2,1 2,2"], front, back, steps)
+  })
+}
+
+test "an added slit can lengthen one of the brief's, and touch a keep" with scenarios {
+  lines = "sheet 3x2\nslit 2,1 3,1\nkeep 0,1 1,1\nkeep 1,0 1,2\n"
+  front = "+--+--+--+\n|  |  |  |\n|  |  |  |\n+--+══+══+\n|  |  |..|\n|  |  |b#|\n+--+--+--+"
+  back = "+--+--+--+\n|bb|  |  |\n|..|  |  |\n+--+--+--+\n|  |  |r#|\n|  |  |bb|\n+--+--+--+"
+  steps = """
+    boat (3 folds)
+      1. Fold toward you, from right to left.
+           . | . .
+           . | 1 1
+      2. Fold toward you, from right to left.
+           . . . | 1
+           . . . | .
+      3. Fold toward you, from top to bottom.
+           . 1 2
+           -----
+           . . .
+      Flip it over, from left to right. Done.
+    """
+
+  with_brief("{lines}scatter 3\n{red_and_blue}\npicture boat 3x1\n..r#..\nbbbbb#\n", () => {
+    expect run_command("design in --add-slits 4") == printed_with(["1,1 2,1"], front, back, steps)
+  })
+}
+
+test "if no slit is needed, there's no heading" with scenarios {
+  front = "+--+--+--+\n|b.|  |  |\n|bb|  |  |\n+--+--+--+\n|b.|  |  |\n|b#|  |  |\n+--+--+--+"
+  back = "+--+--+--+\n|.r|  |  |\n|rr|  |  |\n+--+--+--+\n|#r|  |  |\n|#.|  |  |\n+--+--+--+"
+  steps = """
+    kite (1 fold)
+      1. Fold away from you, from left to right.
+           1 | . .
+           1 | . .
+      Flip it over, from left to right. Done.
+    """
+
+  with_brief(kite("3x2\nkeep 0,1 3,1", 2), () => {
+    expect run_command("design in --add-slits 1") == printed(front, back, [steps])
+  })
+}
+
+test "if no set works, the refusal names each limit that was reached" with scenarios {
+  found_none = "found no design with up to 2 added slits, within"
+  (text, options, message) = each(
+    (
+      kite("3x2", 3),
+      "1",
+      "there is no design with up to 1 added slit, however the sheet is slit and folded",
+    ),
+    (
+      kite("3x2\nkeep 1,0 1,2\nkeep 0,1 3,1", 3),
+      "4",
+      "there is no design with up to 4 added slits off the keep lines, however the sheet is slit and folded",
+    ),
+    (kite("3x2", 3), "2 --max-sheets 15", "{found_none} --max-sheets"),
+    (kite("3x2", 3), "2 --max-folds 1", "{found_none} --max-folds"),
+    (kite("3x2", 3), "2 --max-states 1", "{found_none} --max-states"),
+    (kite("3x2", 3), "2 --max-tries 0", "{found_none} --max-tries"),
+    (
+      kite("3x2", 3),
+      "2 --max-folds 2 --max-states 8 --max-sheets 15",
+      "{found_none} --max-folds and --max-states and --max-sheets",
+    ),
+    (
+      "sheet 2x2\npicture a 2x2\n##\n##\n\npicture b 2x2\n..\n..\n\ncolor r #f00\npicture c 1x1\nr",
+      "2 --max-sheets 1",
+      "the pictures need at least 9 faces, but the sheet has 8",
+    ),
+  )
+
+  with_brief(text, () => {
+    expect run_command("design in --html out --add-slits {options}")
+      == CommandResult { exit_code: 1, stderr: "foldpic: {message}\n" }
+    expect scenarios.read_file("out") is none
+  })
+}
+
+test "--add-slits takes 1 to 4, and --max-sheets does nothing without it" with scenarios {
+  with_brief(tiny, () => {
+    expect run_command("design in --max-sheets 1") == CommandResult { stdout: tiny_output }
+    option = each("--add-slits 0", "--add-slits 5", "--max-sheets 0")
+    refusal = run_command("design in {option}")
+    expect refusal.exit_code == 2 and refusal.stderr.contains(option.cut(' ').0)
   })
 }

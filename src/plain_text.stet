@@ -2,7 +2,14 @@
 import ./brief { Brief, Pixels }
 import ./design { Design }
 import ./recipe { Step, how_to_read }
-import ./sheet { Sheet }
+import ./sheet { Sheet, Slit }
+
+// This goes above the design. Its lines can be pasted into a brief.
+pub fn added_slits(added: [Slit]) -> Text {
+  if added.is_empty() { return "" }
+  lines = added.map(slit => "slit {slit.from.x},{slit.from.y} {slit.to.x},{slit.to.y}\n")
+  "Added slits\n{lines.join("")}\n"
+}
 
 pub fn render(brief: Brief, design: Design) -> Text {
   legend = if brief.sheet.slits.is_empty() { "" } else { " (cut along ═ and ║)" }
