@@ -451,3 +451,46 @@ test "--add-slits takes 1 to 4, and --max-sheets does nothing without it" with s
     expect refusal.exit_code == 2 and refusal.stderr.contains(option.cut(' ').0)
   })
 }
+
+// Returns the slits that were added and any further warning, once it has checked that the rest of
+// the answer is the one for the brief with those lines pasted in.
+fn added_to(text: Str, options: Str) -> (Text, Text) {
+  scenarios.write_file("in", text)
+  answer = run_command("design in --html chosen --add-slits 2 {options}")
+  (heading, some(rest)) = answer.stdout.cut_text("\n\n") else panic("it was designed")
+  lines = heading.strip_prefix("Added slits\n") else panic("it needed slits")
+
+  scenarios.write_file("in", "{text}\n{lines}\n")
+  pasted = run_command("design in --html pasted {options}")
+  expect answer.exit_code == 0 and rest == pasted.stdout
+  expect scenarios.read_file("chosen") is some(page) and scenarios.read_file("pasted") == page
+  (lines, answer.stderr.strip_prefix(pasted.stderr) else panic("it has the same warning"))
+}
+
+test "the rest of the answer is the one for the brief with the added slits pasted in"
+    with scenarios {
+  (sheet, added) = each(
+    ("4x2", "slit 0,1 2,1\nslit 3,0 3,1"),
+    ("4x2\nslit 3,1 3,0", "slit 0,1 2,1"),
+    ("4x2\nslit 3,1 3,0\nslit 1,1 0,1", "slit 1,1 2,1"),
+    ("4x2\nkeep 3,0 3,2", "slit 1,0 1,1\nslit 1,1 3,1"),
+  )
+
+  with_brief("", () => {
+    expect added_to(kite(sheet, 4), "--max-folds 3") == (added, "")
+  })
+}
+
+test "a warning names each limit that may have cost some cutting" with scenarios {
+  set_time_limit(120s)
+  (options, higher) = each(
+    ("--max-states 20000", "--max-states"),
+    ("--max-folds 5 --max-tries 1000", "--max-tries"),
+    ("--max-states 20000 --max-tries 1000", "--max-states or --max-tries"),
+  )
+
+  with_brief("", () => {
+    expect added_to(garden.replace("\nslit", "\n# slit"), options)
+      == ("slit 0,1 3,1", "foldpic: less cutting might do, with a higher {higher}\n")
+  })
+}

@@ -3,6 +3,7 @@ import ./grid { Grid }
 import ./paper { Paper }
 import ./recipe { Direction, Recipe }
 import ./search { Limits }
+import ./slitting { Allowance }
 
 const garden: Str = embed "../examples/garden.fold"
 
@@ -63,6 +64,18 @@ test "someone who has only the printed text can fold each picture" {
     expect paragraphs[3 + i].starts_with(picture.name)
     expect Paper.following(request.sheet, read_recipe(paragraphs[3 + i])).seen(pages)
       == picture.fragments
+  }
+}
+
+test "so can someone who cuts just the slits that it adds" {
+  request = brief.parse(garden.replace("\nslit", "\n# slit"))
+  chosen = slitting.choose(request, Allowance { slits: 1 }, Limits { max_states: 20_000 }, 100_000)
+  paragraphs = (added_slits(chosen.added) + render(chosen.brief, chosen.design)).split_text("\n\n")
+    .map(part => copy part)
+  sheet = brief.parse(paragraphs[0].replace("Added slits", "sheet 4x4")).sheet
+  pages = Pages { front: read_page(paragraphs[1]), back: read_page(paragraphs[2]) }
+  for i, picture in request.pictures {
+    expect Paper.following(sheet, read_recipe(paragraphs[4 + i])).seen(pages) == picture.fragments
   }
 }
 

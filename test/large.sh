@@ -31,3 +31,11 @@ for size in 64x1 1x64; do
   "$PROGRAM" design in > out
   grep -qx 'bar (3 folds)' out
 done
+
+# There are billions of sets of four slits, and each that's tried gets a search of its own.
+printf 'sheet 8x8\n\npicture dot 1x1\n#\n' > in
+code=0
+"$PROGRAM" design in --add-slits 4 --max-folds 2 > out 2> err || code=$?
+[ "$code" = 1 ]
+[ ! -s out ]
+grep -q 'within --max-folds and --max-sheets$' err
