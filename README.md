@@ -79,6 +79,8 @@ Mirroring a stack, or swapping its mountain and valley folds, gives another. So 
 
 After each further fold, src/surfaces.stet finds what the new stacks show, and src/matching.stet looks for a way to show every picture with no conflict. The instructions are worked out on stacks that pack each square's location, layer and facing into an integer (src/spot.stet, src/flaps.stet).
 
+For `--add-slits`, src/slit_sets.stet makes one set of slits at a time, and src/slitting.stet does all of that again for each.
+
 Measured on four cores with AVX-512. With only AVX2 it takes up to twice the CPU time.
 
 | Command | Sheet | Stacks | Time | Memory |
@@ -106,7 +108,10 @@ These are about calls that return, unless they say otherwise.
 
 | What | Where the proof stops |
 |-|-|
-| The flat sheet is real, and a permitted fold leaves a real stack real. | It's about the sheet's hinges. That a slit cuts the right ones is only tested. |
+| The flat sheet is real, and a permitted fold leaves a real stack real. | It's about the sheet's hinges, and the next row ties those to the slits. |
+| A slit cuts just the hinges that it runs along, and leaves the sheet in one piece. A `keep` marks just those that it runs along, and no marked hinge is ever cut. | It's about slits and keeps that are accepted. Reading them from the brief's lines is only tested, and so is that no good one is refused. |
+| A design from `--add-slits N` has passed the check below, on the brief's sheet with just the added slits. There are at most N, and none runs along a `keep` or cuts the sheet apart. | Printing those slits is only tested. |
+| `--add-slits` designs each set that it's handed with the brief's own pictures and limits, and stops at the first design or within `--max-sheets`. If it has no limit to warn of, each earlier set's search ran out of stacks or reached `--max-folds`. If it finds nothing and has no limit to name, the sets ran out, and so did every search. | That it's handed all of the allowed sets, in the right order, is only tested. So are which limits it names, the wording of the warning and the refusal, and that each search was right. |
 | Each fold that the search makes from a real stack is a permitted one, and has just the contacts that paper would. | That it makes *all* the folds that it should is only tested. |
 | A key reads back as the contacts that were packed into it. Those give each square's pile, location and facing. | The packet's outline, and which faces it shows, are only tested. |
 | A real stack's mirror images are real, and the search picks the same one to stand for them all. So the key that it makes for a fold reads back as a real stack. | It starts from the check on the symmetries, below. Handing stacks and keys from one stage to the next is only tested. |
@@ -126,6 +131,7 @@ These are about calls that return, unless they say otherwise.
 
 - No stack is missed or counted twice. The counts for each number of folds are compared with brute force on the paper model, on sheets of up to six squares, and with the published counts for strips of stamps. On sheets of up to 64 squares, the folds are compared with plain ones.
 - A design is found if there is one, and its longest instructions have as few folds as they can. That's compared with brute force too, on the same small sheets.
+- The sets of slits, and their order, are compared with brute force over every way to cut the edges. That's on sheets of up to ten squares, and on larger ones where keeps leave eight edges free. The set that's chosen is compared with brute force on a 3x2 sheet, and the answer with the one for a brief that has the slits pasted in.
 - The order of the stacks, where `--max-states` cuts a layer short, the pictures' placements and the matcher's choices are each compared with a plain version that takes one at a time.
-- The text and the page say what the design does. One test folds the pictures from the printed text alone. Another measures the page's drawings, flips the back on the long edge, cuts the slits and follows the figures.
+- The text and the page say what the design does. Two tests fold the pictures from the printed text alone, one of them after cutting the added slits. Another measures the page's drawings, flips the back on the long edge, cuts the slits and follows the figures.
 - The layer counts are large enough and inside their squares, and each figure fits its own box and the page's width. That's measured for every size of sheet. The page's tests take the style sheet's centering and its rows of figures on trust, as the page hasn't been tried in a browser or on a printer.

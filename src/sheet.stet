@@ -62,6 +62,16 @@ pub spec fn Hinges.has(self, square: Int, is_sideways: Bool) -> Bool {
 // A cut along a grid line, between two corners of squares. The sheet's top left corner is 0,0.
 pub data Slit { from: Point, to: Point }
 
+// Whether a line runs along the right edge of a square, if `is_sideways`, or else its bottom edge.
+pub spec fn Slit.runs_along(self, square: Int, is_sideways: Bool, columns: Length) -> Bool {
+  (x, y) = (square % columns, square / columns)
+  if is_sideways {
+    @from.x == x + 1 and @to.x == x + 1 and min(@from.y, @to.y) <= y < max(@from.y, @to.y)
+  } else {
+    @from.y == y + 1 and @to.y == y + 1 and min(@from.x, @to.x) <= x < max(@from.x, @to.x)
+  }
+}
+
 pub type SlitError = off_sheet | not_straight | on_border | cuts_apart | kept_and_cut
 
 // `noun` is "slit" or "keep".
@@ -84,6 +94,8 @@ pub type Sheet {
   uncut_hinges: Hinges,
 } where columns * rows <= max_squares
   claim @hinges.are_inside(@columns, @rows)
+  // No hinge that's kept is ever cut.
+  claim is_within(@kept.east, @hinges.east) and is_within(@kept.south, @hinges.south)
 
 // No hinge leads off the sheet.
 spec fn Hinges.are_inside(self, columns: Length, rows: Length) -> Bool {
@@ -137,6 +149,13 @@ pub fn Sheet.is_slit_below(self, column: Int, row: Int) -> Bool {
 
 // The hinges that a line runs along, whether or not they've been cut.
 fn Sheet.hinges_along(self, line: Slit) -> Hinges {
+  claim if succeeds {
+    every k in 0..max_squares {
+      has_bit(result.east, k) == line.runs_along(k, true, @columns)
+        and has_bit(result.south, k) == line.runs_along(k, false, @columns)
+    }
+  }
+
   (left, right) = (min(line.from.x, line.to.x), max(line.from.x, line.to.x))
   (top, bottom) = (min(line.from.y, line.to.y), max(line.from.y, line.to.y))
   if left < 0 or top < 0 or right > @columns or bottom > @rows { fail SlitError.off_sheet }
@@ -144,8 +163,24 @@ fn Sheet.hinges_along(self, line: Slit) -> Hinges {
   if right == 0 or bottom == 0 or left == @columns or top == @rows { fail SlitError.on_border }
 
   var along = Hinges {}
-  for y in top..bottom { along.east |= only(y * @columns + left - 1) }
-  for x in left..right { along.south |= only((top - 1) * @columns + x) }
+  for y in top..bottom {
+    invariant along.south == 0 and every k in 0..max_squares {
+      has_bit(along.east, k) == (k % @columns == left - 1 and top <= k / @columns < y)
+    }
+
+    proof square_has_one_place(left - 1, y, @columns)
+    along.east |= only(y * @columns + left - 1)
+  }
+
+  for x in left..right {
+    invariant every k in 0..max_squares {
+      has_bit(along.south, k) == (k / @columns == top - 1 and left <= k % @columns < x)
+    }
+
+    proof square_has_one_place(x, top - 1, @columns)
+    along.south |= only((top - 1) * @columns + x)
+  }
+
   along
 }
 
@@ -154,8 +189,34 @@ pub fn Sheet.is_joined_along(self, line: Slit) -> Bool {
   @hinges_along(line).without(@hinges).is_empty()
 }
 
+// No squares can come away from the first without a cut.
+pub spec fn Sheet.is_in_one_piece(self) -> Bool {
+  every squares: Squares {
+    if has_bit(squares, 0) and @comes_away(squares, Hinges {}) { is_within(@squares(), squares) }
+  }
+}
+
+// Whether this is the `original` with just these slits added, none of which runs along a kept
+// hinge.
+pub spec fn Sheet.is_cut_from(self, original: Sheet, added: [Slit]) -> Bool {
+  @columns == original.columns
+    and @rows == original.rows
+    and @kept == original.kept
+    and @slits == original.slits + added
+    and every k in 0..max_squares {
+      every is_sideways: Bool {
+        if any slit in added { slit.runs_along(k, is_sideways, @columns) } {
+          not @hinges.has(k, is_sideways) and not @kept.has(k, is_sideways)
+        } else {
+          @hinges.has(k, is_sideways) == original.hinges.has(k, is_sideways)
+        }
+      }
+    }
+}
+
 pub fn Sheet.cut(edit self, slit: Slit) {
   claim if fails { identical(self, old self) }
+  claim if succeeds { @is_in_one_piece() and @is_cut_from(old self, [slit]) }
 
   severed = @hinges_along(slit)
   if @kept.without(severed) != @kept { fail SlitError.kept_and_cut }
@@ -163,10 +224,21 @@ pub fn Sheet.cut(edit self, slit: Slit) {
 
   @hinges = @hinges.without(severed)
   @slits.push(slit)
+  proof cutting_severs(old self, self, severed)
 }
 
 // From now on, no slit can run along any part of this line.
 pub fn Sheet.keep(edit self, line: Slit) {
+  claim identical(self, Sheet { ..old self, kept: @kept })
+  claim if succeeds {
+    every k in 0..max_squares {
+      every is_sideways: Bool {
+        @kept.has(k, is_sideways)
+          == ((old @kept).has(k, is_sideways) or line.runs_along(k, is_sideways, @columns))
+      }
+    }
+  }
+
   if not @is_joined_along(line) { fail SlitError.kept_and_cut }
   @kept = @kept.union(@hinges_along(line))
 }

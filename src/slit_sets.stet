@@ -9,10 +9,19 @@ pub type SlitCount = Int where 1 <= it <= 4
 // first.
 pub data Slitted { sheet: Sheet, added: List<Slit> }
 
+// The sheet is the `original` with just the added slits, which miss its keeps and leave it whole.
+pub spec fn Slitted.comes_from(self, original: Sheet) -> Bool {
+  @sheet.is_cut_from(original, @added) and (@added.is_empty() or @sheet.is_in_one_piece())
+}
+
 // Returns none unless the slits may be added together.
 fn with_slits(original: Sheet, added: [Slit]) -> Slitted? {
+  claim if result is some(slitted) { slitted.comes_from(original) and slitted.added == added }
+
   var sheet = original
-  for slit in added {
+  for i, slit in added {
+    invariant sheet.is_cut_from(original, added[..i]) and (i == 0 or sheet.is_in_one_piece())
+
     is_joined = sheet.is_joined_along(slit) catch _ { return none }
     if not is_joined or added.any(other => continues(slit, other)) { return none }
     sheet.cut(slit) catch _ { return none }
@@ -61,6 +70,9 @@ pub fn SlitSets.new(sheet: Sheet, most: SlitCount) -> SlitSets {
 
 // The first set is the empty one.
 pub fn SlitSets.next(edit self) -> Slitted? {
+  claim @sheet == old @sheet and @most == old @most
+  claim if result is some(slitted) { slitted.comes_from(@sheet) and slitted.added.size <= @most }
+
   while @count <= @most {
     added = @chosen.map(position => @singles[position])
     if added.size == @count {

@@ -3,7 +3,7 @@ import ./brief { Brief }
 import ./design { Design, NoDesign }
 import ./search { Limits, Stop }
 import ./sheet { Slit }
-import ./slit_sets { SlitCount, SlitSets }
+import ./slit_sets { SlitCount, SlitSets, Slitted }
 
 pub type SheetCount = Int where it >= 1
 
@@ -40,13 +40,61 @@ fn limit_of(reason: NoDesign) -> Limit? {
   }
 }
 
+// Whether a refusal says that there's no design, because the search ended in this way.
+spec fn ended_at(reason: NoDesign, stop: Stop) -> Bool {
+  reason is :no_outline(_, given) | :always_conflicts(given) and given == stop
+}
+
 // It only fails with a NoDesign if the pictures need too many faces, which no slit can change.
 pub fn choose(brief: Brief, allowance: Allowance, limits: Limits, max_tries: Size) -> Chosen {
   require not brief.pictures.is_empty()
 
+  // The design works on the brief's sheet with just the added slits, and those are allowed.
+  claim if succeeds {
+    design.works(result.brief, result.design)
+      and identical(result.brief, Brief { ..brief, sheet: result.brief.sheet })
+      and Slitted { sheet: result.brief.sheet, added: result.added }.comes_from(brief.sheet)
+      and result.added.size <= allowance.slits
+  }
+
+  // Each set is designed as if it had been typed into the brief.
+  claim before design.design(tried_brief, its_limits, its_tries) {
+    last SlitSets.next returned some(given)
+      and identical(tried_brief, Brief { ..brief, sheet: given.sheet })
+      and its_limits == limits
+      and its_tries == max_tries
+  }
+
+  // It stops at the first design, or at the limit on sheets.
+  claim before design.design { not design.design returned _ }
+  claim design.design.calls.size <= allowance.sheets
+
+  // Unless there are doubts, each earlier set was searched as far as --max-folds allows.
+  claim if succeeds and result.doubts.is_empty() {
+    SlitSets.next.calls.size == design.design.calls.size and every design.design failed reason {
+      ended_at(reason, :exhausted) or ended_at(reason, :fold_limit)
+    }
+  }
+
+  // Unless a refusal names a limit, every set was searched to its end.
+  claim if fails NoSlits(refusal) {
+    not refusal.reached.is_empty()
+      or (last SlitSets.next returned none
+        and SlitSets.next.calls.size == design.design.calls.size + 1
+        and not design.design returned _
+        and every design.design failed reason { ended_at(reason, :exhausted) })
+  }
+
   var sets = SlitSets(brief.sheet, allowance.slits), trial = brief
   var reached = Set<Limit>(), tried = 0
   while sets.next() is some(slitted) {
+    invariant every design.design failed reason {
+      ended_at(reason, :exhausted)
+        or (ended_at(reason, :fold_limit) and reached.has(:folds))
+        or reached.has(:states)
+        or reached.has(:tries)
+    }
+
     if tried == allowance.sheets {
       _ = reached.add(:sheets)
       break
