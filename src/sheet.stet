@@ -168,7 +168,6 @@ fn Sheet.hinges_along(self, line: Slit) -> Hinges {
       has_bit(along.east, k) == (k % @columns == left - 1 and top <= k / @columns < y)
     }
 
-    proof square_has_one_place(left - 1, y, @columns)
     along.east |= only(y * @columns + left - 1)
   }
 
@@ -177,7 +176,6 @@ fn Sheet.hinges_along(self, line: Slit) -> Hinges {
       has_bit(along.south, k) == (k / @columns == top - 1 and left <= k % @columns < x)
     }
 
-    proof square_has_one_place(x, top - 1, @columns)
     along.south |= only((top - 1) * @columns + x)
   }
 

@@ -99,20 +99,11 @@ pub proof fn no_bits_make_zero(word: u64) {
   claim (word == 0) == every k in 0..64 { not has_bit(word, k) }
 }
 
-proof fn square_has_one_place(x: Int, y: Int, columns: Length) {
-  require 0 <= x < columns, 0 <= y
-  claim every k in 0..max_squares {
-    (k == y * columns + x) == (k % columns == x and k / columns == y)
-  }
-}
-
 proof fn cutting_severs(before: Sheet, after: Sheet, severed: Hinges) {
   require after.columns == before.columns, after.hinges == before.hinges.without(severed)
   claim every squares: Squares {
     if after.comes_away(squares, Hinges {}) { before.comes_away(squares, severed) }
   }
 
-  staying_is_coming_away(before, severed)
   staying_is_coming_away(after, Hinges {})
-  prove after.hinges.without(Hinges {}) == after.hinges
 }
