@@ -278,9 +278,24 @@ inline fn KeyTable.make_room(edit self, size: Size) {
   claim if is_sound { @is_indexed() and @has_room(size - @size) }
   claim if is_sound { @size == old @size and @keeps_keys_of(old self) }
 
-  @records.grow_to(size * @record_words + 8, 0)
+  grow_afresh(edit @records, size * @record_words + 8)
   proof if is_sound { keys_are_kept(old self, self) }
   if 4 * size > 3 * Int(@mask) { @rehash(max(u64(size * 4 / 3).bit_width(), 4)) }
+}
+
+// Adds zeros up to this size, but moves to a new block at each power of two. If lists this large
+// are left to grow in place, the runtime holds on to more memory after every search, and
+// --add-slits runs thousands. slow/hopeless.sh checks that.
+inline fn grow_afresh(edit words: List<u64>, size: Size) {
+  bits = u64(size).bit_width()
+  if bits > u64(words.size).bit_width() {
+    var moved = List<u64>()
+    moved.reserve_exact(1 << bits)
+    moved.extend(words)
+    words = moved
+  }
+
+  words.grow_to(size, 0)
 }
 
 simd fn KeyTable.rehash(edit self, bits: Int) {
