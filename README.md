@@ -58,6 +58,8 @@ An added slit runs straight along one inner grid line, cuts only edges that are 
 
 Sets of slits are tried with the fewest slits first, starting with none, then by least total length, and then by their numbers as they're printed. The first set that has a design wins. `scatter` and the limits on folds, states and tries apply to each set afresh, so a lower `--max-folds` can buy shorter instructions with more cutting. If an earlier set was refused at `--max-states` or `--max-tries`, a warning says that less cutting might do. If no set works, the message names each limit that was reached.
 
+The garden takes under a second, but a hopeless brief gets a whole search for every set. With the default limits on four cores, that took about **4 minutes on 4x4** (1 GB) and **50 minutes on 8x8** (2.2 GB), as measured by slow/hopeless.sh. Pictures that use up `--max-tries` on many sets take longer. To get an answer sooner, lower `--max-folds`, `--max-states` or `--max-sheets`.
+
 ## Limits
 
 | Option | Default | |
@@ -86,12 +88,12 @@ Measured on four cores with AVX-512. With only AVX2 it takes up to twice the CPU
 | Command | Sheet | Stacks | Time | Memory |
 |-|-|-|-|-|
 | `design`, 12 pictures | 6x6, two slits | 4 million | 0.15 to 0.3 s | 0.16 GB |
-| `design`, 12 pictures | 8x8, one slit | the first 20 million | 0.8 s | 0.43 GB |
+| `design`, 12 pictures | 8x8, one slit | the first 20 million | 0.8 s | 0.50 GB |
 | `count` | 4x4, two slits | all 3,711,521 | 0.2 s | 0.07 GB |
-| `count` | 16x1 | the first 20 million | 1.2 s | 0.46 GB |
-| `count` | 6x6 | the first 20 million | 0.3 s | 0.21 GB |
-| `count` | 6x6 | all 79,530,333 | 1.4 s | 0.40 GB |
-| `count` | 8x8 | the first 20 million | 0.16 s | 0.17 GB |
+| `count` | 16x1 | the first 20 million | 1.2 s | 0.47 GB |
+| `count` | 6x6 | the first 20 million | 0.3 s | 0.23 GB |
+| `count` | 6x6 | all 79,530,333 | 1.4 s | 0.51 GB |
+| `count` | 8x8 | the first 20 million | 0.16 s | 0.19 GB |
 | `count` | 8x8, uneven slits | the first 20 million | 1.9 s | 1.6 GB |
 
 To run heavy briefs like these, and compare what they print with what the plain search did:
