@@ -1,7 +1,7 @@
 # Notes
 
 ## Open questions
-There are none.
+- Should a mark that can't show how to hold the sheet be refused, or get a warning? One that looks the same after a turn, or like a fragment that's printed elsewhere, leaves more than one way to hold it "facing you and upright". For now it's printed as it was drawn, with no warning.
 
 ## Rules that must always hold
 1. No fold tears the paper: squares that are joined on the sheet stay joined along the same edge.
@@ -15,6 +15,8 @@ There are none.
 9. I'm never given more slits than my pictures need within `--max-folds`, unless I'm warned, and I'm told that no slits will do only when that's true.
 10. No added slit cuts the sheet apart, or runs along a `keep` line.
 11. If I cut just the slits that are printed and follow a picture's instructions, I see that picture, and nothing tears.
+12. If my brief has a mark and I get a sheet, the mark is on the square that I chose, just as I drew it.
+13. A brief with no mark gets the same design as it did before there were marks, as quickly.
 
 ## Other rules
 - A flap is any set of top layers, or of bottom layers, that can swing half a turn around one grid line as a stiff piece. That includes opening an earlier fold, and a flap is never tucked into a pocket. A refusal that says "however the sheet is folded" means by these folds alone.
@@ -26,7 +28,9 @@ There are none.
 - The design keeps the longest of the instructions as short as it can, and not their total. If `--max-tries` may have cost a fold, a warning says so.
 - The packet is only flipped or turned after its last fold.
 - Pictures share a face if they need the same pixels on it, the same way up.
-- A face that no picture needs is left blank.
+- A picture can use the mark's face on the same terms, and otherwise stays off it. The back of that square is free.
+- A face that no picture needs is left blank, unless it has the mark.
+- If the brief has a mark, a refusal for too many faces or for a conflict begins "with the mark", and the number of faces counts the mark's.
 - For `scatter`, faces are in one patch if they're side by side on the same side of the sheet, even across a slit. A plain square counts like any other, whether or not it's white. A picture with fewer squares than the number gets a patch for each.
 - A slit that would cut the sheet into pieces, or that runs along its border, is refused.
 - `scatter`, slits and `keep` lines hold for every picture, even one that's above their line.
