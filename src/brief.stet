@@ -3,8 +3,8 @@ import ./grid { Grid, Point }
 import ./palette { Palette }
 import ./sheet { Length, Sheet, Slit, SlitError, max_squares }
 
-// Each pixel is the first character that the pictures use for its color, so pixels are equal just
-// if they look the same.
+// Each pixel is the first character that the pictures or the mark use for its color, so pixels are
+// equal just if they look the same.
 pub type Pixels = Grid<u8>
 
 // The pixels of one square of a picture.
@@ -15,13 +15,19 @@ pub data Picture { name: Text, fragments: Grid<Fragment> }
 // The number of pixels along a square.
 pub fn Picture.resolution(self) -> Size { @fragments.at(0, 0).width }
 
-// Every pixel has a color, such as "#ff8800", and all of the pictures have the same resolution.
+// It shows how to hold the sheet, and is printed on the front of the square that has this top left
+// corner.
+pub data SheetMark { corner: Point, fragment: Fragment }
+
+// Every pixel has a color, such as "#ff8800", and all of the pictures and any mark have the same
+// resolution.
 pub data Brief {
   sheet: Sheet,
   colors: Map<u8, Text>,
   pictures: List<Picture>,
   // A picture is printed in at least this many patches, or one for each square.
   scatter: Length = 1,
+  mark: SheetMark? = none,
 }
 
 pub data BriefError { line_number: Int, message: Text }
@@ -46,7 +52,7 @@ fn Reader.read_brief(edit self) -> Brief {
   var sheet =
     Sheet.uncut(columns, rows) else fail mistake("a sheet has from 1 to {max_squares} squares")
 
-  var pictures = List<Picture>(), scatter: Length? = none
+  var pictures = List<Picture>(), scatter: Length? = none, mark: SheetMark? = none
   while @read_words() is some(words) {
     match words[0] {
       "slit" => sheet.cut(parse_slit(words)) catch SlitError(e) { fail mistake(e.message("slit")) }
@@ -64,12 +70,19 @@ fn Reader.read_brief(edit self) -> Brief {
         if scatter is some(given) and given != count { fail mistake("scatter is already {given}") }
         scatter = count
       }
+      "mark" => {
+        if mark is not none { fail mistake("the brief already has a mark") }
+        mark = @read_mark(words, sheet)
+      }
       "picture" => pictures.push(@read_picture(words, sheet, pictures))
-      else => fail mistake("expected slit, keep, color, scatter or picture")
+      else => fail mistake("expected slit, keep, color, scatter, mark or picture")
     }
+
+    // Either of these can come first.
+    if mark is some(given) and pictures.first() is some(first) { compare_sizes(given, first) }
   }
 
-  Brief { sheet, colors: @palette.colors, pictures, scatter: scatter else 1 }
+  Brief { sheet, colors: @palette.colors, pictures, scatter: scatter else 1, mark }
 }
 
 // Skips blank lines and comments.
@@ -93,7 +106,7 @@ fn Reader.read_picture(edit self, words: [Text], sheet: Sheet, earlier: [Picture
   if name.chars.any(c => c.is_unsafe_to_print()) { fail mistake("the name can't be printed") }
   if earlier.any(other => other.name == name) { fail mistake("two pictures are called {name}") }
 
-  rows = @read_pixel_rows()
+  rows = @read_pixel_rows("picture")
   side = rows.size / height
   if side == 0 or rows.size != side * height or rows[0].size != side * width {
     fail mistake("the pixels of {name} don't divide into {width}x{height} equal squares")
@@ -112,19 +125,48 @@ fn Reader.read_picture(edit self, words: [Text], sheet: Sheet, earlier: [Picture
   Picture { name, fragments }
 }
 
-// Reads up to a blank line, or the end.
-fn Reader.read_pixel_rows(edit self) -> List<List<u8>> {
+fn Reader.read_mark(edit self, words: [Text], sheet: Sheet) -> SheetMark {
+  claim if succeeds {
+    0 <= result.corner.x < sheet.columns and 0 <= result.corner.y < sheet.rows
+  }
+
+  usage = mistake("expected a line like: mark 1,0")
+  [_, corner] = words else fail usage
+  (column, row) = parse_pair(corner, ',') else fail usage
+  if not (0 <= column < sheet.columns and 0 <= row < sheet.rows) {
+    fail mistake("the mark is off the sheet, as {corner} isn't the top left corner of a square")
+  }
+
+  rows = @read_pixel_rows("mark")
+  if rows.is_empty() {
+    fail mistake("the mark needs rows of pixels, just below this line")
+  }
+
+  if rows[0].size != rows.size { fail mistake("the pixels of the mark don't make a square") }
+  fragment = Grid.filled_by(rows.size, rows.size, (x, y) => rows[y][x])
+  SheetMark { corner: Point { x: column, y: row }, fragment }
+}
+
+fn compare_sizes(mark: SheetMark, picture: Picture) {
+  if mark.fragment.width != picture.resolution() {
+    fail mistake(
+      "the mark is {mark.fragment.width} pixels wide, but the squares of {picture.name} are {picture.resolution()}"
+    )
+  }
+}
+
+// Reads up to a blank line, or the end. `noun` is "picture" or "mark".
+fn Reader.read_pixel_rows(edit self, noun: Str) -> List<List<u8>> {
   var rows = List<List<u8>>()
   while @lines.get(@line_number) is some(line) and not line.is_blank() {
     row = line.trim()
     @line_number += 1
     if not row.bytes.all(is_symbol) {
-      fail mistake("a pixel is a visible ASCII character, and a blank line has to end the picture")
+      fail mistake("a pixel is a visible ASCII character, and a blank line has to end the {noun}")
     }
 
     pixels = row.bytes.map(symbol => {
-      @palette.draw(symbol)
-        else fail mistake("{Char(symbol)} needs a color line above this picture")
+      @palette.draw(symbol) else fail mistake("{Char(symbol)} needs a color line above this {noun}")
     })
 
     if rows.size > 0 and row.size != rows[0].size {

@@ -25,6 +25,21 @@ test "a brief is read, and its pictures are cut into fragments" {
   expect brief.pictures[0].fragments.row(0) == [drawing("#r/.."), drawing("../r#")]
 }
 
+test "a mark is read, above the pictures or below them" {
+  mark = "\nmark 2,1\n  #r\n  ..\n\n"
+  brief = parse(each("{sample}\n{mark}", sample.replace("\npicture flag", "{mark}picture flag")))
+  expect brief.mark == SheetMark { corner: Point { x: 2, y: 1 }, fragment: drawing("#r/..") }
+  expect brief.pictures == parse(sample).pictures and parse(sample).mark is none
+}
+
+test "a mark's characters and a picture's count alike, in the order of the brief" {
+  (start, mark, picture) = ("sheet 1x1\ncolor k #000\n", "mark 0,0\nk\n\n", "picture a 1x1\n#\n\n")
+  (text, pixel) = each((start + mark + picture, "k"), (start + picture + mark, "#"))
+  brief = parse(text)
+  expect brief.mark?.fragment == drawing(pixel)
+  expect brief.pictures[0].fragments.cells == [drawing(pixel)]
+}
+
 test "a mistake is reported with its line" {
   (text, line_number, words) = each(
     ("", 1, "begin with"),
@@ -55,6 +70,26 @@ test "a mistake is reported with its line" {
     ("sheet 2x2\npicture a 1x1\n#\npicture b 1x1", 4, "a blank line"),
     ("sheet 2x2\npicture a 1x1\n#\n\npicture a 1x1\n#", 5, "two pictures"),
     ("sheet 2x2\npicture a 1x1\n#\n\npicture b 1x1\n##\n##", 7, "2 pixels wide"),
+    ("sheet 2x2\nmarks 0,0", 2, "expected slit, keep, color, scatter, mark or picture"),
+    ("mark 0,0\n#\n\nsheet 2x2", 1, "begin with"),
+    ("sheet 2x2\nmark\n#", 2, "mark 1,0"),
+    ("sheet 2x2\nmark 1x0\n#", 2, "mark 1,0"),
+    ("sheet 2x2\nmark 1,0 2,1\n#", 2, "mark 1,0"),
+    ("sheet 3x2\nmark 3,0\n#", 2, "off the sheet"),
+    ("sheet 3x2\nmark 0,2\n#", 2, "off the sheet"),
+    ("sheet 3x2\nmark -1,1\n#", 2, "off the sheet"),
+    ("sheet 3x2\nmark 1,-1\n#", 2, "off the sheet"),
+    ("sheet 2x2\nmark 0,0\n#\n\nmark 0,0\n#", 5, "already has a mark"),
+    ("sheet 2x2\nmark 0,0", 2, "needs rows of pixels"),
+    ("sheet 2x2\nmark 0,0\n\n#", 2, "needs rows of pixels"),
+    ("sheet 2x2\nmark 0,0\n##", 3, "don't make a square"),
+    ("sheet 2x2\nmark 0,0\n#\n#", 4, "don't make a square"),
+    ("sheet 2x2\nmark 0,0\n##\n#", 4, "this row has 1"),
+    ("sheet 2x2\nmark 0,0\nq", 3, "q needs a color line above this mark"),
+    ("sheet 2x2\nmark 0,0\n#\npicture a 1x1\n#", 4, "a blank line has to end the mark"),
+    ("sheet 2x2\nmark 0,0\n#\n\ncolor # #00f", 5, "# already has the color"),
+    ("sheet 2x2\nmark 0,0\n##\n##\n\npicture a 1x1\n#", 7, "the mark is 2 pixels wide"),
+    ("sheet 2x2\npicture a 1x1\n#\n\nmark 0,0\n##\n##", 7, "the mark is 2 pixels wide"),
   )
 
   _ = parse(text) catch e {
@@ -66,7 +101,7 @@ test "a mistake is reported with its line" {
 }
 
 test "damaged input is read or refused, without a panic" (position: u16, new_byte: u8?) {
-  var input = copy sample.bytes
+  var input = concat([sample, each("", "\n\nmark 2,1\n#r\n..")])
   index = Int(position) % input.size
   if new_byte is some(byte) { input[index] = byte } else { input.truncate(index) }
   _ = parse(input.utf8_lossy()) catch _ {}
