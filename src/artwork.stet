@@ -1,14 +1,18 @@
 // What's printed on the two sides of the sheet.
-import ./brief { Fragment, Pixels }
+import ./brief { Fragment, Pixels, SheetMark }
 import ./grid { Grid }
 import ./sheet { Sheet, Square }
 
-// The pixel of a face that no picture uses.
+// The pixel of a face that has no fragment.
 pub const blank: u8 = ' '
 
 pub type Side = front | back
 
 pub data Face { square: Square, side: Side }
+
+pub fn Face.with_mark(mark: SheetMark, sheet: Sheet) -> Face {
+  Face { square: mark.corner.y * sheet.columns + mark.corner.x, side: :front }
+}
 
 // The back is as it's seen when the sheet is turned over from left to right.
 pub data Pages { front: Pixels, back: Pixels }

@@ -124,6 +124,18 @@ fn printing_for(picture: Picture, sight: Sight) -> Printing {
   printing
 }
 
+// The mark is on its own square of the front, upright.
+fn printing_for_mark(brief: Brief) -> Printing {
+  var printing = Printing()
+  mark = brief.mark else return printing
+  for k, pixel in mark.fragment.cells {
+    (x, y) = (2 * mark.corner.x + k % 2, 2 * mark.corner.y + k / 2)
+    printing[u8(y * 2 * brief.sheet.columns + x)] = pixel
+  }
+
+  printing
+}
+
 // There's a list of options for each picture.
 fn can_print(options: [List<Printing>]) -> Bool {
   if options.is_empty() { return true }
@@ -146,7 +158,7 @@ pub fn fewest_folds(brief: Brief, sights: Map<Sight, Int>) -> Int? {
         .map(sight => printing_for(picture, sight))
     })
 
-    if can_print(options) { return folds }
+    if can_print([[printing_for_mark(brief)]] + options) { return folds }
   }
 
   none

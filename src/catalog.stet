@@ -1,8 +1,10 @@
 // Collects the placements of each picture as the search goes deeper. Many stacks show the same
-// faces, so only the first of them is kept, which has the fewest folds.
+// faces, so only the first of them is kept, which has the fewest folds. Any that would
+// print over the brief's mark are left out.
 import parallel
+import ./artwork { Face }
 import ./brief { Brief, Fragment, Picture }
-import ./faces { Faces, number_of }
+import ./faces { FaceNumber, Faces, number_of }
 import ./grid { Grid, Turns }
 import ./matching { Ink, Mark, Need, Placements, ink_of, motif_of }
 import ./recipe { Step }
@@ -29,17 +31,25 @@ pub type Entry {
   motif_cells: List<List<MotifCell>>,
   // Each is a view, above two bits for its turns.
   placements: List<u32> = [],
+  // Some packet has its outline, even if the sheet's mark rules that placement out.
+  pub readonly has_outline: Bool = false,
 }
+
+// The face that has the sheet's mark. That has an ink if it's a motif, because some picture has the
+// same fragment, and then pictures can share the face.
+data Reserved { face: FaceNumber, ink: Ink? }
 
 pub type Catalog {
   pub readonly entries: List<Entry>,
   views: List<Views>,  // There's one for each size of picture.
   surfaces: Surfaces,
+  reserved: Reserved?,
 }
 
 pub fn Catalog.new(brief: Brief) -> Catalog {
+  (patterns, reserved) = patterns_and_mark(brief)
   var entries = List<Entry>(), views = List<Views>()
-  for i, pattern in patterns_of(brief.pictures) {
+  for i, pattern in patterns {
     if entries.find_where(entry => entry.pattern == pattern) is some(at) {
       entries[at].pictures.push(i)
       continue
@@ -58,7 +68,16 @@ pub fn Catalog.new(brief: Brief) -> Catalog {
     Group(brief.sheet).size(),
     views.map(each => (Int(each.long), Int(each.short))),
   )
-  Catalog { entries, views, surfaces }
+  Catalog { entries, views, surfaces, reserved }
+}
+
+// In telling which fragments are motifs, the mark counts as a picture of one square.
+fn patterns_and_mark(brief: Brief) -> (List<Pattern>, Reserved?) {
+  mark = brief.mark else return (patterns_of(brief.pictures), none)
+  alone = Picture { name: "", fragments: Grid.filled_by(1, 1, (_, _) => mark.fragment) }
+  var patterns = patterns_of(brief.pictures + [alone])
+  inks = patterns.remove(brief.pictures.size).at(0, 0)
+  (patterns, Reserved { face: number_of(Face.with_mark(mark, brief.sheet)), ink: inks.first() })
 }
 
 fn patterns_of(pictures: [Picture]) -> List<Pattern> {
@@ -142,7 +161,21 @@ pub fn Catalog.listings(self) -> List<Listing> {
   @entries.map(entry => entry.listing(@views[entry.size]))
 }
 
-pub fn Entry.has_placement(self) -> Bool { not @placements.is_empty() }
+// The faces that are needed besides the pictures'. The mark takes one, unless it can share theirs.
+pub fn Catalog.extra_faces(self) -> Size {
+  Int(@reserved is some(reserved) and reserved.ink is none)
+}
+
+// Whether a placement stays off the reserved face, or else prints just what's there already.
+fn Listing.spares(self, placement: u32, reserved: Reserved) -> Bool {
+  if @faces[placement >> 2].within(Faces.numbered(reserved.face)).is_empty() { return true }
+  wanted = Mark { face: reserved.face, ink: reserved.ink else return false }
+  for index in 0..@mark_count() {
+    if @mark_of(placement, index) == wanted { return true }
+  }
+
+  false
+}
 
 fn is_scattered(faces: Faces, brief: Brief) -> Bool {
   wanted = min(brief.scatter, faces.size())
@@ -157,7 +190,14 @@ pub fn Catalog.add_newest(edit self, edit search: Search, brief: Brief) -> Bool 
 
   known = @entries.sum(entry => entry.placements.size)
   @entries.parallel_each((_, edit entry) => {
-    entry.placements.append(entry.newest_placements(@views[entry.size]))
+    var newest = entry.newest_placements(@views[entry.size])
+    if not newest.is_empty() { entry.has_outline = true }
+    if @reserved is some(reserved) {
+      listing = entry.listing(@views[entry.size])
+      newest.retain(placement => listing.spares(placement, reserved))
+    }
+
+    entry.placements.append(newest)
   })
 
   @entries.sum(entry => entry.placements.size) > known

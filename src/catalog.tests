@@ -133,5 +133,5 @@ test "placements are the same wherever the views are divided among the cores" {
     }
   }
 
-  expect catalog.entries[0].has_placement()
+  expect not catalog.entries[0].placements.is_empty()
 }

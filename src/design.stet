@@ -1,7 +1,8 @@
 // Turns a brief into printed pages, and a recipe for each picture.
-import ./artwork { Artwork, Pages }
-import ./brief { Brief, Picture }
+import ./artwork { Artwork, Face, Pages }
+import ./brief { Brief, Picture, Pixels, SheetMark }
 import ./catalog { Catalog }
+import ./grid { Grid }
 import ./matching { Choice, Matching }
 import ./paper { Paper }
 import ./recipe { Recipe }
@@ -44,7 +45,7 @@ pub fn design(brief: Brief, limits: Limits, max_tries: Size) -> Design {
 
   var catalog = Catalog(brief)
   needs = catalog.entries.map(entry => entry.need())
-  needed = matching.fewest_faces(needs)
+  needed = matching.fewest_faces(needs) + catalog.extra_faces()
   if needed > 2 * brief.sheet.size() { fail NoDesign.too_many_fragments(needed) }
 
   var search = Search(brief.sheet, limits), outcome = Matching.impossible
@@ -62,7 +63,7 @@ pub fn design(brief: Brief, limits: Limits, max_tries: Size) -> Design {
     }
 
     stop = search.advance() else continue
-    if catalog.entries.first_where(entry => not entry.has_placement()) is some(unplaced) {
+    if catalog.entries.first_where(entry => not entry.has_outline) is some(unplaced) {
       fail NoDesign.no_outline(brief.pictures[unplaced.pictures[0]].name, stop)
     }
 
@@ -77,6 +78,10 @@ fn lay_out(
   choices: [Choice],
 ) -> (Pages, List<Recipe>) {
   var artwork = Artwork(), recipes = List.filled(brief.pictures.size, Recipe {})
+  if brief.mark is some(mark) {
+    _ = artwork.assign(Face.with_mark(mark, brief.sheet), mark.fragment)  // It's the first.
+  }
+
   for need, entry in catalog.entries {
     // Of pictures that could swap, the earlier in the brief gets the shorter recipe.
     chosen = choices.filter(choice => choice.need == need).map(choice => choice.placement).sorted()
@@ -96,7 +101,7 @@ fn lay_out(
 }
 
 // Whether every recipe can be followed on paper, and then shows its picture, pixel for pixel, on
-// faces that are as scattered as the brief asks.
+// faces that are as scattered as the brief asks. Any mark has to be on the front, as it was drawn.
 pub fn works(brief: Brief, candidate: Design) -> Bool {
   claim if result { candidate.recipes.size == brief.pictures.size }
   claim if result {
@@ -107,12 +112,30 @@ pub fn works(brief: Brief, candidate: Design) -> Bool {
     }
   }
 
+  claim if result and brief.mark is some(mark) {
+    every y in 0..mark.fragment.height {
+      every x in 0..mark.fragment.width {
+        candidate.pages.front.at(
+          mark.corner.x * mark.fragment.width + x,
+          mark.corner.y * mark.fragment.height + y,
+        ) == mark.fragment.at(x, y)
+      }
+    }
+  }
+
+  if brief.mark is some(mark) and not has_mark(candidate.pages.front, mark) { return false }
   if candidate.recipes.size != brief.pictures.size { return false }
   for i, picture in brief.pictures {
     if not shows(brief, candidate.pages, candidate.recipes[i], picture) { return false }
   }
 
   true
+}
+
+fn has_mark(front: Pixels, mark: SheetMark) -> Bool {
+  (width, height) = (mark.fragment.width, mark.fragment.height)
+  (left, top) = (mark.corner.x * width, mark.corner.y * height)
+  Grid.filled_by(width, height, (x, y) => front.at(left + x, top + y)) == mark.fragment
 }
 
 fn shows(brief: Brief, pages: Pages, recipe: Recipe, picture: Picture) -> Bool {

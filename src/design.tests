@@ -1,9 +1,9 @@
 import random
 import ./artwork { blank }
 import ./brute_force
-import ./grid { Grid }
+import ./grid { Point }
 import ./recipe { Step }
-import ./samples { drawing, random_sheet, shown_pictures, strip_picture, uncut }
+import ./samples { drawing, random_sheet, shown_pictures, strip_picture, uncut, with_random_mark }
 import ./sheet { Sheet }
 
 fn brief_of(sheet: Sheet, pictures: [Picture]) -> Brief { Brief { sheet, colors: Map(), pictures } }
@@ -38,14 +38,10 @@ fn random_brief(edit rng: random.Rng, sheet: Sheet) -> Brief {
   Brief { ..brief_of(sheet, pictures), scatter: 1 + rng.below(3) }
 }
 
-test "it finds a design just when brute force does, and with as few folds" {
-  set_time_limit(120s)
-  number = each(0..brute_force.small_sheets().size)
-  sheet = brute_force.small_sheets()[number]
-  sights = brute_force.sights_of(sheet)
-  var rng = random.new(u64(number)), found = 0
-  for _ in 0..60 {
-    brief = random_brief(edit rng, sheet)
+// Returns how many of the briefs have a design, once it has compared each with brute force.
+fn count_designs(briefs: [Brief], sights: Map<brute_force.Sight, Int>) -> Int {
+  var found = 0
+  for brief in briefs {
     expected = brute_force.fewest_folds(brief, sights)
     made = designed(brief) catch reason {
       expect expected is none and reason is not :out_of_tries
@@ -56,7 +52,20 @@ test "it finds a design just when brute force does, and with as few folds" {
     found += 1
   }
 
-  expect 5 < found < 55
+  found
+}
+
+test "it finds a design just when brute force does, and with as few folds" {
+  set_time_limit(120s)
+  number = each(0..brute_force.small_sheets().size)
+  sheet = brute_force.small_sheets()[number]
+  sights = brute_force.sights_of(sheet)
+  var rng = random.new(u64(number))
+  briefs = List.filled_by(60, _ => random_brief(edit rng, sheet))
+  expect 5 < count_designs(briefs, sights) < 55
+
+  marked = (briefs + briefs).map(brief => with_random_mark(edit rng, brief))
+  expect 5 < count_designs(marked, sights) < 110
 }
 
 fn four_pairs() -> List<Picture> {
@@ -71,6 +80,33 @@ test "pictures can fill every face, and no more" {
   ) fails :too_many_fragments(9)
   expect designed(brief_of(uncut(2, 2), four_pairs() + [strip_picture("a", ["a"])])).recipes.size
     == 5
+}
+
+fn marked(brief: Brief, x: Int, y: Int, pixels: Str) -> Brief {
+  Brief { ..brief, mark: SheetMark { corner: Point { x, y }, fragment: drawing(pixels) } }
+}
+
+test "the mark takes a face, unless a picture can share it" {
+  full = brief_of(uncut(2, 2), four_pairs())
+  expect designed(marked(full, 1, 0, "m")) fails :too_many_fragments(9)
+  expect designed(marked(full, 1, 0, "g")).pages.front.at(1, 0) == 'g'
+}
+
+test "a picture shares the mark's face only if it can be held the mark's way up" {
+  row = ["ab/cd", "ef/gh"]
+  full =
+    brief_of(uncut(2, 1), [strip_picture("one", row), strip_picture("two", ["ii/ii", "jj/jj"])])
+  expect designed(marked(full, 0, 0, "ab/cd")).pages.front == drawing("abef/cdgh")
+  expect designed(marked(full, 1, 0, "dc/ba")).pages.front == drawing("hgdc/feba")
+  expect designed(marked(full, 1, 0, each("ab/cd", "ca/db"))) fails :always_conflicts(:exhausted)
+}
+
+test "the final check rejects a mark that's missing, moved or turned" {
+  plain = brief_of(uncut(3, 2), [strip_picture("dot", ["ab/cd"])])
+  good = designed(marked(plain, 2, 1, "mn/op"))
+  expect works(marked(plain, 2, 1, "mn/op"), good)
+  expect not works(marked(plain, 2, 1, "mn/op"), designed(plain))
+  expect not works(each(marked(plain, 0, 1, "mn/op"), marked(plain, 2, 1, "po/nm")), good)
 }
 
 test "it says why there's no design" {

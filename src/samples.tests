@@ -1,7 +1,7 @@
 // Sheets and grids for the tests of several modules.
 import random
 import ./artwork { Pages }
-import ./brief { Picture }
+import ./brief { Brief, Picture, SheetMark }
 import ./flaps { folds_of }
 import ./grid { Grid, Point }
 import ./paper { Paper }
@@ -65,6 +65,19 @@ pub fn symmetric_sheet(edit rng: random.Rng, largest: Int) -> Sheet {
 // A picture that's one square high, with a drawing for each square.
 pub fn strip_picture(name: Str, fragments: [Str]) -> Picture {
   Picture { name, fragments: Grid.filled_by(fragments.size, 1, (x, _) => drawing(fragments[x])) }
+}
+
+// Adds a mark of 2 by 2 pixels, which is usually one of the pictures' fragments at some angle.
+pub fn with_random_mark(edit rng: random.Rng, brief: Brief) -> Brief {
+  fragments = brief.pictures.flat_map(picture => copy picture.fragments.cells)
+  fragment = if rng.below(4) == 0 {
+    drawing("!#/$%")
+  } else {
+    fragments[rng.below(fragments.size)].turned(rng.below(4))
+  }
+
+  corner = Point { x: rng.below(brief.sheet.columns), y: rng.below(brief.sheet.rows) }
+  Brief { ..brief, mark: SheetMark { corner, fragment } }
 }
 
 // Prints a sheet at random, in colors from '!' up, and folds it at random. Returns five pictures
