@@ -133,7 +133,9 @@ test "a line that would change a color or the scatter is refused" with scenarios
 // What `design` prints, given the two sides and the instructions.
 fn printed(front: Str, back: Str, recipes: [Str]) -> CommandResult {
   sides = "Front\n{front}\n\nBack (flip the sheet from left to right)\n{back}"
-  CommandResult { stdout: "{sides}\n\n{recipe.how_to_read}\n\n{recipes.join("\n\n")}\n" }
+  CommandResult {
+    stdout: "{sides}\n\n{recipe.how_to_read(has_mark: false)}\n\n{recipes.join("\n\n")}\n",
+  }
 }
 
 test "a color can be repeated, which changes nothing" with scenarios {
@@ -221,7 +223,10 @@ fn typed_brief(shades: [List<List<Int>>], symbol_for: fn(Int) -> u8) -> Text {
 fn folds_for(text: Str) -> CommandResult {
   scenarios.write_file("in", text)
   answer = run_command("design in")
-  CommandResult { ..answer, stdout: answer.stdout.cut_text(recipe.how_to_read).1 else "" }
+  CommandResult {
+    ..answer,
+    stdout: answer.stdout.cut_text(recipe.how_to_read(has_mark: false)).1 else "",
+  }
 }
 
 test "which character is typed for a color never changes the folds or a refusal" (seed: u64)
@@ -293,28 +298,29 @@ fn printed_with(added: [Str], front: Str, back: Str, steps: Str) -> CommandResul
   CommandResult { stdout: "Added slits\nslit {added.join("\nslit ")}\n\n{rest}" }
 }
 
+const slit_kite_back = "+--+--+--+--+\n|  |b.|  |  |\n|  |bb|  |  |\n+--+--+--+--+\n|  |  |#r|  |\n|  |  |#.|  |\n+--+--+--+--+"
+const slit_kite_steps = """
+  kite (4 folds)
+    1. Fold toward you, from left to right.
+         1 1 1 | .
+         . . . | .
+    2. Fold toward you, from left to right.
+         . | . . . . .
+         1 | . . . . .
+    3. Fold away from you, from right to left.
+         . . . | 1 1
+         . . . | . .
+    4. Fold toward you, from left to right.
+         . | . .
+         2 | . .
+    Done.
+  """
+
 test "--add-slits prints the slit that it adds above the design" with scenarios {
   front = "+--+--+--+--+\n|.r|  |  |  |\n|rr|  |  |  |\n+══+══+══+--+\n|  |  |  |b.|\n|  |  |  |b#|\n+--+--+--+--+"
-  back = "+--+--+--+--+\n|  |b.|  |  |\n|  |bb|  |  |\n+--+--+--+--+\n|  |  |#r|  |\n|  |  |#.|  |\n+--+--+--+--+"
-  steps = """
-    kite (4 folds)
-      1. Fold toward you, from left to right.
-           1 1 1 | .
-           . . . | .
-      2. Fold toward you, from left to right.
-           . | . . . . .
-           1 | . . . . .
-      3. Fold away from you, from right to left.
-           . . . | 1 1
-           . . . | . .
-      4. Fold toward you, from left to right.
-           . | . .
-           2 | . .
-      Done.
-    """
-
   with_brief(kite("4x2", 4), () => {
-    expect run_command("design in --add-slits 2") == printed_with(["0,1 3,1"], front, back, steps)
+    expect run_command("design in --add-slits 2")
+      == printed_with(["0,1 3,1"], front, slit_kite_back, slit_kite_steps)
   })
 }
 
@@ -492,5 +498,90 @@ test "a warning names each limit that may have cost some cutting" with scenarios
   with_brief("", () => {
     expect added_to(garden.replace("\nslit", "\n# slit"), options)
       == ("slit 0,1 3,1", "foldpic: less cutting might do, with a higher {higher}\n")
+  })
+}
+
+// The same answer, but for how it says to hold the sheet.
+fn held_by_mark(answer: CommandResult) -> CommandResult {
+  CommandResult { stdout: answer.stdout.replace("with the front facing", "with the mark facing") }
+}
+
+const mark_rows = "  .#.\n  ###\n  #..\n"
+const arrow = "picture arrow 2x1\n  ....r.\n  rrrrrr\n  ....r.\n"
+
+test "the mark is printed on its square, and the instructions start from it" with scenarios {
+  front = "+---+---+\n|.r.|.#.|\n|rrr|###|\n|.r.|#..|\n+---+---+\n|.r.|   |\n|.r.|   |\n|.r.|   |\n+---+---+"
+  back = "+---+---+\n{"|   |   |\n".repeat(3)}".repeat(2) + "+---+---+"
+  steps = """
+    arrow (1 fold)
+      1. Fold away from you, from left to right.
+           1 | .
+           1 | .
+      Flip it over, from left to right. Give it a quarter turn clockwise. Done.
+    """
+
+  with_brief("sheet 2x2\n{red_and_blue}\n{arrow}\nmark 1,0\n{mark_rows}", () => {
+    expect run_command("design in --html out") == held_by_mark(printed(front, back, [steps]))
+    page = scenarios.read_file("out") else panic("it was saved")
+    expect page.contains("with the mark facing you and upright")
+      and not page.contains("front facing")
+  })
+}
+
+test "a mark above the pictures picks the character for a color" with scenarios {
+  front = "+---+---+---+\n|.k.|   |kkk|\n|kkk|   |.k.|\n|k..|   |.k.|\n+---+---+---+"
+  back = "+---+---+---+\n{"|   |   |   |\n".repeat(3)}+---+---+---+"
+  steps = """
+    tee (2 folds)
+      1. Fold away from you, from right to left.
+           . . | 1
+      2. Fold toward you, from left to right.
+           1 | .
+      Flip it over, from left to right. Done.
+    """
+
+  text = "sheet 3x1\ncolor k #000\n\nmark 0,0\n.k.\n###\n#..\n\npicture tee 1x1\n###\n.#.\n.#.\n"
+  with_brief(text, () => {
+    expect run_command("design in") == held_by_mark(printed(front, back, [steps]))
+  })
+}
+
+test "a mark works with --add-slits" with scenarios {
+  front = "+--+--+--+--+\n|.r|  |  |  |\n|rr|  |  |  |\n+══+══+══+--+\n|  |  |bb|b.|\n|  |  |b.|b#|\n+--+--+--+--+"
+  with_brief("{kite("4x2", 4)}\nmark 2,1\n  bb\n  b.\n", () => {
+    expect run_command("design in --add-slits 2")
+      == held_by_mark(printed_with(["0,1 3,1"], front, slit_kite_back, slit_kite_steps))
+  })
+}
+
+test "a mark isn't a picture, and doesn't change the count" with scenarios {
+  with_brief("sheet 2x2\nmark 1,1\n{mark_rows}", () => {
+    counts = "folds  stacks\n    0  1\n    1  4\n    2  8\ntotal  13\nThat is all of them.\n"
+    expect run_command("count in") == CommandResult { stdout: counts }
+    expect run_command("design in")
+      == CommandResult { exit_code: 2, stderr: "foldpic: the brief has no pictures\n" }
+  })
+}
+
+test "a bad mark is refused by its line" with scenarios {
+  start = "sheet 2x2\ncolor r #e63946\n\n"
+  (text, message) = each(
+    (
+      "sheet 3x2\nmark 0,2\n{mark_rows}",
+      "line 2: the mark is off the sheet, as 0,2 isn't the top left corner of a square",
+    ),
+    (
+      "{start}mark 1,0\n{mark_rows}\nmark 1,1\n{mark_rows}\n{arrow}",
+      "line 9: the brief already has a mark",
+    ),
+    (
+      "{start}{arrow}\nmark 1,0\n  ##\n  #.\n",
+      "line 11: the mark is 2 pixels wide, but the squares of arrow are 3",
+    ),
+  )
+
+  with_brief(text, () => {
+    expect run_command(each("design in", "count in"))
+      == CommandResult { exit_code: 2, stderr: "foldpic: {message}\n" }
   })
 }

@@ -15,7 +15,7 @@ pub fn render(brief: Brief, design: Design) -> Text {
   legend = if brief.sheet.slits.is_empty() { "" } else { " (cut along ═ and ║)" }
   var out = "Front{legend}\n{page(design.pages.front, brief.sheet, true)}\n"
   out += "Back (flip the sheet from left to right)\n{page(design.pages.back, brief.sheet, false)}\n"
-  out += "{how_to_read}\n"
+  out += "{how_to_read(has_mark: brief.mark is not none)}\n"
   for i, recipe in design.recipes {
     out += "\n{brief.pictures[i].name} ({recipe.steps.size.with_noun("fold", "folds")})\n"
     for n, step in recipe.steps { out += "  {n + 1}. {step.sentence()}\n{diagram(step)}" }

@@ -42,7 +42,7 @@ pub fn render(brief: Brief, design: Design) -> Html {
     {side_drawing(brief, design.pages.back, :back)}
     </section>
     <h1>How to fold it</h1>
-    <p>{how_to_read}</p>
+    <p>{how_to_read(has_mark: brief.mark is not none)}</p>
     {recipes}
     """
 }

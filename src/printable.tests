@@ -178,6 +178,10 @@ fn expect_foldable(request: Brief) {
     == ["Front", "Back"] + request.pictures.map(picture => picture.name)
   (sheet, pages) = cut_out(request, sections[0].drawings[0], sections[1].drawings[0])
   expect sheet.hinges == request.sheet.hinges
+  if request.mark is some(mark) {
+    expect Paper.flat(sheet).surface(pages).at(mark.corner.x, mark.corner.y) == mark.fragment
+  }
+
   for i, picture in request.pictures {
     figures = sections[2 + i].drawings
     for drawing in figures { expect_readable(drawing) }
@@ -203,6 +207,13 @@ fn expect_foldable(request: Brief) {
 
 test "someone who has only the page, printed on both sides, can fold each picture" {
   expect_foldable(brief.parse(each(tiny, garden)))
+}
+
+// Each figure is compared with the paper that was cut out, so it has to show the mark when that
+// does.
+test "so can someone whose sheet has a mark, on any square" {
+  (x, y) = (each(0..2), each(0..2))
+  expect_foldable(brief.parse("{tiny}\nmark {x},{y}\n.#r\n###\n#..\n"))
 }
 
 test "so can someone whose sheet has any shape and any slits" (seed: u64) {

@@ -24,12 +24,15 @@ pub data Step {
 // may be turned over from left to right, and is then given its quarter turns.
 pub data Recipe { steps: List<Step> = [], turns_over: Bool = false, turns: Turns = 0 }
 
-pub const how_to_read = """
-  Start each picture from the flat sheet, with the front facing you and upright.
-  Each diagram shows the packet just before a fold, with a line for the crease.
-  Its numbers say how many layers of each square to take: the nearest layers
-  for a fold toward you, and the farthest for a fold away from you.
+pub fn how_to_read(has_mark: Bool) -> Text {
+  guide = if has_mark { "mark" } else { "front" }
   """
+    Start each picture from the flat sheet, with the {guide} facing you and upright.
+    Each diagram shows the packet just before a fold, with a line for the crease.
+    Its numbers say how many layers of each square to take: the nearest layers
+    for a fold toward you, and the farthest for a fold away from you.
+    """
+}
 
 pub fn Step.sentence(self) -> Text {
   swing = if @swing is :forward { "toward you" } else { "away from you" }
