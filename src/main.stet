@@ -77,14 +77,15 @@ table failure_ending(stop: Stop) -> Str {
 }
 
 fn explain(reason: NoDesign, request: Brief) -> Text {
+  pictures = if request.mark is none { "the pictures" } else { "with the mark, the pictures" }
   match reason {
     :too_many_fragments(needed) =>
-      "the pictures need at least {needed} faces, but the sheet has {2 * request.sheet.size()}"
+      "{pictures} need at least {needed} faces, but the sheet has {2 * request.sheet.size()}"
     :no_outline(picture, stop) => {
       scatter = if request.scatter > 1 { " with scatter {request.scatter}" } else { "" }
       "no packet has the outline of {picture}{scatter}, {failure_ending(stop)}"
     }
-    :always_conflicts(stop) => "the pictures conflict on some face, {failure_ending(stop)}"
+    :always_conflicts(stop) => "{pictures} conflict on some face, {failure_ending(stop)}"
     :out_of_tries =>
       "gave up fitting the pictures together at --max-tries, though a design may exist"
   }

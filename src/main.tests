@@ -563,6 +563,24 @@ test "a mark isn't a picture, and doesn't change the count" with scenarios {
   })
 }
 
+test "a refusal that the mark may have caused says so" with scenarios {
+  (text, message) = each(
+    (
+      "sheet 1x1\npicture a 1x1\n#.\n..\n\npicture b 1x1\n##\n..\n\nmark 0,0\n##\n#.",
+      "need at least 3 faces, but the sheet has 2",
+    ),
+    (
+      "sheet 3x1\npicture a 3x1\n#.#\n\npicture b 3x1\n...\n\nmark 1,0\n#",
+      "conflict on some face, however the sheet is folded. Try --add-slits, or another size of sheet",
+    ),
+  )
+
+  with_brief(text, () => {
+    expect run_command("design in")
+      == CommandResult { exit_code: 1, stderr: "foldpic: with the mark, the pictures {message}\n" }
+  })
+}
+
 test "a bad mark is refused by its line" with scenarios {
   start = "sheet 2x2\ncolor r #e63946\n\n"
   (text, message) = each(

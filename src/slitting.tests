@@ -4,7 +4,7 @@ import ./brute_force
 import ./design { default_max_tries }
 import ./grid { Grid }
 import ./plain_slits { all_sets }
-import ./samples { slit, strip_picture, uncut }
+import ./samples { slit, strip_picture, uncut, with_random_mark }
 
 fn kite(size: Str, scatter: Int) -> Brief {
   brief.parse("sheet {size}\nscatter {scatter}\npicture kite 2x2\n#.##\n..#.\n###.\n##.#")
@@ -64,9 +64,10 @@ test "it adds the first set that works by brute force, or else says which limit 
   })
 
   var rng = random.new(1), outcomes = Set<(Int?, Bool)>()
-  for _ in 0..150 {
+  for round in 0..225 {
     pictures = List.filled_by(1 + rng.below(3), i => random_picture(edit rng, "{i}"))
-    request = Brief { sheet, colors: Map(), pictures, scatter: 1 + rng.below(3) }
+    plain = Brief { sheet, colors: Map(), pictures, scatter: 1 + rng.below(3) }
+    request = if round < 150 { plain } else { with_random_mark(edit rng, plain) }
     max_folds = [2, 3, 99][rng.below(3)]
     first = sights.find_where(seen => {
       brute_force.fewest_folds(request, seen) is some(folds) and folds <= max_folds
