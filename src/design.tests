@@ -101,6 +101,17 @@ test "a picture shares the mark's face only if it can be held the mark's way up"
   expect designed(marked(full, 1, 0, each("ab/cd", "ca/db"))) fails :always_conflicts(:exhausted)
 }
 
+// The search is cut short before it finds any mirror image that's clear of the mark.
+test "if the mark is in the way of every placement, that's a conflict and not a missing outline" {
+  slits = "slit 1,0 1,1\nslit 4,0 4,1\nslit 2,3 2,4"
+  plain = brief.parse("sheet 5x5\n{slits}\nscatter 8\npicture p 3x3\n...\n...\n...")
+  limits = Limits { max_states: 37_306 }
+  expect design(plain, limits, default_max_tries).pages.front.at(2, 0) == '.'
+  expect design(marked(plain, 2, 0, "#"), limits, default_max_tries) fails :always_conflicts(
+    :state_limit
+  )
+}
+
 test "the final check rejects a mark that's missing, moved or turned" {
   plain = brief_of(uncut(3, 2), [strip_picture("dot", ["ab/cd"])])
   good = designed(marked(plain, 2, 1, "mn/op"))

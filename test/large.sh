@@ -25,6 +25,13 @@ grep -qx 'total  1,717,721' out
 "$PROGRAM" design in --max-states 1500000 > out
 [ "$(cksum < out)" = '1186879676 2327' ]
 
+# A mark can have a face that a picture would have taken.
+[ "$(sed -n 3p out | cut -c 2)" != ' ' ]
+printf '\ncolor m #f0f\nmark 0,0\nm\n' >> in
+"$PROGRAM" design in --max-states 1500000 > out
+[ "$(sed -n 3p out | cut -c 2)" = m ]
+grep -q 'with the mark facing you' out
+
 # The longest strips have the largest x and y that a spot can hold.
 for size in 64x1 1x64; do
   printf 'sheet %s\n\npicture bar 8x1\n#.##...#\n' "$size" > in
