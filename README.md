@@ -34,13 +34,21 @@ The page's layer counts print at 7 pt or more. A figure is 40 mm along its longe
       rrrrrr
       ....r.
 
-Slits, keeps, scatter and colors are optional. A square can have any number of pixels (here 3 by 3), as long as all the pictures agree.
+    # A mark of your own, on the front of the square with this top left corner.
+    mark 1,0
+      .#.
+      ###
+      #..
+
+Slits, keeps, scatter, colors and the mark are optional. A square can have any number of pixels (here 3 by 3), as long as all the pictures and the mark agree.
 
 A `keep` is written like a slit, but it may span the sheet, and two may overlap. If a `keep` and a slit share an edge, the later line is refused.
 
-A character's color is fixed by its first `color` line, or by the first picture that uses it. So to give `.` or `#` a color, put the line above that picture. A later line that gives a character a different color is refused, and so is a second `scatter` line with a different number. Repeating one changes nothing, and `#F00` is the same color as `#ff0000`.
+A `mark` shows how to hold the sheet once it's cut out. A brief can have one, anywhere below its `sheet` line, and its pixels fill one square. It's printed there upright, and the instructions then start "with the mark facing you and upright". So draw one that looks different whichever way it's turned. It isn't a picture: it gets no instructions, and doesn't change what `count` says. A picture only uses its face if it needs just the same pixels there, so a mark can cost a fold or a slit, or leave no design.
 
-Characters of one color are the same pixel. The text shows them all as the first that the pictures use, reading the brief from the top, and each row from the left.
+A character's color is fixed by its first `color` line, or by the first picture or mark that uses it. So to give `.` or `#` a color, put the line above that. A later line that gives a character a different color is refused, and so is a second `scatter` line with a different number. Repeating one changes nothing, and `#F00` is the same color as `#ff0000`.
+
+Characters of one color are the same pixel. The text shows them all as the first that the pictures or the mark use, reading the brief from the top, and each row from the left.
 
 ## Letting it choose the slits
 
@@ -79,7 +87,7 @@ To store a stack, the search packs which faces touch into a few words (src/conta
 
 Mirroring a stack, or swapping its mountain and valley folds, gives another. So the search keeps one stack for each family of up to 16 (src/symmetry.stet, src/orbits.stet). src/order.stet then puts all of the stacks in one fixed order, which decides where `--max-states` cuts the search short, and which design is preferred.
 
-After each further fold, src/surfaces.stet finds what the new stacks show, and src/matching.stet looks for a way to show every picture with no conflict. The instructions are worked out on stacks that pack each square's location, layer and facing into an integer (src/spot.stet, src/flaps.stet).
+After each further fold, src/surfaces.stet finds what the new stacks show, and src/matching.stet looks for a way to show every picture with no conflict, among the placements that don't print over the mark (src/catalog.stet). The instructions are worked out on stacks that pack each square's location, layer and facing into an integer (src/spot.stet, src/flaps.stet).
 
 For `--add-slits`, src/slit_sets.stet makes one set of slits at a time, and src/slitting.stet does all of that again for each.
 
@@ -126,14 +134,15 @@ These are about calls that return, unless they say otherwise.
 
 ### Checked on every run
 
-- Before a design is printed, its steps are followed on the paper model. The packet has to end up showing its picture, pixel for pixel, on faces that are as scattered as the brief asks. It's proved that no design is returned without passing that check, but not that any design passes it. One that didn't would stop the program.
+- Before a design is printed, its steps are followed on the paper model. The packet has to end up showing its picture, pixel for pixel, on faces that are as scattered as the brief asks. Any mark has to be on its square of the front, pixel for pixel. It's proved that no design is returned without passing that check, but not that any design passes it. One that didn't would stop the program.
 - Before the search begins, each symmetry has to take hinges to hinges, and any two have to make the third that the table names.
 
 ### Only tested
 
 - No stack is missed or counted twice. The counts for each number of folds are compared with brute force on the paper model, on sheets of up to six squares, and with the published counts for strips of stamps. On sheets of up to 64 squares, the folds are compared with plain ones.
-- A design is found if there is one, and its longest instructions have as few folds as they can. That's compared with brute force too, on the same small sheets.
+- A design is found if there is one, and its longest instructions have as few folds as they can. That's compared with brute force too, on the same small sheets, with and without a mark.
 - The sets of slits, and their order, are compared with brute force over every way to cut the edges. That's on sheets of up to ten squares, and on larger ones where keeps leave eight edges free. The set that's chosen is compared with brute force on a 3x2 sheet, and the answer with the one for a brief that has the slits pasted in.
 - The order of the stacks, where `--max-states` cuts a layer short, the pictures' placements and the matcher's choices are each compared with a plain version that takes one at a time.
+- The mark is read from the brief as it was drawn, and a bad one is refused. It gets from the checked design to the text, the page and its figures. A brief with no mark keeps its design, going by the tests' exact outputs and checksums.
 - The text and the page say what the design does. Two tests fold the pictures from the printed text alone, one of them after cutting the added slits. Another measures the page's drawings, flips the back on the long edge, cuts the slits and follows the figures.
 - The layer counts are large enough and inside their squares, and each figure fits its own box and the page's width. That's measured for every size of sheet. The page's tests take the style sheet's centering and its rows of figures on trust, as the page hasn't been tried in a browser or on a printer.

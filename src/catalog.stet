@@ -1,6 +1,6 @@
 // Collects the placements of each picture as the search goes deeper. Many stacks show the same
-// faces, so only the first of them is kept, which has the fewest folds. Any that would
-// print over the brief's mark are left out.
+// faces, so only the first of them is kept, which has the fewest folds. Any that would print over
+// the brief's mark are left out.
 import parallel
 import ./artwork { Face }
 import ./brief { Brief, Fragment, Picture }
