@@ -110,32 +110,50 @@ To run heavy briefs like these, and compare what they print with what the plain 
 
 ## What's proved, checked and tested
 
-A stack is *real* if it isn't torn, no paper passes through paper, and it has each square exactly once. src/rules.stet says that exactly, and which folds are permitted, and src/contacts_meaning.stet ties the search's contacts to that. The claims are beside the code, and the longer proofs are in src/proofs/.
+A *stack* is one way for the sheet to lie folded. It's *real* if it isn't torn, no paper passes through paper, and it has each square exactly once. src/rules.stet says that exactly, and which folds are permitted. The claims are beside the code, and the longer proofs are in src/proofs/.
+
+Three gaps apply to everything that's proved or checked below:
+
+- **Reading the brief and printing the answer are only tested.** The proofs and checks start from the sheet, colors, pictures and mark as they were read. They end before the text, the page or any message is written.
+- **It's only tested that the uncut sheet has every square joined to its neighbors.** "Not torn" means that those joins hold, except where they're slit.
+- **It isn't proved that a design is found if there is one, or that it has the fewest folds or slits.** Nor is it proved that the program finishes without crashing.
 
 ### Proved
 
-These are about calls that return, unless they say otherwise.
+About the sheet and its design:
 
-| What | Where the proof stops |
+| Proved | Only tested |
 |-|-|
-| The flat sheet is real, and a permitted fold leaves a real stack real. | It's about the sheet's hinges, and the next row ties those to the slits. |
-| A slit cuts just the hinges that it runs along, and leaves the sheet in one piece. A `keep` marks just those that it runs along, and no marked hinge is ever cut. | It's about slits and keeps that are accepted. Reading them from the brief's lines is only tested, and so is that no good one is refused. |
-| A design from `--add-slits N` has passed the check below, on the brief's sheet with just the added slits. There are at most N, and none runs along a `keep` or cuts the sheet apart. | Printing those slits is only tested. |
-| `--add-slits` designs each set that it's handed with the brief's own pictures and limits, and stops at the first design or within `--max-sheets`. If it has no limit to warn of, each earlier set's search ran out of stacks or reached `--max-folds`. If it finds nothing and has no limit to name, the sets ran out, and so did every search. | That it's handed all of the allowed sets, in the right order, is only tested. So are which limits it names, the wording of the warning and the refusal, and that each search was right. |
-| Each fold that the search makes from a real stack is a permitted one, and has just the contacts that paper would. | That it makes *all* the folds that it should is only tested. |
-| A key reads back as the contacts that were packed into it. Those give each square's pile, location and facing. | The packet's outline, and which faces it shows, are only tested. |
-| A real stack's mirror images are real, and the search picks the same one to stand for them all. So the key that it makes for a fold reads back as a real stack. | It starts from the check on the symmetries, below. Handing stacks and keys from one stage to the next is only tested. |
-| A lookup in the key table finds a key just if it's there, and adds it if not. Growing the table loses no key. | It's for one lookup or one growth of a sound table. The loop around them, and the outboxes, are only tested. |
-| The paper model (src/paper.stet) stays real after every step. It refuses a step only if the flap isn't there or would tear, and a step never panics on a packet up to 64 squares each way. | Telling whether the flap is there is only tested. So are taking a recipe's steps in turn, flipping or turning the finished packet, seeing its pixels and counting its patches. |
-| Once a character's color is fixed, by a `color` line or by drawing with it, it never changes. A color is refused just if the character already has a different one. A character draws a pixel of its own color, and characters of one color draw the same pixel. | It's about the palette (src/palette.stet). Reading the brief's lines into it, telling that two spellings are one color, and which character stands for a color are only tested. So is that the choice of character never changes the folds. |
-| Once a face has been assigned a fragment, it can't be assigned a different one. | Drawing the two sides from those fragments is only tested, and checked below. |
-| In the instructions' stacks, a square's location, layer and facing come out of their packed integer as they went in. | Folding those stacks is only tested, and checked below. |
-| A refusal for a missing outline or a conflict has the reason that the search gave for stopping, and running out of tries is never called a conflict. | That the search and the matcher were right is only tested. So are the count of faces that the pictures need, and the message's wording. |
+| The flat sheet is real, and a permitted fold leaves a real stack real. | |
+| A slit cuts just the edges that it runs along, and leaves the sheet in one piece. A `keep` protects just the edges that it runs along, and those are never cut. | That no good slit or `keep` is refused. |
+| No design is returned unless it has passed the check on the paper model, below. | That designs do pass it. One that didn't would stop the program. |
+| The paper model (src/paper.stet) stays real after every step. It refuses a step only if the flap isn't there or would tear. A step never crashes on a packet of up to 64 squares each way. | Telling whether the flap is there, taking the steps in turn, and flipping or turning the finished packet. Seeing its pixels, and counting its patches. |
+| Once a face has been given a fragment, it can't be given a different one. | Drawing the two sides from those fragments, which the check below covers too. |
+| Once a character's color is fixed, it never changes. A color is refused just if the character already has a different one. A character draws a pixel of its own color, and characters of one color draw the same pixel. | That `.` starts out white and `#` black, and that two spellings are one color. Which character stands for a color, and that the choice never changes the folds. |
+| A refusal for a missing outline or a conflict carries the search's own reason for stopping. Running out of tries is never called a conflict. | That the search and the matcher were right, and the count of faces that the pictures need. |
+
+About `--add-slits N`:
+
+| Proved | Only tested |
+|-|-|
+| It adds at most N slits, and none runs along a `keep` or cuts the sheet apart. The design has passed the check below, on the brief's sheet with just those slits added. | |
+| Each set of slits is tried with your pictures and limits. It stops at the first design, and tries at most `--max-sheets` sets. | That it goes through all of the allowed sets, in the right order. |
+| Unless it warns that less cutting might do, each earlier set was searched until it ran out of stacks or reached `--max-folds`. It concludes that no slits will do only if the sets ran out, and each search ran out of stacks. | That each search was right, and which limits are named. |
+
+About the inside of the search. A stack's *contacts* say which faces touch (src/contacts_meaning.stet), and its *key* is those contacts packed into a few words. Each piece is proved by itself, and handing stacks and keys from one to the next is only tested.
+
+| Proved | Only tested |
+|-|-|
+| Each fold that the search makes from a real stack is a permitted one, and has just the contacts that paper would. | That it makes *all* the folds that it should. |
+| A key reads back as the contacts that were packed into it. Those give each square's pile, location and facing. | The packet's outline, and which faces it shows. |
+| A real stack's mirror images are real, and the search picks the same one to stand for them all. So the key that it makes for a fold reads back as a real stack. This relies on the check of the symmetries, below. | |
+| If the table of keys is in good order, one lookup finds a key just if it's there, and adds it if not. Growing the table loses no key. | The loop that fills the table, and passing keys between cores. |
+| In the stacks that the instructions are worked out on, a square's location, layer and facing come out of their packed integer as they went in. | Folding those stacks, which the check below covers too. |
 
 ### Checked on every run
 
-- Before a design is printed, its steps are followed on the paper model. The packet has to end up showing its picture, pixel for pixel, on faces that are as scattered as the brief asks. Any mark has to be on its square of the front, pixel for pixel. It's proved that no design is returned without passing that check, but not that any design passes it. One that didn't would stop the program.
-- Before the search begins, each symmetry has to take hinges to hinges, and any two have to make the third that the table names.
+- Before a design is printed, its steps are followed on a model of paper that shares none of the search's folding code. The packet has to end up showing its picture, pixel for pixel, on faces that are as scattered as the brief asks. Any mark has to be on its square of the front, pixel for pixel.
+- Before the search begins, it checks the sheet's symmetries, which are the ways to mirror or turn it. Each has to take joined squares to joined squares, and any two have to make the third that the search expects.
 
 ### Only tested
 
