@@ -43,3 +43,40 @@ The first three are gaps that NOTES.md or README.md already names.
 4. **The lines to cut and crease may be too thin to print on a large sheet.** They shrink with the squares. Going by the page's numbers, the gray border and creases are 0.12 pt on 8x8 and 0.03 pt on 32x2, where a "thick" slit would be 0.15 pt. Around blank squares they're the only guide. It's worth a trial print.
 
 5. **A refusal can leave out a limit that it reached.** For `sheet 2x1` and a 1x1 picture, `--add-slits 1 --max-folds 1 --max-tries 0` names only `--max-tries`, though the search also stopped at `--max-folds`. That's what the ticket for added slits asked for, but the README promises "each limit that was reached". Which should change?
+
+## 2027-01-09, at be0be8c
+
+**No bug found.** This review looked at deeper searches, more shared fragments and other builds than the one above, with a new search and paper model.
+
+- On 301 sheets of 10 to 64 squares, many with symmetric slits, `count` agreed for every number of folds that fit in 2 million stacks, which was up to 12. On those sheets, 3,612 one-picture briefs with `scatter` agreed on the fewest folds or on the refusal. A build without AVX-512 printed the same for all of them.
+- 1,178 briefs were made from a known answer: a sheet printed at random and folded up to 9 times, about half of them with a mark. None was called impossible, and each design showed its pictures when folded from its text. 86 were refused at `--max-tries`, and one at `--max-states`.
+- On 931 crowded briefs, shuffling the pictures or repeating one never changed the fewest folds or whether there's a design. A `--max-states` that just covered the design's folds gave the same design, and a count that was cut short kept its earlier rows.
+- 341 briefs with no mark, some with `--add-slits`, got the same text and page as at 338c6a6, before there were marks, in about the same time.
+- About 1,050 briefs of animation frames, shuffled tiles and alphabets took at most 22 s and 3 GB. Memory stayed under 2.2 GB for 8 minutes of `--add-slits` on three hopeless briefs with five or six sizes of picture. A billion stacks of 7x7 took 38 s and 13.5 GB.
+- Also tried: markup, emoji and Persian in names, malformed colors, a second `sheet` line, and `--html` naming a brief that's read from standard input. There was no browser to use, so the page still hasn't been seen in one, or printed.
+
+### For the owner to decide
+
+The five questions above are still open.
+
+1. **An exact copy of a picture can turn a design into a refusal.** A copy needs no faces of its own, as the same instructions show it. But `six.fold` is designed in 0.15 s, and `seven.fold`, which only repeats the last picture under another name, is refused after 3 s: "gave up fitting the pictures together at --max-tries, though a design may exist".
+
+        printf '%s\n' 'sheet 5x4' 'slit 4,1 4,3' 'slit 3,2 3,4' 'mark 4,1' '...' '.##' '##.' \
+          '' 'picture a 2x4' '#.#.#.' '#...##' '##...#' '.###..' '##.##.' '##..#.' \
+            '....##' '....##' '#..##.' '.....#' '......' '#.....' \
+          '' 'picture b 4x3' '.##....#..##' '..#....####.' '#.##....###.' '.#..##....#.' '.####.....##' \
+            '..###.#..#.#' '....#..##.#.' '....##..#.##' '#....##.##.#' \
+          '' 'picture c 2x4' '###...' '......' '###..#' '......' '......' '..#..#' \
+            '######' '#..#..' '..#..#' '.##...' '##....' '.....#' \
+          '' 'picture d 4x2' '...###......' '...#........' '..#..#..#..#' '###.##...###' '#..##....#..' \
+            '..#.....#..#' \
+          '' 'picture e 4x3' '#.....#.....' '....##..#.##' '...##.#####.' '#..#..#.....' '..#.....#.##' \
+            '###...#####.' '.##.###..###' '##.##.###...' '..#..#.#####' \
+          '' 'picture f 1x1' '#.#' '#..' '##.' > six.fold
+        { cat six.fold; printf '%s\n' '' 'picture copy 1x1' '#.#' '#..' '##.'; } > seven.fold
+
+   The message is true, and `--max-tries 2000000000` finds a design in 5 s. It's also rare. Six of the briefs with a known answer did it, and a hunt through about 33,000 small random briefs found no more. Should a copy cost nothing?
+
+2. **A mistyped `--html` folder is only noticed after the search, and then the design is lost.** With the garden's slit removed, `--add-slits 2 --html nodir/p.html` finds its design, says "no such file or folder", and prints no text. That costs under a second there, but the README has searches that take many minutes. Should the path be checked first, or the text be printed anyway?
+
+3. **`--max-states` is far from "about" when it's small.** On `sheet 32x2` with `slit X,0 X,1` for each X from 1 to 31, `count --max-states 20000` goes through 611,075 stacks. It does no harm at the default, but lowering the limit may save less time than the README suggests. Should the README say by how much it can go over?
