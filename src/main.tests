@@ -546,11 +546,53 @@ test "a mark above the pictures picks the character for a color" with scenarios 
   })
 }
 
+const mark_warning = "foldpic: the mark is upright in more than one way of holding the sheet, so draw a different one\n"
+
+fn with_mark_warning(answer: CommandResult) -> CommandResult {
+  CommandResult { ..held_by_mark(answer), stderr: mark_warning }
+}
+
+const tee = "picture tee 1x1\n###\n.#.\n.#.\n"
+
+test "a mark that's also printed on the back gets a warning" with scenarios {
+  front = "+---+---+\n|.#.|   |\n|###|   |\n|#..|   |\n+---+---+"
+  back = "+---+---+\n|###|.#.|\n|.#.|###|\n|.#.|#..|\n+---+---+"
+  fold = "(1 fold)\n  1. Fold toward you, from left to right.\n       1 | ."
+  with_brief("sheet 2x1\n\nmark 0,0\n{mark_rows}\npicture logo 1x1\n{mark_rows}\n{tee}", () => {
+    expect run_command("design in --html out") == with_mark_warning(printed(front, back, [
+      "logo {fold}\n  Done.",
+      "tee {fold}\n  Flip it over, from left to right. Done.",
+    ]))
+
+    expect scenarios.read_file("out") is some(page) and page.starts_with("<!doctype html>")
+  })
+}
+
+test "so does a mark that's the same upside down" with scenarios {
+  front = "+---+---+\n|.#.|   |\n|.#.|   |\n|###|   |\n+---+---+\n|   |##.|\n|   |.#.|\n|   |.##|\n+---+---+"
+  back = "+---+---+\n{"|   |   |\n".repeat(3)}".repeat(2) + "+---+---+"
+  steps = """
+    tee (2 folds)
+      1. Fold away from you, from top to bottom.
+           1 1
+           ---
+           . .
+      2. Fold toward you, from left to right.
+           2 | .
+      Done.
+    """
+
+  with_brief("sheet 2x2\n\n{tee}\nmark 1,1\n##.\n.#.\n.##\n", () => {
+    expect run_command("design in") == with_mark_warning(printed(front, back, [steps]))
+  })
+}
+
+// The kite's top right square, on the back, is the mark after a quarter turn.
 test "a mark works with --add-slits" with scenarios {
   front = "+--+--+--+--+\n|.r|  |  |  |\n|rr|  |  |  |\n+══+══+══+--+\n|  |  |bb|b.|\n|  |  |b.|b#|\n+--+--+--+--+"
   with_brief("{kite("4x2", 4)}\nmark 2,1\n  bb\n  b.\n", () => {
     expect run_command("design in --add-slits 2")
-      == held_by_mark(printed_with(["0,1 3,1"], front, slit_kite_back, slit_kite_steps))
+      == with_mark_warning(printed_with(["0,1 3,1"], front, slit_kite_back, slit_kite_steps))
   })
 }
 
