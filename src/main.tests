@@ -1,8 +1,11 @@
 // These tests run the real main on a simulated machine.
 import random
 import server/scenarios { CommandResult, run_command }
+import ./artwork { Pages }
+import ./paper { Paper }
 import ./printout
-import ./recipe
+import ./recipe { Recipe }
+import ./samples
 
 fn with_brief(text: Str, scene: fn()) {
   scenarios.run(main, autostart: false, files: [("in", text)], scene)
@@ -584,6 +587,82 @@ test "so does a mark that's the same upside down" with scenarios {
 
   with_brief("sheet 2x2\n\n{tee}\nmark 1,1\n##.\n.#.\n.##\n", () => {
     expect run_command("design in") == with_mark_warning(printed(front, back, [steps]))
+  })
+}
+
+// Holds the printed sheet in each of eight ways, of which 0 is the intended one. Returns the way
+// for each square in view that looks like the upright mark.
+fn sightings_of_mark(request: Brief, text: Str) -> List<Int> {
+  mark = request.mark else panic("it has a mark")
+  sides = text.split_text("\n\n").filter(part => part.contains("\n|")).map(printout.printed_side)
+  var ways = List<Int>()
+  for way in 0..8 {
+    held = Paper.following(request.sheet, Recipe { turns_over: way >= 4, turns: way % 4 })
+    for seen in held.surface(Pages { front: sides[0], back: sides[1] }).cells {
+      if seen == mark.fragment { ways.push(way) }
+    }
+  }
+
+  ways.sorted()
+}
+
+test "there's a warning just if a wrong way of holding the sheet shows the mark upright"
+    with scenarios {
+  set_time_limit(120s)
+  options = each("", "--add-slits 1")
+  var rng = random.new(1), kinds = Set<List<Int>>()
+  with_brief("", () => {
+    for _ in 0..300 {
+      sheet = samples.random_sheet(edit rng, 6)
+      plain = Brief { sheet, colors: Map(), pictures: samples.random_pictures(edit rng, sheet) }
+      request = samples.with_random_mark(edit rng, plain)
+      scenarios.write_file("in", samples.typed(request))
+      answer = run_command("design in {options}")
+      if answer.exit_code == 1 { continue }
+
+      ways = sightings_of_mark(request, answer.stdout)
+      expect answer.exit_code == 0 and ways[0] == 0
+      expect answer.stderr == if ways.any(way => way != 0) { mark_warning } else { "" }
+      _ = kinds.add(ways[1..])
+    }
+  })
+
+  // It met a mark that's seen only once, and a single second sighting in each of the eight ways.
+  expect kinds.has([]) and List.filled_by(8, way => way).all(way => kinds.has([way]))
+}
+
+// With these options, the brief gets a design and all of the warnings.
+const doubtful_options = "--add-slits 1 --max-states 2000 --max-tries 300"
+const doubtful = """
+  sheet 3x3
+  scatter 3
+  color m #f00
+  mark 2,1
+  m
+
+  picture corner 2x2
+  .#
+  ..
+
+  picture black 3x1
+  ###
+
+  picture white 3x1
+  ...
+
+  picture gap 3x1
+  #.#
+  """
+
+test "the warning about the mark comes after the others" with scenarios {
+  with_brief(doubtful, () => {
+    answer = run_command("design in {doubtful_options}")
+    expect answer.exit_code == 0
+      and answer.stderr.lines() == [
+        "foldpic: a higher --max-tries might find fewer folds",
+        "foldpic: less cutting might do, with a higher --max-tries",
+        mark_warning.trim(),
+      ]
   })
 }
 

@@ -1,18 +1,12 @@
 import ./artwork { Pages }
 import ./grid { Grid }
 import ./paper { Paper }
+import ./printout { printed_side }
 import ./recipe { Direction, Recipe }
 import ./search { Limits }
 import ./slitting { Allowance }
 
 const garden: Str = embed "../examples/garden.fold"
-
-fn read_page(paragraph: Str) -> Pixels {
-  rows = paragraph.lines()
-    .filter(line => line.starts_with("|"))
-    .map(line => line.replace("|", "").replace("║", ""))
-  Grid.filled_by(rows[0].size, rows.size, (x, y) => rows[y][x])
-}
 
 fn read_step(sentence: Str, drawn: [Str]) -> Step {
   toward: Direction = match sentence.cut(',').1 else "" {
@@ -59,7 +53,7 @@ test "someone who has only the printed text can fold each picture" {
   paragraphs = render(request, design.design(request, Limits {}, 1_000_000))
     .split_text("\n\n")
     .map(part => copy part)
-  pages = Pages { front: read_page(paragraphs[0]), back: read_page(paragraphs[1]) }
+  pages = Pages { front: printed_side(paragraphs[0]), back: printed_side(paragraphs[1]) }
   for i, picture in request.pictures {
     expect paragraphs[3 + i].starts_with(picture.name)
     expect Paper.following(request.sheet, read_recipe(paragraphs[3 + i])).seen(pages)
@@ -73,7 +67,7 @@ test "so can someone who cuts just the slits that it adds" {
   paragraphs = (added_slits(chosen.added) + render(chosen.brief, chosen.design)).split_text("\n\n")
     .map(part => copy part)
   sheet = brief.parse(paragraphs[0].replace("Added slits", "sheet 4x4")).sheet
-  pages = Pages { front: read_page(paragraphs[1]), back: read_page(paragraphs[2]) }
+  pages = Pages { front: printed_side(paragraphs[1]), back: printed_side(paragraphs[2]) }
   for i, picture in request.pictures {
     expect Paper.following(sheet, read_recipe(paragraphs[4 + i])).seen(pages) == picture.fragments
   }

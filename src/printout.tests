@@ -1,5 +1,14 @@
-// Reads the page back as a printer would draw it, using none of the code that wrote it.
+// Reads the page back as a printer would draw it, and the sides from the text, using none of the
+// code that wrote them.
 import html
+import ./grid { Grid }
+
+pub fn printed_side(paragraph: Str) -> Grid<u8> {
+  rows = paragraph.lines()
+    .filter(line => line.starts_with("|"))
+    .map(line => line.replace("|", "").replace("║", ""))
+  Grid.filled_by(rows[0].size, rows.size, (x, y) => rows[y][x])
+}
 
 // A place on the paper, in millimeters to the right of the middle of the page, and below the top of
 // its drawing.

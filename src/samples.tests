@@ -67,6 +67,51 @@ pub fn strip_picture(name: Str, fragments: [Str]) -> Picture {
   Picture { name, fragments: Grid.filled_by(fragments.size, 1, (x, _) => drawing(fragments[x])) }
 }
 
+// A few fragments, some of them symmetric, are used again and again at any angle.
+pub fn random_pictures(edit rng: random.Rng, sheet: Sheet) -> List<Picture> {
+  drawings = ["ab/cd", "ab/bb", "aa/bb", "cd/cc", "ab/ba", "aa/aa"].first_items(1 + rng.below(6))
+  List.filled_by(1 + rng.below(3), i => {
+    outline = Grid.filled_by(1 + rng.below(sheet.columns), 1 + rng.below(sheet.rows), (_, _) => {
+      drawing(drawings[rng.below(drawings.size)]).turned(rng.below(4))
+    })
+
+    Picture { name: "p{i}", fragments: outline }
+  })
+}
+
+fn typed_rows(fragments: Grid<Grid<u8>>) -> Text {
+  var text = ""
+  for row in 0..fragments.height {
+    for y in 0..fragments.at(0, 0).height {
+      for fragment in fragments.row(row) { text += fragment.row(y).utf8_lossy() }
+      text += "\n"
+    }
+  }
+
+  text
+}
+
+// Writes a brief as a designer would, giving each character of these samples a color of its own.
+pub fn typed(brief: Brief) -> Text {
+  var text = "sheet {brief.sheet.columns}x{brief.sheet.rows}\nscatter {brief.scatter}\n"
+  for cut in brief.sheet.slits {
+    text += "slit {cut.from.x},{cut.from.y} {cut.to.x},{cut.to.y}\n"
+  }
+
+  for i, symbol in "abcd!#$%".bytes { text += "color {Char(symbol)} #{i}00\n" }
+  if brief.mark is some(mark) {
+    rows = typed_rows(Grid.filled_by(1, 1, (_, _) => mark.fragment))
+    text += "\nmark {mark.corner.x},{mark.corner.y}\n{rows}"
+  }
+
+  for picture in brief.pictures {
+    fragments = picture.fragments
+    text += "\npicture {picture.name} {fragments.width}x{fragments.height}\n{typed_rows(fragments)}"
+  }
+
+  text
+}
+
 // Adds a mark of 2 by 2 pixels, which is usually one of the pictures' fragments at some angle.
 pub fn with_random_mark(edit rng: random.Rng, brief: Brief) -> Brief {
   fragments = brief.pictures.flat_map(picture => copy picture.fragments.cells)
