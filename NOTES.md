@@ -1,7 +1,7 @@
 # Notes
 
 ## Open questions
-- Should a mark that can't show how to hold the sheet be refused, or get a warning? One that looks the same after a turn, or like a fragment that's printed elsewhere, leaves more than one way to hold it "facing you and upright". For now it's printed as it was drawn, with no warning.
+None.
 
 ## Rules that must always hold
 1. No fold tears the paper: squares that are joined on the sheet stay joined along the same edge.
@@ -17,6 +17,7 @@
 11. If I cut just the slits that are printed and follow a picture's instructions, I see that picture, and nothing tears.
 12. If my brief has a mark and I get a sheet, the mark is on the square that I chose, just as I drew it.
 13. A brief with no mark gets the same design as it did before there were marks, as quickly.
+14. Unless I'm warned about my mark, only one way of holding the sheet shows it upright.
 
 ## Other rules
 - A flap is any set of top layers, or of bottom layers, that can swing half a turn around one grid line as a stiff piece. That includes opening an earlier fold, and a flap is never tucked into a pocket. A refusal that says "however the sheet is folded" means by these folds alone.

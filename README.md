@@ -46,6 +46,8 @@ A `keep` is written like a slit, but it may span the sheet, and two may overlap.
 
 A `mark` shows how to hold the sheet once it's cut out. A brief can have one, anywhere below its `sheet` line, and its pixels fill one square. It's printed there upright, and the instructions then start "with the mark facing you and upright". So draw one that looks different whichever way it's turned. It isn't a picture: it gets no instructions, and doesn't change what `count` says. A picture only uses its face if it needs just the same pixels there, so a mark can cost a fold or a slit, or leave no design.
 
+A sheet can be held in eight ways: four turns, on either side. If any but the intended one shows a square that looks just like the upright mark, you still get the design, and the last warning says to draw a different mark. That happens if the mark looks the same when it's turned, or if a picture puts the same pixels on the back, or turned on the front. A second upright copy on the front is harmless.
+
 A character's color is fixed by its first `color` line, or by the first picture or mark that uses it. So to give `.` or `#` a color, put the line above that. A later line that gives a character a different color is refused, and so is a second `scatter` line with a different number. Repeating one changes nothing, and `#F00` is the same color as `#ff0000`.
 
 Characters of one color are the same pixel. The text shows them all as the first that the pictures or the mark use, reading the brief from the top, and each row from the left.
@@ -162,5 +164,6 @@ About the inside of the search. A stack's *contacts* say which faces touch (src/
 - The sets of slits, and their order, are compared with brute force over every way to cut the edges. That's on sheets of up to ten squares, and on larger ones where keeps leave eight edges free. The set that's chosen is compared with brute force on a 3x2 sheet, and the answer with the one for a brief that has the slits pasted in.
 - The order of the stacks, where `--max-states` cuts a layer short, the pictures' placements and the matcher's choices are each compared with a plain version that takes one at a time.
 - The mark is read from the brief as it was drawn, and a bad one is refused. It gets from the checked design to the text, the page and its figures. A brief with no mark keeps its design, going by the tests' exact outputs and checksums.
+- The mark gets its warning just if it could mislead. That's compared with holding the printed text's two sides in all eight ways, on the paper model.
 - The text and the page say what the design does. Two tests fold the pictures from the printed text alone, one of them after cutting the added slits. Another measures the page's drawings, flips the back on the long edge, cuts the slits and follows the figures.
 - The layer counts are large enough and inside their squares, and each figure fits its own box and the page's width. That's measured for every size of sheet. The page's tests take the style sheet's centering and its rows of figures on trust, as the page hasn't been tried in a browser or on a printer.

@@ -1,6 +1,6 @@
 // What's printed on the two sides of the sheet.
 import ./brief { Fragment, Pixels, SheetMark }
-import ./grid { Grid }
+import ./grid { Grid, Point }
 import ./sheet { Sheet, Square }
 
 // The pixel of a face that has no fragment.
@@ -16,6 +16,40 @@ pub fn Face.with_mark(mark: SheetMark, sheet: Sheet) -> Face {
 
 // The back is as it's seen when the sheet is turned over from left to right.
 pub data Pages { front: Pixels, back: Pixels }
+
+// Whether some square looks just like the upright mark in a wrong way of holding the sheet, which
+// is any but with the front showing and unturned. A blank square can only look like a plain mark,
+// and that's found on its own square, turned.
+pub fn Pages.is_misleading(self, mark: Fragment) -> Bool {
+  for turns in 0..4 {
+    turned = mark.turned(turns)
+    if has_square(@back, turned) or (turns != 0 and has_square(@front, turned)) { return true }
+  }
+
+  false
+}
+
+fn has_square(page: Pixels, fragment: Fragment) -> Bool {
+  for row in 0..page.height / fragment.height {
+    for column in 0..page.width / fragment.width {
+      if is_printed_at(page, Point { x: column, y: row }, fragment) { return true }
+    }
+  }
+
+  false
+}
+
+// Whether the square with this top left corner has just these pixels.
+pub fn is_printed_at(page: Pixels, corner: Point, fragment: Fragment) -> Bool {
+  (left, top) = (corner.x * fragment.width, corner.y * fragment.height)
+  for y in 0..fragment.height {
+    for x in 0..fragment.width {
+      if page.at(left + x, top + y) != fragment.at(x, y) { return false }
+    }
+  }
+
+  true
+}
 
 pub type Artwork { fragments: Map<Face, Fragment> }
   // Once a face has a fragment, nothing can give it a different one.

@@ -1,8 +1,7 @@
 // Turns a brief into printed pages, and a recipe for each picture.
-import ./artwork { Artwork, Face, Pages }
-import ./brief { Brief, Picture, Pixels, SheetMark }
+import ./artwork { Artwork, Face, Pages, is_printed_at }
+import ./brief { Brief, Picture }
 import ./catalog { Catalog }
-import ./grid { Grid }
 import ./matching { Choice, Matching }
 import ./paper { Paper }
 import ./recipe { Recipe }
@@ -123,19 +122,17 @@ pub fn works(brief: Brief, candidate: Design) -> Bool {
     }
   }
 
-  if brief.mark is some(mark) and not has_mark(candidate.pages.front, mark) { return false }
+  if brief.mark is some(mark)
+      and not is_printed_at(candidate.pages.front, mark.corner, mark.fragment) {
+    return false
+  }
+
   if candidate.recipes.size != brief.pictures.size { return false }
   for i, picture in brief.pictures {
     if not shows(brief, candidate.pages, candidate.recipes[i], picture) { return false }
   }
 
   true
-}
-
-fn has_mark(front: Pixels, mark: SheetMark) -> Bool {
-  (width, height) = (mark.fragment.width, mark.fragment.height)
-  (left, top) = (mark.corner.x * width, mark.corner.y * height)
-  Grid.filled_by(width, height, (x, y) => front.at(left + x, top + y)) == mark.fragment
 }
 
 fn shows(brief: Brief, pages: Pages, recipe: Recipe, picture: Picture) -> Bool {

@@ -1,7 +1,8 @@
 import random
 import ./artwork { blank }
+import ./brief { SheetMark }
 import ./brute_force
-import ./grid { Point }
+import ./grid { Grid, Point }
 import ./recipe { Step }
 import ./samples { drawing, random_sheet, shown_pictures, strip_picture, uncut, with_random_mark }
 import ./sheet { Sheet }

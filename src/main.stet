@@ -3,13 +3,12 @@ import cli
 import io
 import system
 import ./brief { Brief }
-import ./design { Design, NoDesign }
+import ./design { NoDesign }
 import ./plain_text
 import ./printable
 import ./search { Limits, Search, StateCount, Stop }
-import ./sheet { Slit }
 import ./slit_sets { SlitCount }
-import ./slitting { Allowance, Limit, NoSlits, SheetCount }
+import ./slitting { Allowance, Chosen, Limit, NoSlits, SheetCount }
 
 // Designs a printed sheet that folds into each of your pictures.
 data Options {
@@ -123,18 +122,27 @@ fn design_sheet(input: Path, limits: Limits, options: DesignOptions) {
     fail Failure { outcome: :bad_input, message: "the brief has no pictures" }
   }
 
+  present(find_design(request, limits, options), options)
+}
+
+fn find_design(request: Brief, limits: Limits, options: DesignOptions) -> Chosen {
   if options.add_slits is some(most) { return design_with_slits(request, most, limits, options) }
 
   found = design.design(request, limits, options.max_tries) catch reason {
     fail Failure { outcome: :no_design, message: explain(reason, request) }
   }
 
-  present(request, [], found, options)
+  Chosen { brief: request, added: [], design: found, doubts: Set() }
 }
 
-fn design_with_slits(request: Brief, most: SlitCount, limits: Limits, options: DesignOptions) {
+fn design_with_slits(
+  request: Brief,
+  most: SlitCount,
+  limits: Limits,
+  options: DesignOptions,
+) -> Chosen {
   allowance = Allowance { slits: most, sheets: options.max_sheets }
-  chosen = slitting.choose(request, allowance, limits, options.max_tries) catch e {
+  slitting.choose(request, allowance, limits, options.max_tries) catch e {
     message = match e {
       NoDesign(reason) => explain(reason, request)
       NoSlits(refusal) => explain_slits(refusal, request, most)
@@ -142,27 +150,35 @@ fn design_with_slits(request: Brief, most: SlitCount, limits: Limits, options: D
 
     fail Failure { outcome: :no_design, message }
   }
-
-  present(chosen.brief, chosen.added, chosen.design, options)
-  if not chosen.doubts.is_empty() {
-    higher = options_for(chosen.doubts).join(" or ")
-    io.print_error("foldpic: less cutting might do, with a higher {higher}")
-  }
 }
 
-// The request's sheet already has the slits that were `added`.
-fn present(request: Brief, added: [Slit], found: Design, options: DesignOptions) {
+fn warnings_for(chosen: Chosen) -> List<Text> {
+  var warnings = List<Text>()
+  if not chosen.design.is_shortest { warnings.push("a higher --max-tries might find fewer folds") }
+  if not chosen.doubts.is_empty() {
+    higher = options_for(chosen.doubts).join(" or ")
+    warnings.push("less cutting might do, with a higher {higher}")
+  }
+
+  if chosen.brief.mark is some(mark) and chosen.design.pages.is_misleading(mark.fragment) {
+    warnings.push(
+      "the mark is upright in more than one way of holding the sheet, so draw a different one"
+    )
+  }
+
+  warnings
+}
+
+fn present(chosen: Chosen, options: DesignOptions) {
   if options.html is some(output) {
-    page = printable.render(request, found)
+    page = printable.render(chosen.brief, chosen.design)
     io.save_or_print(output.path(), add => add(page.text())) catch e {
       fail Failure { outcome: :output_lost, message: "{e}" }
     }
   }
 
-  print(plain_text.added_slits(added) + plain_text.render(request, found))
-  if not found.is_shortest {
-    io.print_error("foldpic: a higher --max-tries might find fewer folds")
-  }
+  print(plain_text.added_slits(chosen.added) + plain_text.render(chosen.brief, chosen.design))
+  for warning in warnings_for(chosen) { io.print_error("foldpic: {warning}") }
 }
 
 fn run(options: Options) {
