@@ -86,7 +86,7 @@ fn cut_out(request: Brief, front: Drawing, back: Drawing) -> (Sheet, Pages) {
   expect (lattice.side * F64(lattice.columns)) < 180.0
     and (lattice.side * F64(lattice.rows)) < 180.0
   var sheet = samples.uncut(lattice.columns, lattice.rows)
-  for stroke in front.strokes.filter(stroke => stroke.dashes > 0) {
+  for stroke in front.strokes.filter(stroke => not stroke.dashes_pt.is_empty()) {
     [from, to] =
       stroke.points.map(point => lattice.nearest_corner(point)) else panic("it's straight")
     sheet.cut(Slit { from, to })
@@ -133,7 +133,7 @@ fn drawn_step(drawing: Drawing) -> Step {
 
   Step {
     toward,
-    swing: if crease.dashes == 2 { :forward } else { :backward },
+    swing: if crease.dashes_pt.size == 2 { :forward } else { :backward },
     line: if toward.is_sideways { start.x } else { start.y },
     layers,
   }
@@ -299,6 +299,20 @@ test "the figures can be read and fit on the page, for every size of sheet" {
       sections_of(instructions(request, found, "all", Recipe {}).text())[0].drawings[0]
     )
   }
+}
+
+// The front and the back of a brief's page, with nothing printed on their squares.
+fn bare_sides(request: Brief) -> List<Drawing> {
+  found = Design { pages: Artwork().pages(request.sheet, 1), recipes: [], is_shortest: false }
+  sections_of(render(request, found).text()).map(section => section.drawings[0])
+}
+
+test "the lines on a large sheet are wide enough to print" {
+  lines = each("sheet 8x8\nslit 2,0 2,4", "sheet 32x2\nslit 3,1 9,1")
+  front = bare_sides(brief.parse("{lines}\npicture dot 1x1\n#"))[0]
+  slit = front.strokes.last() else panic("it has lines")
+  expect front.strokes[0].color == "#888" and front.strokes[0].width_pt >= 0.5
+  expect slit.color == "black" and slit.width_pt >= 1.5 and slit.dashes_pt[0] >= 4.0
 }
 
 // The tests that measure figures take this for granted.

@@ -14,7 +14,10 @@ pub fn printed_side(paragraph: Str) -> Grid<u8> {
 // its drawing.
 pub data Place { x: F64, y: F64 }
 
-pub data Stroke { points: List<Place>, color: Text, dashes: Size }
+// `dashes_pt` has the lengths of the dashes and the gaps in turn, and is empty for a solid line.
+pub data Stroke { points: List<Place>, color: Text, width_pt: F64, dashes_pt: List<F64> }
+
+pub const mm_per_pt = 25.4 / 72.0
 
 // `at` is the middle of its baseline.
 pub data Label { text: Text, at: Place, size_mm: F64 }
@@ -41,6 +44,9 @@ data Frame { origin: Place = Place { x: 0.0, y: 0.0 }, across: F64 = 1.0, down: 
 fn Frame.place(self, x: F64, y: F64) -> Place {
   Place { x: @origin.x + x * @across, y: @origin.y + y * @down }
 }
+
+// A drawing keeps its shape, so if its two scales differ, it's printed at the smaller.
+fn Frame.scale(self) -> F64 { min(@across, @down) }
 
 fn numbers_in(text: Str) -> List<F64> {
   spaced = text.bytes.map(c => if c is '0'..='9' | '.' | '-' { c } else { ' ' })
@@ -74,7 +80,10 @@ fn traced(path: Str, frame: Frame) -> List<List<Place>> {
 fn Drawing.add_path(edit self, tag: html.Tag, frame: Frame) {
   for points in traced(tag.get("d") else "", frame) {
     if tag.get("stroke") is some(color) {
-      @strokes.push(Stroke { points, color, dashes: numbers(tag, "stroke-dasharray").size })
+      unit_pt = frame.scale() / mm_per_pt
+      width_pt = numbers(tag, "stroke-width")[0] * unit_pt
+      dashes_pt = numbers(tag, "stroke-dasharray").map(length => length * unit_pt)
+      @strokes.push(Stroke { points, color, width_pt, dashes_pt })
     }
 
     if tag.get("fill") is some(color) and color != "none" {
@@ -100,12 +109,11 @@ fn frame_of(svg: html.Tag) -> Frame {
   Frame { origin: Place { x: -width_mm / 2.0 - left * across, y: -top * down }, across, down }
 }
 
-// A drawing keeps its shape, so if its two scales differ, it's printed at the smaller.
 fn label_of(tag: html.Tag, text: Str, frame: Frame) -> Label {
   Label {
     text,
     at: frame.place(numbers(tag, "x")[0], numbers(tag, "y")[0]),
-    size_mm: numbers(tag, "font-size")[0] * min(frame.across, frame.down),
+    size_mm: numbers(tag, "font-size")[0] * frame.scale(),
   }
 }
 
