@@ -1,7 +1,7 @@
 import random
 import ./artwork { Artwork, Pages }
 import ./grid { Grid, Point }
-import ./printout { Drawing, Place, sections_of }
+import ./printout { Drawing, Place, mm_per_pt, sections_of }
 import ./recipe { Direction }
 import ./samples
 import ./search { Limits }
@@ -313,6 +313,63 @@ test "the lines on a large sheet are wide enough to print" {
   slit = front.strokes.last() else panic("it has lines")
   expect front.strokes[0].color == "#888" and front.strokes[0].width_pt >= 0.5
   expect slit.color == "black" and slit.width_pt >= 1.5 and slit.dashes_pt[0] >= 4.0
+}
+
+// Each square has an outline that's wide enough, and wholly inside the drawing.
+fn expect_clear_lines(side: Drawing, sheet: Sheet) {
+  outlines = side.strokes.filter(stroke => stroke.color == "#888")
+  expect outlines.size == sheet.size()
+  for stroke in outlines {
+    expect stroke.width_pt >= 0.5
+    reach = stroke.width_pt * mm_per_pt / 2.0
+    for point in stroke.points {
+      expect point.x.abs() + reach <= side.width_mm / 2.0
+      expect reach <= point.y <= side.height_mm - reach
+    }
+  }
+}
+
+// Each slit is on a wider white line, and nothing covers a dash or cuts the last one short.
+fn expect_clear_slits(front: Drawing, sheet: Sheet) {
+  (under, slits) = (
+    front.strokes[..front.strokes.size - sheet.slits.size],
+    front.strokes.last_items(sheet.slits.size),
+  )
+
+  for slit in slits {
+    ([from, to], [dash, gap]) = (slit.points, slit.dashes_pt) else panic("it's straight and dashed")
+    length = ((to.x - from.x).abs() + (to.y - from.y).abs()) / mm_per_pt
+    last_dash = length - (length / (dash + gap)).floor() * (dash + gap)
+    expect slit.color == "black" and slit.width_pt >= 1.5
+    expect dash >= 4.0 and last_dash >= 4.0 and gap >= 1.5 and length > dash + gap
+    expect under.any(halo => {
+      halo.color == "white" and halo.points == slit.points and halo.width_pt >= slit.width_pt + 1.0
+    })
+  }
+}
+
+test "the lines to cut and crease can be seen, for every size of sheet" {
+  columns = each(1..=64)
+  var rng = random.new(u64(columns))
+  for rows in 1..=64 / columns {
+    var request = brief.parse("sheet {columns}x{rows}\npicture dot 1x1\n#")
+    for _ in 0..12 {
+      (x, y) = (rng.below(columns), rng.below(rows))
+      (across, down) = (rng.below(columns + 1), rng.below(rows + 1))
+      request.sheet.cut(samples.slit(x, y, across, y)) catch _ {}  // It stays as it was.
+      request.sheet.cut(samples.slit(x, y, x, down)) catch _ {}
+    }
+
+    [front, back] = bare_sides(request) else panic("it has two sides")
+    for side in [front, back] { expect_clear_lines(side, request.sheet) }
+    expect_clear_slits(front, request.sheet)
+
+    // The squares keep their size, and each is behind its own front.
+    lattice = lattice_of(front)
+    expect (lattice.side - 170.0 / (F64(max(columns, rows)) + 0.04)).abs() < 0.005
+    expect (lattice.corner.x + lattice.side * F64(columns) / 2.0).abs() < 0.001
+    expect lattice_of(back) == lattice and max(front.width_mm, front.height_mm) < 180.0
+  }
 }
 
 // The tests that measure figures take this for granted.
