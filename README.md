@@ -9,6 +9,8 @@
 
 `design` prints text, like [examples/tiny.txt](examples/tiny.txt). `--html` also saves a page in color, with illustrated steps. Print it on both sides, flipping on the long edge. `count` says how many different stacks the sheet folds into.
 
+On the page's two sides, the border and creases are at least 0.5 pt wide, whatever the size of the sheet. Slits are at least 1.5 pt wide, in dashes of 4 pt or more, on a white line that shows on black.
+
 The page's layer counts print at 7 pt or more. A figure is 40 mm along its longer side, and grows as far as its counts need, up to 170 mm. A packet that's 22 or more squares long is too long even for that, so it's drawn at 170 mm with smaller counts, which are 6.7 pt at 22 squares and 2.4 pt at 64.
 
 ## The brief
@@ -166,4 +168,4 @@ About the inside of the search. A stack's *contacts* say which faces touch (src/
 - The mark is read from the brief as it was drawn, and a bad one is refused. It gets from the checked design to the text, the page and its figures. A brief with no mark keeps its design, going by the tests' exact outputs and checksums.
 - The mark gets its warning just if it could mislead. That's compared with holding the printed text's two sides in all eight ways, on the paper model.
 - The text and the page say what the design does. Two tests fold the pictures from the printed text alone, one of them after cutting the added slits. Another measures the page's drawings, flips the back on the long edge, cuts the slits and follows the figures.
-- The layer counts are large enough and inside their squares, and each figure fits its own box and the page's width. That's measured for every size of sheet. The page's tests take the style sheet's centering and its rows of figures on trust, as the page hasn't been tried in a browser or on a printer.
+- The layer counts are large enough and inside their squares, and each figure fits its own box and the page's width. The border, creases and slits are wide enough, and none is clipped. That's measured for every size of sheet. The page's tests take the style sheet's centering and its rows of figures on trust, as the page hasn't been tried in a browser or on a printer.

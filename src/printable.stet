@@ -5,14 +5,21 @@ import ./brief { Brief, Pixels }
 import ./design { Design }
 import ./paper { Paper }
 import ./recipe { Recipe, Step, how_to_read }
+import ./sheet { Slit }
 
 const style: Html = embed "printable.html"
 
 // The side of a square, in the units of the drawings.
 const unit = 100
 
-// This fits on both A4 and Letter paper.
+// This fits on both A4 and Letter paper, with room for the border of a side.
 const largest_mm = 170.0
+
+// The least that the lines on a side measure, however small its squares are. They have to print at
+// 0.5, 1.5 and 4 pt, and rounding a drawing's size can shrink them a little.
+const crease_pt = 0.6
+const slit_pt = 1.6
+const dash_pt = 4.2
 
 // A figure has this size unless its layer counts need more. It's also the style sheet's width.
 const diagram_mm = 40.0
@@ -49,16 +56,41 @@ pub fn render(brief: Brief, design: Design) -> Html {
 
 fn side_drawing(brief: Brief, pixels: Pixels, side: Side) -> Html {
   (columns, rows) = (brief.sheet.columns, brief.sheet.rows)
+  canvas = Canvas { columns, rows, margin: 2, size_mm: largest_mm }
+  crease = max(0.2, canvas.units_for(crease_pt))
   var parts: List<Html> = [painted(brief, pixels, 0, 0)]
-  for square in 0..columns * rows { parts.push(outline(square % columns, square / columns, 0.2)) }
-  if side is :front {
-    for slit in brief.sheet.slits {
-      path = "M{unit * slit.from.x} {unit * slit.from.y}L{unit * slit.to.x} {unit * slit.to.y}"
-      parts.push(haloed(path, 1, "4 3"))
-    }
+  for square in 0..columns * rows {
+    parts.push(outline(square % columns, square / columns, crease))
   }
 
-  drawing(Canvas { columns, rows, margin: 2, size_mm: largest_mm }, parts)
+  if side is :front { parts.extend(slit_lines(brief.sheet.slits, canvas)) }
+
+  // Half of the border lies outside the sheet.
+  border = crease.ceil().to_int() else panic("it's a few units")
+  drawing(canvas.with_margin(max(canvas.margin, border)), parts)
+}
+
+// The halos come first, so that none covers a dash where slits meet.
+fn slit_lines(slits: [Slit], canvas: Canvas) -> List<Html> {
+  width = max(1.0, canvas.units_for(slit_pt))
+  shortest_dash = max(4.0, canvas.units_for(dash_pt))
+  var halos = List<Html>(), lines = List<Html>()
+  for slit in slits {
+    (from, to) = (slit.from, slit.to)
+    path = "M{unit * from.x} {unit * from.y}L{unit * to.x} {unit * to.y}"
+    length = unit * ((to.x - from.x).abs() + (to.y - from.y).abs())
+    halos.push(halo(path, width))
+    lines.push(black_line(path, width, dashes_along(F64(length), shortest_dash)))
+  }
+
+  halos + lines
+}
+
+// Stretches the dashes, and gaps of 3/4 of a dash, so that a line ends with a whole one.
+fn dashes_along(length: F64, shortest_dash: F64) -> Text {
+  gaps = ((length / shortest_dash - 1.0) / 1.75).floor()
+  dash = length / (1.0 + 1.75 * gaps)
+  "{dash.to_fixed(3)} {(0.75 * dash).to_fixed(3)}"
 }
 
 fn instructions(brief: Brief, design: Design, name: Str, recipe: Recipe) -> Html {
@@ -117,11 +149,13 @@ fn fold_marks(step: Step) -> List<Html> {
 
   // As in origami diagrams, a valley fold is dashed, and a mountain fold has dots as well.
   dashes = if step.swing is :forward { "16 10" } else { "28 8 5 8 5 8" }
-  marks.push(haloed("M{near_crease(step, 0, -10)}L{near_crease(step, 0, length + 10)}", 5, dashes))
+  marks.push(
+    haloed("M{near_crease(step, 0, -10)}L{near_crease(step, 0, length + 10)}", 5.0, dashes)
+  )
 
   shaft = "M{near_crease(step, -40, -28)}L{near_crease(step, 40, -28)}"
   head = "M{near_crease(step, 24, -41)}L{near_crease(step, 40, -28)}L{near_crease(step, 24, -15)}"
-  marks.push(haloed(shaft + head, 5, "none"))
+  marks.push(haloed(shaft + head, 5.0, "none"))
   marks
 }
 
@@ -132,11 +166,16 @@ fn near_crease(step: Step, past: Int, along: Int) -> Text {
 }
 
 // A black line with a white border, which shows on any picture.
-fn haloed(path: Str, width: Int, dashes: Str) -> Html {
-  """
-    <path d='{path}' fill='none' stroke='white' stroke-width='{2 * width}'/>
-    <path d='{path}' fill='none' stroke='black' stroke-width='{width}' stroke-dasharray='{dashes}'/>
-    """
+fn haloed(path: Str, width: F64, dashes: Str) -> Html {
+  "{halo(path, width)}\n{black_line(path, width, dashes)}"
+}
+
+fn halo(path: Str, line_width: F64) -> Html {
+  "<path d='{path}' fill='none' stroke='white' stroke-width='{2.0 * line_width}'/>"
+}
+
+fn black_line(path: Str, width: F64, dashes: Str) -> Html {
+  "<path d='{path}' fill='none' stroke='black' stroke-width='{width}' stroke-dasharray='{dashes}'/>"
 }
 
 fn outline(column: Int, row: Int, width: F64) -> Html {
@@ -176,6 +215,16 @@ fn Canvas.width(self) -> Int { unit * @columns + 2 * @margin }
 fn Canvas.height(self) -> Int { unit * @rows + 2 * @margin }
 
 fn Canvas.to_mm(self, units: Int) -> F64 { F64(units) * (@size_mm / F64(max(@width(), @height()))) }
+
+// It's rounded up to two places.
+fn Canvas.units_for(self, points: F64) -> F64 {
+  (points / 72.0 * 25.4 / @to_mm(1) * 100.0).ceil() / 100.0
+}
+
+// The squares keep their size.
+fn Canvas.with_margin(self, margin: Int) -> Canvas {
+  Canvas { ..self, margin, size_mm: @size_mm + @to_mm(2 * (margin - @margin)) }
+}
 
 fn drawing(canvas: Canvas, parts: List<Html>) -> Html {
   (width, height) = (canvas.width(), canvas.height())
