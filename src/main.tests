@@ -59,7 +59,7 @@ test "design exits with 1 if it finds nothing, and names any limit that stopped 
       "no packet has the outline of a, however the sheet is folded. Try --add-slits, or another size of sheet",
     ),
     (
-      "sheet 2x1\nscatter 2\npicture a 2x1\n#.",
+      "sheet 3x1\nscatter 2\npicture a 2x1\n#.",
       "--max-folds 0",
       "no packet has the outline of a with scatter 2, within --max-folds",
     ),
@@ -449,6 +449,53 @@ test "if no set works, the refusal names each limit that was reached" with scena
     expect run_command("design in --html out --add-slits {options}")
       == CommandResult { exit_code: 1, stderr: "foldpic: {message}\n" }
     expect scenarios.read_file("out") is none
+  })
+}
+
+fn too_large(name: Str, demand: Str) -> CommandResult {
+  reason = "{name} has as many squares as the sheet, so it can't be shown {demand}"
+  CommandResult {
+    exit_code: 1,
+    stderr: "foldpic: {reason}, however the sheet is slit and folded\n",
+  }
+}
+
+const banner = "picture banner 8x2\n#......#\n.#....#.\n"
+const big = "picture big 4x4\n#...\n.#..\n..#.\n##.#\n"
+
+test "a picture as large as the sheet is refused at once, unless it fits the flat sheet"
+    with scenarios {
+  (text, options, refusal) = each(
+    ("sheet 2x1\nscatter 2\npicture a 2x1\n#.", "--max-folds 0", too_large("a", "with scatter 2")),
+    ("sheet 4x4\n\npicture dot 1x1\n#\n\n{banner}", "--max-folds 1", too_large("banner", "as 8x2")),
+    ("sheet 4x4\nscatter 2\n\n{big}", "--add-slits 4", too_large("big", "with scatter 2")),
+  )
+
+  with_brief(text, () => { expect run_command("design in {options}") == refusal })
+}
+
+test "one that fits it after a turn is designed" with scenarios {
+  blank = "+-+-+-+\n| | | |\n"
+  steps = """
+    dot (3 folds)
+      1. Fold away from you, from right to left.
+           . . | 1
+           . . | 1
+      2. Fold away from you, from top to bottom.
+           1 2
+           ---
+           . .
+      3. Fold away from you, from left to right.
+           2 | .
+      Flip it over, from left to right. Done.
+    """
+
+  with_brief("sheet 3x2\n\npicture tall 2x3\n#.\n..\n.#\n\npicture dot 1x1\n#\n", () => {
+    expect run_command("design in --add-slits 2")
+      == printed("+-+-+-+\n|.|.|#|\n+-+-+-+\n|#|.|.|\n+-+-+-+", "{blank}{blank}+-+-+-+", [
+        "tall (0 folds)\n  Give it a quarter turn clockwise. Done.",
+        steps,
+      ])
   })
 }
 
