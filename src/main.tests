@@ -2,7 +2,9 @@
 import random
 import server/scenarios { CommandResult, run_command }
 import ./artwork { Pages }
+import ./brute_force
 import ./paper { Paper }
+import ./plain_slits
 import ./printout
 import ./recipe { Recipe }
 import ./samples
@@ -474,7 +476,61 @@ test "a picture as large as the sheet is refused at once, unless it fits the fla
   with_brief(text, () => { expect run_command("design in {options}") == refusal })
 }
 
-test "one that fits it after a turn is designed" with scenarios {
+// It tries each shape of picture that has as many squares as the sheet.
+test "such a picture is refused just if brute force finds no slits and folds to show it"
+    with scenarios {
+  set_time_limit(120s)
+  (columns, rows) = each((1, 1), (2, 1), (1, 4), (6, 1), (2, 2), (3, 2))
+  whole = samples.uncut(columns, rows)
+  sights = plain_slits.all_sets(whole, [], 4).flat_map(slits => {
+    var sheet = copy whole
+    for slit in slits { sheet.cut(slit) }
+    brute_force.sights_of(sheet).keys()
+  })
+
+  with_brief("", () => {
+    for width in 1..=whole.size() {
+      if whole.size() % width != 0 { continue }
+      height = whole.size() / width
+      pixels = "{"#".repeat(width)}\n".repeat(height)
+      shown = sights.filter(seen => (seen.numbers.width, seen.numbers.height) == (width, height))
+      for scatter in [1, 2, 64] {
+        scenarios.write_file(
+          "in",
+          "sheet {columns}x{rows}\nscatter {scatter}\npicture p {width}x{height}\n{pixels}",
+        )
+
+        is_possible = shown.any(seen => seen.patches >= min(scatter, whole.size()))
+        demand = if shown.is_empty() { "as {width}x{height}" } else { "with scatter {scatter}" }
+        for options in [
+          "",
+          "--max-folds 0",
+          "--add-slits 4",
+          "--add-slits 1 --max-sheets 1 --max-states 1",
+        ] {
+          answer = run_command("design in {options}")
+          expect if is_possible { answer.exit_code == 0 } else { answer == too_large("p", demand) }
+        }
+      }
+    }
+  })
+}
+
+test "the first such picture is named, unless there are too many faces" with scenarios {
+  options = each("", "--add-slits 2")
+  start = "sheet 2x2\nkeep 1,0 1,2\nmark 0,0\n#\n\npicture dot 1x1\n.\n\n"
+  pictures = "picture wide 4x1\n####\n\npicture tall 1x4\n.\n.\n.\n.\n\n"
+  with_brief("{start}{pictures}", () => {
+    expect run_command("design in {options}") == too_large("wide", "as 4x1")
+    scenarios.write_file("in", "{start}{pictures}color r #f00\npicture red 1x1\nr\n")
+    expect run_command("design in {options}") == CommandResult {
+      exit_code: 1,
+      stderr: "foldpic: with the mark, the pictures need at least 9 faces, but the sheet has 8\n",
+    }
+  })
+}
+
+test "a picture that fits the flat sheet after a turn is designed" with scenarios {
   blank = "+-+-+-+\n| | | |\n"
   steps = """
     dot (3 folds)
