@@ -37,7 +37,8 @@ None.
 - `scatter`, slits and `keep` lines hold for every picture, even one that's above their line.
 - An added slit can't run over one of the brief's, so lengthening that at both ends takes two added slits.
 - Only sets of slits that may be cut count toward `--max-sheets`. Mirror images count separately.
-- A refusal that says "however the sheet is slit and folded" means with up to N added slits that stay off the `keep` lines. It mentions those lines if the brief has any.
+- A refusal that says "however the sheet is slit and folded" means with up to N added slits that stay off the `keep` lines. It mentions those lines if the brief has any. But if it names a picture with as many squares as the sheet, it means any slits at all, and doesn't mention them.
+- If such a picture has both the wrong shape and too much `scatter`, the refusal gives its shape.
 - The warning that less cutting might do has a line of its own, after any warning about fewer folds.
 - A picture's last figure on the page has no layer counts, so it's 40 mm however long the packet is.
 - The same brief and options always give the same design.

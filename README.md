@@ -83,6 +83,8 @@ The garden takes under a second, but a hopeless brief gets a whole search for ev
 
 The search tries every way to make one fold, then two, and so on. So a tiny picture on a long or heavily slit sheet can be out of its reach, such as a 2x1 picture on a 64x1 strip.
 
+A picture with as many squares as the sheet only shows on the flat sheet, in one patch. If it isn't the sheet's shape, either way up, or `scatter` asks two or more patches of it, it's refused at once, whatever the options. Only a refusal for too many faces comes before that.
+
 The exit code is 1 if no design was found, and the message says whether there is none or a limit was reached. It's 2 for bad input, and 3 if the output can't be written.
 
 ## How it works
@@ -134,6 +136,7 @@ About the sheet and its design:
 | The paper model (src/paper.stet) stays real after every step. It refuses a step only if the flap isn't there or would tear. A step never crashes on a packet of up to 64 squares each way. | Telling whether the flap is there, taking the steps in turn, and flipping or turning the finished packet. Seeing its pixels, and counting its patches. |
 | Once a face has been given a fragment, it can't be given a different one. | Drawing the two sides from those fragments, which the check below covers too. |
 | Once a character's color is fixed, it never changes. A color is refused just if the character already has a different one. A character draws a pixel of its own color, and characters of one color draw the same pixel. | That `.` starts out white and `#` black, and that two spellings are one color. Which character stands for a color, and that the choice never changes the folds. |
+| No search starts if a picture with as many squares as the sheet has another shape, or has to be in two or more patches. A refusal for that reason is about the first such picture. | That no slits and folds could show it, which is compared with brute force on sheets of up to six squares. Comparing the two shapes. |
 | A refusal for a missing outline or a conflict carries the search's own reason for stopping. Running out of tries is never called a conflict. | That the search and the matcher were right, and the count of faces that the pictures need. |
 
 About `--add-slits N`:

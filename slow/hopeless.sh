@@ -6,12 +6,12 @@ set -eu
 
 side=${1:-8}
 
-# The first picture is as large as the sheet, but mustn't be printed in one piece.
+# The first picture has one square fewer than the sheet, so it isn't refused without a search.
 {
   printf 'sheet %sx%s\nscatter 4\n' "$side" "$side"
-  for size in "$side" 3 2; do
-    printf '\npicture p%s %sx%s\n' "$size" "$size" "$size"
-    for _ in $(seq "$size"); do printf "%${size}s\n" '' | tr ' ' '#'; done
+  for size in "$((side + 1))x$((side - 1))" 3x3 2x2; do
+    printf '\npicture p%s %s\n' "$size" "$size"
+    for _ in $(seq "${size#*x}"); do printf "%${size%x*}s\n" '' | tr ' ' '#'; done
   done
 } > in
 

@@ -15,6 +15,12 @@ pub data Picture { name: Text, fragments: Grid<Fragment> }
 // The number of pixels along a square.
 pub fn Picture.resolution(self) -> Size { @fragments.at(0, 0).width }
 
+// Either way up will do.
+pub fn Picture.has_shape_of(self, sheet: Sheet) -> Bool {
+  size = (@fragments.width, @fragments.height)
+  size == (sheet.columns, sheet.rows) or size == (sheet.rows, sheet.columns)
+}
+
 // It shows how to hold the sheet, and is printed on the front of the square that has this top left
 // corner.
 pub data SheetMark { corner: Point, fragment: Fragment }

@@ -15,6 +15,7 @@ pub data Design { pages: Pages, recipes: List<Recipe>, is_shortest: Bool }
 
 pub type NoDesign =
   | too_many_fragments(needed: Int)
+  | fills_sheet(position: Size)  // This picture of the brief `is_out_of_reach`.
   | no_outline(picture: Text, Stop)
   | always_conflicts(Stop)
   | out_of_tries
@@ -42,10 +43,24 @@ pub fn design(brief: Brief, limits: Limits, max_tries: Size) -> Design {
 
   claim if fails NoDesign.out_of_tries { last matching.choose returned :gave_up }
 
+  // If any picture is out of reach, there's no search, and the first of them is the one refused.
+  claim before Search.new {
+    every picture in brief.pictures { not is_out_of_reach(brief, picture) }
+  }
+
+  claim if fails NoDesign.fills_sheet(position) {
+    position < brief.pictures.size
+      and is_out_of_reach(brief, brief.pictures[position])
+      and every i in 0..position { not is_out_of_reach(brief, brief.pictures[i]) }
+  }
+
   var catalog = Catalog(brief)
   needs = catalog.entries.map(entry => entry.need())
   needed = matching.fewest_faces(needs) + catalog.extra_faces()
   if needed > 2 * brief.sheet.size() { fail NoDesign.too_many_fragments(needed) }
+  if brief.pictures.find_where(picture => is_out_of_reach(brief, picture)) is some(position) {
+    fail NoDesign.fills_sheet(position)
+  }
 
   var search = Search(brief.sheet, limits), outcome = Matching.impossible
   loop {
@@ -68,6 +83,14 @@ pub fn design(brief: Brief, limits: Limits, max_tries: Size) -> Design {
 
     fail if outcome is :gave_up { NoDesign.out_of_tries } else { NoDesign.always_conflicts(stop) }
   }
+}
+
+// A picture with as many squares as the sheet leaves none to lie under another. Any crease would
+// put one there, so it only shows on the flat sheet, which is one patch however it's slit.
+fn is_out_of_reach(brief: Brief, picture: Picture) -> Bool {
+  squares = picture.fragments.cells.size
+  squares == brief.sheet.size()
+    and (not picture.has_shape_of(brief.sheet) or min(brief.scatter, squares) > 1)
 }
 
 fn lay_out(

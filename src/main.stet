@@ -80,6 +80,16 @@ fn explain(reason: NoDesign, request: Brief) -> Text {
   match reason {
     :too_many_fragments(needed) =>
       "{pictures} need at least {needed} faces, but the sheet has {2 * request.sheet.size()}"
+    :fills_sheet(position) => {
+      picture = request.pictures[position]
+      demand = if picture.has_shape_of(request.sheet) {
+        "with scatter {request.scatter}"
+      } else {
+        "as {picture.fragments.width}x{picture.fragments.height}"
+      }
+
+      "{picture.name} has as many squares as the sheet, so it can't be shown {demand}, however the sheet is slit and folded"
+    }
     :no_outline(picture, stop) => {
       scatter = if request.scatter > 1 { " with scatter {request.scatter}" } else { "" }
       "no packet has the outline of {picture}{scatter}, {failure_ending(stop)}"

@@ -34,7 +34,7 @@ table limit_at(stop: Stop) -> Limit? {
 // The limit that a refusal names.
 fn limit_of(reason: NoDesign) -> Limit? {
   match reason {
-    :too_many_fragments(_) => none
+    :too_many_fragments(_) | :fills_sheet(_) => none
     :no_outline(_, stop) | :always_conflicts(stop) => limit_at(stop)
     :out_of_tries => :tries
   }
@@ -45,7 +45,7 @@ spec fn ended_at(reason: NoDesign, stop: Stop) -> Bool {
   reason is :no_outline(_, given) | :always_conflicts(given) and given == stop
 }
 
-// It only fails with a NoDesign if the pictures need too many faces, which no slit can change.
+// It only fails with a NoDesign for a reason that no slit can change, and then it tries no more.
 pub fn choose(brief: Brief, allowance: Allowance, limits: Limits, max_tries: Size) -> Chosen {
   require not brief.pictures.is_empty()
 
@@ -103,7 +103,7 @@ pub fn choose(brief: Brief, allowance: Allowance, limits: Limits, max_tries: Siz
     tried += 1
     trial.sheet = slitted.sheet
     found = design.design(trial, limits, max_tries) catch reason {
-      if reason is :too_many_fragments(_) { fail reason }
+      if reason is :too_many_fragments(_) | :fills_sheet(_) { fail reason }
       if limit_of(reason) is some(limit) { _ = reached.add(limit) }
       continue
     }

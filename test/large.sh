@@ -46,3 +46,11 @@ code=0
 [ "$code" = 1 ]
 [ ! -s out ]
 grep -q 'within --max-folds and --max-sheets$' err
+
+# No slits can scatter a picture that fills the sheet, so none are tried.
+printf 'sheet 8x8\nscatter 2\n\npicture all 8x8\n' > in
+for _ in $(seq 8); do echo '#..#.##.'; done >> in
+code=0
+timeout 20 "$PROGRAM" design in --add-slits 4 > out 2> err || code=$?
+[ "$code" = 1 ]
+grep -q '^foldpic: all .* however the sheet is slit and folded$' err
