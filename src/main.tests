@@ -303,6 +303,7 @@ fn printed_with(added: [Str], front: Str, back: Str, steps: Str) -> CommandResul
   CommandResult { stdout: "Added slits\nslit {added.join("\nslit ")}\n\n{rest}" }
 }
 
+const slit_kite_front = "+--+--+--+--+\n|.r|  |  |  |\n|rr|  |  |  |\n+══+══+══+--+\n|  |  |  |b.|\n|  |  |  |b#|\n+--+--+--+--+"
 const slit_kite_back = "+--+--+--+--+\n|  |b.|  |  |\n|  |bb|  |  |\n+--+--+--+--+\n|  |  |#r|  |\n|  |  |#.|  |\n+--+--+--+--+"
 const slit_kite_steps = """
   kite (4 folds)
@@ -322,10 +323,19 @@ const slit_kite_steps = """
   """
 
 test "--add-slits prints the slit that it adds above the design" with scenarios {
-  front = "+--+--+--+--+\n|.r|  |  |  |\n|rr|  |  |  |\n+══+══+══+--+\n|  |  |  |b.|\n|  |  |  |b#|\n+--+--+--+--+"
   with_brief(kite("4x2", 4), () => {
     expect run_command("design in --add-slits 2")
-      == printed_with(["0,1 3,1"], front, slit_kite_back, slit_kite_steps)
+      == printed_with(["0,1 3,1"], slit_kite_front, slit_kite_back, slit_kite_steps)
+  })
+}
+
+test "a mistyped --html folder doesn't lose the design" with scenarios {
+  with_brief(kite("4x2", 4), () => {
+    expect run_command("design in --add-slits 2 --html nodir/p.html") == CommandResult {
+      ..printed_with(["0,1 3,1"], slit_kite_front, slit_kite_back, slit_kite_steps),
+      exit_code: 3,
+      stderr: "foldpic: \"nodir/p.html\": no such file or folder\n",
+    }
   })
 }
 
