@@ -125,6 +125,9 @@ fn refuse_to_overwrite(input: Path, output: Path) {
 }
 
 fn design_sheet(input: Path, limits: Limits, options: DesignOptions) {
+  // Whatever else goes wrong, a design that has been found goes to standard output.
+  claim after find_design returned _ { print called }
+
   if options.html is some(output) { refuse_to_overwrite(input, output.path()) }
 
   request = read_brief(input)

@@ -779,6 +779,38 @@ test "the warning about the mark comes after the others" with scenarios {
   })
 }
 
+test "whatever stops the page from being saved, the text and the warnings come first"
+    with scenarios {
+  (text, options) = each((tiny, ""), (doubtful, doubtful_options))
+  (page, reason) = each(
+    ("missing/out", "no such file or folder"),
+    ("in/out", "it isn't a folder"),
+    ("folder", "it's a folder"),
+    ("locked/out", "access is denied"),
+    ("x".repeat(300), "the path or the operation is invalid"),
+    ("out", "the disk is full"),
+  )
+
+  with_brief(text, () => {
+    plain = run_command("design in {options}")
+    scenarios.write_file("folder/kept", "")
+    scenarios.write_file("locked/out", "")
+    scenarios.main_host().edit_disk(disk => {
+      disk.denied = ["locked/out"]
+      if page == "out" { disk.free_bytes = 100 }
+    })
+
+    expect plain.exit_code == 0
+      and run_command("design in {options} --html {page}") == CommandResult {
+        exit_code: 3,
+        stdout: plain.stdout,
+        stderr: "{plain.stderr}foldpic: \"{page}\": {reason}\n",
+      }
+
+    expect scenarios.read_file("in") == text
+  })
+}
+
 // The kite's top right square, on the back, is the mark after a quarter turn.
 test "a mark works with --add-slits" with scenarios {
   front = "+--+--+--+--+\n|.r|  |  |  |\n|rr|  |  |  |\n+══+══+══+--+\n|  |  |bb|b.|\n|  |  |b.|b#|\n+--+--+--+--+"
