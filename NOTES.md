@@ -43,3 +43,5 @@ None.
 - A picture's last figure on the page has no layer counts, so it's 40 mm however long the packet is.
 - The same brief and options always give the same design.
 - `--html` replaces an existing file, unless that's the brief. It can also name a pipe, and then waits for a reader.
+- An `--html` path that can't even be looked up, such as one that's too long, counts as a page that can't be saved.
+- If the text can't be written, there are no warnings. If the page can't be saved either, both get a message, and the page's comes last.

@@ -85,7 +85,7 @@ The search tries every way to make one fold, then two, and so on. So a tiny pict
 
 A picture with as many squares as the sheet only shows on the flat sheet, in one patch. If it isn't the sheet's shape, either way up, or `scatter` asks two or more patches of it, it's refused at once, whatever the options. Only a refusal for too many faces comes before that.
 
-The exit code is 1 if no design was found, and the message says whether there is none or a limit was reached. It's 2 for bad input, and 3 if the output can't be written.
+The exit code is 1 if no design was found, and the message says whether there is none or a limit was reached. It's 2 for bad input, and 3 if the output can't be written. If it's the page that can't be saved, you still get the text and any warnings first.
 
 ## How it works
 
@@ -138,6 +138,7 @@ About the sheet and its design:
 | Once a character's color is fixed, it never changes. A color is refused just if the character already has a different one. A character draws a pixel of its own color, and characters of one color draw the same pixel. | That `.` starts out white and `#` black, and that two spellings are one color. Which character stands for a color, and that the choice never changes the folds. |
 | No search starts if a picture with as many squares as the sheet has another shape, or has to be in two or more patches. A refusal for that reason is about the first such picture. | That no slits and folds could show it, which is compared with brute force on sheets of up to six squares. Comparing the two shapes. |
 | A refusal for a missing outline or a conflict carries the search's own reason for stopping. Running out of tries is never called a conflict. | That the search and the matcher were right, and the count of faces that the pictures need. |
+| Once a design is found, the program goes on to print, even if the page can't be saved. | What it prints then, the warnings, the message and the exit code. |
 
 About `--add-slits N`:
 

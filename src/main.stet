@@ -115,11 +115,7 @@ fn explain_slits(refusal: NoSlits, request: Brief, most: SlitCount) -> Text {
 }
 
 fn refuse_to_overwrite(input: Path, output: Path) {
-  is_same = io.is_same_file(input, output) catch e {
-    fail Failure { outcome: :bad_input, message: "{e}" }
-  }
-
-  if is_same {
+  if io.is_same_file(input, output) {
     fail Failure { outcome: :bad_input, message: "--html would overwrite the brief" }
   }
 }
@@ -128,14 +124,29 @@ fn design_sheet(input: Path, limits: Limits, options: DesignOptions) {
   // Whatever else goes wrong, a design that has been found goes to standard output.
   claim after find_design returned _ { print called }
 
-  if options.html is some(output) { refuse_to_overwrite(input, output.path()) }
+  // A page whose path can't be looked up isn't saved, as it might be the brief.
+  var unsaved: io.Error? = none
+  if options.html is some(output) {
+    refuse_to_overwrite(input, output.path()) catch io.Error(e) { unsaved = e }
+  }
 
   request = read_brief(input)
   if request.pictures.is_empty() {
     fail Failure { outcome: :bad_input, message: "the brief has no pictures" }
   }
 
-  present(find_design(request, limits, options), options)
+  chosen = find_design(request, limits, options)
+  if options.html is some(output) and unsaved is none {
+    page = printable.render(chosen.brief, chosen.design)
+    io.save_or_print(output.path(), add => add(page.text())) catch e { unsaved = e }
+  }
+
+  present(chosen) catch e {
+    if unsaved is none { fail e }
+    io.print_error("foldpic: {e.message}")  // Both were lost.
+  }
+
+  if unsaved is some(e) { fail Failure { outcome: :output_lost, message: "{e}" } }
 }
 
 fn find_design(request: Brief, limits: Limits, options: DesignOptions) -> Chosen {
@@ -182,14 +193,7 @@ fn warnings_for(chosen: Chosen) -> List<Text> {
   warnings
 }
 
-fn present(chosen: Chosen, options: DesignOptions) {
-  if options.html is some(output) {
-    page = printable.render(chosen.brief, chosen.design)
-    io.save_or_print(output.path(), add => add(page.text())) catch e {
-      fail Failure { outcome: :output_lost, message: "{e}" }
-    }
-  }
-
+fn present(chosen: Chosen) {
   print(plain_text.added_slits(chosen.added) + plain_text.render(chosen.brief, chosen.design))
   for warning in warnings_for(chosen) { io.print_error("foldpic: {warning}") }
 }

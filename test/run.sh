@@ -36,5 +36,17 @@ wait $!
 cmp saved.html piped.html
 cmp instructions out
 
+# A page that can't be saved doesn't cost the text. If both are lost, each gets its message.
+ln -s loop loop
+for page in /dev/full loop; do
+  expect_exit 3 "$PROGRAM" design in --html "$page"
+  cmp instructions out
+  expect_text err "$page"
+done
+
+expect_exit 3 sh -c '"$PROGRAM" design in --html missing/page.html > /dev/full'
+expect_text err 'the disk is full'
+expect_text err 'no such file or folder'
+
 expect_exit 0 "$PROGRAM" --help
 expect_text out usage
