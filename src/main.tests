@@ -869,3 +869,55 @@ test "a bad mark is refused by its line" with scenarios {
       == CommandResult { exit_code: 2, stderr: "foldpic: {message}\n" }
   })
 }
+
+test "a copy gets the instructions of its picture, and costs no tries" with scenarios {
+  text = """
+    sheet 4x2
+    slit 1,1 1,2
+    color r #e63946
+    color k #000
+
+    picture kite 2x2
+    #...
+    r##r
+    .r#r
+    #.##
+
+    picture copy 2x2
+    k...
+    rkkr
+    .rkr
+    k.kk
+
+    picture boat 3x1
+    rr..r.
+    r#..#r
+    """
+
+  front = "+--+--+--+--+\n|#.|..|  |  |\n|r#|#r|  |  |\n+--+--+--+--+\n|.r║#r|  |  |\n|#.║##|  |  |\n+--+--+--+--+"
+  back = "+--+--+--+--+\n|r#|..|  |  |\n|.r|..|  |  |\n+--+--+--+--+\n|  |  |  |rr|\n|  |  |  |r#|\n+--+--+--+--+"
+  steps = """
+    (1 fold)
+      1. Fold away from you, from left to right.
+           1 1 | . .
+           1 1 | . .
+      Flip it over, from left to right. Done.
+    """
+
+  boat = """
+    boat (2 folds)
+      1. Fold toward you, from top to bottom.
+           1 1 1 1
+           -------
+           . . . .
+      2. Fold toward you, from left to right.
+           2 | . . .
+      Done.
+    """
+
+  uncut = printed(front, back, ["kite {steps}", "copy {steps}", boat]).stdout
+  with_brief(text, () => {
+    expect run_command("design in --max-tries 99")
+      == CommandResult { stdout: uncut.replace("Front\n", "Front (cut along ═ and ║)\n") }
+  })
+}

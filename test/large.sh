@@ -54,3 +54,18 @@ code=0
 timeout 20 "$PROGRAM" design in --add-slits 4 > out 2> err || code=$?
 [ "$code" = 1 ]
 grep -q '^foldpic: all .* however the sheet is slit and folded$' err
+
+# The last picture only repeats the one above it, so it mustn't use up --max-tries.
+tr / '\n' > in << 'END'
+sheet 5x4/slit 4,1 4,3/slit 3,2 3,4/mark 4,1/.../.##/##./
+picture a 2x4/#.#.#./#...##/##...#/.###../##.##./##..#./....##/....##/#..##./.....#/....../#...../
+picture b 4x3/.##....#..##/..#....####./#.##....###./.#..##....#./.####.....##/..###.#..#.#/....#..##.#./....##..#.##/#....##.##.#/
+picture c 2x4/###.../....../###..#/....../....../..#..#/######/#..#../..#..#/.##.../##..../.....#/
+picture d 4x2/...###....../...#......../..#..#..#..#/###.##...###/#..##....#../..#.....#..#/
+picture e 4x3/#.....#...../....##..#.##/...##.#####./#..#..#...../..#.....#.##/###...#####./.##.###..###/##.##.###.../..#..#.#####/
+picture f 1x1/#.#/#../##./
+picture copy 1x1/#.#/#../##.
+END
+"$PROGRAM" design in > out 2> err
+[ "$(cksum < out)" = '3907891705 3684' ]
+grep -q 'the mark is upright in more than one way' err
