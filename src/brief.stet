@@ -36,6 +36,13 @@ pub data Brief {
   mark: SheetMark? = none,
 }
 
+// A copy has the size and colors of an earlier picture, pixel for pixel and the same way up.
+pub spec fn Brief.has_no_copies(self) -> Bool {
+  every i, picture in @pictures {
+    every j in 0..i { @pictures[j].fragments != picture.fragments }
+  }
+}
+
 pub data BriefError { line_number: Int, message: Text }
 
 // A BriefError whose line is the one that was read last.

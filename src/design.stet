@@ -26,6 +26,16 @@ pub fn design(brief: Brief, limits: Limits, max_tries: Size) -> Design {
   require not brief.pictures.is_empty()
   claim if succeeds { works(brief, result) }
 
+  // Only pictures that differ are placed, and a copy gets the same recipe as its picture.
+  claim before Catalog.new(placed) { placed.has_no_copies() }
+  claim if succeeds {
+    every i, picture in brief.pictures {
+      every j in 0..i {
+        if brief.pictures[j].fragments == picture.fragments { result.recipes[i] == result.recipes[j] }
+      }
+    }
+  }
+
   // A refusal agrees with what was found. That the count of faces, the search and the matcher were
   // right is only tested.
   claim if fails NoDesign.too_many_fragments(needed) { needed > 2 * brief.sheet.size() }

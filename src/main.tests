@@ -2,6 +2,7 @@
 import random
 import server/scenarios { CommandResult, run_command }
 import ./artwork { Pages }
+import ./brief { Picture }
 import ./brute_force
 import ./paper { Paper }
 import ./plain_slits
@@ -919,5 +920,71 @@ test "a copy gets the instructions of its picture, and costs no tries" with scen
   with_brief(text, () => {
     expect run_command("design in --max-tries 99")
       == CommandResult { stdout: uncut.replace("Front\n", "Front (cut along ═ and ║)\n") }
+  })
+}
+
+// The answer for a brief, and its page or "".
+fn answer_to(request: Brief, options: Str) -> (CommandResult, Text) {
+  scenarios.write_file("in", samples.typed(request))
+  scenarios.write_file("out", "")
+  (run_command("design in --html out {options}"), scenarios.read_file("out") else "")
+}
+
+// Rewrites a text or a page, in which `opening` comes before each picture's name. Each picture of
+// `repeated` gets the part of the first one in `plain` that looks the same, under its own name.
+fn with_parts_for(repeated: Brief, plain: Brief, output: Str, opening: Str) -> Text {
+  if output.is_empty() { return "" }
+  var rest = output, parts = Map<Text, Text>()
+  for _, picture in reverse plain.pictures {
+    (before, some(part)) = rest.cut_text("{opening}{picture.name}") else panic("it's there")
+    (rest, parts[picture.name]) = (before, copy part)
+  }
+
+  "{rest}"
+    + repeated.pictures
+      .map(picture => {
+        first = plain.pictures.first_where(other => other.fragments == picture.fragments)
+          else panic("it's there")
+        "{opening}{picture.name}{parts[first.name]}"
+      })
+      .join("")
+}
+
+test "copies add their own instructions, and change nothing else" (seed: u64) with scenarios {
+  var rng = random.new(seed)
+  sheet = samples.random_sheet(edit rng, 8)
+  var plain = Brief { sheet, colors: Map(), pictures: [], scatter: 1 + rng.below(2) }
+  for picture in samples.random_pictures(edit rng, sheet) {
+    if plain.pictures.all(other => other.fragments != picture.fragments) {
+      plain.pictures.push(picture)
+    }
+  }
+
+  if rng.below(2) == 0 { plain = samples.with_random_mark(edit rng, plain) }
+  var repeated = copy plain
+  for n in 0..1 + rng.below(3) {
+    at = rng.below(repeated.pictures.size)
+    twin = Picture { ..repeated.pictures[at], name: "copy{n}" }
+    repeated.pictures.insert(at + 1 + rng.below(repeated.pictures.size - at), twin)
+  }
+
+  with_brief("", () => {
+    for options in [
+      "",
+      "--max-folds 1",
+      "--max-tries 20",
+      "--add-slits 1 --max-tries {rng.below(100)}",
+    ] {
+      (answer, page) = answer_to(plain, options)
+      expect answer.exit_code <= 1
+        and answer_to(repeated, options)
+          == (
+            CommandResult {
+              ..answer,
+              stdout: with_parts_for(repeated, plain, answer.stdout, "\n"),
+            },
+            with_parts_for(repeated, plain, page, "<section class='recipe'><h2>"),
+          )
+    }
   })
 }
