@@ -50,6 +50,8 @@ A `mark` shows how to hold the sheet once it's cut out. A brief can have one, an
 
 A sheet can be held in eight ways: four turns, on either side. If any but the intended one shows a square that looks just like the upright mark, you still get the design, and the last warning says to draw a different mark. That happens if the mark looks the same when it's turned, or if a picture puts the same pixels on the back, or turned on the front. A second upright copy on the front is harmless.
 
+A picture with the size and colors of an earlier one, pixel for pixel and the same way up, is a *copy*. It gets that picture's instructions, under its own name and in its own place. The sheet, the slits, and any warning or reason for finding no design are those of the brief without it.
+
 A character's color is fixed by its first `color` line, or by the first picture or mark that uses it. So to give `.` or `#` a color, put the line above that. A later line that gives a character a different color is refused, and so is a second `scatter` line with a different number. Repeating one changes nothing, and `#F00` is the same color as `#ff0000`.
 
 Characters of one color are the same pixel. The text shows them all as the first that the pictures or the mark use, reading the brief from the top, and each row from the left.
@@ -136,6 +138,7 @@ About the sheet and its design:
 | The paper model (src/paper.stet) stays real after every step. It refuses a step only if the flap isn't there or would tear. A step never crashes on a packet of up to 64 squares each way. | Telling whether the flap is there, taking the steps in turn, and flipping or turning the finished packet. Seeing its pixels, and counting its patches. |
 | Once a face has been given a fragment, it can't be given a different one. | Drawing the two sides from those fragments, which the check below covers too. |
 | Once a character's color is fixed, it never changes. A color is refused just if the character already has a different one. A character draws a pixel of its own color, and characters of one color draw the same pixel. | That `.` starts out white and `#` black, and that two spellings are one color. Which character stands for a color, and that the choice never changes the folds. |
+| A copy gets the same steps as its picture, and no copy is among the pictures that are fitted together. | That everything else is as for the brief without it, which is compared on random briefs. |
 | No search starts if a picture with as many squares as the sheet has another shape, or has to be in two or more patches. A refusal for that reason is about the first such picture. | That no slits and folds could show it, which is compared with brute force on sheets of up to six squares. Comparing the two shapes. |
 | A refusal for a missing outline or a conflict carries the search's own reason for stopping. Running out of tries is never called a conflict. | That the search and the matcher were right, and the count of faces that the pictures need. |
 | Once a design is found, the program goes on to print, even if the page can't be saved. | What it prints then, the warnings, the message and the exit code. |

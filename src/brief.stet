@@ -43,6 +43,23 @@ pub spec fn Brief.has_no_copies(self) -> Bool {
   }
 }
 
+// Also returns where each of this brief's pictures, or the one that it's a copy of, is in that one.
+pub fn Brief.without_copies(self) -> (Brief, List<Size>) {
+  claim result.0.has_no_copies() and result.1.size == @pictures.size
+  claim every i, at in result.1 {
+    at < result.0.pictures.size and result.0.pictures[at].fragments == @pictures[i].fragments
+  }
+
+  var pictures = List<Picture>(), positions = List<Size>()
+  for picture in @pictures {
+    at = pictures.find_where(earlier => earlier.fragments == picture.fragments) else pictures.size
+    if at == pictures.size { pictures.push(picture) }
+    positions.push(at)
+  }
+
+  (Brief { ..self, pictures }, positions)
+}
+
 pub data BriefError { line_number: Int, message: Text }
 
 // A BriefError whose line is the one that was read last.

@@ -31,7 +31,9 @@ pub fn design(brief: Brief, limits: Limits, max_tries: Size) -> Design {
   claim if succeeds {
     every i, picture in brief.pictures {
       every j in 0..i {
-        if brief.pictures[j].fragments == picture.fragments { result.recipes[i] == result.recipes[j] }
+        if brief.pictures[j].fragments == picture.fragments {
+          result.recipes[i] == result.recipes[j]
+        }
       }
     }
   }
@@ -64,7 +66,8 @@ pub fn design(brief: Brief, limits: Limits, max_tries: Size) -> Design {
       and every i in 0..position { not is_out_of_reach(brief, brief.pictures[i]) }
   }
 
-  var catalog = Catalog(brief)
+  (distinct, positions) = brief.without_copies()
+  var catalog = Catalog(distinct)
   needs = catalog.entries.map(entry => entry.need())
   needed = matching.fewest_faces(needs) + catalog.extra_faces()
   if needed > 2 * brief.sheet.size() { fail NoDesign.too_many_fragments(needed) }
@@ -75,20 +78,20 @@ pub fn design(brief: Brief, limits: Limits, max_tries: Size) -> Design {
   var search = Search(brief.sheet, limits), outcome = Matching.impossible
   loop {
     is_shortest = outcome is :impossible
-    if catalog.add_newest(edit search, brief) {
+    if catalog.add_newest(edit search, distinct) {
       outcome = matching.choose(needs, catalog.listings(), max_tries)
     }
 
     if outcome is :found(choices) {
-      (pages, recipes) = lay_out(brief, search, catalog, choices)
-      found = Design { pages, recipes, is_shortest }
+      (pages, recipes) = lay_out(distinct, search, catalog, choices)
+      found = Design { pages, recipes: positions.map(at => recipes[at]), is_shortest }
       if not works(brief, found) { panic("the design doesn't work on the paper model") }
       return found
     }
 
     stop = search.advance() else continue
     if catalog.entries.first_where(entry => not entry.has_outline) is some(unplaced) {
-      fail NoDesign.no_outline(brief.pictures[unplaced.pictures[0]].name, stop)
+      fail NoDesign.no_outline(distinct.pictures[unplaced.pictures[0]].name, stop)
     }
 
     fail if outcome is :gave_up { NoDesign.out_of_tries } else { NoDesign.always_conflicts(stop) }
