@@ -70,7 +70,7 @@ The rest is just what you'd get with those lines pasted after the brief's slits.
 
 An added slit runs straight along one inner grid line, cuts only edges that are still joined, and never runs along a `keep`. It may reach the border, cross or touch another slit, or lengthen one of the brief's, as long as the sheet stays in one piece. Two added slits never meet end to end on one line.
 
-Sets of slits are tried with the fewest slits first, starting with none, then by least total length, and then by their numbers as they're printed. The first set that has a design wins. `scatter` and the limits on folds, states and tries apply to each set afresh, so a lower `--max-folds` can buy shorter instructions with more cutting. If an earlier set was refused at `--max-states` or `--max-tries`, a warning says that less cutting might do. If no set works, the message names each limit that was reached.
+Sets of slits are tried with the fewest slits first, starting with none, then by least total length, and then by their numbers as they're printed. The first set that has a design wins. `scatter` and the limits on folds, states and tries apply to each set afresh, so a lower `--max-folds` can buy shorter instructions with more cutting. If an earlier set was refused at `--max-states` or `--max-tries`, a warning says that less cutting might do. If no set works, the message names each limit that a set was refused at, and `--max-sheets` if a set was left untried.
 
 The garden takes under a second, but a hopeless brief gets a whole search for every set. With the default limits on four cores, that took about **4 minutes on 4x4** (1 GB) and **50 minutes on 8x8** (2.2 GB), as measured by slow/hopeless.sh. Pictures that use up `--max-tries` on many sets take longer. To get an answer sooner, lower `--max-folds`, `--max-states` or `--max-sheets`.
 
@@ -139,7 +139,7 @@ About the sheet and its design:
 | Once a face has been given a fragment, it can't be given a different one. | Drawing the two sides from those fragments, which the check below covers too. |
 | Once a character's color is fixed, it never changes. A color is refused just if the character already has a different one. A character draws a pixel of its own color, and characters of one color draw the same pixel. | That `.` starts out white and `#` black, and that two spellings are one color. Which character stands for a color, and that the choice never changes the folds. |
 | A copy gets the same steps as its picture, and no copy is among the pictures that are fitted together. | That everything else is as for the brief without it, which is compared on random briefs. |
-| No search starts if a picture with as many squares as the sheet has another shape, or has to be in two or more patches. A refusal for that reason is about the first such picture. | That no slits and folds could show it, which is compared with brute force on sheets of up to six squares. Comparing the two shapes. |
+| No search starts once a picture has been found to fill the sheet without fitting it flat, and that refusal is about the first such picture. | Finding those pictures, and that no slits and folds could show them. That's compared with brute force over all slits, on sheets of up to six squares. |
 | A refusal for a missing outline or a conflict carries the search's own reason for stopping. Running out of tries is never called a conflict. | That the search and the matcher were right, and the count of faces that the pictures need. |
 | Once a design is found, the program goes on to print, even if the page can't be saved. | What it prints then, the warnings, the message and the exit code. |
 

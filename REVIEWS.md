@@ -1,5 +1,7 @@
 # Reviews
 
+The owner has since settled all of the questions in these two reviews. README.md says what the program does now.
+
 ## 2027-01-09, at 8c1315a
 
 **No bug found.** The built program was compared with a search, a matcher and a paper model that were written for this review.
