@@ -10,8 +10,23 @@ import ./printout
 import ./recipe { Recipe }
 import ./samples
 
-fn with_brief(text: Str, scene: fn()) {
+// The machine starts with the brief in a file called "in".
+pub fn with_brief(text: Str, scene: fn()) {
   scenarios.run(main, autostart: false, files: [("in", text)], scene)
+}
+
+// It's for a scene that brings its own briefs, by `answer_to`.
+pub fn with_machine(scene: fn()) { with_brief("", scene) }
+
+// The page is empty if none was saved.
+pub data Answer { command: CommandResult, page: Text }
+
+// Replaces the brief and runs `design` on it, saving the page over an empty file.
+pub fn answer_to(text: Str, options: Str = "") -> Answer {
+  scenarios.write_file("in", text)
+  scenarios.write_file("out", "")
+  command = run_command("design in --html out {options}")
+  Answer { command, page: scenarios.read_file("out") else "" }
 }
 
 test "count lists the stacks by their number of folds" with scenarios {
@@ -225,14 +240,8 @@ fn typed_brief(shades: [List<List<Int>>], symbol_for: fn(Int) -> u8) -> Text {
   text
 }
 
-// All that `design` answers, but for the two sides.
-fn folds_for(text: Str) -> CommandResult {
-  scenarios.write_file("in", text)
-  answer = run_command("design in")
-  CommandResult {
-    ..answer,
-    stdout: answer.stdout.cut_text(recipe.how_to_read(has_mark: false)).1 else "",
-  }
+fn without_sides(command: CommandResult) -> CommandResult {
+  CommandResult { ..command, stdout: command.stdout.cut_text("Start each picture").1 else "" }
 }
 
 test "which character is typed for a color never changes the folds or a refusal" (seed: u64)
@@ -246,7 +255,9 @@ test "which character is typed for a color never changes the folds or a refusal"
 
   plain = typed_brief(shades, shade => ".#!"[shade])
   mixed = typed_brief(shades, shade => [".w", "#k", "!~"][shade][rng.below(2)])
-  with_brief(plain, () => { expect folds_for(mixed) == folds_for(plain) })
+  with_machine(() => {
+    expect without_sides(answer_to(mixed).command) == without_sides(answer_to(plain).command)
+  })
 }
 
 test "a long strip gets larger figures on the page, and the same text" with scenarios {
@@ -499,18 +510,14 @@ test "such a picture is refused just if brute force finds no slits and folds to 
     brute_force.sights_of(sheet).keys()
   })
 
-  with_brief("", () => {
+  with_machine(() => {
     for width in 1..=whole.size() {
       if whole.size() % width != 0 { continue }
       height = whole.size() / width
       pixels = "{"#".repeat(width)}\n".repeat(height)
       shown = sights.filter(seen => (seen.numbers.width, seen.numbers.height) == (width, height))
       for scatter in [1, 2, 64] {
-        scenarios.write_file(
-          "in",
-          "sheet {columns}x{rows}\nscatter {scatter}\npicture p {width}x{height}\n{pixels}",
-        )
-
+        text = "sheet {columns}x{rows}\nscatter {scatter}\npicture p {width}x{height}\n{pixels}"
         is_possible = shown.any(seen => seen.patches >= min(scatter, whole.size()))
         demand = if shown.is_empty() { "as {width}x{height}" } else { "with scatter {scatter}" }
         for options in [
@@ -519,7 +526,7 @@ test "such a picture is refused just if brute force finds no slits and folds to 
           "--add-slits 4",
           "--add-slits 1 --max-sheets 1 --max-states 1",
         ] {
-          answer = run_command("design in {options}")
+          answer = answer_to(text, options).command
           expect if is_possible { answer.exit_code == 0 } else { answer == too_large("p", demand) }
         }
       }
@@ -578,16 +585,14 @@ test "--add-slits takes 1 to 4, and --max-sheets does nothing without it" with s
 // Returns the slits that were added and any further warning, once it has checked that the rest of
 // the answer is the one for the brief with those lines pasted in.
 fn added_to(text: Str, options: Str) -> (Text, Text) {
-  scenarios.write_file("in", text)
-  answer = run_command("design in --html chosen --add-slits 2 {options}")
-  (heading, some(rest)) = answer.stdout.cut_text("\n\n") else panic("it was designed")
+  Answer { command: chosen, page } = answer_to(text, "--add-slits 2 {options}")
+  (heading, some(rest)) = chosen.stdout.cut_text("\n\n") else panic("it was designed")
   lines = heading.strip_prefix("Added slits\n") else panic("it needed slits")
 
-  scenarios.write_file("in", "{text}\n{lines}\n")
-  pasted = run_command("design in --html pasted {options}")
-  expect answer.exit_code == 0 and rest == pasted.stdout
-  expect scenarios.read_file("chosen") is some(page) and scenarios.read_file("pasted") == page
-  (lines, answer.stderr.strip_prefix(pasted.stderr) else panic("it has the same warning"))
+  pasted = answer_to("{text}\n{lines}\n", options)
+  expect chosen.exit_code == 0 and rest == pasted.command.stdout
+  expect not page.is_empty() and page == pasted.page
+  (lines, chosen.stderr.strip_prefix(pasted.command.stderr) else panic("it has the same warning"))
 }
 
 test "the rest of the answer is the one for the brief with the added slits pasted in"
@@ -599,7 +604,7 @@ test "the rest of the answer is the one for the brief with the added slits paste
     ("4x2\nkeep 3,0 3,2", "slit 1,0 1,1\nslit 1,1 3,1"),
   )
 
-  with_brief("", () => {
+  with_machine(() => {
     expect added_to(kite(sheet, 4), "--max-folds 3") == (added, "")
   })
 }
@@ -612,7 +617,7 @@ test "a warning names each limit that may have cost some cutting" with scenarios
     ("--max-states 20000 --max-tries 1000", "--max-states or --max-tries"),
   )
 
-  with_brief("", () => {
+  with_machine(() => {
     expect added_to(garden.replace("\nslit", "\n# slit"), options)
       == ("slit 0,1 3,1", "foldpic: less cutting might do, with a higher {higher}\n")
   })
@@ -725,13 +730,12 @@ test "there's a warning just if a wrong way of holding the sheet shows the mark 
   set_time_limit(120s)
   options = each("", "--add-slits 1")
   var rng = random.new(1), kinds = Set<List<Int>>()
-  with_brief("", () => {
+  with_machine(() => {
     for _ in 0..300 {
       sheet = samples.random_sheet(edit rng, 6)
       plain = Brief { sheet, colors: Map(), pictures: samples.random_pictures(edit rng, sheet) }
       request = samples.with_random_mark(edit rng, plain)
-      scenarios.write_file("in", samples.typed(request))
-      answer = run_command("design in {options}")
+      answer = answer_to(samples.typed(request), options).command
       if answer.exit_code == 1 { continue }
 
       ways = sightings_of_mark(request, answer.stdout)
@@ -923,13 +927,6 @@ test "a copy gets the instructions of its picture, and costs no tries" with scen
   })
 }
 
-// The answer for a brief, and its page or "".
-fn answer_to(request: Brief, options: Str) -> (CommandResult, Text) {
-  scenarios.write_file("in", samples.typed(request))
-  scenarios.write_file("out", "")
-  (run_command("design in --html out {options}"), scenarios.read_file("out") else "")
-}
-
 // Rewrites a text or a page, in which `opening` comes before each picture's name. Each picture of
 // `repeated` gets the part of the first one in `plain` that looks the same, under its own name.
 fn with_parts_for(repeated: Brief, plain: Brief, output: Str, opening: Str) -> Text {
@@ -968,23 +965,20 @@ test "copies add their own instructions, and change nothing else" (seed: u64) wi
     repeated.pictures.insert(at + 1 + rng.below(repeated.pictures.size - at), twin)
   }
 
-  with_brief("", () => {
+  with_machine(() => {
     for options in [
       "",
       "--max-folds 1",
       "--max-tries 20",
       "--add-slits 1 --max-tries {rng.below(100)}",
     ] {
-      (answer, page) = answer_to(plain, options)
-      expect answer.exit_code <= 1
-        and answer_to(repeated, options)
-          == (
-            CommandResult {
-              ..answer,
-              stdout: with_parts_for(repeated, plain, answer.stdout, "\n"),
-            },
-            with_parts_for(repeated, plain, page, "<section class='recipe'><h2>"),
-          )
+      Answer { command, page } = answer_to(samples.typed(plain), options)
+      stdout = with_parts_for(repeated, plain, command.stdout, "\n")
+      expect command.exit_code <= 1
+      expect answer_to(samples.typed(repeated), options) == Answer {
+        command: CommandResult { ..command, stdout },
+        page: with_parts_for(repeated, plain, page, "<section class='recipe'><h2>"),
+      }
     }
   })
 }
