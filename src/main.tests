@@ -8,7 +8,7 @@ import ./paper { Paper }
 import ./plain_slits
 import ./printout
 import ./recipe { Recipe }
-import ./samples
+import ./samples { kite, red_and_blue, tiny, tiny_output, uncut_garden }
 
 // The machine starts with the brief in a file called "in".
 pub fn with_brief(text: Str, scene: fn()) {
@@ -52,9 +52,6 @@ test "bad input exits with 2" with scenarios {
     expect run_command("count in --max-states 0").stderr.contains("--max-states")
   })
 }
-
-const tiny: Str = embed "../examples/tiny.fold"
-const tiny_output: Str = embed "../examples/tiny.txt"
 
 test "design prints the sheet and the instructions" with scenarios {
   with_brief(tiny, () => {
@@ -117,10 +114,8 @@ test "--html saves a page, but never over the brief" with scenarios {
   })
 }
 
-const garden: Str = embed "../examples/garden.fold"
-
 test "a design that's found after giving up on fewer folds comes with a warning" with scenarios {
-  with_brief(garden.replace("\nslit", "\n# slit").replace("scatter 4", "scatter 2"), () => {
+  with_brief(uncut_garden.replace("scatter 4", "scatter 2"), () => {
     hurried = run_command("design in --max-tries 3000")
     expect hurried.exit_code == 0
     expect hurried.stderr == "foldpic: a higher --max-tries might find fewer folds\n"
@@ -301,12 +296,6 @@ test "any other keep changes nothing, even on a crease" with scenarios {
     scenarios.write_file("in", "{tiny}\nkeep 1,0 1,2\nkeep 1,1 2,1\n")
     expect (run_command(command), scenarios.read_file("out")) == before
   })
-}
-
-const red_and_blue = "color r #e63946\ncolor b #1d4e89\n"
-
-fn kite(sheet: Str, scatter: Int) -> Text {
-  "sheet {sheet}\nscatter {scatter}\n{red_and_blue}\npicture kite 2x2\n.rb.\nrrbb\n#rb.\n#.b#\n"
 }
 
 // What `design` prints for one picture, if it adds these slits.
@@ -618,7 +607,7 @@ test "a warning names each limit that may have cost some cutting" with scenarios
   )
 
   with_machine(() => {
-    expect added_to(garden.replace("\nslit", "\n# slit"), options)
+    expect added_to(uncut_garden, options)
       == ("slit 0,1 3,1", "foldpic: less cutting might do, with a higher {higher}\n")
   })
 }

@@ -3,10 +3,9 @@ import ./grid { Grid }
 import ./paper { Paper }
 import ./printout { printed_side }
 import ./recipe { Direction, Recipe }
+import ./samples { garden, uncut_garden }
 import ./search { Limits }
 import ./slitting { Allowance }
-
-const garden: Str = embed "../examples/garden.fold"
 
 fn read_step(sentence: Str, drawn: [Str]) -> Step {
   toward: Direction = match sentence.cut(',').1 else "" {
@@ -62,7 +61,7 @@ test "someone who has only the printed text can fold each picture" {
 }
 
 test "so can someone who cuts just the slits that it adds" {
-  request = brief.parse(garden.replace("\nslit", "\n# slit"))
+  request = brief.parse(uncut_garden)
   chosen = slitting.choose(request, Allowance { slits: 1 }, Limits { max_states: 20_000 }, 100_000)
   paragraphs = (added_slits(chosen.added) + render(chosen.brief, chosen.design)).split_text("\n\n")
     .map(part => copy part)

@@ -3,12 +3,9 @@ import ./artwork { Artwork, Pages }
 import ./grid { Grid, Point }
 import ./printout { Drawing, Place, mm_per_pt, sections_of }
 import ./recipe { Direction }
-import ./samples
+import ./samples { garden, tiny }
 import ./search { Limits }
 import ./sheet { Sheet, Slit }
-
-const tiny: Str = embed "../examples/tiny.fold"
-const garden: Str = embed "../examples/garden.fold"
 
 test "pixels become runs of color, and blank faces get no ink" {
   drawn = painted(brief.parse(tiny), samples.drawing("rr#/  r"), 1, 2).into_text()

@@ -1,4 +1,4 @@
-// Sheets and grids for the tests of several modules.
+// Briefs, sheets and pictures for the tests of several modules.
 import random
 import ./artwork { Pages }
 import ./brief { Brief, Picture, SheetMark }
@@ -8,6 +8,18 @@ import ./paper { Paper }
 import ./recipe { Recipe, Step }
 import ./sheet { Sheet, Slit }
 import ./stack { Stack }
+
+pub const tiny: Str = embed "../examples/tiny.fold"
+pub const tiny_output: Str = embed "../examples/tiny.txt"
+pub const garden: Str = embed "../examples/garden.fold"
+pub const uncut_garden: Text = garden.replace("\nslit", "\n# slit")
+
+pub const red_and_blue = "color r #e63946\ncolor b #1d4e89\n"
+
+// A brief with one 2x2 picture. `sheet` is a size, and any lines of slits or keeps below it.
+pub fn kite(sheet: Str, scatter: Int) -> Text {
+  "sheet {sheet}\nscatter {scatter}\n{red_and_blue}\npicture kite 2x2\n.rb.\nrrbb\n#rb.\n#.b#\n"
+}
 
 pub fn uncut(columns: Int, rows: Int) -> Sheet {
   Sheet.uncut(columns, rows) else panic("a valid size")

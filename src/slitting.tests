@@ -4,14 +4,10 @@ import ./brute_force
 import ./design { default_max_tries }
 import ./grid { Grid }
 import ./plain_slits { all_sets }
-import ./samples { slit, strip_picture, uncut, with_random_mark }
+import ./samples { kite, slit, strip_picture, uncut, with_random_mark }
 
-fn kite(size: Str, scatter: Int) -> Brief {
-  brief.parse("sheet {size}\nscatter {scatter}\npicture kite 2x2\n#.##\n..#.\n###.\n##.#")
-}
-
-fn chosen_for(request: Brief, allowance: Allowance, limits: Limits = Limits {}) -> Chosen {
-  choose(request, allowance, limits, default_max_tries)
+fn chosen_for(text: Str, allowance: Allowance, limits: Limits = Limits {}) -> Chosen {
+  choose(brief.parse(text), allowance, limits, default_max_tries)
 }
 
 test "no slit is added unless it's needed, and fewer folds can need more" {
@@ -38,7 +34,10 @@ test "the limit on sheets is only reached if a set is left untried" {
 test "pictures that need too many faces are refused at once" {
   pictures = ["a", "b", "c", "d", "e"].map(name => strip_picture(name, [name, name.upper_ascii()]))
   crowded = Brief { sheet: uncut(2, 2), colors: Map(), pictures }
-  expect chosen_for(crowded, Allowance { slits: 4 }) fails NoDesign.too_many_fragments(10)
+  allowance = Allowance { slits: 4 }
+  expect choose(crowded, allowance, Limits {}, default_max_tries) fails NoDesign.too_many_fragments(
+    10
+  )
 }
 
 fn random_picture(edit rng: random.Rng, name: Str) -> Picture {
