@@ -4,6 +4,8 @@ import server/scenarios { CommandResult, run_command }
 import ./artwork { Pages }
 import ./brief { Picture }
 import ./brute_force
+import ./command/printed { Printed }
+import ./command/slits { slit_kite }
 import ./paper { Paper }
 import ./plain_slits
 import ./printout
@@ -156,188 +158,13 @@ test "a long strip gets larger figures on the page, and the same text" with scen
   })
 }
 
-test "a keep that shares an edge with a slit is refused" with scenarios {
-  with_brief("sheet 4x2\nslit 0,1 2,1\nkeep 1,0 1,2\nkeep 4,1 1,1\n", () => {
-    expect run_command(each("count in", "design in", "design in --add-slits 1")) == CommandResult {
-      exit_code: 2,
-      stderr: "foldpic: line 4: a slit and a keep can't share an edge\n",
-    }
-  })
-}
-
-test "any other keep changes nothing, even on a crease" with scenarios {
-  with_brief(tiny, () => {
-    command = each("count in", "design in --html out")
-    before = (run_command(command), scenarios.read_file("out"))
-    scenarios.write_file("in", "{tiny}\nkeep 1,0 1,2\nkeep 1,1 2,1\n")
-    expect (run_command(command), scenarios.read_file("out")) == before
-  })
-}
-
-// What `design` prints for one picture, if it adds these slits.
-fn printed_with(added: [Str], front: Str, back: Str, steps: Str) -> CommandResult {
-  rest = printed(front, back, [steps]).stdout.replace("Front\n", "Front (cut along ═ and ║)\n")
-  CommandResult { stdout: "Added slits\nslit {added.join("\nslit ")}\n\n{rest}" }
-}
-
-const slit_kite_front = "+--+--+--+--+\n|.r|  |  |  |\n|rr|  |  |  |\n+══+══+══+--+\n|  |  |  |b.|\n|  |  |  |b#|\n+--+--+--+--+"
-const slit_kite_back = "+--+--+--+--+\n|  |b.|  |  |\n|  |bb|  |  |\n+--+--+--+--+\n|  |  |#r|  |\n|  |  |#.|  |\n+--+--+--+--+"
-const slit_kite_steps = """
-  kite (4 folds)
-    1. Fold toward you, from left to right.
-         1 1 1 | .
-         . . . | .
-    2. Fold toward you, from left to right.
-         . | . . . . .
-         1 | . . . . .
-    3. Fold away from you, from right to left.
-         . . . | 1 1
-         . . . | . .
-    4. Fold toward you, from left to right.
-         . | . .
-         2 | . .
-    Done.
-  """
-
-test "--add-slits prints the slit that it adds above the design" with scenarios {
-  with_brief(kite("4x2", 4), () => {
-    expect run_command("design in --add-slits 2")
-      == printed_with(["0,1 3,1"], slit_kite_front, slit_kite_back, slit_kite_steps)
-  })
-}
-
 test "a mistyped --html folder doesn't lose the design" with scenarios {
   with_brief(kite("4x2", 4), () => {
     expect run_command("design in --add-slits 2 --html nodir/p.html") == CommandResult {
-      ..printed_with(["0,1 3,1"], slit_kite_front, slit_kite_back, slit_kite_steps),
+      ..slit_kite.result(),
       exit_code: 3,
       stderr: "foldpic: \"nodir/p.html\": no such file or folder\n",
     }
-  })
-}
-
-test "a lower --max-folds buys shorter instructions with more cutting" with scenarios {
-  front = "+--+--+--+--+\n|  |  |.r║  |\n|  |  |rr║  |\n+══+══+--+--+\n|  |  |  |  |\n|  |  |  |  |\n+--+--+--+--+"
-  back = "+--+--+--+--+\n|#b|  |  |b.|\n|.b|  |  |bb|\n+--+--+--+--+\n|  |  |#r|  |\n|  |  |#.|  |\n+--+--+--+--+"
-  steps = """
-    kite (3 folds)
-      1. Fold toward you, from left to right.
-           . . | . .
-           1 1 | . .
-      2. Fold toward you, from top to bottom.
-           . . . 1
-           -------
-           . . . .
-      3. Fold away from you, from left to right.
-           1 1 | . .
-           . . | . .
-      Done.
-    """
-
-  with_brief(kite("4x2", 4), () => {
-    expect run_command("design in --add-slits 2 --max-folds 3")
-      == printed_with(["0,1 2,1", "3,0 3,1"], front, back, steps)
-  })
-}
-
-test "the last set that --max-sheets allows is tried" with scenarios {
-  front = "+--+--+--+\n|  ║  |  |\n|  ║  |  |\n+--+--+--+\n|  |#r║  |\n|  |#.║  |\n+--+--+--+"
-  back = "+--+--+--+\n|#b|  |.r|\n|.b|  |rr|\n+--+--+--+\n|bb|  |  |\n|.b|  |  |\n+--+--+--+"
-  steps = """
-    kite (3 folds)
-      1. Fold away from you, from top to bottom.
-           . 1 1
-           -----
-           . . .
-      2. Fold toward you, from bottom to top.
-           . . .
-           -----
-           . . 1
-      3. Fold away from you, from left to right.
-           1 | . .
-           1 | . .
-      Done.
-    """
-
-  with_brief(kite("3x2", 3), () => {
-    expect run_command("design in --add-slits 2 --max-sheets 16")
-      == printed_with(["1,0 1,1", "2,1 2,2"], front, back, steps)
-  })
-}
-
-test "an added slit can lengthen one of the brief's, and touch a keep" with scenarios {
-  lines = "sheet 3x2\nslit 2,1 3,1\nkeep 0,1 1,1\nkeep 1,0 1,2\n"
-  front = "+--+--+--+\n|  |  |  |\n|  |  |  |\n+--+══+══+\n|  |  |..|\n|  |  |b#|\n+--+--+--+"
-  back = "+--+--+--+\n|bb|  |  |\n|..|  |  |\n+--+--+--+\n|  |  |r#|\n|  |  |bb|\n+--+--+--+"
-  steps = """
-    boat (3 folds)
-      1. Fold toward you, from right to left.
-           . | . .
-           . | 1 1
-      2. Fold toward you, from right to left.
-           . . . | 1
-           . . . | .
-      3. Fold toward you, from top to bottom.
-           . 1 2
-           -----
-           . . .
-      Flip it over, from left to right. Done.
-    """
-
-  with_brief("{lines}scatter 3\n{red_and_blue}\npicture boat 3x1\n..r#..\nbbbbb#\n", () => {
-    expect run_command("design in --add-slits 4") == printed_with(["1,1 2,1"], front, back, steps)
-  })
-}
-
-test "if no slit is needed, there's no heading" with scenarios {
-  front = "+--+--+--+\n|b.|  |  |\n|bb|  |  |\n+--+--+--+\n|b.|  |  |\n|b#|  |  |\n+--+--+--+"
-  back = "+--+--+--+\n|.r|  |  |\n|rr|  |  |\n+--+--+--+\n|#r|  |  |\n|#.|  |  |\n+--+--+--+"
-  steps = """
-    kite (1 fold)
-      1. Fold away from you, from left to right.
-           1 | . .
-           1 | . .
-      Flip it over, from left to right. Done.
-    """
-
-  with_brief(kite("3x2\nkeep 0,1 3,1", 2), () => {
-    expect run_command("design in --add-slits 1") == printed(front, back, [steps])
-  })
-}
-
-test "if no set works, the refusal names each limit that was reached" with scenarios {
-  found_none = "found no design with up to 2 added slits, within"
-  (text, options, message) = each(
-    (
-      kite("3x2", 3),
-      "1",
-      "there is no design with up to 1 added slit, however the sheet is slit and folded",
-    ),
-    (
-      kite("3x2\nkeep 1,0 1,2\nkeep 0,1 3,1", 3),
-      "4",
-      "there is no design with up to 4 added slits off the keep lines, however the sheet is slit and folded",
-    ),
-    (kite("3x2", 3), "2 --max-sheets 15", "{found_none} --max-sheets"),
-    (kite("3x2", 3), "2 --max-folds 1", "{found_none} --max-folds"),
-    (kite("3x2", 3), "2 --max-states 1", "{found_none} --max-states"),
-    (kite("3x2", 3), "2 --max-tries 0", "{found_none} --max-tries"),
-    (
-      kite("3x2", 3),
-      "2 --max-folds 2 --max-states 8 --max-sheets 15",
-      "{found_none} --max-folds and --max-states and --max-sheets",
-    ),
-    (
-      "sheet 2x2\npicture a 2x2\n##\n##\n\npicture b 2x2\n..\n..\n\ncolor r #f00\npicture c 1x1\nr",
-      "2 --max-sheets 1",
-      "the pictures need at least 9 faces, but the sheet has 8",
-    ),
-  )
-
-  with_brief(text, () => {
-    expect run_command("design in --html out --add-slits {options}")
-      == CommandResult { exit_code: 1, stderr: "foldpic: {message}\n" }
-    expect scenarios.read_file("out") is none
   })
 }
 
@@ -435,56 +262,6 @@ test "a picture that fits the flat sheet after a turn is designed" with scenario
         "tall (0 folds)\n  Give it a quarter turn clockwise. Done.",
         steps,
       ])
-  })
-}
-
-test "--add-slits takes 1 to 4, and --max-sheets does nothing without it" with scenarios {
-  with_brief(tiny, () => {
-    expect run_command("design in --max-sheets 1") == CommandResult { stdout: tiny_output }
-    option = each("--add-slits 0", "--add-slits 5", "--max-sheets 0")
-    refusal = run_command("design in {option}")
-    expect refusal.exit_code == 2 and refusal.stderr.contains(option.cut(' ').0)
-  })
-}
-
-// Returns the slits that were added and any further warning, once it has checked that the rest of
-// the answer is the one for the brief with those lines pasted in.
-fn added_to(text: Str, options: Str) -> (Text, Text) {
-  Answer { command: chosen, page } = answer_to(text, "--add-slits 2 {options}")
-  (heading, some(rest)) = chosen.stdout.cut_text("\n\n") else panic("it was designed")
-  lines = heading.strip_prefix("Added slits\n") else panic("it needed slits")
-
-  pasted = answer_to("{text}\n{lines}\n", options)
-  expect chosen.exit_code == 0 and rest == pasted.command.stdout
-  expect not page.is_empty() and page == pasted.page
-  (lines, chosen.stderr.strip_prefix(pasted.command.stderr) else panic("it has the same warning"))
-}
-
-test "the rest of the answer is the one for the brief with the added slits pasted in"
-    with scenarios {
-  (sheet, added) = each(
-    ("4x2", "slit 0,1 2,1\nslit 3,0 3,1"),
-    ("4x2\nslit 3,1 3,0", "slit 0,1 2,1"),
-    ("4x2\nslit 3,1 3,0\nslit 1,1 0,1", "slit 1,1 2,1"),
-    ("4x2\nkeep 3,0 3,2", "slit 1,0 1,1\nslit 1,1 3,1"),
-  )
-
-  with_machine(() => {
-    expect added_to(kite(sheet, 4), "--max-folds 3") == (added, "")
-  })
-}
-
-test "a warning names each limit that may have cost some cutting" with scenarios {
-  set_time_limit(120s)
-  (options, higher) = each(
-    ("--max-states 20000", "--max-states"),
-    ("--max-folds 5 --max-tries 1000", "--max-tries"),
-    ("--max-states 20000 --max-tries 1000", "--max-states or --max-tries"),
-  )
-
-  with_machine(() => {
-    expect added_to(uncut_garden, options)
-      == ("slit 0,1 3,1", "foldpic: less cutting might do, with a higher {higher}\n")
   })
 }
 
@@ -686,7 +463,7 @@ test "a mark works with --add-slits" with scenarios {
   front = "+--+--+--+--+\n|.r|  |  |  |\n|rr|  |  |  |\n+══+══+══+--+\n|  |  |bb|b.|\n|  |  |b.|b#|\n+--+--+--+--+"
   with_brief("{kite("4x2", 4)}\nmark 2,1\n  bb\n  b.\n", () => {
     expect run_command("design in --add-slits 2")
-      == with_mark_warning(printed_with(["0,1 3,1"], front, slit_kite_back, slit_kite_steps))
+      == Printed { ..slit_kite, front, has_mark: true, stderr: mark_warning }.result()
   })
 }
 
