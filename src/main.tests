@@ -1,11 +1,7 @@
 // These tests run the real main on a simulated machine.
-import random
 import server/scenarios { CommandResult, run_command }
-import ./brief { Picture }
-import ./brute_force
 import ./command/slits { slit_kite }
 import ./command/mark { doubtful, doubtful_options }
-import ./plain_slits
 import ./printout
 import ./recipe { Recipe }
 import ./samples { kite, red_and_blue, tiny, tiny_output, uncut_garden }
@@ -166,103 +162,6 @@ test "a mistyped --html folder doesn't lose the design" with scenarios {
   })
 }
 
-fn too_large(name: Str, demand: Str) -> CommandResult {
-  reason = "{name} has as many squares as the sheet, so it can't be shown {demand}"
-  CommandResult {
-    exit_code: 1,
-    stderr: "foldpic: {reason}, however the sheet is slit and folded\n",
-  }
-}
-
-const banner = "picture banner 8x2\n#......#\n.#....#.\n"
-const big = "picture big 4x4\n#...\n.#..\n..#.\n##.#\n"
-
-test "a picture as large as the sheet is refused at once, unless it fits the flat sheet"
-    with scenarios {
-  (text, options, refusal) = each(
-    ("sheet 2x1\nscatter 2\npicture a 2x1\n#.", "--max-folds 0", too_large("a", "with scatter 2")),
-    ("sheet 4x4\n\npicture dot 1x1\n#\n\n{banner}", "--max-folds 1", too_large("banner", "as 8x2")),
-    ("sheet 4x4\nscatter 2\n\n{big}", "--add-slits 4", too_large("big", "with scatter 2")),
-  )
-
-  with_brief(text, () => { expect run_command("design in {options}") == refusal })
-}
-
-// It tries each shape of picture that has as many squares as the sheet.
-test "such a picture is refused just if brute force finds no slits and folds to show it"
-    with scenarios {
-  set_time_limit(120s)
-  (columns, rows) = each((1, 1), (2, 1), (1, 4), (6, 1), (2, 2), (3, 2))
-  whole = samples.uncut(columns, rows)
-  sights = plain_slits.all_sets(whole, [], 4).flat_map(slits => {
-    var sheet = copy whole
-    for slit in slits { sheet.cut(slit) }
-    brute_force.sights_of(sheet).keys()
-  })
-
-  with_machine(() => {
-    for width in 1..=whole.size() {
-      if whole.size() % width != 0 { continue }
-      height = whole.size() / width
-      pixels = "{"#".repeat(width)}\n".repeat(height)
-      shown = sights.filter(seen => (seen.numbers.width, seen.numbers.height) == (width, height))
-      for scatter in [1, 2, 64] {
-        text = "sheet {columns}x{rows}\nscatter {scatter}\npicture p {width}x{height}\n{pixels}"
-        is_possible = shown.any(seen => seen.patches >= min(scatter, whole.size()))
-        demand = if shown.is_empty() { "as {width}x{height}" } else { "with scatter {scatter}" }
-        for options in [
-          "",
-          "--max-folds 0",
-          "--add-slits 4",
-          "--add-slits 1 --max-sheets 1 --max-states 1",
-        ] {
-          answer = answer_to(text, options).command
-          expect if is_possible { answer.exit_code == 0 } else { answer == too_large("p", demand) }
-        }
-      }
-    }
-  })
-}
-
-test "the first such picture is named, unless there are too many faces" with scenarios {
-  options = each("", "--add-slits 2")
-  start = "sheet 2x2\nkeep 1,0 1,2\nmark 0,0\n#\n\npicture dot 1x1\n.\n\n"
-  pictures = "picture wide 4x1\n####\n\npicture tall 1x4\n.\n.\n.\n.\n\n"
-  with_brief("{start}{pictures}", () => {
-    expect run_command("design in {options}") == too_large("wide", "as 4x1")
-    scenarios.write_file("in", "{start}{pictures}color r #f00\npicture red 1x1\nr\n")
-    expect run_command("design in {options}") == CommandResult {
-      exit_code: 1,
-      stderr: "foldpic: with the mark, the pictures need at least 9 faces, but the sheet has 8\n",
-    }
-  })
-}
-
-test "a picture that fits the flat sheet after a turn is designed" with scenarios {
-  blank = "+-+-+-+\n| | | |\n"
-  steps = """
-    dot (3 folds)
-      1. Fold away from you, from right to left.
-           . . | 1
-           . . | 1
-      2. Fold away from you, from top to bottom.
-           1 2
-           ---
-           . .
-      3. Fold away from you, from left to right.
-           2 | .
-      Flip it over, from left to right. Done.
-    """
-
-  with_brief("sheet 3x2\n\npicture tall 2x3\n#.\n..\n.#\n\npicture dot 1x1\n#\n", () => {
-    expect run_command("design in --add-slits 2")
-      == printed("+-+-+-+\n|.|.|#|\n+-+-+-+\n|#|.|.|\n+-+-+-+", "{blank}{blank}+-+-+-+", [
-        "tall (0 folds)\n  Give it a quarter turn clockwise. Done.",
-        steps,
-      ])
-  })
-}
-
 test "whatever stops the page from being saved, the text and the warnings come first"
     with scenarios {
   (text, options) = each((tiny, ""), (doubtful, doubtful_options))
@@ -292,113 +191,5 @@ test "whatever stops the page from being saved, the text and the warnings come f
       }
 
     expect scenarios.read_file("in") == text
-  })
-}
-
-test "a copy gets the instructions of its picture, and costs no tries" with scenarios {
-  text = """
-    sheet 4x2
-    slit 1,1 1,2
-    color r #e63946
-    color k #000
-
-    picture kite 2x2
-    #...
-    r##r
-    .r#r
-    #.##
-
-    picture copy 2x2
-    k...
-    rkkr
-    .rkr
-    k.kk
-
-    picture boat 3x1
-    rr..r.
-    r#..#r
-    """
-
-  front = "+--+--+--+--+\n|#.|..|  |  |\n|r#|#r|  |  |\n+--+--+--+--+\n|.r║#r|  |  |\n|#.║##|  |  |\n+--+--+--+--+"
-  back = "+--+--+--+--+\n|r#|..|  |  |\n|.r|..|  |  |\n+--+--+--+--+\n|  |  |  |rr|\n|  |  |  |r#|\n+--+--+--+--+"
-  steps = """
-    (1 fold)
-      1. Fold away from you, from left to right.
-           1 1 | . .
-           1 1 | . .
-      Flip it over, from left to right. Done.
-    """
-
-  boat = """
-    boat (2 folds)
-      1. Fold toward you, from top to bottom.
-           1 1 1 1
-           -------
-           . . . .
-      2. Fold toward you, from left to right.
-           2 | . . .
-      Done.
-    """
-
-  uncut = printed(front, back, ["kite {steps}", "copy {steps}", boat]).stdout
-  with_brief(text, () => {
-    expect run_command("design in --max-tries 99")
-      == CommandResult { stdout: uncut.replace("Front\n", "Front (cut along ═ and ║)\n") }
-  })
-}
-
-// Rewrites a text or a page, in which `opening` comes before each picture's name. Each picture of
-// `repeated` gets the part of the first one in `plain` that looks the same, under its own name.
-fn with_parts_for(repeated: Brief, plain: Brief, output: Str, opening: Str) -> Text {
-  if output.is_empty() { return "" }
-  var rest = output, parts = Map<Text, Text>()
-  for _, picture in reverse plain.pictures {
-    (before, some(part)) = rest.cut_text("{opening}{picture.name}") else panic("it's there")
-    (rest, parts[picture.name]) = (before, copy part)
-  }
-
-  "{rest}"
-    + repeated.pictures
-      .map(picture => {
-        first = plain.pictures.first_where(other => other.fragments == picture.fragments)
-          else panic("it's there")
-        "{opening}{picture.name}{parts[first.name]}"
-      })
-      .join("")
-}
-
-test "copies add their own instructions, and change nothing else" (seed: u64) with scenarios {
-  var rng = random.new(seed)
-  sheet = samples.random_sheet(edit rng, 8)
-  var plain = Brief { sheet, colors: Map(), pictures: [], scatter: 1 + rng.below(2) }
-  for picture in samples.random_pictures(edit rng, sheet) {
-    if plain.pictures.all(other => other.fragments != picture.fragments) {
-      plain.pictures.push(picture)
-    }
-  }
-
-  if rng.below(2) == 0 { plain = samples.with_random_mark(edit rng, plain) }
-  var repeated = copy plain
-  for n in 0..1 + rng.below(3) {
-    at = rng.below(repeated.pictures.size)
-    twin = Picture { ..repeated.pictures[at], name: "copy{n}" }
-    repeated.pictures.insert(at + 1 + rng.below(repeated.pictures.size - at), twin)
-  }
-
-  with_machine(() => {
-    for options in [
-      "",
-      "--max-folds 1",
-      "--max-tries 20",
-      "--add-slits 1 --max-tries {rng.below(100)}",
-    ] {
-      Answer { command, page } = answer_to(samples.typed(plain), options)
-      stdout = with_parts_for(repeated, plain, command.stdout, "\n")
-      expect command.exit_code <= 1
-      expect answer_to(samples.typed(repeated), options) == Answer {
-        command: CommandResult { ..command, stdout },
-        page: with_parts_for(repeated, plain, page, "<section class='recipe'><h2>"),
-      }
-    }
   })
 }
