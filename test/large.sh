@@ -39,6 +39,17 @@ for size in 64x1 1x64; do
   grep -qx 'bar (3 folds)' out
 done
 
+# These are README.md's examples of what --max-states does.
+echo 'sheet 64x1' > in
+"$PROGRAM" count in --max-states 20000 > out
+grep -qx 'total  712,995' out
+
+printf 'sheet 8x8\nslit 2,0 2,4\nslit 6,4 6,8\n\npicture dot 1x1\n#\n' > in
+code=0
+"$PROGRAM" design in > out 2> err || code=$?
+[ "$code" = 1 ]
+grep -q 'within --max-states$' err
+
 # There are billions of sets of four slits, and each that's tried gets a search of its own.
 printf 'sheet 8x8\n\npicture dot 1x1\n#\n' > in
 code=0

@@ -36,7 +36,11 @@ wait $!
 cmp saved.html piped.html
 cmp instructions out
 
-# A page that can't be saved doesn't cost the text. If both are lost, each gets its message.
+# If it goes to standard output, it comes before the text.
+expect_exit 0 "$PROGRAM" design in --html /dev/stdout
+cat saved.html instructions | cmp - out
+
+# A page that can't be saved doesn't cost the text.
 ln -s loop loop
 for page in /dev/full loop; do
   expect_exit 3 "$PROGRAM" design in --html "$page"
@@ -44,9 +48,15 @@ for page in /dev/full loop; do
   expect_text err "$page"
 done
 
+# If the text is lost, the mark gets no warning. If the page is too, its message comes last.
+printf '\nmark 0,0\n#\n' >> in
+echo 'foldpic: "standard output": the disk is full' > expected
+expect_exit 3 sh -c '"$PROGRAM" design in > /dev/full'
+cmp expected err
+
+echo 'foldpic: "missing/page.html": no such file or folder' >> expected
 expect_exit 3 sh -c '"$PROGRAM" design in --html missing/page.html > /dev/full'
-expect_text err 'the disk is full'
-expect_text err 'no such file or folder'
+cmp expected err
 
 expect_exit 0 "$PROGRAM" --help
 expect_text out usage

@@ -96,6 +96,37 @@ test "a copy gets the instructions of its picture, and costs no tries" with scen
   })
 }
 
+test "a refusal names the right picture, even below a copy" with scenarios {
+  dots = "picture dot 1x1\n#\n\npicture again 1x1\n#\n\n"
+  (text, options, message) = each(
+    (
+      "sheet 2x2\n\n{dots}picture long 3x1\n#.#\n",
+      "",
+      "no packet has the outline of long, however the sheet is folded. Try --add-slits, or another size of sheet",
+    ),
+    (
+      "sheet 2x2\nscatter 2\n\n{dots}picture wide 4x1\n#..#\n\npicture tall 1x4\n#\n.\n#\n.\n",
+      "--add-slits 1",
+      "wide has as many squares as the sheet, so it can't be shown as 4x1, however the sheet is slit and folded",
+    ),
+  )
+
+  with_brief(text, () => {
+    expect run_command("design in {options}")
+      == CommandResult { exit_code: 1, stderr: "foldpic: {message}\n" }
+  })
+}
+
+test "a copy fixes the colors of its characters, like any other picture" with scenarios {
+  text = "sheet 1x1\ncolor w #fff\n\npicture snow 1x1\nw\n\npicture fog 1x1\n.\n\ncolor . #eee\n"
+  with_brief(text, () => {
+    expect run_command("design in") == CommandResult {
+      exit_code: 2,
+      stderr: "foldpic: line 10: . already has the color #ffffff\n",
+    }
+  })
+}
+
 test "copies add their own instructions, and change nothing else" (seed: u64) with scenarios {
   var rng = random.new(seed)
   sheet = samples.random_sheet(edit rng, 8)

@@ -13,6 +13,22 @@ test "count lists the stacks by their number of folds" with scenarios {
   })
 }
 
+test "count folds the flaps that a slit frees" with scenarios {
+  stdout = """
+    folds  stacks
+        0  1
+        1  14
+        2  82
+        3  212
+    total  309
+    Stopped at --max-folds.
+    """
+
+  with_brief("sheet 3x2\nslit 1,1 3,1\n", () => {
+    expect run_command("count in --max-folds 3") == CommandResult { stdout: "{stdout}\n" }
+  })
+}
+
 test "bad input exits with 2" with scenarios {
   with_brief("sheet 9x9", () => {
     expect run_command("count in") == CommandResult {

@@ -14,7 +14,7 @@ import ./slits { slit_kite }
 const mark_rows = "  .#.\n  ###\n  #..\n"
 const arrow = "picture arrow 2x1\n  ....r.\n  rrrrrr\n  ....r.\n"
 const tee = "picture tee 1x1\n###\n.#.\n.#.\n"
-const mark_warning = "foldpic: the mark is upright in more than one way of holding the sheet, so draw a different one\n"
+pub const mark_warning = "foldpic: the mark is upright in more than one way of holding the sheet, so draw a different one\n"
 
 // With these options, the brief gets a design and all of the warnings.
 pub const doubtful_options = "--add-slits 1 --max-states 2000 --max-tries 300"

@@ -3,7 +3,7 @@ import server/scenarios { CommandResult, run_command }
 import ../main { with_brief }
 import ../printout
 import ../samples { kite, tiny, tiny_output }
-import ./mark { doubtful, doubtful_options }
+import ./mark { doubtful, doubtful_options, mark_warning }
 import ./printed { Printed }
 import ./slits { slit_kite }
 
@@ -83,5 +83,92 @@ test "whatever stops the page from being saved, the text and the warnings come f
       }
 
     expect scenarios.read_file("in") == text
+  })
+}
+
+test "so they do if the page's path can't be looked up" with scenarios {
+  text = """
+    sheet 2x2
+    slit 0,1 1,1
+
+    picture flag 2x1
+    #...
+    ##.#
+
+    picture tick 1x1
+    .#
+    #.
+
+    picture again 2x1
+    #...
+    ##.#
+
+    mark 1,1
+    ##
+    ##
+    """
+
+  front = """
+    +--+--+
+    |.#|  |
+    |#.|  |
+    +══+--+
+    |  |##|
+    |  |##|
+    +--+--+
+    """
+
+  back = """
+    +--+--+
+    |.#|  |
+    |..|  |
+    +--+--+
+    |.#|  |
+    |##|  |
+    +--+--+
+    """
+
+  flag = """
+    (1 fold)
+      1. Fold toward you, from left to right.
+           1 | .
+           1 | .
+      Flip it over, from left to right. Give it a quarter turn clockwise. Done.
+    """
+
+  tick = """
+    tick (2 folds)
+      1. Fold away from you, from top to bottom.
+           1 1
+           ---
+           . .
+      2. Fold toward you, from left to right.
+           2 | .
+      Done.
+    """
+
+  path = "x".repeat(300)
+  expected = Printed {
+    has_slits: true,
+    front,
+    back,
+    has_mark: true,
+    recipes: ["flag {flag}", tick, "again {flag}"],
+    stderr: "{mark_warning}foldpic: \"{path}\": the path or the operation is invalid\n",
+  }
+
+  with_brief(text, () => {
+    expect run_command("design in --html {path}")
+      == CommandResult { ..expected.result(), exit_code: 3 }
+  })
+}
+
+test "without a design, nothing is said about the page's path" with scenarios {
+  path = each("missing/out", "x".repeat(300))
+  with_brief(tiny, () => {
+    expect run_command("design in --max-folds 1 --html {path}") == CommandResult {
+      exit_code: 1,
+      stderr: "foldpic: no packet has the outline of tee, within --max-folds\n",
+    }
   })
 }

@@ -332,3 +332,13 @@ test "if no set works, the refusal names each limit that was reached" with scena
     expect scenarios.read_file("out") is none
   })
 }
+
+// The search also stops at --max-folds, but a set's own refusal only names --max-tries.
+test "that's only the limit that each set's own refusal would name" with scenarios {
+  with_brief("sheet 2x1\n\npicture dot 1x1\n#\n", () => {
+    expect run_command("design in --add-slits 1 --max-folds 1 --max-tries 0") == CommandResult {
+      exit_code: 1,
+      stderr: "foldpic: found no design with up to 1 added slit, within --max-tries\n",
+    }
+  })
+}
