@@ -40,17 +40,23 @@ table Outcome | exit_code: u8 {
   output_lost | 3
 }
 
-data Failure { outcome: Outcome, message: Text }
+// Each reason gets a line on standard error.
+data Failure { outcome: Outcome, reasons: List<Text> }
 
-fn read_brief(path: Path) -> Brief {
-  text = io.read_text(path) catch e { fail Failure { outcome: :bad_input, message: "{e}" } }
-  brief.parse(text) catch e {
-    fail Failure { outcome: :bad_input, message: messages.bad_brief(e) }
-  }
-}
+fn failure(outcome: Outcome, reason: Str) -> Failure { Failure { outcome, reasons: [reason] } }
+
+// What --html asks for. A path that can't be looked up isn't written, as it might be the brief's.
+type PageTarget = unwanted | file(Path) | unusable(io.Error)
+
+fn tell(message: Str) { Log.line("foldpic: {system.unquoted_line(message)}") }
 
 fn print(text: Str) {
-  io.write_stdout(text) catch e { fail Failure { outcome: :output_lost, message: "{e}" } }
+  io.write_stdout(text) catch e { fail failure(:output_lost, "{e}") }
+}
+
+fn read_brief(path: Path) -> Brief {
+  text = io.read_text(path) catch e { fail failure(:bad_input, "{e}") }
+  brief.parse(text) catch e { fail failure(:bad_input, messages.bad_brief(e)) }
 }
 
 fn count_stacks(request: Brief, limits: Limits) {
@@ -64,46 +70,28 @@ fn count_stacks(request: Brief, limits: Limits) {
   }
 }
 
-fn refuse_to_overwrite(input: Path, output: Path) {
-  if io.is_same_file(input, output) {
-    fail Failure { outcome: :bad_input, message: messages.would_overwrite }
-  }
-}
-
 fn design_sheet(input: Path, limits: Limits, options: DesignOptions) {
   // Whatever else goes wrong, a design that has been found goes to standard output.
   claim after find_design returned _ { print called }
 
-  // A page whose path can't be looked up isn't saved, as it might be the brief.
-  var unsaved: io.Error? = none
-  if options.html is some(output) {
-    refuse_to_overwrite(input, output.path()) catch io.Error(e) { unsaved = e }
-  }
-
+  target = page_target(input, options.html)
   request = read_brief(input)
-  if request.pictures.is_empty() {
-    fail Failure { outcome: :bad_input, message: messages.no_pictures }
-  }
+  if request.pictures.is_empty() { fail failure(:bad_input, messages.no_pictures) }
+  deliver(find_design(request, limits, options), target)
+}
 
-  chosen = find_design(request, limits, options)
-  if options.html is some(output) and unsaved is none {
-    page = printable.render(chosen.brief, chosen.design)
-    io.save_or_print(output.path(), add => add(page.text())) catch e { unsaved = e }
-  }
-
-  present(chosen) catch e {
-    if unsaved is none { fail e }
-    io.print_error("foldpic: {e.message}")  // Both were lost.
-  }
-
-  if unsaved is some(e) { fail Failure { outcome: :output_lost, message: "{e}" } }
+fn page_target(input: Path, html: cli.File?) -> PageTarget {
+  output = html?.path() else return :unwanted
+  is_brief = io.is_same_file(input, output) catch e { return :unusable(e) }
+  if is_brief { fail failure(:bad_input, messages.would_overwrite) }
+  :file(output)
 }
 
 fn find_design(request: Brief, limits: Limits, options: DesignOptions) -> Chosen {
   if options.add_slits is some(most) { return design_with_slits(request, most, limits, options) }
 
   found = design.design(request, limits, options.max_tries) catch reason {
-    fail Failure { outcome: :no_design, message: messages.no_design(reason, request) }
+    fail failure(:no_design, messages.no_design(reason, request))
   }
 
   Chosen { brief: request, added: [], design: found, doubts: Set() }
@@ -122,13 +110,36 @@ fn design_with_slits(
       NoSlits(refusal) => messages.no_slits(refusal, request, most)
     }
 
-    fail Failure { outcome: :no_design, message }
+    fail failure(:no_design, message)
   }
 }
 
-fn present(chosen: Chosen) {
+// The page goes out first, then the text and its warnings. Losing one doesn't cost the other, and
+// what was lost is reported last.
+fn deliver(chosen: Chosen, target: PageTarget) {
+  var page_lost = List<Text>(), text_lost = List<Text>()
+  save_page(chosen, target) catch e { page_lost = e.reasons }
+  print_with_warnings(chosen) catch e { text_lost = e.reasons }
+
+  reasons = text_lost + page_lost
+  if not reasons.is_empty() { fail Failure { outcome: :output_lost, reasons } }
+}
+
+fn save_page(chosen: Chosen, target: PageTarget) {
+  match target {
+    :unwanted => {}
+    :unusable(e) => fail failure(:output_lost, "{e}")
+    :file(path) => {
+      page = printable.render(chosen.brief, chosen.design)
+      io.save_or_print(path, add => add(page.text())) catch e { fail failure(:output_lost, "{e}") }
+    }
+  }
+}
+
+// If the text can't be written, there are no warnings.
+fn print_with_warnings(chosen: Chosen) {
   print(plain_text.added_slits(chosen.added) + plain_text.render(chosen.brief, chosen.design))
-  for warning in messages.warnings(chosen) { io.print_error("foldpic: {warning}") }
+  for warning in messages.warnings(chosen) { tell(warning) }
 }
 
 fn run(options: Options) {
@@ -142,7 +153,8 @@ fn run(options: Options) {
 fn main() -> u8 {
   options = cli.read<Options>("foldpic") catch e { return cli.report(e) }
   run(options) catch e {
-    return io.report(e.outcome.exit_code, "foldpic: {system.unquoted_line(e.message)}")
+    for reason in e.reasons { tell(reason) }
+    return e.outcome.exit_code
   }
 
   0
