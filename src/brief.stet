@@ -50,6 +50,13 @@ pub fn Brief.without_copies(self) -> (Brief, List<Size>) {
     at < result.0.pictures.size and result.0.pictures[at].fragments == @pictures[i].fragments
   }
 
+  // It keeps the first of each, in their order.
+  claim every at, kept in result.0.pictures {
+    any i, picture in @pictures {
+      identical(kept, picture) and every j in 0..i { result.1[j] < at }
+    }
+  }
+
   var pictures = List<Picture>(), positions = List<Size>()
   for picture in @pictures {
     at = pictures.find_where(earlier => earlier.fragments == picture.fragments) else pictures.size

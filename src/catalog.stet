@@ -100,7 +100,7 @@ fn patterns_of(pictures: [Picture]) -> List<Pattern> {
   }))
 }
 
-pub fn Entry.need(self) -> Need {
+fn Entry.need(self) -> Need {
   var motifs = Map<u32, Int>()
   for inks in @pattern.cells {
     if inks.first() is some(ink) { motifs.increment(motif_of(ink)) }
@@ -156,6 +156,8 @@ fn Entry.listing(self, views: Views) -> Listing {
     area: views.area(),
   }
 }
+
+pub fn Catalog.needs(self) -> List<Need> { @entries.map(entry => entry.need()) }
 
 pub fn Catalog.listings(self) -> List<Listing> {
   @entries.map(entry => entry.listing(@views[entry.size]))

@@ -13,7 +13,7 @@ test "a motif is a fragment that two pictures have, whichever way up" {
   ]
 
   catalog = Catalog(Brief { sheet: uncut(2, 2), colors: Map(), pictures })
-  expect catalog.entries.map(entry => entry.need()) == [
+  expect catalog.needs() == [
     Need { pictures: 1, own_faces: 1, motifs: [(0, 1)] },
     Need { pictures: 1, own_faces: 0, motifs: [(0, 2)] },
     Need { pictures: 2, own_faces: 2, motifs: [] },

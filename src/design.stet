@@ -3,6 +3,7 @@ import ./artwork { Artwork, Face, Pages, is_printed_at }
 import ./brief { Brief, Picture }
 import ./catalog { Catalog }
 import ./matching { Choice, Matching }
+import ./obstacles { Obstacle, has_no_misfit, is_first_misfit }
 import ./paper { Paper }
 import ./recipe { Recipe }
 import ./search { Limits, Search, Stop }
@@ -13,15 +14,10 @@ pub const default_max_tries = 200_000_000
 // recipe that's as long as the longest here.
 pub data Design { pages: Pages, recipes: List<Recipe>, is_shortest: Bool }
 
-pub type NoDesign =
-  | too_many_fragments(needed: Int)
-  | fills_sheet(position: Size)  // This picture of the brief `is_out_of_reach`.
-  | no_outline(picture: Text, Stop)
-  | always_conflicts(Stop)
-  | out_of_tries
+// Why a search ended without a design. Other slits might have one.
+pub type NoDesign = no_outline(picture: Text, Stop) | always_conflicts(Stop) | out_of_tries
 
-// Searches one fold deeper at a time, until the pictures fit together. It goes deeper too if
-// matching them takes more than `max_tries`, as that gets easier with more placements.
+// It fails with an Obstacle before the search, or with a NoDesign after it.
 pub fn design(brief: Brief, limits: Limits, max_tries: Size) -> Design {
   require not brief.pictures.is_empty()
   claim if succeeds { works(brief, result) }
@@ -40,7 +36,7 @@ pub fn design(brief: Brief, limits: Limits, max_tries: Size) -> Design {
 
   // A refusal agrees with what was found. That the count of faces, the search and the matcher were
   // right is only tested.
-  claim if fails NoDesign.too_many_fragments(needed) { needed > 2 * brief.sheet.size() }
+  claim if fails Obstacle.too_many_fragments(needed) { needed > 2 * brief.sheet.size() }
   claim if fails NoDesign.no_outline(_, stop) {
     last Search.advance returned some(given) and given == stop
   }
@@ -55,55 +51,56 @@ pub fn design(brief: Brief, limits: Limits, max_tries: Size) -> Design {
 
   claim if fails NoDesign.out_of_tries { last matching.choose returned :gave_up }
 
-  // If any picture is out of reach, there's no search, and the first of them is the one refused.
-  claim before Search.new {
-    every picture in brief.pictures { not is_out_of_reach(brief, picture) }
-  }
-
-  claim if fails NoDesign.fills_sheet(position) {
-    position < brief.pictures.size
-      and is_out_of_reach(brief, brief.pictures[position])
-      and every i in 0..position { not is_out_of_reach(brief, brief.pictures[i]) }
-  }
+  // If any picture fills the sheet without fitting it flat, there's no search, and the first of
+  // them is the one refused.
+  claim before Search.new { has_no_misfit(brief) }
+  claim if fails Obstacle.fills_sheet(name, misfit) { is_first_misfit(brief, name, misfit) }
 
   (distinct, positions) = brief.without_copies()
-  var catalog = Catalog(distinct)
-  needs = catalog.entries.map(entry => entry.need())
-  needed = matching.fewest_faces(needs) + catalog.extra_faces()
-  if needed > 2 * brief.sheet.size() { fail NoDesign.too_many_fragments(needed) }
-  if brief.pictures.find_where(picture => is_out_of_reach(brief, picture)) is some(position) {
-    fail NoDesign.fills_sheet(position)
-  }
+  var found = design_distinct(distinct, limits, max_tries)
+  found.recipes = positions.map(at => found.recipes[at])
+  if not works(brief, found) { panic("the design doesn't work on the paper model") }
+  found
+}
 
+// This and all that it calls only see a brief that has no copies.
+fn design_distinct(brief: Brief, limits: Limits, max_tries: Size) -> Design {
+  claim if fails Obstacle.too_many_fragments(needed) { needed > 2 * brief.sheet.size() }
+  claim if fails Obstacle.fills_sheet(name, misfit) { is_first_misfit(brief, name, misfit) }
+
+  catalog = Catalog(brief)
+  obstacles.check(brief, matching.fewest_faces(catalog.needs()) + catalog.extra_faces())
+  search_until_matched(brief, catalog, limits, max_tries)
+}
+
+// Searches one fold deeper at a time, until the pictures fit together. It goes deeper too if
+// matching them takes more than `max_tries`, as that gets easier with more placements.
+fn search_until_matched(
+  brief: Brief,
+  take catalog: Catalog,
+  limits: Limits,
+  max_tries: Size,
+) -> Design {
+  needs = catalog.needs()
   var search = Search(brief.sheet, limits), outcome = Matching.impossible
   loop {
     is_shortest = outcome is :impossible
-    if catalog.add_newest(edit search, distinct) {
+    if catalog.add_newest(edit search, brief) {
       outcome = matching.choose(needs, catalog.listings(), max_tries)
     }
 
     if outcome is :found(choices) {
-      (pages, recipes) = lay_out(distinct, search, catalog, choices)
-      found = Design { pages, recipes: positions.map(at => recipes[at]), is_shortest }
-      if not works(brief, found) { panic("the design doesn't work on the paper model") }
-      return found
+      (pages, recipes) = lay_out(brief, search, catalog, choices)
+      return Design { pages, recipes, is_shortest }
     }
 
     stop = search.advance() else continue
     if catalog.entries.first_where(entry => not entry.has_outline) is some(unplaced) {
-      fail NoDesign.no_outline(distinct.pictures[unplaced.pictures[0]].name, stop)
+      fail NoDesign.no_outline(brief.pictures[unplaced.pictures[0]].name, stop)
     }
 
     fail if outcome is :gave_up { NoDesign.out_of_tries } else { NoDesign.always_conflicts(stop) }
   }
-}
-
-// A picture with as many squares as the sheet leaves none to lie under another. Any crease would
-// put one there, so it only shows on the flat sheet, which is one patch however it's slit.
-fn is_out_of_reach(brief: Brief, picture: Picture) -> Bool {
-  squares = picture.fragments.cells.size
-  squares == brief.sheet.size()
-    and (not picture.has_shape_of(brief.sheet) or min(brief.scatter, squares) > 1)
 }
 
 fn lay_out(

@@ -5,6 +5,7 @@ import system
 import ./brief { Brief }
 import ./design { NoDesign }
 import ./messages
+import ./obstacles { Obstacle }
 import ./plain_text
 import ./printable
 import ./search { Limits, Search, StateCount }
@@ -88,30 +89,25 @@ fn page_target(input: Path, html: cli.File?) -> PageTarget {
 }
 
 fn find_design(request: Brief, limits: Limits, options: DesignOptions) -> Chosen {
-  if options.add_slits is some(most) { return design_with_slits(request, most, limits, options) }
-
-  found = design.design(request, limits, options.max_tries) catch reason {
-    fail failure(:no_design, messages.no_design(reason, request))
-  }
-
-  Chosen { brief: request, added: [], design: found, doubts: Set() }
-}
-
-fn design_with_slits(
-  request: Brief,
-  most: SlitCount,
-  limits: Limits,
-  options: DesignOptions,
-) -> Chosen {
-  allowance = Allowance { slits: most, sheets: options.max_sheets }
-  slitting.choose(request, allowance, limits, options.max_tries) catch e {
-    message = match e {
-      NoDesign(reason) => messages.no_design(reason, request)
-      NoSlits(refusal) => messages.no_slits(refusal, request, most)
+  choose_design(request, limits, options) catch e {
+    reason = match e {
+      Obstacle(obstacle) => messages.impossible(obstacle, request)
+      NoDesign(refusal) => messages.no_design(refusal, request)
+      NoSlits(refusal) => messages.no_slits(refusal, request)
     }
 
-    fail failure(:no_design, message)
+    fail failure(:no_design, reason)
   }
+}
+
+fn choose_design(request: Brief, limits: Limits, options: DesignOptions) -> Chosen {
+  if options.add_slits is some(most) {
+    allowance = Allowance { slits: most, sheets: options.max_sheets }
+    return slitting.choose(request, allowance, limits, options.max_tries)
+  }
+
+  found = design.design(request, limits, options.max_tries)
+  Chosen { brief: request, added: [], design: found, doubts: Set() }
 }
 
 // The page goes out first, then the text and its warnings. Losing one doesn't cost the other, and

@@ -2,8 +2,8 @@
 // brief.stet, as it's found.
 import ./brief { Brief, BriefError }
 import ./design { NoDesign }
+import ./obstacles { Obstacle }
 import ./search { Stop }
-import ./slit_sets { SlitCount }
 import ./slitting { Chosen, Limit, NoSlits }
 
 pub const would_overwrite = "--html would overwrite the brief"
@@ -23,26 +23,32 @@ table failure_ending(stop: Stop) -> Str {
   :state_limit => "within --max-states"
 }
 
-pub fn no_design(reason: NoDesign, request: Brief) -> Text {
-  pictures = if request.mark is none { "the pictures" } else { "with the mark, the pictures" }
-  match reason {
-    :too_many_fragments(needed) =>
-      "{pictures} need at least {needed} faces, but the sheet has {2 * request.sheet.size()}"
-    :fills_sheet(position) => {
-      picture = request.pictures[position]
-      demand = if picture.has_shape_of(request.sheet) {
-        "with scatter {request.scatter}"
-      } else {
-        "as {picture.fragments.width}x{picture.fragments.height}"
+fn the_pictures(request: Brief) -> Str {
+  if request.mark is none { "the pictures" } else { "with the mark, the pictures" }
+}
+
+pub fn impossible(obstacle: Obstacle, request: Brief) -> Text {
+  match obstacle {
+    :too_many_fragments(needed) => "{the_pictures(request)} need at least {needed} faces, but the sheet has {2 * request.sheet.size()}"
+    :fills_sheet(picture, misfit) => {
+      demand = match misfit {
+        :shape(width, height) => "as {width}x{height}"
+        :scatter(patches) => "with scatter {patches}"
       }
 
-      "{picture.name} has as many squares as the sheet, so it can't be shown {demand}, however the sheet is slit and folded"
+      "{picture} has as many squares as the sheet, so it can't be shown {demand}, however the sheet is slit and folded"
     }
+  }
+}
+
+pub fn no_design(reason: NoDesign, request: Brief) -> Text {
+  match reason {
     :no_outline(picture, stop) => {
       scatter = if request.scatter > 1 { " with scatter {request.scatter}" } else { "" }
       "no packet has the outline of {picture}{scatter}, {failure_ending(stop)}"
     }
-    :always_conflicts(stop) => "{pictures} conflict on some face, {failure_ending(stop)}"
+    :always_conflicts(stop) =>
+      "{the_pictures(request)} conflict on some face, {failure_ending(stop)}"
     :out_of_tries =>
       "gave up fitting the pictures together at --max-tries, though a design may exist"
   }
@@ -52,9 +58,9 @@ fn options_for(limits: Set<Limit>) -> List<Str> {
   Limit.all.filter(limit => limits.has(limit)).map(limit => limit.option)
 }
 
-pub fn no_slits(refusal: NoSlits, request: Brief, most: SlitCount) -> Text {
+pub fn no_slits(refusal: NoSlits, request: Brief) -> Text {
   keeps = if request.sheet.kept.is_empty() { "" } else { " off the keep lines" }
-  wanted = "design with up to {most.with_noun("added slit", "added slits")}{keeps}"
+  wanted = "design with up to {refusal.most.with_noun("added slit", "added slits")}{keeps}"
   if refusal.reached.is_empty() {
     "there is no {wanted}, however the sheet is slit and folded"
   } else {

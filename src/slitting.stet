@@ -23,7 +23,7 @@ pub table Limit | option: Str {
 pub data Chosen { brief: Brief, added: List<Slit>, design: Design, doubts: Set<Limit> }
 
 // If no limit was reached, then none of the allowed sets has a design.
-pub data NoSlits { reached: Set<Limit> }
+pub data NoSlits { most: SlitCount, reached: Set<Limit> }
 
 table limit_at(stop: Stop) -> Limit? {
   :exhausted   => none
@@ -34,7 +34,6 @@ table limit_at(stop: Stop) -> Limit? {
 // The limit that a refusal names.
 fn limit_of(reason: NoDesign) -> Limit? {
   match reason {
-    :too_many_fragments(_) | :fills_sheet(_) => none
     :no_outline(_, stop) | :always_conflicts(stop) => limit_at(stop)
     :out_of_tries => :tries
   }
@@ -45,7 +44,7 @@ spec fn ended_at(reason: NoDesign, stop: Stop) -> Bool {
   reason is :no_outline(_, given) | :always_conflicts(given) and given == stop
 }
 
-// It only fails with a NoDesign for a reason that no slit can change, and then it tries no more.
+// No slit can change an Obstacle, so it fails with one at once. Otherwise it fails with NoSlits.
 pub fn choose(brief: Brief, allowance: Allowance, limits: Limits, max_tries: Size) -> Chosen {
   require not brief.pictures.is_empty()
 
@@ -71,8 +70,8 @@ pub fn choose(brief: Brief, allowance: Allowance, limits: Limits, max_tries: Siz
 
   // Unless there are doubts, each earlier set was searched as far as --max-folds allows.
   claim if succeeds and result.doubts.is_empty() {
-    SlitSets.next.calls.size == design.design.calls.size and every design.design failed reason {
-      ended_at(reason, :exhausted) or ended_at(reason, :fold_limit)
+    SlitSets.next.calls.size == design.design.calls.size and every design.design failed e {
+      e is NoDesign(reason) and (ended_at(reason, :exhausted) or ended_at(reason, :fold_limit))
     }
   }
 
@@ -82,17 +81,18 @@ pub fn choose(brief: Brief, allowance: Allowance, limits: Limits, max_tries: Siz
       or (last SlitSets.next returned none
         and SlitSets.next.calls.size == design.design.calls.size + 1
         and not design.design returned _
-        and every design.design failed reason { ended_at(reason, :exhausted) })
+        and every design.design failed e { e is NoDesign(reason) and ended_at(reason, :exhausted) })
   }
 
   var sets = SlitSets(brief.sheet, allowance.slits), trial = brief
   var reached = Set<Limit>(), tried = 0
   while sets.next() is some(slitted) {
-    invariant every design.design failed reason {
-      ended_at(reason, :exhausted)
-        or (ended_at(reason, :fold_limit) and reached.has(:folds))
-        or reached.has(:states)
-        or reached.has(:tries)
+    invariant every design.design failed e {
+      e is NoDesign(reason)
+        and (ended_at(reason, :exhausted)
+          or (ended_at(reason, :fold_limit) and reached.has(:folds))
+          or reached.has(:states)
+          or reached.has(:tries))
     }
 
     if tried == allowance.sheets {
@@ -102,8 +102,7 @@ pub fn choose(brief: Brief, allowance: Allowance, limits: Limits, max_tries: Siz
 
     tried += 1
     trial.sheet = slitted.sheet
-    found = design.design(trial, limits, max_tries) catch reason {
-      if reason is :too_many_fragments(_) | :fills_sheet(_) { fail reason }
+    found = design.design(trial, limits, max_tries) catch NoDesign(reason) {
       if limit_of(reason) is some(limit) { _ = reached.add(limit) }
       continue
     }
@@ -112,5 +111,5 @@ pub fn choose(brief: Brief, allowance: Allowance, limits: Limits, max_tries: Siz
     return Chosen { brief: trial, added: slitted.added, design: found, doubts: reached }
   }
 
-  fail NoSlits { reached }
+  fail NoSlits { most: allowance.slits, reached }
 }

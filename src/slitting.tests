@@ -3,6 +3,7 @@ import ./brief { Picture }
 import ./brute_force
 import ./design { default_max_tries }
 import ./grid { Grid }
+import ./obstacles { Obstacle }
 import ./plain_slits { all_sets }
 import ./samples { kite, slit, strip_picture, uncut, with_random_mark }
 
@@ -35,7 +36,7 @@ test "pictures that need too many faces are refused at once" {
   pictures = ["a", "b", "c", "d", "e"].map(name => strip_picture(name, [name, name.upper_ascii()]))
   crowded = Brief { sheet: uncut(2, 2), colors: Map(), pictures }
   allowance = Allowance { slits: 4 }
-  expect choose(crowded, allowance, Limits {}, default_max_tries) fails NoDesign.too_many_fragments(
+  expect choose(crowded, allowance, Limits {}, default_max_tries) fails Obstacle.too_many_fragments(
     10
   )
 }
