@@ -112,7 +112,7 @@ Measured on four cores with AVX-512. With only AVX2 it takes up to twice the CPU
 | `count` | 8x8 | the first 20 million | 0.16 s | 0.19 GB |
 | `count` | 8x8, uneven slits | the first 20 million | 1.9 s | 1.6 GB |
 
-To run heavy briefs like these, and compare what they print with what the plain search did:
+To run heavy briefs like these, and compare what they print with what the program printed before its search was made fast:
 
     mkdir -p tmp/heavy && cd tmp/heavy && PROGRAM=../foldpic ../../slow/heavy.sh
 

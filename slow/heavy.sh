@@ -1,6 +1,6 @@
 #!/bin/sh
 # Runs a designer's heavy briefs through the built program, $PROGRAM, in an empty folder. The
-# checksums are of all that the plain search printed, before it was tuned.
+# checksums are of all that the program printed before its search was made fast.
 set -eu
 
 # Prints twelve pictures of random pixels. About `plain` in 100 of their fragments are all white.

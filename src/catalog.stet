@@ -6,13 +6,13 @@ import ./artwork { Face }
 import ./brief { Brief, Fragment, Picture }
 import ./faces { FaceNumber, Faces, number_of }
 import ./grid { Grid, Turns }
-import ./matching { Ink, Mark, Need, Placements, ink_of, motif_of }
+import ./matching { Imprint, Ink, Need, Placements, ink_of, motif_of }
+import ./pose { Pose, poses }
 import ./recipe { Step }
 import ./search { Search }
 import ./stack { Stack }
 import ./surfaces { Surfaces, birth_of, upside_down_bit }
 import ./symmetry { Group }
-import ./view { Pose, poses }
 import ./views { Views }
 
 // All that matters about a picture when it's placed. A cell that has a motif lists the ink for each
@@ -131,10 +131,10 @@ pub type Listing {
   area: Size,
 }
 
-inline fn Listing.mark_of(self, placement: u32, index: Int) -> Mark {
+inline fn Listing.imprint_of(self, placement: u32, index: Int) -> Imprint {
   motif = @motif_cells[placement & 3][index]
   cell = @cells[Int(placement >> 2) * @area + motif.cell]
-  Mark { face: cell & ~upside_down_bit, ink: motif.inks[cell >> 7] }
+  Imprint { face: cell & ~upside_down_bit, ink: motif.inks[cell >> 7] }
 }
 
 pub Listing is Placements {
@@ -142,9 +142,11 @@ pub Listing is Placements {
 
   inline fn faces(self, position: Int) -> Faces { @faces[@placements[position] >> 2] }
 
-  inline fn mark_count(self) -> Size { @motif_cells[0].size }
+  inline fn imprint_count(self) -> Size { @motif_cells[0].size }
 
-  inline fn mark(self, position: Int, index: Int) -> Mark { @mark_of(@placements[position], index) }
+  inline fn imprint(self, position: Int, index: Int) -> Imprint {
+    @imprint_of(@placements[position], index)
+  }
 }
 
 fn Entry.listing(self, views: Views) -> Listing {
@@ -171,9 +173,9 @@ pub fn Catalog.extra_faces(self) -> Size {
 // Whether a placement stays off the reserved face, or else prints just what's there already.
 fn Listing.spares(self, placement: u32, reserved: Reserved) -> Bool {
   if @faces[placement >> 2].within(Faces.numbered(reserved.face)).is_empty() { return true }
-  wanted = Mark { face: reserved.face, ink: reserved.ink else return false }
-  for index in 0..@mark_count() {
-    if @mark_of(placement, index) == wanted { return true }
+  wanted = Imprint { face: reserved.face, ink: reserved.ink else return false }
+  for index in 0..@imprint_count() {
+    if @imprint_of(placement, index) == wanted { return true }
   }
 
   false
@@ -277,18 +279,18 @@ fn is_repeat(listing: Listing, views: Views, options: [[Turns?; 4]], placement: 
   while views.twins[view] != view {
     view = views.twins[view]
     for option in options[2 * Int(views.is_tall[view])] {
-      if listing.has_marks_of(placement, (view << 2) | u32(option else continue)) { return true }
+      if listing.has_imprints_of(placement, (view << 2) | u32(option else continue)) { return true }
     }
   }
 
   false
 }
 
-inline fn Listing.has_marks_of(self, placement: u32, other: u32) -> Bool {
-  for index in 0..@mark_count() {
-    mark = @mark_of(other, index)
+inline fn Listing.has_imprints_of(self, placement: u32, other: u32) -> Bool {
+  for index in 0..@imprint_count() {
+    imprint = @imprint_of(other, index)
     var is_found = false
-    for own in 0..@mark_count() { is_found |= @mark_of(placement, own) == mark }
+    for own in 0..@imprint_count() { is_found |= @imprint_of(placement, own) == imprint }
     if not is_found { return false }
   }
 
@@ -302,19 +304,20 @@ pub fn Catalog.route(self, search: Search, need: Int, position: Int) -> (List<St
   (views, view) = (@views[entry.size], entry.placements[position] >> 2)
   (steps, stack) = search.route(views.depth(view), birth_of(views.sightings[view]))
   listing = entry.listing(views)
-  marks = List.filled_by(listing.mark_count(), index => listing.mark(position, index))
-  pose = poses.first_where(each => entry.is_shown(stack, each, views.faces[view], marks))
+  imprints = List.filled_by(listing.imprint_count(), index => listing.imprint(position, index))
+  pose = poses.first_where(each => entry.is_shown(stack, each, views.faces[view], imprints))
     else panic("the placement came from this stack")
   (steps, stack, pose)
 }
 
-// Whether the packet shows the pattern on just these faces, with just these marks.
-fn Entry.is_shown(self, stack: Stack, pose: Pose, faces: Faces, marks: [Mark]) -> Bool {
+// Whether the packet shows the pattern on just these faces, with just these imprints.
+fn Entry.is_shown(self, stack: Stack, pose: Pose, faces: Faces, imprints: [Imprint]) -> Bool {
   if not pose.has_outline(stack, @pattern.width, @pattern.height) { return false }
   for at, inks in @pattern.cells {
     (face, turns) = pose.showing(stack, at % @pattern.width, at / @pattern.width)
     if faces.within(Faces.of(face)).is_empty() { return false }
-    if not inks.is_empty() and not marks.has(Mark { face: number_of(face), ink: inks[turns] }) {
+    if not inks.is_empty()
+        and not imprints.has(Imprint { face: number_of(face), ink: inks[turns] }) {
       return false
     }
   }

@@ -37,7 +37,7 @@ test "stacks that show the same faces count once" {
   }
 }
 
-data Placement { faces: Faces = Faces {}, marks: List<Mark> = [] }
+data Placement { faces: Faces = Faces {}, imprints: List<Imprint> = [] }
 
 // Returns none if the packet doesn't have the pattern's outline.
 fn plain_placement(pattern: Pattern, stack: Stack, pose: Pose) -> Placement? {
@@ -48,12 +48,12 @@ fn plain_placement(pattern: Pattern, stack: Stack, pose: Pose) -> Placement? {
       (face, turns) = pose.showing(stack, x, y)
       placement.faces.add(Faces.of(face))
       if not inks.is_empty() {
-        placement.marks.push(Mark { face: number_of(face), ink: inks[turns] })
+        placement.imprints.push(Imprint { face: number_of(face), ink: inks[turns] })
       }
     }
   }
 
-  placement.marks.sort_by(mark => mark.face)
+  placement.imprints.sort_by(imprint => imprint.face)
   placement
 }
 
@@ -106,8 +106,11 @@ test "it lists what trying every pose of every stack does, in the same order" (s
 
   for need, listing in catalog.listings() {
     expect expected[need].keys() == List.filled_by(listing.count(), position => {
-      marks = List.filled_by(listing.mark_count(), index => listing.mark(position, index))
-      Placement { faces: listing.faces(position), marks: marks.sorted_by(mark => mark.face) }
+      imprints = List.filled_by(listing.imprint_count(), index => listing.imprint(position, index))
+      Placement {
+        faces: listing.faces(position),
+        imprints: imprints.sorted_by(imprint => imprint.face),
+      }
     })
 
     if listing.count() == 0 { continue }

@@ -20,16 +20,17 @@ pub inline fn motif_of(ink: Ink) -> u32 { u32(ink) / 4 }
 
 const no_ink = Ink(u32.max_value())
 
-pub data Mark { face: FaceNumber, ink: Ink }
+// The ink that a placement puts on one of its faces.
+pub data Imprint { face: FaceNumber, ink: Ink }
 
 // The ways to show one picture, with the preferred ones first.
 pub trait Placements {
   count(self) -> Size
   faces(self, position: Int) -> Faces
 
-  // Every placement has this many marks, one for each face that shows a motif.
-  mark_count(self) -> Size
-  mark(self, position: Int, index: Int) -> Mark
+  // Every placement has this many imprints, one for each face that shows a motif.
+  imprint_count(self) -> Size
+  imprint(self, position: Int, index: Int) -> Imprint
 }
 
 // Pictures that could swap placements are matched as one need, so that their orders aren't all
@@ -51,7 +52,7 @@ type Matcher {
   share: Size = default_share,
   chosen: List<Choice> = [],
   inks: [Ink; 2 * max_squares] = [no_ink; 2 * max_squares],  // What the choices put on each face.
-  has_one_ink: Bool = false,  // All the marks in the shortlists are alike.
+  has_one_ink: Bool = false,  // All the imprints in the shortlists are alike.
   printed: List<Int>,  // The number of faces that have been given each motif.
   most: List<Int>,  // This is scratch space for `wanted`, with a 0 for each motif.
 }
@@ -115,32 +116,33 @@ inline fn Matcher.record<P: Placements>(
   @needs[chosen.need].pictures -= change
   @pictures_left -= change
   list = placements[chosen.need]
-  for index in 0..list.mark_count() {
-    mark = list.mark(chosen.position, index)
-    if not taken.within(Faces.numbered(mark.face)).is_empty() { continue }
-    @inks[mark.face] = if change > 0 { mark.ink } else { no_ink }
-    @printed[motif_of(mark.ink)] += change
+  for index in 0..list.imprint_count() {
+    imprint = list.imprint(chosen.position, index)
+    if not taken.within(Faces.numbered(imprint.face)).is_empty() { continue }
+    @inks[imprint.face] = if change > 0 { imprint.ink } else { no_ink }
+    @printed[motif_of(imprint.ink)] += change
   }
 }
 
 inline fn candidate<P: Placements>(list: P, need: Size, position: u32, see: fn(Ink)) -> Candidate {
   faces = list.faces(position)
   var own = faces
-  for index in 0..list.mark_count() {
-    mark = list.mark(position, index)
-    own = own.without(Faces.numbered(mark.face))
-    see(mark.ink)
+  for index in 0..list.imprint_count() {
+    imprint = list.imprint(position, index)
+    own = own.without(Faces.numbered(imprint.face))
+    see(imprint.ink)
   }
 
   Candidate { need, position, faces, own }
 }
 
-// Whether a placement's marks match the choices so far on all the faces that it `shares` with them.
+// Whether a placement's imprints match the choices so far on all the faces that it `shares` with
+// them.
 inline fn Matcher.inks_agree<P: Placements>(self, list: P, position: Int, shares: Faces) -> Bool {
   var matched = 0
-  for index in 0..list.mark_count() {
-    mark = list.mark(position, index)
-    matched += Int(@inks[mark.face] == mark.ink)
+  for index in 0..list.imprint_count() {
+    imprint = list.imprint(position, index)
+    matched += Int(@inks[imprint.face] == imprint.ink)
   }
 
   matched == shares.size()
@@ -226,7 +228,7 @@ fn Matcher.narrow<P: Placements>(
   taken: Faces,
 ) -> Open {
   // Without motifs on both sides, any face in common is a conflict.
-  may_share = list.mark_count() > 0 and chosen.own != chosen.faces
+  may_share = list.imprint_count() > 0 and chosen.own != chosen.faces
   barred = if may_share { chosen.own } else { chosen.faces }
   var kept = List<u32>(), reach = Faces {}, passed = [u32(0); 512]
   kept.reserve(positions.size)

@@ -11,11 +11,11 @@ Listed is Placements {
 
   fn faces(self, position: Int) -> Faces { @placements[position].faces }
 
-  fn mark_count(self) -> Size { @placements.first()?.marks.size else 0 }
+  fn imprint_count(self) -> Size { @placements.first()?.imprints.size else 0 }
 
-  fn mark(self, position: Int, index: Int) -> Mark {
-    mark = @placements[position].marks[index]
-    Mark { face: number_of(mark.face), ink: mark.ink }
+  fn imprint(self, position: Int, index: Int) -> Imprint {
+    imprint = @placements[position].imprints[index]
+    Imprint { face: number_of(imprint.face), ink: imprint.ink }
   }
 }
 
@@ -33,7 +33,7 @@ fn inks_of(placement: Placement) -> Map<Face, Ink?> {
   var inks = Map<Face, Ink?>()
   each_square(placement.faces.fronts, square => { inks[Face { square, side: :front }] = none })
   each_square(placement.faces.backs, square => { inks[Face { square, side: :back }] = none })
-  for mark in placement.marks { inks[mark.face] = mark.ink }
+  for imprint in placement.imprints { inks[imprint.face] = imprint.ink }
   inks
 }
 
@@ -72,7 +72,7 @@ fn random_placement(
   var placement = Placement {}
   for face in faces[..need.own_faces + motifs.size] { placement.faces.add(Faces.of(face)) }
   for i, motif in motifs {
-    placement.marks.push(plain_matching.Mark {
+    placement.imprints.push(plain_matching.Imprint {
       face: faces[i],
       ink: ink_of(motif, rng.below(turns)),
     })

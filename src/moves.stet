@@ -22,7 +22,8 @@ import ./symmetry { Group, Images, swapping_images }
 // then the flaps, by the first square of the panels that lead to each.
 //
 // From the lowest bit up, it has six bits for that square under each of eight motions, and then the
-// top ten bits of `Move.turn` as they are for the stack itself. The highest six bits are 0.
+// top ten bits of the numbers from `Move.turns`, before they're adjusted for each image. The
+// highest six bits are 0.
 pub type Move = distinct u64
 
 const code_shift = 48

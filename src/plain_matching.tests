@@ -4,27 +4,27 @@ import ./faces { Faces }
 import ./matching { Choice, Ink, Matching, Need, motif_of }
 import ./sheet { each_square, max_squares }
 
-pub data Mark { face: Face, ink: Ink }
+pub data Imprint { face: Face, ink: Ink }
 
-// The faces that show a picture, with a mark for each of them that shows a motif.
-pub data Placement { faces: Faces = Faces {}, marks: List<Mark> = [] }
+// The faces that show a picture, with an imprint for each of them that shows a motif.
+pub data Placement { faces: Faces = Faces {}, imprints: List<Imprint> = [] }
 
 fn overlap(a: Faces, b: Faces) -> Int { a.within(b).size() }
 
 fn Placement.agrees_with(self, other: Placement) -> Bool {
   var unsettled = overlap(@faces, other.faces)
-  for mark in @marks {
+  for imprint in @imprints {
     if unsettled == 0 { break }
-    if overlap(other.faces, Faces.of(mark.face)) == 0 { continue }
-    if not other.marks.has(mark) { return false }
+    if overlap(other.faces, Faces.of(imprint.face)) == 0 { continue }
+    if not other.imprints.has(imprint) { return false }
     unsettled -= 1
   }
 
   unsettled == 0
 }
 
-// The number of faces that the needs must still take, besides those that are already `marked`.
-fn fewest_faces(needs: [Need], marked: [Mark]) -> Int {
+// The number of faces that the needs must still take, besides those that are already `imprinted`.
+fn fewest_faces(needs: [Need], imprinted: [Imprint]) -> Int {
   var total = 0, most = Map<u32, Int>()
   for need in needs {
     if need.pictures == 0 { continue }
@@ -33,7 +33,7 @@ fn fewest_faces(needs: [Need], marked: [Mark]) -> Int {
   }
 
   for motif, count in most {
-    total += max(count - marked.count(mark => motif_of(mark.ink) == motif), 0)
+    total += max(count - imprinted.count(imprint => motif_of(imprint.ink) == motif), 0)
   }
 
   total
@@ -59,7 +59,7 @@ pub fn choose(needs: [Need], placements: [List<Placement>], max_tries: Size) -> 
 fn Matcher.extend(edit self, take open: List<List<u32>>, taken: Placement) -> Matching {
   if @needs.all(need => need.pictures == 0) { return :found(@chosen) }
 
-  wanted = fewest_faces(@needs, taken.marks)
+  wanted = fewest_faces(@needs, taken.imprints)
   loop {
     (need, at) = @next_choice(open, taken.faces, wanted) else return :impossible
     @tries_left -= open.sum(list => list.size)
@@ -69,7 +69,7 @@ fn Matcher.extend(edit self, take open: List<List<u32>>, taken: Placement) -> Ma
     placement = @placements[need][choice.placement]
     var combined = copy taken
     combined.faces.add(placement.faces)
-    for mark in placement.marks { combined.marks.push_unique(mark) }
+    for imprint in placement.imprints { combined.imprints.push_unique(imprint) }
 
     @needs[need].pictures -= 1
     @chosen.push(choice)

@@ -96,7 +96,7 @@ fn dashes_along(length: F64, shortest_dash: F64) -> Text {
 fn instructions(brief: Brief, design: Design, name: Str, recipe: Recipe) -> Html {
   var paper = Paper.flat(brief.sheet), figures = List<Html>()
   for n, step in recipe.steps {
-    figures.push(figure(brief, design, paper, fold_marks(step), "{n + 1}. {step.sentence()}"))
+    figures.push(figure(brief, design, paper, fold_annotations(step), "{n + 1}. {step.sentence()}"))
     paper = paper.folded(step) catch _ { panic("the design was checked") }
   }
 
@@ -105,7 +105,7 @@ fn instructions(brief: Brief, design: Design, name: Str, recipe: Recipe) -> Html
   "<section class='recipe'><h2>{name}</h2>\n{figures}</section>\n"
 }
 
-fn figure(brief: Brief, design: Design, paper: Paper, marks: [Html], caption: Str) -> Html {
+fn figure(brief: Brief, design: Design, paper: Paper, annotations: [Html], caption: Str) -> Html {
   surface = paper.surface(design.pages)
   var parts = List<Html>()
   for y in 0..surface.height {
@@ -116,8 +116,8 @@ fn figure(brief: Brief, design: Design, paper: Paper, marks: [Html], caption: St
     }
   }
 
-  parts.extend(marks)
-  canvas = figure_canvas(surface.width, surface.height, has_counts: not marks.is_empty())
+  parts.extend(annotations)
+  canvas = figure_canvas(surface.width, surface.height, has_counts: not annotations.is_empty())
   content: Html = "{drawing(canvas, parts)}<figcaption>{caption}</figcaption>"
   width_mm = (canvas.to_mm(canvas.width()) * 100.0).round() / 100.0
   if width_mm <= diagram_mm { return "<figure>{content}</figure>\n" }
@@ -132,14 +132,16 @@ fn figure_canvas(columns: Int, rows: Int, has_counts: Bool) -> Canvas {
 }
 
 // The numbers of layers, the crease, and an arrow that crosses it just outside the packet.
-fn fold_marks(step: Step) -> List<Html> {
-  var marks = List<Html>()
+fn fold_annotations(step: Step) -> List<Html> {
+  var annotations = List<Html>()
   for row in 0..step.layers.height {
     for column, count in step.layers.row(row) {
       if count == 0 { continue }
       (x, y) = (unit * column + unit / 2, unit * row + unit / 2)
-      marks.push("<circle cx='{x}' cy='{y}' r='24' fill='white' stroke='black' stroke-width='2'/>")
-      marks.push(
+      annotations.push(
+        "<circle cx='{x}' cy='{y}' r='24' fill='white' stroke='black' stroke-width='2'/>"
+      )
+      annotations.push(
         "<text x='{x}' y='{y + 11}' font-size='{count_size}' text-anchor='middle'>{count}</text>"
       )
     }
@@ -149,14 +151,14 @@ fn fold_marks(step: Step) -> List<Html> {
 
   // As in origami diagrams, a valley fold is dashed, and a mountain fold has dots as well.
   dashes = if step.swing is :forward { "16 10" } else { "28 8 5 8 5 8" }
-  marks.push(
+  annotations.push(
     haloed("M{near_crease(step, 0, -10)}L{near_crease(step, 0, length + 10)}", 5.0, dashes)
   )
 
   shaft = "M{near_crease(step, -40, -28)}L{near_crease(step, 40, -28)}"
   head = "M{near_crease(step, 24, -41)}L{near_crease(step, 40, -28)}L{near_crease(step, 24, -15)}"
-  marks.push(haloed(shaft + head, 5.0, "none"))
-  marks
+  annotations.push(haloed(shaft + head, 5.0, "none"))
+  annotations
 }
 
 // The point that's `past` the crease in the direction of the fold, and `along` it from its start.

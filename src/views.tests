@@ -1,12 +1,12 @@
 import random
 import ./grid { Grid }
 import ./plain_search { PlainSearch }
+import ./pose { Pose }
 import ./samples { random_sheet, symmetric_sheet, uncut }
 import ./search { Limits, Search }
 import ./sheet { Sheet, has }
 import ./stack { Stack }
 import ./surfaces { Surfaces }
-import ./view { Pose }
 
 fn seen(stack: Stack, turns_over: Bool) -> Grid<u8> {
   Grid.filled_by(stack.width, stack.height, (x, y) => {

@@ -15,8 +15,9 @@ grep -q '<h2>dot</h2>' page.html
 "$PROGRAM" design in --max-states 3000000 > again
 cmp out again
 
-# The checksums are of what the plain search printed. With these slits the sheet has hardly any
-# symmetry, so the limit cuts a layer short long before all of its orbits have been found.
+# The checksums are of what the program printed before its search was made fast. With these slits
+# the sheet has hardly any symmetry, so the limit cuts a layer short long before all of its orbits
+# have been found.
 [ "$(cksum < out)" = '559505420 2418' ]
 printf 'sheet 8x8\nslit 1,0 1,5\nslit 3,2 7,2\nslit 5,4 5,8\n' > in
 printf '\npicture a 4x2\n#.#.\n##..\n\npicture b 3x3\n#.#\n.#.\n..#\n' >> in

@@ -1,4 +1,4 @@
-// Which faces a stack shows, for each way of holding it.
+// The ways to hold a stack, and which faces it shows in each.
 import ./artwork { Face }
 import ./grid { Turns }
 import ./sheet { first_of }
