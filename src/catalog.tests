@@ -1,7 +1,7 @@
 import random
 import ./plain_key { StackKey }
 import ./plain_search { PlainSearch }
-import ./samples { random_sheet, strip_picture, symmetric_sheet, uncut }
+import ./samples { brief_of, random_picture, random_sheet, strip_picture, symmetric_sheet, uncut }
 import ./search { Limits }
 
 test "a motif is a fragment that two pictures have, whichever way up" {
@@ -12,7 +12,7 @@ test "a motif is a fragment that two pictures have, whichever way up" {
     strip_picture("d", ["dd/dd", "d./.."]),
   ]
 
-  catalog = Catalog(Brief { sheet: uncut(2, 2), colors: Map(), pictures })
+  catalog = Catalog(brief_of(uncut(2, 2), pictures))
   expect catalog.needs() == [
     Need { pictures: 1, own_faces: 1, motifs: [(0, 1)] },
     Need { pictures: 1, own_faces: 0, motifs: [(0, 2)] },
@@ -28,7 +28,7 @@ test "turns that make no difference to a motif give the same ink" {
 
 test "stacks that show the same faces count once" {
   pictures = [strip_picture("pair", ["a", "b"]), strip_picture("single", ["c"])]
-  request = Brief { sheet: uncut(2, 2), colors: Map(), pictures }
+  request = brief_of(uncut(2, 2), pictures)
   var catalog = Catalog(request), search = Search(request.sheet, Limits {})
   for (has_grown, pairs, singles) in [(false, 0, 0), (true, 8, 0), (true, 8, 8)] {
     expect catalog.add_newest(edit search, request) == has_grown
@@ -57,29 +57,16 @@ fn plain_placement(pattern: Pattern, stack: Stack, pose: Pose) -> Placement? {
   placement
 }
 
-// With two colors, many fragments are motifs, and many are symmetric.
-fn random_picture(edit rng: random.Rng, width: Size, height: Size) -> Picture {
-  fragments = Grid.filled_by(width, height, (_, _) => {
-    colors = [1, 2, 200][rng.below(3)]
-    Grid.filled_by(2, 2, (_, _) => u8(rng.below(colors)))
-  })
-
-  Picture { name: "", fragments }
-}
-
 test "it lists what trying every pose of every stack does, in the same order" (seed: u64) {
   var rng = random.new(seed)
   sheet = if rng.below(3) == 0 { random_sheet(edit rng, 9) } else { symmetric_sheet(edit rng, 16) }
   pictures = List.filled_by(3, _ => {
     (width, height) = (1 + rng.below(sheet.columns), 1 + rng.below(sheet.rows))
-    if rng.below(2) == 0 {
-      random_picture(edit rng, width, height)
-    } else {
-      random_picture(edit rng, height, width)
-    }
+    (across, down) = if rng.below(2) == 0 { (width, height) } else { (height, width) }
+    random_picture(edit rng, across, down, colors: [1, 2, 200])
   })
 
-  request = Brief { sheet, colors: Map(), pictures, scatter: 1 + rng.below(3) }
+  request = brief_of(sheet, pictures, scatter: 1 + rng.below(3))
   var catalog = Catalog(request)
   var search = Search(sheet, Limits {})
   var plain = PlainSearch(sheet, Limits {})
@@ -125,7 +112,7 @@ test "it lists what trying every pose of every stack does, in the same order" (s
 
 test "placements are the same wherever the views are divided among the cores" {
   pictures = [strip_picture("a", ["#./..", "ab/cd"]), strip_picture("b", ["#./..", "ef/gh"])]
-  request = Brief { sheet: uncut(3, 3), colors: Map(), pictures }
+  request = brief_of(uncut(3, 3), pictures)
   var catalog = Catalog(request), search = Search(request.sheet, Limits {})
   for _ in 0..4 {
     _ = search.advance()

@@ -4,10 +4,9 @@ import ./brief { SheetMark }
 import ./brute_force
 import ./grid { Grid, Point }
 import ./recipe { Step }
-import ./samples { drawing, random_sheet, shown_pictures, strip_picture, uncut, with_random_mark }
-import ./sheet { Sheet }
-
-fn brief_of(sheet: Sheet, pictures: [Picture]) -> Brief { Brief { sheet, colors: Map(), pictures } }
+import ./samples {
+  brief_of, drawing, random_sheet, shown_pictures, strip_picture, uncut, with_random_mark,
+}
 
 fn designed(brief: Brief) -> Design { design(brief, Limits {}, default_max_tries) }
 
@@ -18,25 +17,6 @@ test "pictures that some sheet shows are designed, with no more folds than it to
   (pictures, longest) = shown_pictures(edit rng, sheet, each(2, 200))
   found = designed(brief_of(sheet, pictures))
   expect found.is_shortest and found.recipes.all(recipe => recipe.steps.size <= longest)
-}
-
-// A few fragments, some of them symmetric, are used again and again at any angle.
-fn random_brief(edit rng: random.Rng, sheet: Sheet) -> Brief {
-  drawings = ["aa/aa", "ab/ba", "ab/bb", "cc/cc", "cd/cc", "ee/ff"].first_items(1 + rng.below(6))
-  rarity = 1 + rng.below(4)
-  pictures = List.filled_by(2 + rng.below(3), i => {
-    outline = Grid.filled_by(1 + rng.below(sheet.columns), 1 + rng.below(sheet.rows), (_, _) => {
-      if rng.below(rarity) > 0 {
-        return drawing(drawings[rng.below(drawings.size)]).turned(rng.below(4))
-      }
-
-      Grid.filled_by(2, 2, (_, _) => u8(rng.below(256)))
-    })
-
-    Picture { name: "{i}", fragments: outline.turned(rng.below(4)) }
-  })
-
-  Brief { ..brief_of(sheet, pictures), scatter: 1 + rng.below(3) }
 }
 
 // Returns how many of the briefs have a design, once it has compared each with brute force.
@@ -62,7 +42,11 @@ test "it finds a design just when brute force does, and with as few folds" {
   sheet = brute_force.small_sheets()[number]
   sights = brute_force.sights_of(sheet)
   var rng = random.new(u64(number))
-  briefs = List.filled_by(60, _ => random_brief(edit rng, sheet))
+  briefs = List.filled_by(60, _ => {
+    pictures = samples.random_pictures(edit rng, sheet, samples.crowded)
+    brief_of(sheet, pictures, scatter: 1 + rng.below(3))
+  })
+
   expect 5 < count_designs(briefs, sights) < 55
 
   marked = (briefs + briefs).map(brief => with_random_mark(edit rng, brief))
@@ -172,6 +156,6 @@ test "the final check rejects a picture that's printed in too few patches" {
   expect works(whole, flat) and not works(Brief { ..whole, scatter: 2 }, flat)
 
   // Two squares can't be in more than two patches.
-  pair = Brief { ..brief_of(uncut(4, 1), [strip_picture("pair", ["a", "b"])]), scatter: 3 }
+  pair = brief_of(uncut(4, 1), [strip_picture("pair", ["a", "b"])], scatter: 3)
   expect works(pair, designed(pair)) and not works(pair, designed(Brief { ..pair, scatter: 1 }))
 }

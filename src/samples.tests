@@ -6,7 +6,7 @@ import ./flaps { folds_of }
 import ./grid { Grid, Point }
 import ./paper { Paper }
 import ./recipe { Recipe, Step }
-import ./sheet { Sheet, Slit }
+import ./sheet { Length, Sheet, Slit }
 import ./stack { Stack }
 
 pub const tiny: Str = embed "../examples/tiny.fold"
@@ -79,15 +79,63 @@ pub fn strip_picture(name: Str, fragments: [Str]) -> Picture {
   Picture { name, fragments: Grid.filled_by(fragments.size, 1, (x, _) => drawing(fragments[x])) }
 }
 
+// It has no colors, which only matter to the page.
+pub fn brief_of(sheet: Sheet, pictures: [Picture], scatter: Length = 1) -> Brief {
+  Brief { sheet, colors: Map(), pictures, scatter }
+}
+
+// A fragment whose pixels are any of the first `colors` bytes.
+fn noise(edit rng: random.Rng, colors: Int) -> Grid<u8> {
+  Grid.filled_by(2, 2, (_, _) => u8(rng.below(colors)))
+}
+
+// Each fragment is noise, in one of these numbers of colors. With few colors, many fragments are
+// motifs, and many are symmetric.
+pub fn random_picture(edit rng: random.Rng, width: Size, height: Size, colors: [Int]) -> Picture {
+  fragments = Grid.filled_by(width, height, (_, _) => {
+    count = if colors is [only] { only } else { colors[rng.below(colors.size)] }
+    noise(edit rng, count)
+  })
+
+  Picture { name: "", fragments }
+}
+
+// What `random_pictures` draws from.
+pub data Mix {
+  drawings: List<Text>,
+  fewest_pictures: Int,  // There are up to two more.
+  has_noise: Bool,       // A quarter to all of the fragments are noise, which can't be typed.
+  is_turned: Bool,       // A picture may only fit on the sheet after a turn.
+}
+
+pub const typable = Mix {
+  drawings: ["ab/cd", "ab/bb", "aa/bb", "cd/cc", "ab/ba", "aa/aa"],
+  fewest_pictures: 1,
+  has_noise: false,
+  is_turned: false,
+}
+
+pub const crowded = Mix {
+  drawings: ["aa/aa", "ab/ba", "ab/bb", "cc/cc", "cd/cc", "ee/ff"],
+  fewest_pictures: 2,
+  has_noise: true,
+  is_turned: true,
+}
+
 // A few fragments, some of them symmetric, are used again and again at any angle.
-pub fn random_pictures(edit rng: random.Rng, sheet: Sheet) -> List<Picture> {
-  drawings = ["ab/cd", "ab/bb", "aa/bb", "cd/cc", "ab/ba", "aa/aa"].first_items(1 + rng.below(6))
-  List.filled_by(1 + rng.below(3), i => {
+pub fn random_pictures(edit rng: random.Rng, sheet: Sheet, mix: Mix) -> List<Picture> {
+  drawings = mix.drawings.first_items(1 + rng.below(mix.drawings.size))
+  rarity = if mix.has_noise { 1 + rng.below(4) } else { 0 }
+  List.filled_by(mix.fewest_pictures + rng.below(3), i => {
     outline = Grid.filled_by(1 + rng.below(sheet.columns), 1 + rng.below(sheet.rows), (_, _) => {
+      if mix.has_noise and rng.below(rarity) == 0 { return noise(edit rng, 256) }
       drawing(drawings[rng.below(drawings.size)]).turned(rng.below(4))
     })
 
-    Picture { name: "p{i}", fragments: outline }
+    Picture {
+      name: "p{i}",
+      fragments: outline.turned(if mix.is_turned { rng.below(4) } else { 0 }),
+    }
   })
 }
 

@@ -2,10 +2,9 @@ import random
 import ./brief { Picture }
 import ./brute_force
 import ./design { default_max_tries }
-import ./grid { Grid }
 import ./obstacles { Obstacle }
 import ./plain_slits { all_sets }
-import ./samples { kite, slit, strip_picture, uncut, with_random_mark }
+import ./samples { brief_of, kite, random_picture, slit, strip_picture, uncut, with_random_mark }
 
 fn chosen_for(text: Str, allowance: Allowance, limits: Limits = Limits {}) -> Chosen {
   choose(brief.parse(text), allowance, limits, default_max_tries)
@@ -34,20 +33,11 @@ test "the limit on sheets is only reached if a set is left untried" {
 
 test "pictures that need too many faces are refused at once" {
   pictures = ["a", "b", "c", "d", "e"].map(name => strip_picture(name, [name, name.upper_ascii()]))
-  crowded = Brief { sheet: uncut(2, 2), colors: Map(), pictures }
+  crowded = brief_of(uncut(2, 2), pictures)
   allowance = Allowance { slits: 4 }
   expect choose(crowded, allowance, Limits {}, default_max_tries) fails Obstacle.too_many_fragments(
     10
   )
-}
-
-fn random_picture(edit rng: random.Rng, name: Str) -> Picture {
-  (width, height) = [(2, 1), (3, 1), (2, 2), (2, 2), (4, 1)][rng.below(5)]
-  fragments = Grid.filled_by(width, height, (_, _) => {
-    Grid.filled_by(2, 2, (_, _) => u8('a' + rng.below(2)))
-  })
-
-  Picture { name, fragments }
 }
 
 // Limits on states and tries can hide a design, but never without saying so.
@@ -65,8 +55,12 @@ test "it adds the first set that works by brute force, or else says which limit 
 
   var rng = random.new(1), outcomes = Set<(Int?, Bool)>()
   for round in 0..225 {
-    pictures = List.filled_by(1 + rng.below(3), i => random_picture(edit rng, "{i}"))
-    plain = Brief { sheet, colors: Map(), pictures, scatter: 1 + rng.below(3) }
+    pictures = List.filled_by(1 + rng.below(3), _ => {
+      (width, height) = [(2, 1), (3, 1), (2, 2), (2, 2), (4, 1)][rng.below(5)]
+      random_picture(edit rng, width, height, colors: [2])
+    })
+
+    plain = brief_of(sheet, pictures, scatter: 1 + rng.below(3))
     request = if round < 150 { plain } else { with_random_mark(edit rng, plain) }
     max_folds = [2, 3, 99][rng.below(3)]
     first = sights.find_where(seen => {

@@ -130,8 +130,8 @@ test "a copy fixes the colors of its characters, like any other picture" with sc
 test "copies add their own instructions, and change nothing else" (seed: u64) with scenarios {
   var rng = random.new(seed)
   sheet = samples.random_sheet(edit rng, 8)
-  var plain = Brief { sheet, colors: Map(), pictures: [], scatter: 1 + rng.below(2) }
-  for picture in samples.random_pictures(edit rng, sheet) {
+  var plain = samples.brief_of(sheet, [], scatter: 1 + rng.below(2))
+  for picture in samples.random_pictures(edit rng, sheet, samples.typable) {
     if plain.pictures.all(other => other.fragments != picture.fragments) {
       plain.pictures.push(picture)
     }

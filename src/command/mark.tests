@@ -276,7 +276,7 @@ test "there's a warning just if a wrong way of holding the sheet shows the mark 
   with_machine(() => {
     for _ in 0..300 {
       sheet = samples.random_sheet(edit rng, 6)
-      plain = Brief { sheet, colors: Map(), pictures: samples.random_pictures(edit rng, sheet) }
+      plain = samples.brief_of(sheet, samples.random_pictures(edit rng, sheet, samples.typable))
       request = samples.with_random_mark(edit rng, plain)
       answer = answer_to(samples.typed(request), options).command
       if answer.exit_code == 1 { continue }
