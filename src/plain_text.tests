@@ -1,7 +1,7 @@
 import ./artwork { Pages }
 import ./grid { Grid }
 import ./paper { Paper }
-import ./printout { printed_side }
+import ./printout { printed_side, read_ending }
 import ./recipe { Direction, Recipe }
 import ./samples { garden, uncut_garden }
 import ./search { Limits }
@@ -33,7 +33,7 @@ fn read_step(sentence: Str, drawn: [Str]) -> Step {
 
 fn read_recipe(paragraph: Str) -> Recipe {
   lines = paragraph.lines()
-  var recipe = Recipe { turns_over: paragraph.contains("Flip it over, from left to right") }
+  var recipe = read_ending(lines[lines.size - 1].trim())
   for i, line in lines {
     if not line.contains(". Fold") { continue }
     size =
@@ -41,9 +41,6 @@ fn read_recipe(paragraph: Str) -> Recipe {
     recipe.steps.push(read_step(line, lines[i + 1..i + 1 + size]))
   }
 
-  if paragraph.contains("quarter turn clockwise") { recipe.turns = 1 }
-  if paragraph.contains("half turn") { recipe.turns = 2 }
-  if paragraph.contains("quarter turn counterclockwise") { recipe.turns = 3 }
   recipe
 }
 

@@ -1,7 +1,7 @@
 import random
 import ./artwork { Artwork, Pages }
 import ./grid { Grid, Point }
-import ./printout { Drawing, Place, mm_per_pt, sections_of }
+import ./printout { Drawing, Place, mm_per_pt, read_ending, sections_of }
 import ./recipe { Direction }
 import ./samples { garden, tiny }
 import ./search { Limits }
@@ -192,11 +192,9 @@ fn expect_foldable(request: Brief) {
     }
 
     last = figures[figures.size - 1]
-    if last.caption.starts_with("Flip it over, from left to right") { paper = paper.turned_over() }
-    for i_turn, words in ["quarter turn clockwise", "half turn", "quarter turn counterclockwise"] {
-      if last.caption.contains(words) { paper = paper.turned(i_turn + 1) }
-    }
-
+    ending = read_ending(last.caption)
+    if ending.turns_over { paper = paper.turned_over() }
+    paper = paper.turned(ending.turns)
     expect paper.seen(pages) == picture.fragments
     expect_likeness(request, last, paper.surface(pages))
   }

@@ -1,13 +1,28 @@
-// Reads the page back as a printer would draw it, and the sides from the text, using none of the
-// code that wrote them.
+// Reads the page back as a printer would draw it, and the sides and a recipe's ending from the
+// text, using none of the code that wrote them.
 import html
-import ./grid { Grid }
+import ./grid { Grid, Turns }
+import ./recipe { Recipe }
 
 pub fn printed_side(paragraph: Str) -> Grid<u8> {
   rows = paragraph.lines()
     .filter(line => line.starts_with("|"))
     .map(line => line.replace("|", "").replace("║", ""))
   Grid.filled_by(rows[0].size, rows.size, (x, y) => rows[y][x])
+}
+
+// Returns a recipe that has no steps, and ends as these words say.
+pub fn read_ending(words: Str) -> Recipe {
+  after_flip = words.strip_prefix("Flip it over, from left to right. ")
+  turns: Turns = match after_flip else words {
+    "Done." => 0
+    "Give it a quarter turn clockwise. Done." => 1
+    "Give it a half turn clockwise. Done." => 2
+    "Give it a quarter turn counterclockwise. Done." => 3
+    else => panic("it's an ending")
+  }
+
+  Recipe { turns_over: after_flip is not none, turns }
 }
 
 // A place on the paper, in millimeters to the right of the middle of the page, and below the top of
