@@ -1,6 +1,7 @@
 import random
 import ./paper { Leaf, Paper }
 import ./samples { random_sheet, slit, uncut }
+import ./sheet { has }
 import ./spot { Facing, Spot }
 
 fn spots_of(paper: Paper) -> List<(Int, Spot)> {
@@ -16,11 +17,22 @@ fn spots_of(paper: Paper) -> List<(Int, Spot)> {
   spots.sorted_by(((square, _)) => square)
 }
 
+// The pairs of squares that are joined on the sheet.
+fn joins_of(sheet: Sheet) -> List<(Int, Int)> {
+  var joins = List<(Int, Int)>()
+  for square in 0..sheet.size() {
+    if has(sheet.hinges.east, square) { joins.push((square, square + 1)) }
+    if has(sheet.hinges.south, square) { joins.push((square, square + sheet.columns)) }
+  }
+
+  joins
+}
+
 // Seen end on, the leaves that meet at an edge stand around it like spokes, and each hinge joins
 // two of them. Paper passes through paper just when two such pairs interleave.
 fn crosses_itself(sheet: Sheet, stack: Stack) -> Bool {
   var pairs = Map<(Int, Int), List<(Int, Int)>>()
-  for (a, b) in Paper.flat(sheet).joins() {
+  for (a, b) in joins_of(sheet) {
     (first, second) = (stack.spots[a], stack.spots[b])
 
     // The middle of the hinge, in half squares.

@@ -344,17 +344,6 @@ fn Leaf.corner_with(self, point: Point) -> Point? {
   Point { x: at % 2, y: at / 2 }
 }
 
-// The pairs of squares that are joined on the sheet.
-pub fn Paper.joins(self) -> List<(Int, Int)> {
-  var joins = List<(Int, Int)>()
-  for square in 0..@sheet.size() {
-    if has(@sheet.hinges.east, square) { joins.push((square, square + 1)) }
-    if has(@sheet.hinges.south, square) { joins.push((square, square + @sheet.columns)) }
-  }
-
-  joins
-}
-
 // Turns a pile over, from left to right if `is_sideways`, and otherwise from top to bottom.
 fn flipped(pile: [Leaf], is_sideways: Bool) -> List<Leaf> {
   claim result.size == pile.size

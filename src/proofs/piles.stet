@@ -152,11 +152,6 @@ pub proof fn pile_has_one_end(codec: Codec, touched: Row, is_dark: Bool, lies: [
   }
 }
 
-pub proof fn is_real_by(codec: Codec, dark: Row, folding: Folding) {
-  require keeps_rules(codec.sheet, folding.lies), codec.describes(dark, true, folding.lies)
-  claim codec.is_real(dark)
-}
-
 pub proof fn holds_keep_contacts(codec: Codec, dark: Row, lies: [Lie], hold: Hold) {
   require keeps_rules(codec.sheet, lies), codec.describes(dark, true, lies)
   claim keeps_rules(codec.sheet, hold.applied(lies))
@@ -171,11 +166,6 @@ pub proof fn holds_keep_contacts(codec: Codec, dark: Row, lies: [Lie], hold: Hol
   }
 }
 
-pub proof fn folds_into_by(codec: Codec, dark: Row, after: Contacts, folding: Folding, turn: Turn) {
-  require codec.is_fold(dark, after, folding.lies, turn)
-  claim codec.folds_into(dark, after)
-}
-
 proof fn contacts_are_mutual(codec: Codec, stack: Contacts, lies: [Lie]) {
   require codec.describes(stack.dark, true, lies), codec.describes(stack.light, false, lies)
   claim is_inverse(stack.dark, stack.light)
@@ -183,9 +173,4 @@ proof fn contacts_are_mutual(codec: Codec, stack: Contacts, lies: [Lie]) {
   prove every k in 0..codec.size {
     if stack.dark[k] != k { stack.light[stack.dark[k]] == k }
   }
-}
-
-pub proof fn real_stacks_fit(codec: Codec, dark: Row) {
-  require codec.is_real(dark)
-  claim codec.fits(dark)
 }
