@@ -15,11 +15,14 @@ const unit = 100
 // This fits on both A4 and Letter paper, with room for the border of a side.
 const largest_mm = 170.0
 
-// The least that the lines on a side measure, however small its squares are. They have to print at
-// 0.5, 1.5 and 4 pt, and rounding a drawing's size can shrink them a little.
-const crease_pt = 0.6
-const slit_pt = 1.6
-const dash_pt = 4.2
+// The size of a line on a side. It's in `units`, so that it stays in proportion to the very large
+// squares of a small sheet, unless that would print at less than `least_pt`.
+data LineSize { units: F64, least_pt: F64 }
+
+// These have to print at 0.5, 1.5 and 4 pt, and rounding a drawing's size can shrink them a little.
+const crease_width = LineSize { units: 0.2, least_pt: 0.6 }
+const slit_width = LineSize { units: 1.0, least_pt: 1.6 }
+const dash_length = LineSize { units: 4.0, least_pt: 4.2 }
 
 // A figure has this size unless its layer counts need more. It's also the style sheet's width.
 const diagram_mm = 40.0
@@ -57,7 +60,7 @@ pub fn render(brief: Brief, design: Design) -> Html {
 fn side_drawing(brief: Brief, pixels: Pixels, side: Side) -> Html {
   (columns, rows) = (brief.sheet.columns, brief.sheet.rows)
   canvas = Canvas { columns, rows, margin: 2, size_mm: largest_mm }
-  crease = max(0.2, canvas.units_for(crease_pt))
+  crease = canvas.units_for(crease_width)
   var parts: List<Html> = [painted(brief, pixels, 0, 0)]
   for square in 0..columns * rows {
     parts.push(outline(square % columns, square / columns, crease))
@@ -72,8 +75,8 @@ fn side_drawing(brief: Brief, pixels: Pixels, side: Side) -> Html {
 
 // The halos come first, so that none covers a dash where slits meet.
 fn slit_lines(slits: [Slit], canvas: Canvas) -> List<Html> {
-  width = max(1.0, canvas.units_for(slit_pt))
-  shortest_dash = max(4.0, canvas.units_for(dash_pt))
+  width = canvas.units_for(slit_width)
+  shortest_dash = canvas.units_for(dash_length)
   var halos = List<Html>(), lines = List<Html>()
   for slit in slits {
     (from, to) = (slit.from, slit.to)
@@ -218,9 +221,10 @@ fn Canvas.height(self) -> Int { unit * @rows + 2 * @margin }
 
 fn Canvas.to_mm(self, units: Int) -> F64 { F64(units) * (@size_mm / F64(max(@width(), @height()))) }
 
-// It's rounded up to two places.
-fn Canvas.units_for(self, points: F64) -> F64 {
-  (points / 72.0 * 25.4 / @to_mm(1) * 100.0).ceil() / 100.0
+// The least size is rounded up to two places.
+fn Canvas.units_for(self, size: LineSize) -> F64 {
+  least_units = (size.least_pt / 72.0 * 25.4 / @to_mm(1) * 100.0).ceil() / 100.0
+  max(size.units, least_units)
 }
 
 // The squares keep their size.
