@@ -17,12 +17,11 @@
 ## Other rules
 - A flap is any set of top layers, or of bottom layers, that can swing half a turn around one grid line as a stiff piece. So creases lie only on grid lines. A fold may open an earlier one, but a flap is never tucked into a pocket. A refusal that says "however the sheet is folded" means by these folds alone.
 - Paper has no thickness, so a fold can take any number of layers.
-- A picture is pixel art that covers a rectangle of whole squares, and the folded packet has to have exactly that outline.
 - One step folds one flap with all that must come with it, or everything on one side of the crease. Other flaps on the same crease take a step each.
 - The design keeps the longest of the instructions as short as it can, and not their total. If `--max-tries` may have cost a fold, a warning says so.
 - The packet is only flipped or turned after its last fold.
 - Pictures share a face if they need the same pixels on it, the same way up. That goes for the mark's face too, and the back of its square is free.
-- A copy is read like any other picture, so it needs a name of its own, and it fixes the colors of its characters. A picture that only matches another after a turn, or that matches the mark, isn't a copy.
+- A copy is read like any other picture, so it needs a name of its own, and it fixes the colors of its characters. A picture that only matches the mark isn't a copy.
 - A face that no picture needs is left blank, unless it has the mark.
 - If the brief has a mark, a refusal for too many faces or for a conflict begins "with the mark", and the number of faces counts the mark's.
 - For `scatter`, faces are in one patch if they're side by side on the same side of the sheet, even across a slit. A plain square counts like any other, whether or not it's white. A picture with fewer squares than the number gets a patch for each.

@@ -3,10 +3,19 @@ import server/scenarios { CommandResult, run_command }
 import ../main { with_brief }
 import ../samples { tiny, tiny_output, uncut_garden }
 
+const readme: Str = embed "../../README.md"
+
 test "design prints the sheet and the instructions" with scenarios {
   with_brief(tiny, () => {
     expect run_command("design in") == CommandResult { stdout: tiny_output }
   })
+}
+
+test "README.md shows that brief and that answer" {
+  lines = each(tiny, tiny_output).lines()
+  expect readme.contains(
+    lines.map(line => if line.is_empty() { "\n" } else { "    {line}\n" }).join("")
+  )
 }
 
 test "design needs a picture" with scenarios {
